@@ -1,0 +1,14 @@
+# Notes
+
+## Open questions
+- **May a shard's size be odd?** The spec speaks of halves, so here a shard is two equal halves and its size is even. `encode` pads the data to fit, which makes a shard one byte longer than the least possible when that would be odd. Data whose size is a multiple of twice the number of data shards gets no padding.
+- **Which Reed-Solomon code is underneath?** The spec doesn't name one. It's a systematic Cauchy code over GF(2^8), so a stripe has at most 256 shards, and other libraries can't be expected to read its parities.
+
+## Rules that must always hold
+1. A repair gives me back exactly the bytes that I lost.
+2. I can lose any shards, up to as many as there are parities, and still read my data, just as with Reed-Solomon.
+3. Piggybacks cost me no storage: there are as many shards as with Reed-Solomon, and a parity is no larger than a data shard.
+4. A repair never fetches more than ordinary decoding would, even if a helper goes down in the middle of it.
+5. A plan never asks for a shard that I said was lost or unavailable.
+6. The savings that I'm told are the bytes that I really didn't fetch.
+7. Shards that I stored with one version can be repaired by the next, so the field, the coefficients and the choice of groups never change.

@@ -1,0 +1,3 @@
+// An erasure code that fetches fewer bytes than Reed-Solomon to replace a failed server.
+
+pub module
