@@ -1,0 +1,72 @@
+// The shape of a stripe, and which first halves ride on which parity.
+//
+// Shards are numbered from 0, with the data first. Each parity carries the sum of a group of
+// consecutive data shards' first halves. The first parity's group is always empty, and the data
+// shards that come after the last group are in none.
+
+// Each shard needs an element of GF(2^8) for itself.
+pub const max_shards = 256
+
+pub type Count = Int where 1 <= it < max_shards
+
+pub type Side = first | second
+
+// Names one half of one shard.
+pub data Half { shard: Int, side: Side }
+
+// `group_sizes` has an entry for each parity.
+pub data Layout { data_count: Count, group_sizes: List<Size> }
+  where 1 <= group_sizes.size <= max_shards - data_count
+
+// Chooses the groups that fetch the least in total, if each shard fails once and by itself.
+// Stored shards depend on this choice, ties included, so it must never change.
+pub fn Layout.cheapest(data_count: Count, parity_count: Count) -> Layout {
+  require data_count + parity_count <= max_shards
+
+  var best = Split { grouped: 0, groups: 0 }
+  for groups in 1..=min(parity_count - 1, data_count) {
+    for grouped in groups..=data_count {
+      split = Split { grouped, groups }
+      if split.cost(data_count) < best.cost(data_count) { best = split }
+    }
+  }
+
+  // The smallest groups come first, since a repair tries the parities in order.
+  empty = parity_count - best.groups
+  group_sizes = List.filled_by(parity_count, parity => {
+    if parity < empty { 0 } else { best.group_size(parity - empty) }
+  })
+
+  Layout { data_count, group_sizes }
+}
+
+pub fn Layout.parity_count(self) -> Size { @group_sizes.size }
+
+pub fn Layout.shard_count(self) -> Size { @data_count + @group_sizes.size }
+
+// The data shards whose first halves are added to a parity's second half. Parities count from 0.
+pub fn Layout.group(self, parity: Size) -> List<Int> {
+  start = @group_sizes[..parity].sum()
+  List.filled_by(@group_sizes[parity], member => start + member)
+}
+
+// Deals some of the data shards evenly into groups. A group's cost grows with the square of its
+// size, so an uneven split is never cheaper.
+data Split { grouped: Size, groups: Size }
+
+fn Split.group_size(self, group: Size) -> Size { (@grouped + group) / @groups }
+
+// Every repair fetches as many second halves as there are data shards. This counts the other
+// halves, over a repair of each data shard and of the first parity. No split helps other parities.
+fn Split.cost(self, data_count: Count) -> Int {
+  // The first parity is the plain sum of the data. So it and each ungrouped shard can be found from
+  // the others of them and all the piggybacks.
+  ungrouped = data_count - @grouped
+  ungrouped_cost = (ungrouped + 1) * (ungrouped + @groups)
+  if @groups == 0 { return ungrouped_cost }
+
+  // A member of a group needs the piggyback and the other members.
+  size = @grouped / @groups
+  larger = @grouped % @groups
+  ungrouped_cost + (@groups - larger) * size * size + larger * (size + 1) * (size + 1)
+}

@@ -1,0 +1,31 @@
+fn sizes(data_count: Count, parity_count: Count) -> List<Size> {
+  Layout.cheapest(data_count, parity_count).group_sizes
+}
+
+// Stored shards depend on these answers.
+test sizes {
+  1, 1   => [0]
+  5, 1   => [0]
+  4, 2   => [0, 2]
+  6, 3   => [0, 2, 3]
+  10, 4  => [0, 3, 3, 3]
+  17, 3  => [0, 6, 6]
+  2, 5   => [0, 0, 0, 1, 1]
+  254, 2 => [0, 127]
+}
+
+test "groups are runs of data shards" {
+  layout = Layout.cheapest(6, 3)
+  expect layout.group(0) == [] and layout.group(1) == [0, 1] and layout.group(2) == [2, 3, 4]
+}
+
+test "groups grow, share no shard and spare the first parity" (data_count: Count, wanted: Count) {
+  parity_count = min(wanted, max_shards - data_count)
+  layout = Layout.cheapest(data_count, parity_count)
+  expect layout.shard_count() == data_count + parity_count
+  expect layout.group_sizes[0] == 0 and layout.group_sizes.is_sorted()
+
+  var members = List<Int>()
+  for parity in 0..parity_count { members.append(layout.group(parity)) }
+  expect members == List.filled_by(members.size, shard => shard) and members.size <= data_count
+}
