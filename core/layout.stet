@@ -11,6 +11,14 @@ pub type Count = Int where 1 <= it < max_shards
 
 pub type Side = first | second
 
+// Where this half starts in its shard.
+pub fn Side.offset(self, half_size: Size) -> Size {
+  match self {
+    :first => 0
+    :second => half_size
+  }
+}
+
 // Names one half of one shard.
 pub data Half { shard: Int, side: Side }
 
