@@ -1,3 +1,122 @@
 // An erasure code that fetches fewer bytes than Reed-Solomon to replace a failed server.
+//
+// A stripe is a row of shards of one size, numbered from 0: the data, and then the parities. The
+// shards' first halves form one Reed-Solomon stripe and their second halves another. Sums of the
+// data's first halves, the piggybacks, are added onto the parities' second halves.
 
 pub module
+
+import ./core/generator
+import ./core/layout { Layout, max_shards }
+import ./core/mixer { Mixer, Recipe }
+
+pub type Side = layout.Side
+pub type Half = layout.Half
+
+pub data Shape { data_count: Int, parity_count: Int }
+pub data Mismatch { expected: Int, actual: Int }
+
+pub type Problem =
+  | bad_shape(Shape)
+  | wrong_count(Mismatch)
+  | wrong_size(Mismatch)
+  | odd_shard_size(Int)
+
+Problem is Shown {
+  fn text(self) -> Text {
+    match self {
+      :bad_shape(shape) => "can't have {shape.data_count} data and {shape.parity_count} parity "
+        + "shards: a code needs one or more of each, and at most {max_shards} in all"
+      :wrong_count(count) => "expected {count.expected} buffers, but got {count.actual}"
+      :wrong_size(size) => "one buffer has {size.expected} bytes, but another has {size.actual}"
+      :odd_shard_size(size) => "a shard of {size} bytes can't be cut into equal halves"
+    }
+  }
+}
+
+// A code holds no data and never changes, so one serves all the stripes of its shape.
+pub type Code { layout: Layout, encoder: Mixer }
+
+pub fn Code.new(data_count: Int, parity_count: Int) -> Code fails Problem {
+  if data_count < 1 or parity_count < 1 or data_count > max_shards - parity_count {
+    fail :bad_shape(Shape { data_count, parity_count })
+  }
+
+  Code.with_layout(Layout.cheapest(data_count, parity_count))
+}
+
+fn Code.with_layout(take layout: Layout) -> Code {
+  recipes = List.filled_by(layout.parity_count(), parity => {
+    shard = layout.data_count + parity
+    Recipe {
+      first: generator.row(layout, Half { shard, side: :first }),
+      second: generator.row(layout, Half { shard, side: :second }),
+    }
+  })
+
+  encoder = Mixer(2 * layout.data_count, recipes)
+  Code { layout, encoder }
+}
+
+pub fn Code.data_count(self) -> Size { @layout.data_count }
+
+pub fn Code.parity_count(self) -> Size { @layout.parity_count() }
+
+pub fn Code.shard_count(self) -> Size { @layout.shard_count() }
+
+// For each parity, the data shards whose first halves it carries.
+pub fn Code.groups(self) -> List<List<Int>> {
+  List.filled_by(@parity_count(), parity => @layout.group(parity))
+}
+
+// The size of each shard that `encode` makes from this many bytes.
+pub fn Code.shard_size(self, data_size: Size) -> Int {
+  2 * data_size.ceil_div(2 * @layout.data_count)
+}
+
+// Cuts the bytes into data shards, with zeros after the end, and returns those and their parities.
+// The shards don't record `bytes.size`, so keep it for `decode`.
+pub fn Code.encode(self, bytes: [u8]) -> List<List<u8>> {
+  shard_size = @shard_size(bytes.size)
+  var shards = List.filled_by(@data_count(), index => {
+    var shard = copy bytes[min(index * shard_size, bytes.size)..].first_items(shard_size)
+    shard.grow_to(shard_size, 0)
+    shard
+  })
+
+  var parities = List<List<u8>>()
+  @write_parities(shards.map(shard => shard[..]), shard_size / 2, edit parities)
+  shards.append(parities)
+  shards
+}
+
+// Replaces `parities` with those of data shards that you already have, which must all be of one
+// even size. It copies no data, and reuses the memory in `parities`.
+pub fn Code.encode_into(self, data_shards: [[u8]], edit parities: List<List<u8>>) fails Problem {
+  expect_count(@data_count(), data_shards.size)
+  @write_parities(data_shards, half_of(common_size(data_shards)), edit parities)
+}
+
+fn Code.write_parities(self, data_shards: [[u8]], half_size: Size, edit parities: List<List<u8>>) {
+  var halves = data_shards.map(shard => shard[..half_size])
+  for shard in data_shards { halves.push(shard[half_size..]) }
+  @encoder.run(halves, half_size, edit parities)
+}
+
+fn expect_count(expected: Int, actual: Int) fails Problem {
+  if actual != expected { fail :wrong_count(Mismatch { expected, actual }) }
+}
+
+fn common_size(buffers: [[u8]]) -> Size fails Problem {
+  expected = (buffers.first() else return 0).size
+  for buffer in buffers {
+    if buffer.size != expected { fail :wrong_size(Mismatch { expected, actual: buffer.size }) }
+  }
+
+  expected
+}
+
+fn half_of(shard_size: Size) -> Size fails Problem {
+  if shard_size % 2 != 0 { fail :odd_shard_size(shard_size) }
+  shard_size / 2
+}

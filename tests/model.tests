@@ -1,0 +1,44 @@
+// The code as README.md defines it, a byte at a time. This calls nothing of the package's.
+
+fn times(a: u8, b: u8) -> u8 {
+  var product = 0
+  for bit in 0..8 {
+    if ((b >> bit) & 1) == 1 { product ^= Int(a) << bit }
+  }
+
+  for bit in reverse 8..15 {
+    if ((product >> bit) & 1) == 1 { product ^= 0x11d << (bit - 8) }
+  }
+
+  u8(product)
+}
+
+fn divided(a: u8, b: u8) -> u8 {
+  for quotient in 0..256 {
+    if times(u8(quotient), b) == a { return u8(quotient) }
+  }
+
+  panic("division by zero")
+}
+
+// A parity of the plain Reed-Solomon code. Parities count from 0.
+pub fn reed_solomon(data_shards: [List<u8>], parity: Int) -> List<u8> {
+  k = data_shards.size
+  var sums = List.filled(data_shards[0].size, u8(0))
+  for i, shard in data_shards {
+    weight = divided(u8(k ^ i), u8((k + parity) ^ i))
+    for at, byte in shard { sums[at] ^= times(weight, byte) }
+  }
+
+  sums
+}
+
+pub fn piggybacked(data_shards: [List<u8>], parity: Int, group: [Int]) -> List<u8> {
+  var sums = reed_solomon(data_shards, parity)
+  half = sums.size / 2
+  for member in group {
+    for at in 0..half { sums[half + at] ^= data_shards[member][at] }
+  }
+
+  sums
+}
