@@ -6,6 +6,8 @@
 
 pub module
 
+part repair
+
 import ./core/generator
 import ./core/layout { Layout, max_shards }
 import ./core/mixer { Mixer, Recipe }
@@ -18,6 +20,8 @@ pub data Mismatch { expected: Int, actual: Int }
 
 pub type Problem =
   | bad_shape(Shape)
+  | no_such_shard(Int)
+  | too_few_shards(Mismatch)
   | wrong_count(Mismatch)
   | wrong_size(Mismatch)
   | odd_shard_size(Int)
@@ -27,6 +31,8 @@ Problem is Shown {
     match self {
       :bad_shape(shape) => "can't have {shape.data_count} data and {shape.parity_count} parity "
         + "shards: a code needs one or more of each, and at most {max_shards} in all"
+      :no_such_shard(shard) => "there's no shard {shard}"
+      :too_few_shards(count) => "needs {count.expected} shards, but has only {count.actual}"
       :wrong_count(count) => "expected {count.expected} buffers, but got {count.actual}"
       :wrong_size(size) => "one buffer has {size.expected} bytes, but another has {size.actual}"
       :odd_shard_size(size) => "a shard of {size} bytes can't be cut into equal halves"

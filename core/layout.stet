@@ -22,6 +22,15 @@ pub fn Side.offset(self, half_size: Size) -> Size {
 // Names one half of one shard.
 pub data Half { shard: Int, side: Side }
 
+// Returns this half of a whole shard's bytes.
+pub fn Half.within(self, shard: [u8]) -> [u8] {
+  from shard
+  require shard.size % 2 == 0
+
+  half_size = shard.size / 2
+  shard[@side.offset(half_size)..][..half_size]
+}
+
 // `group_sizes` has an entry for each parity.
 pub data Layout { data_count: Count, group_sizes: List<Size> }
   where 1 <= group_sizes.size <= max_shards - data_count

@@ -1,0 +1,33 @@
+// Helpers for the other tests.
+
+import piggyback { Code, Half, Plan }
+import random
+
+pub fn random_stripe(code: Code, shard_size: Size, seed: Int = 1) -> List<List<u8>> {
+  var rng = random.new(seed)
+  code.encode(rng.bytes(code.data_count() * shard_size))
+}
+
+pub fn read_half(shards: [List<u8>], half: Half) -> List<u8> {
+  copy half.within(shards[half.shard])
+}
+
+// Every set of at most `limit` of the numbers below `count`.
+pub fn subsets(count: Int, limit: Int) -> List<List<Int>> {
+  var sets: List<List<Int>> = [[]]
+  for number in 0..count {
+    sets.append(sets.filter(set => set.size < limit).map(set => set + [number]))
+  }
+
+  sets
+}
+
+// Plans and runs a repair, and checks the rules that hold for all of them.
+pub fn expect_repair(code: Code, shards: [List<u8>], lost: [Int], unavailable: [Int]) -> Plan {
+  plan = code.plan(lost, unavailable)
+  expect plan.halves.size <= 2 * code.data_count()
+  expect plan.halves.all(half => not lost.has(half.shard) and not unavailable.has(half.shard))
+  expect plan.rebuild(plan.halves.map(half => read_half(shards, half)))
+    == lost.map(shard => shards[shard])
+  plan
+}
