@@ -10,7 +10,24 @@ pub data Solution { halves: List<Half>, recipes: List<Recipe> }
 
 // Returns none if the helpers don't hold enough. They must be in ascending order.
 pub fn cheapest(layout: Layout, lost: [Int], helpers: [Int]) -> Solution? {
-  solve(layout, lost, whole_shards(helpers))
+  ordinary = try solve(layout, lost, whole_shards(helpers))
+  peeled = solve(layout, lost, second_halves_first(helpers))
+    else panic("the same halves hold enough in any order")
+
+  // On a tie, whole shards mean fewer servers to ask.
+  if peeled.halves.size < ordinary.halves.size { peeled } else { ordinary }
+}
+
+// The order that makes use of piggybacks. The data's second halves and the first parity's give the
+// whole second stripe, and taking that out of each other parity's second half leaves its piggyback.
+// A lost first half is then its group's piggyback minus the other members.
+//
+// The same order finds a way around helpers that are down. Without the group's own parity, the lost
+// half comes from the first parity and the other piggybacks. If a second half is missing too, the
+// smallest group that's whole is read, to strip the piggyback from a parity that can stand in.
+fn second_halves_first(helpers: [Int]) -> List<Half> {
+  seconds = helpers.map(shard => Half { shard, side: :second })
+  seconds + helpers.map(shard => Half { shard, side: :first })
 }
 
 // The order of ordinary decoding, which reads the first `data_count` helpers in full.
