@@ -25,6 +25,7 @@ pub type Problem =
   | wrong_count(Mismatch)
   | wrong_size(Mismatch)
   | odd_shard_size(Int)
+  | bad_data_size(Int)
 
 Problem is Shown {
   fn text(self) -> Text {
@@ -36,6 +37,7 @@ Problem is Shown {
       :wrong_count(count) => "expected {count.expected} buffers, but got {count.actual}"
       :wrong_size(size) => "one buffer has {size.expected} bytes, but another has {size.actual}"
       :odd_shard_size(size) => "a shard of {size} bytes can't be cut into equal halves"
+      :bad_data_size(size) => "these shards can't hold {size} bytes"
     }
   }
 }
@@ -107,6 +109,36 @@ fn Code.write_parities(self, data_shards: [[u8]], half_size: Size, edit parities
   var halves = data_shards.map(shard => shard[..half_size])
   for shard in data_shards { halves.push(shard[half_size..]) }
   @encoder.run(halves, half_size, edit parities)
+}
+
+// Returns the `data_size` bytes that were encoded. It takes an entry for every shard, with none for
+// those that are missing, and any `data_count` of them are enough.
+pub fn Code.decode(self, shards: [List<u8>?], data_size: Int) -> List<u8> fails Problem {
+  expect_count(@shard_count(), shards.size)
+  var views = List<[u8]>(), present = List<[u8]>(), missing = List<Int>()
+  for index, shard in shards {
+    if shard is some(bytes) {
+      views.push(bytes)
+      present.push(bytes)
+    } else {
+      views.push([])
+      missing.push(index)
+    }
+  }
+
+  lost = missing.filter(shard => shard < @data_count())
+  plan = @plan(lost, missing)
+  capacity = 2 * half_of(common_size(present)) * @data_count()
+  if data_size < 0 or data_size > capacity { fail :bad_data_size(data_size) }
+
+  var rebuilt = List<List<u8>>()
+  plan.rebuild_into(plan.halves.map(half => half.within(views[half.shard])), edit rebuilt)
+  for index, shard in lost { views[shard] = rebuilt[index] }
+
+  var bytes = List<u8>()
+  bytes.reserve(data_size)
+  for shard in views[..@data_count()] { bytes.extend(shard.first_items(data_size - bytes.size)) }
+  bytes
 }
 
 fn expect_count(expected: Int, actual: Int) fails Problem {
