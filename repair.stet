@@ -6,7 +6,7 @@ import ./core/planner
 
 // Says what to fetch for one repair, and turns that into the lost shards. A plan holds no data, so
 // it serves every stripe that has the same shards down, whatever their size.
-pub type Plan { pub readonly halves: List<Half>, mixer: Mixer }
+pub type Plan { pub readonly halves: List<Half>, ordinary_halves: Size, mixer: Mixer }
 
 // Plans to rebuild the shards in `lost`, without reading those or any in `unavailable`.
 pub fn Code.plan(self, lost: [Int], unavailable: [Int] = []) -> Plan fails Problem {
@@ -23,7 +23,12 @@ pub fn Code.plan(self, lost: [Int], unavailable: [Int] = []) -> Plan fails Probl
     fail :too_few_shards(Mismatch { expected: @data_count(), actual: helpers.size })
   }
 
-  Plan { halves: solution.halves, mixer: Mixer(solution.halves.size, solution.recipes) }
+  Plan {
+    halves: solution.halves,
+    // Ordinary decoding reads `data_count` whole shards, however many it has to rebuild.
+    ordinary_halves: if lost.is_empty() { 0 } else { 2 * @data_count() },
+    mixer: Mixer(solution.halves.size, solution.recipes),
+  }
 }
 
 fn Code.expect_shard(self, shard: Int) fails Problem {

@@ -1,0 +1,43 @@
+// Reports of what repairs fetch, beside what ordinary decoding would.
+
+part of piggyback
+
+// Up to 128 TiB, so that the total for repairing every shard of the widest code fits in an Int.
+pub type ShardSize = Int where 0 <= it <= 1 << 47
+
+pub data Savings { fetched_bytes: Int, ordinary_bytes: Int }
+  where 0 <= fetched_bytes <= ordinary_bytes
+
+pub fn Savings.saved_bytes(self) -> Int { @ordinary_bytes - @fetched_bytes }
+
+// From 0 to 100.
+pub fn Savings.percent(self) -> F64 {
+  if @ordinary_bytes == 0 { return 0.0 }
+  100.0 * F64(@saved_bytes()) / F64(@ordinary_bytes)
+}
+
+Savings is Shown {
+  fn text(self) -> Text {
+    "{@fetched_bytes.with_commas()} of {@ordinary_bytes.with_commas()} bytes fetched, "
+      + "{@percent().to_fixed(1)}% saved"
+  }
+}
+
+// What this plan fetches for one stripe.
+pub fn Plan.savings(self, shard_size: ShardSize) -> Savings fails Problem {
+  half_size = half_of(shard_size)
+  Savings { fetched_bytes: @halves.size * half_size, ordinary_bytes: @ordinary_halves * half_size }
+}
+
+// The total for one stripe if each of its shards, parities included, is lost once and by itself.
+// That's the saving to expect when any server is as likely to fail as another.
+pub fn Code.savings(self, shard_size: ShardSize) -> Savings fails Problem {
+  var fetched_bytes = 0, ordinary_bytes = 0
+  for shard in 0..@shard_count() {
+    savings = @plan([shard]).savings(shard_size)
+    fetched_bytes += savings.fetched_bytes
+    ordinary_bytes += savings.ordinary_bytes
+  }
+
+  Savings { fetched_bytes, ordinary_bytes }
+}

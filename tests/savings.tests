@@ -1,0 +1,43 @@
+import piggyback { Code, Savings }
+import ./stripes { random_stripe, read_half }
+
+type Few = Int where 1 <= it <= 12
+
+test "the reports count the bytes that repairs really read" (k: Few, r: Few, half_size: u8) {
+  code = Code(k, r)
+  shard_size = 2 * Int(half_size)
+  shards = random_stripe(code, shard_size)
+  ordinary_bytes = shards[..k].sum(shard => shard.size)
+
+  var total = 0
+  for shard in 0..k + r {
+    plan = code.plan([shard])
+    fetched_bytes = plan.halves.map(half => read_half(shards, half)).sum(bytes => bytes.size)
+    expect plan.savings(shard_size) == Savings { fetched_bytes, ordinary_bytes }
+    total += fetched_bytes
+  }
+
+  expect code.savings(shard_size)
+    == Savings { fetched_bytes: total, ordinary_bytes: (k + r) * ordinary_bytes }
+}
+
+test "a report reads as a sentence" {
+  savings = Code(10, 4).plan([0]).savings(1000)
+  expect savings.saved_bytes() == 3500
+  expect "{savings}" == "6,500 of 10,000 bytes fetched, 35.0% saved"
+}
+
+test "losing nothing saves nothing" {
+  savings = Code(10, 4).plan([]).savings(1000)
+  expect savings == Savings { fetched_bytes: 0, ordinary_bytes: 0 } and savings.percent() == 0.0
+}
+
+test "an odd size is refused" {
+  expect Code(10, 4).plan([0]).savings(7) fails :odd_shard_size(7)
+  expect Code(10, 4).savings(7) fails :odd_shard_size(7)
+}
+
+test "the largest total fits" {
+  set_time_limit(120s)
+  expect Code(255, 1).savings(1 << 47).ordinary_bytes == (255 * 256) << 47
+}
