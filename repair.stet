@@ -2,7 +2,7 @@
 
 part of piggyback
 
-import ./core/planner
+import ./core/planner { Solution }
 
 // Says what to fetch for one repair, and turns that into the lost shards. A plan holds no data, so
 // it serves every stripe that has the same shards down, whatever their size.
@@ -10,6 +10,55 @@ pub type Plan { pub readonly halves: List<Half>, ordinary_halves: Size, mixer: M
 
 // Plans to rebuild the shards in `lost`, without reading those or any in `unavailable`.
 pub fn Code.plan(self, lost: [Int], unavailable: [Int] = []) -> Plan fails Problem {
+  solution = @solve(lost, unavailable, [])
+  Plan {
+    halves: solution.halves,
+    ordinary_halves: @ordinary_halves(lost),
+    mixer: Mixer(solution.halves.size, solution.recipes),
+  }
+}
+
+pub data Repair { shards: List<List<u8>>, savings: Savings }
+
+// Rebuilds the shards in `lost`, and gets around helpers that turn out to be down.
+//
+// `fetch` is given a list of halves, which it may read in parallel. It returns the bytes of each,
+// in that order, or none for one that it couldn't get. That shard isn't asked again, and `fetch` is
+// called with what a new plan needs beyond the halves that did arrive.
+pub fn Code.repair<E>(
+  self,
+  lost: [Int],
+  unavailable: [Int],
+  fetch: fn([Half]) -> List<List<u8>?> fails E,
+) -> Repair fails Problem | E {
+  var down = copy unavailable, in_hand = List<Half>(), buffers = List<List<u8>>()
+  loop {
+    solution = @solve(lost, down, in_hand)
+    needed = in_hand.size + solution.halves.size
+    answers = fetch(solution.halves)
+    expect_count(solution.halves.size, answers.size)
+    for index, answer in take answers {
+      half = solution.halves[index]
+      match take answer {
+        some(bytes) => {
+          in_hand.push(half)
+          buffers.push(bytes)
+        }
+        none => down.push(half.shard)
+      }
+    }
+
+    if in_hand.size < needed { continue }
+
+    halves = buffers.map(bytes => bytes[..])
+    half_size = common_size(halves)
+    var shards = List<List<u8>>()
+    Mixer(needed, solution.recipes).run(halves, half_size, edit shards)
+    return Repair { shards, savings: Savings.of(needed, @ordinary_halves(lost), half_size) }
+  }
+}
+
+fn Code.solve(self, lost: [Int], unavailable: [Int], in_hand: [Half]) -> Solution fails Problem {
   for shard in lost { @expect_shard(shard) }
   for shard in unavailable { @expect_shard(shard) }
 
@@ -18,17 +67,15 @@ pub fn Code.plan(self, lost: [Int], unavailable: [Int] = []) -> Plan fails Probl
     if not lost.has(shard) and not unavailable.has(shard) { helpers.push(shard) }
   }
 
-  solution = planner.cheapest(@layout, lost, helpers) else {
+  planner.cheapest(@layout, lost, helpers, in_hand) else {
     if helpers.size >= @data_count() { panic("any data_count shards determine the whole stripe") }
     fail :too_few_shards(Mismatch { expected: @data_count(), actual: helpers.size })
   }
+}
 
-  Plan {
-    halves: solution.halves,
-    // Ordinary decoding reads `data_count` whole shards, however many it has to rebuild.
-    ordinary_halves: if lost.is_empty() { 0 } else { 2 * @data_count() },
-    mixer: Mixer(solution.halves.size, solution.recipes),
-  }
+// Ordinary decoding reads `data_count` whole shards, however many it has to rebuild.
+fn Code.ordinary_halves(self, lost: [Int]) -> Size {
+  if lost.is_empty() { 0 } else { 2 * @data_count() }
 }
 
 fn Code.expect_shard(self, shard: Int) fails Problem {

@@ -8,6 +8,10 @@ pub type ShardSize = Int where 0 <= it <= 1 << 47
 pub data Savings { fetched_bytes: Int, ordinary_bytes: Int }
   where 0 <= fetched_bytes <= ordinary_bytes
 
+fn Savings.of(fetched_halves: Size, ordinary_halves: Size, half_size: Size) -> Savings {
+  Savings { fetched_bytes: fetched_halves * half_size, ordinary_bytes: ordinary_halves * half_size }
+}
+
 pub fn Savings.saved_bytes(self) -> Int { @ordinary_bytes - @fetched_bytes }
 
 // From 0 to 100.
@@ -25,8 +29,7 @@ Savings is Shown {
 
 // What this plan fetches for one stripe.
 pub fn Plan.savings(self, shard_size: ShardSize) -> Savings fails Problem {
-  half_size = half_of(shard_size)
-  Savings { fetched_bytes: @halves.size * half_size, ordinary_bytes: @ordinary_halves * half_size }
+  Savings.of(@halves.size, @ordinary_halves, half_of(shard_size))
 }
 
 // The total for one stripe if each of its shards, parities included, is lost once and by itself.

@@ -5,13 +5,15 @@ import ./layout { Half, Layout }
 import ./mixer { Recipe }
 import ./span { Span }
 
-// Each lost shard has a recipe, with a weight for each of the halves.
+// `halves` are the ones to fetch. Each lost shard has a recipe, with a weight for each half that
+// was in hand and then for each of these.
 pub data Solution { halves: List<Half>, recipes: List<Recipe> }
 
-// Returns none if the helpers don't hold enough. They must be in ascending order.
-pub fn cheapest(layout: Layout, lost: [Int], helpers: [Int]) -> Solution? {
-  ordinary = try solve(layout, lost, whole_shards(helpers))
-  peeled = solve(layout, lost, second_halves_first(helpers))
+// Returns none if the helpers don't hold enough. They must be in ascending order. `in_hand` has the
+// halves that earlier solutions for this repair asked for and got.
+pub fn cheapest(layout: Layout, lost: [Int], helpers: [Int], in_hand: [Half]) -> Solution? {
+  ordinary = try solve(layout, lost, in_hand, whole_shards(helpers))
+  peeled = solve(layout, lost, in_hand, second_halves_first(helpers))
     else panic("the same halves hold enough in any order")
 
   // On a tie, whole shards mean fewer servers to ask.
@@ -37,11 +39,19 @@ fn whole_shards(helpers: [Int]) -> List<Half> {
 
 // Goes through the candidates in order, and takes each one that says something new about the data.
 // There's then just one way to make the lost shards from those, and the solution has what it uses.
-fn solve(layout: Layout, lost: [Int], candidates: [Half]) -> Solution? {
+//
+// The data has only so many halves, and the ones in hand count toward them. That's why a change of
+// plan never takes a repair past what ordinary decoding fetches.
+fn solve(layout: Layout, lost: [Int], in_hand: [Half], candidates: [Half]) -> Solution? {
   data_halves = 2 * layout.data_count
-  var span = Span(data_halves), taken = List<Half>()
+  var span = Span(data_halves)
+  for half in in_hand {
+    if not span.add(generator.row(layout, half)) { panic("each half that was fetched was new") }
+  }
+
+  var taken = List<Half>()
   for half in candidates {
-    if taken.size == data_halves { break }
+    if in_hand.size + taken.size == data_halves { break }
     if span.add(generator.row(layout, half)) { taken.push(half) }
   }
 
@@ -52,22 +62,24 @@ fn solve(layout: Layout, lost: [Int], candidates: [Half]) -> Solution? {
     recipes.push(Recipe { first, second })
   }
 
-  without_unused(taken, recipes)
+  without_unused(in_hand.size, taken, recipes)
 }
 
-fn without_unused(halves: [Half], recipes: [Recipe]) -> Solution {
-  var used = List<Size>()
-  for index in 0..halves.size {
-    if recipes.any(recipe => recipe.first[index] != 0 or recipe.second[index] != 0) {
-      used.push(index)
+fn without_unused(in_hand_count: Size, taken: [Half], recipes: [Recipe]) -> Solution {
+  var halves = List<Half>(), inputs = List.filled_by(in_hand_count, input => input)
+  for index, half in taken {
+    input = in_hand_count + index
+    if recipes.any(recipe => recipe.first[input] != 0 or recipe.second[input] != 0) {
+      halves.push(half)
+      inputs.push(input)
     }
   }
 
   Solution {
-    halves: used.map(index => halves[index]),
+    halves,
     recipes: recipes.map(recipe => Recipe {
-      first: used.map(index => recipe.first[index]),
-      second: used.map(index => recipe.second[index]),
+      first: inputs.map(input => recipe.first[input]),
+      second: inputs.map(input => recipe.second[input]),
     }),
   }
 }

@@ -1,0 +1,119 @@
+import piggyback { Code, Half, Mismatch, Savings }
+import random
+import ./stripes { random_stripe, read_half, subsets }
+
+// Servers that each answer a number of requests and then go down.
+type Cluster {
+  shards: List<List<u8>>,
+  answers_left: List<Int>,
+  rounds: Int = 0,
+  delivered: List<Half> = [],
+  refused: List<Int> = [],
+}
+
+fn Cluster.new(code: Code) -> Cluster {
+  Cluster { shards: random_stripe(code, 6), answers_left: List.filled(code.shard_count(), 2) }
+}
+
+fn Cluster.fetch(edit self, halves: [Half]) -> List<List<u8>?> {
+  expect halves.all(half => not @refused.has(half.shard) and not @delivered.has(half))
+  @rounds += 1
+
+  var answers = List<List<u8>?>()
+  for half in halves {
+    if @answers_left[half.shard] == 0 {
+      @refused.push(half.shard)
+      answers.push(none)
+    } else {
+      @answers_left[half.shard] -= 1
+      @delivered.push(half)
+      answers.push(read_half(@shards, half))
+    }
+  }
+
+  answers
+}
+
+fn expect_repair(code: Code, edit cluster: Cluster, lost: [Int], unavailable: [Int]) {
+  repair = code.repair(lost, unavailable, halves => cluster.fetch(halves))
+  expect repair.shards == lost.map(shard => cluster.shards[shard])
+  expect cluster.delivered.size <= 2 * code.data_count()
+  expect cluster.delivered.all(half => not lost.has(half.shard) and not unavailable.has(half.shard))
+  expect repair.savings
+    == Savings { fetched_bytes: 3 * cluster.delivered.size, ordinary_bytes: 6 * code.data_count() }
+}
+
+test "with every helper up, a repair fetches its plan in one round" {
+  code = Code(10, 4)
+  var cluster = Cluster(code)
+  expect_repair(code, edit cluster, [4], [])
+  expect cluster.rounds == 1 and cluster.delivered == code.plan([4]).halves
+}
+
+test "when the piggyback's server is down, what did arrive is put to use" {
+  code = Code(10, 4)
+  var cluster = Cluster(code)
+  cluster.answers_left[11] = 0
+  expect_repair(code, edit cluster, [0], [])
+  expect cluster.rounds == 2 and cluster.delivered.size == 16
+}
+
+test "helpers that die before or between their halves never push the total past ordinary" {
+  set_time_limit(120s)
+  (k, r) = each((2, 3), (4, 2), (6, 3), (10, 4))
+  code = Code(k, r)
+  lost = each(0..k + r)
+  for dying in subsets(k + r, r - 1).filter(set => not set.has(lost)) {
+    for pattern in 0..(1 << dying.size) {
+      var cluster = Cluster(code)
+      for index, shard in dying { cluster.answers_left[shard] = (pattern >> index) & 1 }
+      expect_repair(code, edit cluster, [lost], [])
+    }
+  }
+}
+
+type DataCount = Int where 1 <= it <= 30
+type ParityCount = Int where 1 <= it <= 9
+
+test "lost, unavailable and dying shards can be mixed" (k: DataCount, r: ParityCount, seed: Int) {
+  var rng = random.new(seed)
+  code = Code(k, r)
+  var cluster = Cluster(code)
+  missing = rng.sample(List.filled_by(k + r, shard => shard), r)
+  lost_end = 1 + rng.below(r)
+  known_end = lost_end + rng.below(r - lost_end + 1)
+  for shard in missing[known_end..] { cluster.answers_left[shard] = rng.below(2) }
+  expect_repair(code, edit cluster, missing[..lost_end], missing[lost_end..known_end])
+}
+
+test "a repair gives up once too many helpers are down" {
+  code = Code(4, 2)
+  var cluster = Cluster(code)
+  cluster.answers_left[1] = 0
+  cluster.answers_left[2] = 0
+  expect code.repair([0], [], halves => cluster.fetch(halves)) fails :too_few_shards(Mismatch {
+    expected: 4,
+    actual: 3,
+  })
+}
+
+test "answers of the wrong number or size are refused" {
+  code = Code(1, 1)
+  expect code.repair([0], [], _ => [some([1])]) fails :wrong_count(Mismatch {
+    expected: 2,
+    actual: 1,
+  })
+
+  expect code.repair([0], [], _ => [some([1]), some([1, 2])]) fails :wrong_size(Mismatch {
+    expected: 1,
+    actual: 2,
+  })
+}
+
+data Canceled {}
+
+fn cancel(_halves: [Half]) -> List<List<u8>?> { fail Canceled {} }
+
+test "a failure of the caller's own passes through" {
+  expect Code(4, 2).repair([0], [], cancel) fails Canceled {}
+}
