@@ -44,8 +44,14 @@ Problem is Shown {
 
 // A code holds no data and never changes, so one serves all the stripes of its shape.
 pub type Code { layout: Layout, encoder: Mixer }
+  claim @encoder.output_count == @layout.parity_count()
 
 pub fn Code.new(data_count: Int, parity_count: Int) -> Code fails Problem {
+  claim succeeds == (data_count >= 1 and parity_count >= 1 and data_count + parity_count <= 256)
+  claim if succeeds {
+    result.data_count() == data_count and result.parity_count() == parity_count
+  }
+
   if data_count < 1 or parity_count < 1 or data_count > max_shards - parity_count {
     fail :bad_shape(Shape { data_count, parity_count })
   }
@@ -79,12 +85,18 @@ pub fn Code.groups(self) -> List<List<Int>> {
 
 // The size of each shard that `encode` makes from this many bytes.
 pub fn Code.shard_size(self, data_size: Size) -> Int {
+  // That's the least that holds the data, rounded up to an even number.
+  claim result % 2 == 0 and 0 <= result - data_size.ceil_div(@data_count()) <= 1
+
   2 * data_size.ceil_div(2 * @layout.data_count)
 }
 
 // Cuts the bytes into data shards, with zeros after the end, and returns those and their parities.
 // The shards don't record `bytes.size`, so keep it for `decode`.
 pub fn Code.encode(self, bytes: [u8]) -> List<List<u8>> {
+  claim result.size == @data_count() + @parity_count()
+  claim every shard in result { shard.size == @shard_size(bytes.size) }
+
   shard_size = @shard_size(bytes.size)
   var shards = List.filled_by(@data_count(), index => {
     var shard = copy bytes[min(index * shard_size, bytes.size)..].first_items(shard_size)
@@ -101,6 +113,11 @@ pub fn Code.encode(self, bytes: [u8]) -> List<List<u8>> {
 // Replaces `parities` with those of data shards that you already have, which must all be of one
 // even size. It copies no data, and reuses the memory in `parities`.
 pub fn Code.encode_into(self, data_shards: [[u8]], edit parities: List<List<u8>>) fails Problem {
+  claim if succeeds { parities.size == @parity_count() } else { parities == old parities }
+  claim if succeeds {
+    every parity in parities { parity.size == data_shards[0].size }
+  }
+
   expect_count(@data_count(), data_shards.size)
   @write_parities(data_shards, half_of(common_size(data_shards)), edit parities)
 }

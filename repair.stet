@@ -10,6 +10,18 @@ pub type Plan { pub readonly halves: List<Half>, ordinary_halves: Size, mixer: M
 
 // Plans to rebuild the shards in `lost`, without reading those or any in `unavailable`.
 pub fn Code.plan(self, lost: [Int], unavailable: [Int] = []) -> Plan fails Problem {
+  claim if succeeds { result.halves.size <= 2 * @data_count() }
+  claim if succeeds {
+    every half in result.halves { @is_helper(half.shard, lost, unavailable) }
+  }
+
+  // A plan is only refused for a shard that doesn't exist, or for want of helpers.
+  claim if fails {
+    (lost + unavailable).any(shard => not (0 <= shard < @shard_count()))
+      or range_list(0, @shard_count()).count(shard => @is_helper(shard, lost, unavailable))
+        < @data_count()
+  }
+
   solution = @solve(lost, unavailable, [])
   Plan {
     halves: solution.halves,
@@ -59,6 +71,18 @@ pub fn Code.repair<E>(
 }
 
 fn Code.solve(self, lost: [Int], unavailable: [Int], in_hand: [Half]) -> Solution fails Problem {
+  require in_hand.size <= 2 * @data_count()
+  claim if succeeds { in_hand.size + result.halves.size <= 2 * @data_count() }
+  claim if succeeds {
+    every half in result.halves { @is_helper(half.shard, lost, unavailable) }
+  }
+
+  claim if fails {
+    (lost + unavailable).any(shard => not (0 <= shard < @shard_count()))
+      or range_list(0, @shard_count()).count(shard => @is_helper(shard, lost, unavailable))
+        < @data_count()
+  }
+
   for shard in lost { @expect_shard(shard) }
   for shard in unavailable { @expect_shard(shard) }
 
@@ -71,6 +95,10 @@ fn Code.solve(self, lost: [Int], unavailable: [Int], in_hand: [Half]) -> Solutio
     if helpers.size >= @data_count() { panic("any data_count shards determine the whole stripe") }
     fail :too_few_shards(Mismatch { expected: @data_count(), actual: helpers.size })
   }
+}
+
+pub spec fn Code.is_helper(self, shard: Int, lost: [Int], unavailable: [Int]) -> Bool {
+  0 <= shard < @shard_count() and not lost.has(shard) and not unavailable.has(shard)
 }
 
 // Ordinary decoding reads `data_count` whole shards, however many it has to rebuild.

@@ -27,7 +27,7 @@ pub fn Recipe.weights(self, side: Side) -> [u8] {
   }
 }
 
-pub type Mixer { input_count: Size, output_count: Size, passes: List<Pass> }
+pub type Mixer { input_count: Size, pub readonly output_count: Size, passes: List<Pass> }
 
 // Writes the same half of a few consecutive output shards.
 type Pass {
@@ -42,6 +42,8 @@ type Pass {
 }
 
 pub fn Mixer.new(input_count: Size, recipes: [Recipe]) -> Mixer {
+  claim result.output_count == recipes.size
+
   var passes = List<Pass>()
   for side in Side.all {
     for start in 0..recipes.size by max_pass_width {
@@ -74,6 +76,7 @@ fn Pass.new(side: Side, first_output: Size, input_count: Size, rows: [[u8]]) -> 
 // `half_size` bytes.
 pub fn Mixer.run(self, inputs: [[u8]], half_size: Size, edit shards: List<List<u8>>) {
   require inputs.size == @input_count
+  claim shards.size == @output_count and every shard in shards { shard.size == 2 * half_size }
 
   shards.truncate(@output_count)
   shards.grow_to(@output_count, [])
@@ -107,6 +110,7 @@ data Block { start: Size, end: Size, half_size: Size }
 simd fn run_vectors<width>(pass: Pass, inputs: [[u8]], block: Block, edit shards: [List<u8>]) {
   require pass.added.size == width, pass.multipliers.size == pass.multiplied.size * width
   require block.half_size >= lanes
+  claim every index, shard in shards { shard.size == (old shards)[index].size }
 
   offset = pass.side.offset(block.half_size)
   for position in block.start..block.end by lanes {
@@ -148,6 +152,8 @@ simd fn run_vectors<width>(pass: Pass, inputs: [[u8]], block: Block, edit shards
 
 // For halves that are shorter than one vector.
 fn Pass.run_bytes(self, inputs: [[u8]], half_size: Size, edit shards: [List<u8>]) {
+  claim every index, shard in shards { shard.size == (old shards)[index].size }
+
   offset = @side.offset(half_size)
   for output, added in @added {
     for at in 0..half_size {

@@ -12,6 +12,12 @@ pub data Solution { halves: List<Half>, recipes: List<Recipe> }
 // Returns none if the helpers don't hold enough. They must be in ascending order. `in_hand` has the
 // halves that earlier solutions for this repair asked for and got.
 pub fn cheapest(layout: Layout, lost: [Int], helpers: [Int], in_hand: [Half]) -> Solution? {
+  require in_hand.size <= 2 * layout.data_count
+  claim if result is some(solution) {
+    in_hand.size + solution.halves.size <= 2 * layout.data_count
+      and every half in solution.halves { helpers.has(half.shard) }
+  }
+
   ordinary = try solve(layout, lost, in_hand, whole_shards(helpers))
   peeled = solve(layout, lost, in_hand, second_halves_first(helpers))
     else panic("the same halves hold enough in any order")
@@ -28,12 +34,16 @@ pub fn cheapest(layout: Layout, lost: [Int], helpers: [Int], in_hand: [Half]) ->
 // half comes from the first parity and the other piggybacks. If a second half is missing too, the
 // smallest group that's whole is read, to strip the piggyback from a parity that can stand in.
 fn second_halves_first(helpers: [Int]) -> List<Half> {
+  claim every half in result { helpers.has(half.shard) }
+
   seconds = helpers.map(shard => Half { shard, side: :second })
   seconds + helpers.map(shard => Half { shard, side: :first })
 }
 
 // The order of ordinary decoding, which reads the first `data_count` helpers in full.
 fn whole_shards(helpers: [Int]) -> List<Half> {
+  claim every half in result { helpers.has(half.shard) }
+
   helpers.flat_map(shard => [Half { shard, side: :first }, Half { shard, side: :second }])
 }
 
@@ -43,6 +53,12 @@ fn whole_shards(helpers: [Int]) -> List<Half> {
 // The data has only so many halves, and the ones in hand count toward them. That's why a change of
 // plan never takes a repair past what ordinary decoding fetches.
 fn solve(layout: Layout, lost: [Int], in_hand: [Half], candidates: [Half]) -> Solution? {
+  require in_hand.size <= 2 * layout.data_count
+  claim if result is some(solution) {
+    in_hand.size + solution.halves.size <= 2 * layout.data_count
+      and every half in solution.halves { candidates.has(half) }
+  }
+
   data_halves = 2 * layout.data_count
   var span = Span(data_halves)
   for half in in_hand {
@@ -66,6 +82,8 @@ fn solve(layout: Layout, lost: [Int], in_hand: [Half], candidates: [Half]) -> So
 }
 
 fn without_unused(in_hand_count: Size, taken: [Half], recipes: [Recipe]) -> Solution {
+  claim result.halves.size <= taken.size and every half in result.halves { taken.has(half) }
+
   var halves = List<Half>(), inputs = List.filled_by(in_hand_count, input => input)
   for index, half in taken {
     input = in_hand_count + index
