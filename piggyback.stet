@@ -113,6 +113,9 @@ pub fn Code.encode(self, bytes: [u8]) -> List<List<u8>> {
 // Replaces `parities` with those of data shards that you already have, which must all be of one
 // even size. It copies no data, and reuses the memory in `parities`.
 pub fn Code.encode_into(self, data_shards: [[u8]], edit parities: List<List<u8>>) fails Problem {
+  claim succeeds
+    == (data_shards.size == @data_count()
+      and every shard in data_shards { shard.size == data_shards[0].size and shard.size % 2 == 0 })
   claim if succeeds { parities.size == @parity_count() } else { parities == old parities }
   claim if succeeds {
     every parity in parities { parity.size == data_shards[0].size }

@@ -43,30 +43,58 @@ pub fn Code.repair<E>(
   unavailable: [Int],
   fetch: fn([Half]) -> List<List<u8>?> fails E,
 ) -> Repair fails Problem | E {
-  var down = copy unavailable, in_hand = List<Half>(), buffers = List<List<u8>>()
-  loop {
-    solution = @solve(lost, down, in_hand)
-    needed = in_hand.size + solution.halves.size
-    answers = fetch(solution.halves)
-    expect_count(solution.halves.size, answers.size)
-    for index, answer in take answers {
-      half = solution.halves[index]
-      match take answer {
-        some(bytes) => {
-          in_hand.push(half)
-          buffers.push(bytes)
-        }
-        none => down.push(half.shard)
-      }
+  // Even if all of a request arrives, the total is no more than ordinary decoding's.
+  claim before Progress.request(progress, halves, _) {
+    progress.buffers.size + halves.size <= 2 * @data_count()
+  }
+
+  claim before Progress.request(progress, halves, _) {
+    every half in halves {
+      @is_helper(half.shard, lost, unavailable) and not progress.down.has(half.shard)
     }
+  }
 
-    if in_hand.size < needed { continue }
+  var progress = Progress { down: copy unavailable }
+  loop {
+    invariant progress.buffers.size == progress.in_hand.size <= 2 * @data_count()
+    invariant every shard in unavailable { progress.down.has(shard) }
 
-    halves = buffers.map(bytes => bytes[..])
+    solution = @solve(lost, progress.down, progress.in_hand)
+    needed = progress.in_hand.size + solution.halves.size
+    progress.request(solution.halves, fetch)
+    if progress.in_hand.size < needed { continue }
+
+    halves = progress.buffers.map(bytes => bytes[..])
     half_size = common_size(halves)
     var shards = List<List<u8>>()
     Mixer(needed, solution.recipes).run(halves, half_size, edit shards)
     return Repair { shards, savings: Savings.of(needed, @ordinary_halves(lost), half_size) }
+  }
+}
+
+// What a repair has learned so far. `buffers` has the bytes of each half that's in hand.
+type Progress { down: List<Int>, in_hand: List<Half> = [], buffers: List<List<u8>> = [] }
+
+fn Progress.request<E>(edit self, halves: [Half], fetch: fn([Half]) -> List<List<u8>?> fails E)
+    fails Problem | E {
+  claim @buffers.size - old @buffers.size == @in_hand.size - old @in_hand.size <= halves.size
+  claim every shard in old @down { @down.has(shard) }
+
+  // Each half either arrives or is blamed on its shard, so none goes uncounted.
+  claim if succeeds {
+    @buffers.size + @down.size == old @buffers.size + old @down.size + halves.size
+  }
+
+  answers = fetch(halves)
+  expect_count(halves.size, answers.size)
+  for index, answer in take answers {
+    match take answer {
+      some(bytes) => {
+        @in_hand.push(halves[index])
+        @buffers.push(bytes)
+      }
+      none => @down.push(halves[index].shard)
+    }
   }
 }
 

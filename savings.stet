@@ -29,6 +29,9 @@ Savings is Shown {
 
 // What this plan fetches for one stripe.
 pub fn Plan.savings(self, shard_size: ShardSize) -> Savings fails Problem {
+  claim succeeds == (shard_size % 2 == 0)
+  claim if succeeds { 2 * result.fetched_bytes == @halves.size * shard_size }
+
   Savings.of(@halves.size, @ordinary_halves, half_of(shard_size))
 }
 
