@@ -29,3 +29,17 @@ test "groups grow, share no shard and spare the first parity" (data_count: Count
   for parity in 0..parity_count { members.append(layout.group(parity)) }
   expect members == List.filled_by(members.size, shard => shard) and members.size <= data_count
 }
+
+// The fingerprint was worked out by a separate program.
+test "the choice of groups hasn't changed for any shape up to 64 + 16" {
+  var fingerprint = 0
+  for data_count in 1..=64 {
+    for parity_count in 1..=16 {
+      for size in sizes(data_count, parity_count) {
+        fingerprint = (fingerprint * 257 + size) % 1_000_000_007
+      }
+    }
+  }
+
+  expect fingerprint == 289_304_320
+}

@@ -1,0 +1,25 @@
+// Runs large stripes through a built program. The shard size is no multiple of a vector or a block.
+
+import piggyback { Code }
+import random
+
+const shard_size = 16_000_006
+
+data WrongBytes { step: Text }
+
+fn main() {
+  code = Code(10, 4)
+  var rng = random.new(1)
+  bytes = rng.bytes(10 * shard_size - 7)
+  shards = code.encode(bytes)
+
+  for lost in 0..code.shard_count() {
+    plan = code.plan([lost])
+    var rebuilt = List<List<u8>>()
+    plan.rebuild_into(plan.halves.map(half => half.within(shards[half.shard])), edit rebuilt)
+    if rebuilt != [shards[lost]] { fail WrongBytes { step: "rebuilding shard {lost}" } }
+  }
+
+  survivors = List.filled_by(14, shard => if shard < 4 { none } else { some(shards[shard]) })
+  if code.decode(survivors, bytes.size) != bytes { fail WrongBytes { step: "decoding" } }
+}
