@@ -4,7 +4,7 @@
 import ./field { Multiplier }
 
 // The rows that were accepted are its members, numbered in the order that they came.
-pub type Span { width: Size, pivots: List<Pivot> }
+pub type Span { pub readonly width: Size, pivots: List<Pivot> }
 
 // The first `width` cells are a row that has 1 in `column`, and 0 in each earlier pivot's column.
 // The other `width` are the weights that make that row from the members.
@@ -14,6 +14,8 @@ pub fn Span.new(width: Size) -> Span { Span { width, pivots: [] } }
 
 // Makes the row a member and returns true, unless it can already be made from the members.
 pub fn Span.add(edit self, row: [u8]) -> Bool {
+  require row.size == @width
+
   var cells = @reduce(row)
 
   // Pivoting on the last column keeps a code's rows sparse: a parity's second half then leaves
@@ -29,6 +31,8 @@ pub fn Span.add(edit self, row: [u8]) -> Bool {
 
 // Returns the weight of each member in the one sum that makes this row, if there is such a sum.
 pub fn Span.solve(self, row: [u8]) -> List<u8>? {
+  require row.size == @width
+
   cells = @reduce(row)
   if cells[..@width].any(cell => cell != 0) { return none }
   copy cells[@width..@width + @pivots.size]
