@@ -27,3 +27,19 @@ test "no other grouping fetches less" {
     expect chosen <= total_halves(other)
   }
 }
+
+fn message(problem: Problem) -> Text { "{problem}" }
+
+test message {
+  :no_such_shard(14)                                    => "there's no shard 14"
+  :too_few_shards(Mismatch { expected: 10, actual: 9 }) => "needs 10 shards, but has only 9"
+  :wrong_count(Mismatch { expected: 13, actual: 12 })   => "expected 13 buffers, but got 12"
+  :wrong_size(Mismatch { expected: 8, actual: 7 })      => "one buffer has 8 bytes, but another has 7"
+  :odd_shard_size(7)                                    => "a shard of 7 bytes can't be cut into equal halves"
+  :bad_data_size(-1)                                    => "these shards can't hold -1 bytes"
+}
+
+test "a bad shape's message gives the limits" {
+  expect message(:bad_shape(Shape { data_count: 250, parity_count: 7 }))
+    == "can't have 250 data and 7 parity shards: a code needs one or more of each, and at most 256 in all"
+}
