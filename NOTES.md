@@ -12,3 +12,13 @@
 5. A plan never asks for a shard that I said was lost or unavailable.
 6. The savings that I'm told are the bytes that I really didn't fetch.
 7. Shards that I stored with one version can be repaired by the next, so the field, the coefficients and the choice of groups never change.
+
+## Other rules
+- The groups are chosen for the least total traffic if every shard, parities included, is equally likely to fail by itself.
+- When piggybacks save nothing, a plan reads the `k` lowest-numbered available shards whole.
+- Ordinary repair counts as `k` whole shards, however many shards are lost. A plan for no shards fetches nothing and saves nothing.
+- A shard may be named twice, or as both lost and unavailable. One that's lost twice is returned twice.
+- A half that `fetch` couldn't get doesn't count as fetched. A half that arrived from a helper that later failed is still used, and counts.
+- A half of the wrong size makes the repair fail, and isn't treated as a helper that's down, since nothing says which size is the right one.
+- A call that fails leaves the caller's output buffers as they were.
+- Reports of savings take shards of up to 128 TiB.

@@ -1,3 +1,75 @@
 # piggyback
+An erasure code that fetches fewer bytes than Reed-Solomon to replace a failed server, with the same storage and the same tolerance of losses. With 10 data shards and 4 parities, rebuilding a data shard fetches 6.5 or 7 shards' worth of bytes instead of 10.
 
-An erasure code that fetches fewer bytes than Reed-Solomon to replace a failed server.
+Add it to a program with `stet add PATH_TO_THIS_FOLDER storage/piggyback`.
+
+```stet
+import storage/piggyback { Code }
+
+fn main() {
+  code = Code(10, 4)
+  file = "Drive replacements slow every customer. ".repeat(1000)
+  shards = code.encode(file)  // Store one on each of 14 servers.
+
+  // Server 4 has failed. Fetch the halves that the plan lists, in its order.
+  plan = code.plan([4])
+  halves = plan.halves.map(half => copy half.within(shards[half.shard]))
+  Console.print("{plan.rebuild(halves) == [shards[4]]}")  // true
+  Console.print("{plan.savings(shards[0].size)}")  // 26,000 of 40,000 bytes fetched, 35.0% saved
+
+  // Or let `repair` ask for them. Here server 12 doesn't answer, so it finds another way.
+  repair = code.repair([4], [], wanted => wanted.map(half => {
+    if half.shard == 12 { none } else { some(copy half.within(shards[half.shard])) }
+  }))
+
+  Console.print("{repair.shards == [shards[4]]}")  // true
+  Console.print("{repair.savings}")  // 32,000 of 40,000 bytes fetched, 20.0% saved
+}
+```
+
+demo/main.stet shows what's fetched as more servers go down. Build it with `stet build demo/main.stet -o tmp/demo`.
+
+| Call | What it does |
+|-|-|
+| `Code(k, r)` | Makes a code with `k` data shards and `r` parities, at most 256 in all, and chooses its groups. |
+| `code.encode(bytes)` | Returns the shards, numbered from 0 with the data first. Keep `bytes.size` for `decode`. |
+| `code.decode(shards, size)` | Returns the bytes from any `k` shards. Pass `none` for each missing one. |
+| `code.plan(lost, unavailable)` | Lists the halves to fetch. One plan serves every stripe with the same shards down. |
+| `plan.rebuild(halves)` | Returns the lost shards. |
+| `code.repair(lost, unavailable, fetch)` | Plans, fetches and rebuilds. If a helper fails, it keeps what arrived and asks only for the rest. |
+| `plan.savings(shard_size)` | Gives the bytes fetched, the bytes that ordinary repair fetches, and the difference. |
+| `code.savings(shard_size)` | Gives the same in total, if each shard is lost once. |
+| `code.groups()`, `code.shard_size(size)` | Say which shards ride on each parity, and how large `encode`'s shards will be. |
+| `code.encode_into(…)`, `plan.rebuild_into(…)` | Work on borrowed bytes, and reuse your output buffers. |
+
+A shard's size is even, and a `Half` is its `:first` or `:second` half. To repair a shard that's too large to hold, give `rebuild` the same window of each half. It returns that window of the first half, followed by that of the second.
+
+The code repairs shards that are missing, and doesn't detect ones that are damaged. Keep a checksum for each half, and treat a bad one as unavailable.
+
+## How it works
+The shards' first halves, `a`, are one Reed-Solomon stripe, and their second halves, `b`, are another. In GF(2^8) with the polynomial 0x11d, data shard `i` has the weight `(k xor i) / ((k + j) xor i)` in parity `j`, so parity 0 is a plain XOR. Each other parity's `b` also carries a piggyback, which is the XOR of the `a` halves of one group of data shards.
+
+To rebuild a data shard, fetch `k` halves that carry no piggyback, which give all of `b`. Take that out of the group's parity to leave the piggyback, and take the group's other members out of that. This costs `k` halves plus the size of the group, instead of `2k`. Parity 0, and any data shard that's in no group, come from each other and all the piggybacks. The other parities cost the ordinary amount, as does everything in a code with one parity.
+
+| Code | Sizes of the groups | Halves for a data shard | Ordinary | Saved if every shard fails once |
+|-|-|-|-|-|
+| 4 + 2 | 2 | 6 or 7 | 8 | 14.6% |
+| 6 + 3 | 2, 3 | 8 or 9 | 12 | 21.3% |
+| 10 + 4 | 3, 3, 3 | 13 or 14 | 20 | 26.8% |
+| 17 + 3 | 6, 6 | 23 or 24 | 34 | 28.2% |
+
+On one core of an AMD EPYC with AVX-512, bench/main.stet encodes 10 + 4 at 14 GB/s of data with shards of 1 MiB, and 11 GB/s with shards of 256 MiB. It rebuilds a data shard at 27 and 16 GB/s of fetched halves. A plan takes about 20 microseconds, and under a millisecond for one shard of the widest codes.
+
+## What's proved
+These hold for every shape of code, whenever the call returns:
+- `encode` makes `k + r` shards of one size, which is the least that holds the data, rounded up to an even number. `encode_into` makes `r` parities of the data shards' size.
+- A plan lists at most `2k` halves, which is what ordinary decoding fetches, and none of them is from a shard that's lost or unavailable.
+- `repair` never asks for a shard that's lost or unavailable. The halves that have arrived and those that it asks for next never come to more than `2k`, however many helpers fail.
+- The fetched bytes that a plan reports are exactly the size of the halves that it lists.
+
+## What's only tested
+- Rebuilt and decoded bytes are the original ones, and any `k` shards are enough. The tests try every pattern of losses for codes up to 6 + 4 and for 10 + 4, and samples for larger ones. If enough helpers ever gave no plan, the call would panic.
+- The parities match a plain version of the definition above, and the vector loop matches a plain sum.
+- `repair` finishes, and doesn't go back to a helper that has failed. Each call checks that no half that it fetched was redundant.
+- The other figures in the reports of savings are exact.
+- No other sizes of groups fetch less in total, for codes up to 10 + 4. A plan that works around missing helpers isn't promised to be the cheapest possible.
