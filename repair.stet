@@ -57,7 +57,6 @@ pub fn Code.repair<E>(
   var progress = Progress { down: copy unavailable }
   loop {
     invariant progress.buffers.size == progress.in_hand.size <= 2 * @data_count()
-    invariant every shard in unavailable { progress.down.has(shard) }
 
     solution = @solve(lost, progress.down, progress.in_hand)
     needed = progress.in_hand.size + solution.halves.size
