@@ -12,6 +12,7 @@ test sizes {
   17, 3  => [0, 6, 6]
   2, 5   => [0, 0, 0, 1, 1]
   254, 2 => [0, 127]
+  40, 20 => [0, 2, 2, 2, 2, 2, 2, 2, 2, 2, 2, 2, 2, 2, 2, 2, 2, 2, 3, 3]
 }
 
 test "groups are runs of data shards" {
@@ -31,15 +32,16 @@ test "groups grow, share no shard and spare the first parity" (data_count: Count
 }
 
 // The fingerprint was worked out by a separate program.
-test "the choice of groups hasn't changed for any shape up to 64 + 16" {
+test "the choice of groups hasn't changed for any shape" {
+  set_time_limit(120s)
   var fingerprint = 0
-  for data_count in 1..=64 {
-    for parity_count in 1..=16 {
+  for data_count in 1..max_shards {
+    for parity_count in 1..=max_shards - data_count {
       for size in sizes(data_count, parity_count) {
         fingerprint = (fingerprint * 257 + size) % 1_000_000_007
       }
     }
   }
 
-  expect fingerprint == 289_304_320
+  expect fingerprint == 870_852_485
 }

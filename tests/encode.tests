@@ -1,6 +1,7 @@
 import codec
 import piggyback { Code, Mismatch }
 import random
+import sha256
 import ./model
 
 type Few = Int where 1 <= it <= 12
@@ -25,6 +26,25 @@ test "the stored format hasn't changed" {
   shards = Code(10, 4).encode("Cheaper Repairs by Piggybacking, 10 + 4.")
   expect shards[10..].map(shard => codec.hex(shard))
     == ["031a5360", "7d01aacf", "5fc04ae4", "4e14c51d"]
+}
+
+// No data byte is 0, so every weight and every member of a group shows in the parities.
+fn parities_digest(k: Int, r: Int) -> Text {
+  shards = Code(k, r).encode(List.filled_by(2 * k, at => u8(1 + (at * at + 7 * at) % 251)))
+  codec.hex(sha256.sha256(shards[k..].flat_map(shard => shard))[..8])
+}
+
+// The stored format of wide codes. These too were worked out by a separate program.
+test parities_digest {
+  1, 255   => "bb49bd2ae6bb9c7a"
+  3, 253   => "eec1c4ec695a6f98"
+  40, 20   => "7c06d017afc72cd8"
+  64, 2    => "566b14a357c5007e"
+  100, 60  => "6ff2b23445855751"
+  128, 128 => "42a2e95b0308a57c"
+  200, 56  => "cc20f8d1d4d62420"
+  254, 2   => "94d1e9d5864e9c28"
+  255, 1   => "ad6e3966213384b2"
 }
 
 test "shards are as small as equal halves allow" (k: Few, r: Few, size: DataSize) {
