@@ -1,11 +1,13 @@
-import piggyback { Code, Half, Mismatch, Savings }
+import piggyback { Code, Half, Mismatch, Savings, Side }
 import random
 import ./stripes { random_stripe, read_half, subsets }
 
-// Servers that each answer a number of requests and then go down.
+// Servers that each answer a number of requests and then go down. A half that's unreadable is
+// refused even by a server that's up.
 type Cluster {
   shards: List<List<u8>>,
   answers_left: List<Int>,
+  unreadable: List<Half> = [],
   rounds: Int = 0,
   delivered: List<Half> = [],
   refused: List<Int> = [],
@@ -21,7 +23,7 @@ fn Cluster.fetch(edit self, halves: [Half]) -> List<List<u8>?> {
 
   var answers = List<List<u8>?>()
   for half in halves {
-    if @answers_left[half.shard] == 0 {
+    if @answers_left[half.shard] == 0 or @unreadable.has(half) {
       @refused.push(half.shard)
       answers.push(none)
     } else {
@@ -72,6 +74,34 @@ test "helpers that die before or between their halves never push the total past 
   }
 }
 
+test "a half that follows its helper's refusal of the other is used, and counts" {
+  code = Code(10, 4)
+  var cluster = Cluster(code)
+  cluster.unreadable = [Half { shard: 3, side: :second }]
+  expect_repair(code, edit cluster, [4], [])
+
+  // The first request has 3b and then 3a.
+  expect cluster.refused == [3] and cluster.delivered.has(Half { shard: 3, side: :first })
+  expect cluster.rounds == 2 and cluster.delivered.size == 16
+}
+
+test "helpers that refuse either half never push the total past ordinary" {
+  set_time_limit(120s)
+  (k, r) = each((2, 3), (4, 2), (6, 3), (10, 4))
+  code = Code(k, r)
+  lost = each(0..k + r)
+  for faulty in subsets(k + r, r - 1).filter(set => not set.has(lost)) {
+    for pattern in 0..(1 << faulty.size) {
+      var cluster = Cluster(code)
+      for index, shard in faulty {
+        cluster.unreadable.push(Half { shard, side: Side.all[(pattern >> index) & 1] })
+      }
+
+      expect_repair(code, edit cluster, [lost], [])
+    }
+  }
+}
+
 type DataCount = Int where 1 <= it <= 30
 type ParityCount = Int where 1 <= it <= 9
 
@@ -84,6 +114,18 @@ test "lost, unavailable and dying shards can be mixed" (k: DataCount, r: ParityC
   known_end = lost_end + rng.below(r - lost_end + 1)
   for shard in missing[known_end..] { cluster.answers_left[shard] = rng.below(2) }
   expect_repair(code, edit cluster, missing[..lost_end], missing[lost_end..known_end])
+}
+
+test "past the losses that it can spare, a repair is still right or refused" {
+  code = Code(3, 2)
+  lost = each(0..5)
+  for unreadable in subsets(10, 10) {
+    var cluster = Cluster(code)
+    cluster.unreadable = unreadable.map(half => Half { shard: half / 2, side: Side.all[half % 2] })
+    expect_repair(code, edit cluster, [lost], []) catch :too_few_shards(_) {
+      expect Set.of(cluster.refused).size >= 2
+    }
+  }
 }
 
 test "a repair gives up once too many helpers are down" {
