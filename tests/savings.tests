@@ -27,6 +27,12 @@ test "a report reads as a sentence" {
   expect "{savings}" == "6,500 of 10,000 bytes fetched, 35.0% saved"
 }
 
+test "ordinary repair counts once, however many shards are lost" {
+  code = Code(10, 4)
+  expect code.plan([0, 3]).savings(2) == Savings { fetched_bytes: 19, ordinary_bytes: 20 }
+  expect code.plan([0, 0]).savings(2) == Savings { fetched_bytes: 13, ordinary_bytes: 20 }
+}
+
 test "losing nothing saves nothing" {
   savings = Code(10, 4).plan([]).savings(1000)
   expect savings == Savings { fetched_bytes: 0, ordinary_bytes: 0 } and savings.percent() == 0.0

@@ -1,6 +1,6 @@
 // Helpers for the other tests.
 
-import piggyback { Code, Half, Plan }
+import piggyback { Code, Half, Plan, Savings }
 import random
 
 pub fn random_stripe(code: Code, shard_size: Size, seed: Int = 1) -> List<List<u8>> {
@@ -27,7 +27,15 @@ pub fn expect_repair(code: Code, shards: [List<u8>], lost: [Int], unavailable: [
   plan = code.plan(lost, unavailable)
   expect plan.halves.size <= 2 * code.data_count()
   expect plan.halves.all(half => not lost.has(half.shard) and not unavailable.has(half.shard))
-  expect plan.rebuild(plan.halves.map(half => read_half(shards, half)))
-    == lost.map(shard => shards[shard])
+
+  halves = plan.halves.map(half => read_half(shards, half))
+  expect plan.rebuild(halves) == lost.map(shard => shards[shard])
+
+  ordinary_shards = if lost.is_empty() { 0 } else { code.data_count() }
+  expect plan.savings(shards[0].size) == Savings {
+    fetched_bytes: halves.sum(bytes => bytes.size),
+    ordinary_bytes: shards[..ordinary_shards].sum(shard => shard.size),
+  }
+
   plan
 }
