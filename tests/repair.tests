@@ -38,6 +38,17 @@ test "the widest codes survive the loss of all that they can spare" {
   _ = expect_repair(code, random_stripe(code, 2), List.filled_by(r, shard => shard), [])
 }
 
+type AnyCount = Int where 1 <= it <= 255
+
+test "a code of any shape survives any r losses" (k: AnyCount, most: AnyCount, seed: Int) {
+  set_time_limit(120s)
+  var rng = random.new(seed)
+  r = min(most, 256 - k)
+  code = Code(k, r)
+  missing = rng.sample(List.filled_by(k + r, shard => shard), r)
+  _ = expect_repair(code, random_stripe(code, 4, seed), missing[..1 + rng.below(r)], missing)
+}
+
 test "one loss too many is refused" {
   code = Code(4, 3)
   for missing in subsets(7, 4).filter(set => set.size == 4) {
