@@ -1,0 +1,113 @@
+// Weighted sums of bytes, which the claims of the other modules are stated in. None of this runs.
+
+import ./field { times }
+
+// The sum of each weight times the value at its position. A value that's missing counts as 0.
+pub spec fn dot(weights: [u8], values: [u8]) -> u8 {
+  weight = weights.last() else return 0
+  last = weights.size - 1
+  dot(weights[..last], values) ^ times(weight, item(values, last))
+}
+
+pub spec fn item(values: [u8], at: Int) -> u8 { values.get(at) else 0 }
+
+pub spec fn term(weights: [u8], values: [u8], at: Int) -> u8 {
+  times(item(weights, at), item(values, at))
+}
+
+pub proof fn dot_of_zeros(weights: [u8], values: [u8]) {
+  require every at in 0..weights.size { weights[at] == 0 or item(values, at) == 0 }
+  claim dot(weights, values) == 0
+
+  if weights.size > 0 { dot_of_zeros(weights[..weights.size - 1], values) }
+}
+
+pub proof fn dot_of_one_term(weights: [u8], values: [u8], only: Int) {
+  require 0 <= only < weights.size
+  require every at in 0..weights.size { at == only or weights[at] == 0 or item(values, at) == 0 }
+  claim dot(weights, values) == times(weights[only], item(values, only))
+
+  rest = weights[..weights.size - 1]
+  if only == rest.size { dot_of_zeros(rest, values) } else { dot_of_one_term(rest, values, only) }
+}
+
+// Two sums with the same terms are equal, even if one ends in more zeros.
+pub proof fn dot_of_same_terms(weights: [u8], values: [u8], others: [u8], other_values: [u8]) {
+  require others.size <= weights.size
+  require every at in 0..weights.size {
+    term(weights, values, at) == term(others, other_values, at)
+  }
+
+  claim dot(weights, values) == dot(others, other_values)
+  decreases weights.size
+
+  if weights.size > 0 {
+    last = weights.size - 1
+    prove term(weights, values, last) == term(others, other_values, last)
+    dot_of_same_terms(weights[..last], values, others[..min(last, others.size)], other_values)
+  }
+}
+
+pub spec fn is_plus_multiple(sums: [u8], base: [u8], factor: u8, added: [u8]) -> Bool {
+  sums.size == base.size == added.size
+    and every at in 0..sums.size { sums[at] == base[at] ^ times(factor, added[at]) }
+}
+
+pub proof fn dot_is_linear(sums: [u8], base: [u8], factor: u8, added: [u8], values: [u8]) {
+  require is_plus_multiple(sums, base, factor, added)
+  claim dot(sums, values) == dot(base, values) ^ times(factor, dot(added, values))
+
+  if sums.size > 0 {
+    last = sums.size - 1
+    value = item(values, last)
+    dot_is_linear(sums[..last], base[..last], factor, added[..last], values)
+    field.distributes(value, base[last], times(factor, added[last]))
+    field.associates(factor, added[last], value)
+    field.distributes(factor, dot(added[..last], values), times(added[last], value))
+    regroups(
+      dot(base[..last], values),
+      times(factor, dot(added[..last], values)),
+      times(base[last], value),
+      times(factor, times(added[last], value)),
+    )
+  }
+}
+
+pub proof fn regroups(a: u8, b: u8, c: u8, d: u8) {
+  claim (a ^ b) ^ (c ^ d) == (a ^ c) ^ (b ^ d) by bits
+}
+
+pub proof fn dot_commutes(weights: [u8], values: [u8]) {
+  require weights.size == values.size
+  claim dot(weights, values) == dot(values, weights)
+
+  prove every at in 0..weights.size { term(weights, values, at) == term(values, weights, at) } by {
+    field.commutes(weights[at], values[at])
+  }
+
+  dot_of_same_terms(weights, values, values, weights)
+}
+
+pub proof fn dot_splits(weights: [u8], values: [u8], at: Int) {
+  require 0 <= at <= weights.size, at <= values.size
+  claim dot(weights, values) == dot(weights[..at], values[..at]) ^ dot(weights[at..], values[at..])
+
+  if at < weights.size {
+    dot_splits(weights[..weights.size - 1], values, at)
+    prove weights[at..][..weights.size - at - 1] == weights[..weights.size - 1][at..]
+  } else {
+    dot_of_same_terms(weights, values, weights[..at], values[..at])
+  }
+}
+
+// The value of each row, when its cells are the weights of these values.
+pub spec fn dots(rows: [[u8]], values: [u8]) -> [u8] { rows.map(row => dot(row, values)) }
+
+// Whatever the values are, weighting the rows' values like this gives the target's value.
+pub spec fn makes(weights: [u8], rows: [[u8]], target: [u8]) -> Bool {
+  opaque
+
+  every values: List<u8> {
+    if values.size == target.size { dot(weights, dots(rows, values)) == dot(target, values) }
+  }
+}
