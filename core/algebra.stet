@@ -111,3 +111,64 @@ pub spec fn makes(weights: [u8], rows: [[u8]], target: [u8]) -> Bool {
     if values.size == target.size { dot(weights, dots(rows, values)) == dot(target, values) }
   }
 }
+
+// The part of a weighted sum that comes from these positions.
+pub spec fn dot_over(weights: [u8], values: [u8], picks: [Int]) -> u8 {
+  pick = picks.last() else return 0
+  dot_over(weights, values, picks[..picks.size - 1]) ^ term(weights, values, pick)
+}
+
+pub spec fn picked(values: [u8], picks: [Int]) -> [u8] { picks.map(at => item(values, at)) }
+
+// The picks are positions below `end`, in ascending order.
+pub spec fn are_picks(picks: [Int], end: Int) -> Bool {
+  every index, pick in picks {
+    0 <= pick < end and every earlier in 0..index { picks[earlier] < pick }
+  }
+}
+
+// Positions whose weight is 0 can be left out of a sum.
+pub proof fn dot_of_picks(weights: [u8], values: [u8], picks: [Int]) {
+  require are_picks(picks, weights.size),
+    every at in 0..weights.size { weights[at] == 0 or picks.has(at) }
+  claim dot(picked(weights, picks), picked(values, picks)) == dot(weights, values)
+  decreases weights.size
+
+  if picks.size == 0 {
+    dot_of_zeros(weights, values)
+    return
+  }
+
+  last = weights.size - 1
+  rest = if picks[picks.size - 1] == last { picks[..picks.size - 1] } else { picks }
+  prove every pick in rest { pick < last }
+  dot_of_picks(weights[..last], values, rest)
+  prove picked(weights[..last], rest) == picked(weights, picks)[..rest.size]
+  dot_of_same_terms(
+    picked(weights[..last], rest),
+    picked(values, picks),
+    picked(weights[..last], rest),
+    picked(values, rest),
+  )
+}
+
+pub proof fn picks_make_the_same(
+  weights: [u8],
+  rows: [[u8]],
+  target: [u8],
+  picks: [Int],
+  kept: [[u8]],
+) {
+  require makes(weights, rows, target), weights.size == rows.size
+  require are_picks(picks, weights.size),
+    every at in 0..weights.size { weights[at] == 0 or picks.has(at) }
+  require kept.size == picks.size, every index, pick in picks { kept[index] == rows[pick] }
+  claim makes(picked(weights, picks), kept, target)
+
+  prove every values: List<u8> {
+    dot(picked(weights, picks), dots(kept, values)) == dot(weights, dots(rows, values))
+  } by {
+    prove dots(kept, values) == picked(dots(rows, values), picks)
+    dot_of_picks(weights, dots(rows, values), picks)
+  }
+}

@@ -48,7 +48,15 @@ pub fn multiply(a: u8, b: u8) -> u8 {
 
 pub fn inverse(a: u8) -> u8 {
   require a != 0
-  claim times(a, result) == 1
+  claim result == one_over(a)
+
+  inverses[a]
+}
+
+pub spec fn one_over(a: u8) -> u8 {
+  opaque
+
+  claim if a != 0 { times(a, result) == 1 }
 
   inverses[a]
 }

@@ -34,6 +34,8 @@ pub fn Half.within(self, shard: [u8]) -> [u8] {
 // `group_sizes` has an entry for each parity.
 pub data Layout { data_count: Count, group_sizes: List<Size> }
   where 1 <= group_sizes.size <= max_shards - data_count
+    and group_sizes[0] == 0
+    and group_sizes.sum() <= data_count
 
 // Chooses the groups that fetch the least in total, if each shard fails once and by itself.
 // Stored shards depend on this choice, ties included, so it must never change.
@@ -63,8 +65,16 @@ pub fn Layout.shard_count(self) -> Size { @data_count + @group_sizes.size }
 
 // The data shards whose first halves are added to a parity's second half. Parities count from 0.
 pub fn Layout.group(self, parity: Size) -> List<Int> {
+  claim every shard: Int { result.has(shard) == @carries(parity, shard) }
+  claim every shard in result { 0 <= shard < @data_count }
+
   start = @group_sizes[..parity].sum()
   List.filled_by(@group_sizes[parity], member => start + member)
+}
+
+pub spec fn Layout.carries(self, parity: Int, shard: Int) -> Bool {
+  0 <= parity < @group_sizes.size
+    and 0 <= shard - @group_sizes[..parity].sum() < @group_sizes[parity]
 }
 
 // Deals some of the data shards evenly into groups. A group's cost grows with the square of its

@@ -27,6 +27,10 @@ pub fn Recipe.weights(self, side: Side) -> [u8] {
   }
 }
 
+pub spec fn Recipe.fits(self, input_count: Int) -> Bool {
+  @first.size == @second.size == input_count
+}
+
 pub type Mixer { input_count: Size, pub readonly output_count: Size, passes: List<Pass> }
 
 // Writes the same half of a few consecutive output shards.

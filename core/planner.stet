@@ -1,6 +1,9 @@
 // Chooses the halves that a repair reads, and works out how to make the lost shards from them.
 
-import ./generator
+part proofs/planner
+
+import ./algebra { are_picks, makes, picked }
+import ./generator { row_of, rows_of }
 import ./layout { Half, Layout }
 import ./mixer { Recipe }
 import ./span { Span }
@@ -9,6 +12,18 @@ import ./span { Span }
 // was in hand and then for each of these.
 pub data Solution { halves: List<Half>, recipes: List<Recipe> }
 
+// Each recipe makes its lost shard from these halves, whatever the data is.
+pub spec fn rebuild(layout: Layout, recipes: [Recipe], halves: [Half], lost: [Int]) -> Bool {
+  recipes.size == lost.size
+    and every index, recipe in recipes { rebuilds(layout, recipe, halves, lost[index]) }
+}
+
+pub spec fn rebuilds(layout: Layout, recipe: Recipe, halves: [Half], shard: Int) -> Bool {
+  recipe.fits(halves.size)
+    and makes(recipe.first, rows_of(layout, halves), row_of(layout, Half { shard, side: :first }))
+    and makes(recipe.second, rows_of(layout, halves), row_of(layout, Half { shard, side: :second }))
+}
+
 // Returns none if the helpers don't hold enough. They must be in ascending order. `in_hand` has the
 // halves that earlier solutions for this repair asked for and got.
 pub fn cheapest(layout: Layout, lost: [Int], helpers: [Int], in_hand: [Half]) -> Solution? {
@@ -16,6 +31,10 @@ pub fn cheapest(layout: Layout, lost: [Int], helpers: [Int], in_hand: [Half]) ->
   claim if result is some(solution) {
     in_hand.size + solution.halves.size <= 2 * layout.data_count
       and every half in solution.halves { helpers.has(half.shard) }
+  }
+
+  claim if result is some(solution) {
+    rebuild(layout, solution.recipes, in_hand + solution.halves, lost)
   }
 
   ordinary = try solve(layout, lost, in_hand, whole_shards(helpers))
@@ -59,45 +78,92 @@ fn solve(layout: Layout, lost: [Int], in_hand: [Half], candidates: [Half]) -> So
       and every half in solution.halves { candidates.has(half) }
   }
 
+  claim if result is some(solution) {
+    rebuild(layout, solution.recipes, in_hand + solution.halves, lost)
+  }
+
   data_halves = 2 * layout.data_count
   var span = Span(data_halves)
-  for half in in_hand {
+  for index, half in in_hand {
+    invariant span.width == data_halves and span.members == rows_of(layout, in_hand[..index])
+
     if not span.add(generator.row(layout, half)) { panic("each half that was fetched was new") }
   }
 
   var taken = List<Half>()
   for half in candidates {
+    invariant span.width == data_halves and span.members == rows_of(layout, in_hand + taken)
+
     if in_hand.size + taken.size == data_halves { break }
     if span.add(generator.row(layout, half)) { taken.push(half) }
   }
 
   var recipes = List<Recipe>()
-  for shard in lost {
+  for index, shard in lost {
+    invariant rebuild(layout, recipes, in_hand + taken, lost[..index])
+
     first = try span.solve(generator.row(layout, Half { shard, side: :first }))
     second = try span.solve(generator.row(layout, Half { shard, side: :second }))
     recipes.push(Recipe { first, second })
   }
 
-  without_unused(in_hand.size, taken, recipes)
-}
-
-fn without_unused(in_hand_count: Size, taken: [Half], recipes: [Recipe]) -> Solution {
-  claim result.halves.size <= taken.size and every half in result.halves { taken.has(half) }
-
-  var halves = List<Half>(), inputs = List.filled_by(in_hand_count, input => input)
-  for index, half in taken {
-    input = in_hand_count + index
-    if recipes.any(recipe => recipe.first[input] != 0 or recipe.second[input] != 0) {
-      halves.push(half)
-      inputs.push(input)
-    }
+  inputs = used_inputs(in_hand.size, taken.size, recipes)
+  solution = Solution {
+    halves: inputs[in_hand.size..].map(input => taken[input - in_hand.size]),
+    recipes: recipes.map(recipe => narrowed(recipe, inputs)),
   }
 
-  Solution {
-    halves,
-    recipes: recipes.map(recipe => Recipe {
-      first: inputs.map(input => recipe.first[input]),
-      second: inputs.map(input => recipe.second[input]),
-    }),
+  prove every index, recipe in solution.recipes {
+    rebuilds(layout, recipe, in_hand + solution.halves, lost[index])
+  } by {
+    narrowing_keeps_rebuilding(
+      layout,
+      recipes[index],
+      in_hand + taken,
+      lost[index],
+      inputs,
+      recipe,
+      in_hand + solution.halves,
+    )
+  }
+
+  solution
+}
+
+// The inputs that a solution keeps: all that are in hand, and the others that some recipe needs.
+fn used_inputs(in_hand_count: Size, taken_count: Size, recipes: [Recipe]) -> List<Int> {
+  spec count = in_hand_count + taken_count
+
+  proved require every recipe in recipes { recipe.fits(count) }
+  claim in_hand_count <= result.size <= count and are_picks(result, count)
+  claim every index, input in result {
+    if index < in_hand_count { input == index } else { input >= in_hand_count }
+  }
+
+  claim every input in in_hand_count..count {
+    result.has(input) == recipes.any(recipe => is_used(recipe, input))
+  }
+
+  var inputs = List.filled_by(in_hand_count, input => input)
+  for input in in_hand_count..in_hand_count + taken_count {
+    invariant are_picks(inputs, input)
+    invariant every done in in_hand_count..input {
+      inputs.has(done) == recipes.any(recipe => is_used(recipe, done))
+    }
+
+    if recipes.any(recipe => is_used(recipe, input)) { inputs.push(input) }
+  }
+
+  inputs
+}
+
+fn is_used(recipe: Recipe, input: Int) -> Bool {
+  recipe.first[input] != 0 or recipe.second[input] != 0
+}
+
+fn narrowed(recipe: Recipe, inputs: [Int]) -> Recipe {
+  Recipe {
+    first: inputs.map(input => recipe.first[input]),
+    second: inputs.map(input => recipe.second[input]),
   }
 }
