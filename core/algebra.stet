@@ -112,6 +112,9 @@ pub spec fn makes(weights: [u8], rows: [[u8]], target: [u8]) -> Bool {
   }
 }
 
+// The byte at one position of each buffer.
+pub spec fn column(buffers: [[u8]], at: Int) -> [u8] { buffers.map(buffer => item(buffer, at)) }
+
 // The part of a weighted sum that comes from these positions.
 pub spec fn dot_over(weights: [u8], values: [u8], picks: [Int]) -> u8 {
   pick = picks.last() else return 0
@@ -171,4 +174,16 @@ pub proof fn picks_make_the_same(
     prove dots(kept, values) == picked(dots(rows, values), picks)
     dot_of_picks(weights, dots(rows, values), picks)
   }
+}
+
+// Leaves out `end - 1`, if that's picked.
+pub spec fn below(picks: [Int], end: Int) -> [Int] {
+  if picks.last() == end - 1 { picks[..picks.size - 1] } else { picks }
+}
+
+pub proof fn picks_below(picks: [Int], end: Int) {
+  require are_picks(picks, end)
+  claim are_picks(below(picks, end), end - 1)
+  claim picks.has(end - 1) == (picks.last() == end - 1)
+  claim every at in 0..end - 1 { below(picks, end).has(at) == picks.has(at) }
 }
