@@ -11,6 +11,7 @@ part repair, savings
 import ./core/generator
 import ./core/layout { Layout, max_shards }
 import ./core/mixer { Mixer, Recipe }
+import ./core/stripe
 
 pub type Side = layout.Side
 pub type Half = layout.Half
@@ -45,6 +46,13 @@ Problem is Shown {
 // A code holds no data and never changes, so one serves all the stripes of its shape.
 pub type Code { layout: Layout, encoder: Mixer }
   claim @encoder.output_count == @layout.parity_count()
+  claim @encoder.input_count == 2 * @layout.data_count
+  claim every parity, recipe in @encoder.recipes {
+    stripe.encodes(@layout, recipe, @layout.data_count + parity)
+  }
+
+// Whether these are data shards, followed by the parities that the stored format gives them.
+pub spec fn Code.is_stripe(self, shards: [[u8]]) -> Bool { stripe.is_stripe(@layout, shards) }
 
 pub fn Code.new(data_count: Int, parity_count: Int) -> Code fails Problem {
   claim succeeds == (data_count >= 1 and parity_count >= 1 and data_count + parity_count <= 256)
@@ -96,6 +104,7 @@ pub fn Code.shard_size(self, data_size: Size) -> Int {
 pub fn Code.encode(self, bytes: [u8]) -> List<List<u8>> {
   claim result.size == @data_count() + @parity_count()
   claim every shard in result { shard.size == @shard_size(bytes.size) }
+  claim @is_stripe(result)
 
   shard_size = @shard_size(bytes.size)
   var shards = List.filled_by(@data_count(), index => {
@@ -121,14 +130,24 @@ pub fn Code.encode_into(self, data_shards: [[u8]], edit parities: List<List<u8>>
     every parity in parities { parity.size == data_shards[0].size }
   }
 
+  claim if succeeds { @is_stripe(data_shards + parities) }
+
   expect_count(@data_count(), data_shards.size)
   @write_parities(data_shards, half_of(common_size(data_shards)), edit parities)
 }
 
 fn Code.write_parities(self, data_shards: [[u8]], half_size: Size, edit parities: List<List<u8>>) {
+  proved require data_shards.size == @data_count()
+  proved require every shard in data_shards { shard.size == 2 * half_size }
+  claim parities.size == @parity_count()
+    and every parity in parities { parity.size == 2 * half_size }
+  claim @is_stripe(data_shards + parities)
+
   var halves = data_shards.map(shard => shard[..half_size])
   for shard in data_shards { halves.push(shard[half_size..]) }
+  prove halves == stripe.data_halves(data_shards)
   @encoder.run(halves, half_size, edit parities)
+  proof stripe.parities_complete_a_stripe(@layout, @encoder.recipes, data_shards, parities)
 }
 
 // Returns the `data_size` bytes that were encoded. It takes an entry for every shard, with none for

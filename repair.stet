@@ -2,14 +2,35 @@
 
 part of piggyback
 
+import ./core/algebra { are_picks }
 import ./core/planner { Solution }
+import ./core/stripe { is_solved }
 
 // Says what to fetch for one repair, and turns that into the lost shards. A plan holds no data, so
 // it serves every stripe that has the same shards down, whatever their size.
-pub type Plan { pub readonly halves: List<Half>, ordinary_halves: Size, mixer: Mixer }
+pub type Plan {
+  pub readonly halves: List<Half>,
+  ordinary_halves: Size,
+  mixer: Mixer,
+  layout: ProofOnly<Layout>,
+  lost: ProofOnly<List<Int>>,
+}
+  claim @mixer.input_count == @halves.size and is_solved(@layout, @mixer.recipes, @halves, @lost)
+
+pub spec fn Plan.is_for(self, code: Code, lost: [Int]) -> Bool {
+  @layout == code.layout and @lost == lost
+}
+
+// Whether these are the bytes that the plan lists, from one stripe of its code.
+pub spec fn Plan.is_given(self, halves: [[u8]], shards: [[u8]]) -> Bool {
+  stripe.is_stripe(@layout, shards) and halves == @halves.map(half => stripe.bytes_of(shards, half))
+}
+
+pub spec fn Plan.lost_from(self, shards: [[u8]]) -> [[u8]] { stripe.pick(shards, @lost) }
 
 // Plans to rebuild the shards in `lost`, without reading those or any in `unavailable`.
 pub fn Code.plan(self, lost: [Int], unavailable: [Int] = []) -> Plan fails Problem {
+  claim if succeeds { result.is_for(self, lost) }
   claim if succeeds { result.halves.size <= 2 * @data_count() }
   claim if succeeds {
     every half in result.halves { @is_helper(half.shard, lost, unavailable) }
@@ -17,9 +38,9 @@ pub fn Code.plan(self, lost: [Int], unavailable: [Int] = []) -> Plan fails Probl
 
   // A plan is only refused for a shard that doesn't exist, or for want of helpers.
   claim if fails {
-    (lost + unavailable).any(shard => not (0 <= shard < @shard_count()))
-      or range_list(0, @shard_count()).count(shard => @is_helper(shard, lost, unavailable))
-        < @data_count()
+    not @has_shards(lost)
+      or not @has_shards(unavailable)
+      or @helper_count(lost, unavailable) < @data_count()
   }
 
   solution = @solve(lost, unavailable, [])
@@ -27,6 +48,8 @@ pub fn Code.plan(self, lost: [Int], unavailable: [Int] = []) -> Plan fails Probl
     halves: solution.halves,
     ordinary_halves: @ordinary_halves(lost),
     mixer: Mixer(solution.halves.size, solution.recipes),
+    layout: proof_only(@layout),
+    lost: proof_only(lost),
   }
 }
 
@@ -57,6 +80,7 @@ pub fn Code.repair<E>(
   var progress = Progress { down: copy unavailable }
   loop {
     invariant progress.buffers.size == progress.in_hand.size <= 2 * @data_count()
+    invariant every half in progress.in_hand { 0 <= half.shard < @shard_count() }
 
     solution = @solve(lost, progress.down, progress.in_hand)
     needed = progress.in_hand.size + solution.halves.size
@@ -78,6 +102,7 @@ fn Progress.request<E>(edit self, halves: [Half], fetch: fn([Half]) -> List<List
     fails Problem | E {
   claim @buffers.size - old @buffers.size == @in_hand.size - old @in_hand.size <= halves.size
   claim every shard in old @down { @down.has(shard) }
+  claim every half in @in_hand { (old @in_hand).has(half) or halves.has(half) }
 
   // Each half either arrives or is blamed on its shard, so none goes uncounted.
   claim if succeeds {
@@ -99,29 +124,61 @@ fn Progress.request<E>(edit self, halves: [Half], fetch: fn([Half]) -> List<List
 
 fn Code.solve(self, lost: [Int], unavailable: [Int], in_hand: [Half]) -> Solution fails Problem {
   require in_hand.size <= 2 * @data_count()
+  proved require every half in in_hand { 0 <= half.shard < @shard_count() }
+  claim if succeeds {
+    is_solved(@layout, result.recipes, in_hand + result.halves, lost)
+  }
+
   claim if succeeds { in_hand.size + result.halves.size <= 2 * @data_count() }
   claim if succeeds {
     every half in result.halves { @is_helper(half.shard, lost, unavailable) }
   }
 
   claim if fails {
-    (lost + unavailable).any(shard => not (0 <= shard < @shard_count()))
-      or range_list(0, @shard_count()).count(shard => @is_helper(shard, lost, unavailable))
-        < @data_count()
+    not @has_shards(lost)
+      or not @has_shards(unavailable)
+      or @helper_count(lost, unavailable) < @data_count()
   }
 
-  for shard in lost { @expect_shard(shard) }
-  for shard in unavailable { @expect_shard(shard) }
-
-  var helpers = List<Int>()
-  for shard in 0..@shard_count() {
-    if not lost.has(shard) and not unavailable.has(shard) { helpers.push(shard) }
-  }
-
-  planner.cheapest(@layout, lost, helpers, in_hand) else {
+  @expect_shards(lost)
+  @expect_shards(unavailable)
+  helpers = @helpers(lost, unavailable)
+  solution = planner.cheapest(@layout, lost, helpers, in_hand) else {
     if helpers.size >= @data_count() { panic("any data_count shards determine the whole stripe") }
     fail :too_few_shards(Mismatch { expected: @data_count(), actual: helpers.size })
   }
+
+  prove every half in solution.halves { 0 <= half.shard < @shard_count() }
+  solution
+}
+
+fn Code.helpers(self, lost: [Int], unavailable: [Int]) -> List<Int> {
+  claim are_picks(result, @shard_count())
+  claim every shard in 0..@shard_count() {
+    result.has(shard) == @is_helper(shard, lost, unavailable)
+  }
+
+  claim result.size == @helper_count(lost, unavailable)
+
+  var helpers = List<Int>()
+  for shard in 0..@shard_count() {
+    invariant are_picks(helpers, shard)
+    invariant every done in 0..shard { helpers.has(done) == @is_helper(done, lost, unavailable) }
+    invariant helpers.size
+      == range_list(0, shard).count(done => @is_helper(done, lost, unavailable))
+
+    if not lost.has(shard) and not unavailable.has(shard) { helpers.push(shard) }
+  }
+
+  helpers
+}
+
+pub spec fn Code.helper_count(self, lost: [Int], unavailable: [Int]) -> Int {
+  range_list(0, @shard_count()).count(shard => @is_helper(shard, lost, unavailable))
+}
+
+pub spec fn Code.has_shards(self, shards: [Int]) -> Bool {
+  every shard in shards { 0 <= shard < @shard_count() }
 }
 
 pub spec fn Code.is_helper(self, shard: Int, lost: [Int], unavailable: [Int]) -> Bool {
@@ -133,13 +190,21 @@ fn Code.ordinary_halves(self, lost: [Int]) -> Size {
   if lost.is_empty() { 0 } else { 2 * @data_count() }
 }
 
-fn Code.expect_shard(self, shard: Int) fails Problem {
-  if shard < 0 or shard >= @shard_count() { fail :no_such_shard(shard) }
+fn Code.expect_shards(self, shards: [Int]) fails Problem {
+  claim succeeds == @has_shards(shards)
+
+  for shard in shards {
+    if shard < 0 or shard >= @shard_count() { fail :no_such_shard(shard) }
+  }
 }
 
 // Takes the bytes of each of the plan's `halves`, in that order, and returns the lost shards in the
 // order that they were named. It can't tell if the bytes are damaged or in the wrong order.
 pub fn Plan.rebuild(self, halves: [List<u8>]) -> List<List<u8>> fails Problem {
+  claim every stored: List<List<u8>> {
+    if @is_given(halves, stored) { succeeds and result == @lost_from(stored) }
+  }
+
   var shards = List<List<u8>>()
   @rebuild_into(halves.map(half => half[..]), edit shards)
   shards
@@ -147,6 +212,18 @@ pub fn Plan.rebuild(self, halves: [List<u8>]) -> List<List<u8>> fails Problem {
 
 // Like `rebuild`, but borrows the halves from anywhere, and reuses the memory in `shards`.
 pub fn Plan.rebuild_into(self, halves: [[u8]], edit shards: List<List<u8>>) fails Problem {
+  claim every stored: List<List<u8>> {
+    if @is_given(halves, stored) { succeeds and shards == @lost_from(stored) }
+  }
+
+  claim if fails { shards == old shards }
+
   expect_count(@halves.size, halves.size)
-  @mixer.run(halves, common_size(halves), edit shards)
+  half_size = common_size(halves)
+  @mixer.run(halves, half_size, edit shards)
+  prove every stored: List<List<u8>> {
+    if @is_given(halves, stored) { shards == @lost_from(stored) }
+  } by {
+    stripe.recipes_give_the_shards(@layout, stored, @mixer.recipes, @halves, @lost)
+  }
 }

@@ -15,6 +15,11 @@ pub spec fn term(weights: [u8], values: [u8], at: Int) -> u8 {
   times(item(weights, at), item(values, at))
 }
 
+// Has a 1 at one position, and 0 at the others.
+pub spec fn unit(size: Int, one: Int) -> [u8] {
+  range_list(0, size).map(at => if at == one { u8(1) } else { u8(0) })
+}
+
 pub proof fn dot_of_zeros(weights: [u8], values: [u8]) {
   require every at in 0..weights.size { weights[at] == 0 or item(values, at) == 0 }
   claim dot(weights, values) == 0

@@ -1,5 +1,6 @@
 // Defines the code: what each stored half is, as a weighted sum of the data's halves.
 
+import ./algebra { dot, makes, unit }
 import ./field { one_over, times }
 import ./layout { Half, Layout }
 
@@ -84,4 +85,27 @@ fn coefficient(first_parity: u8, parity_shard: u8, data_shard: u8) -> u8 {
   claim result == cauchy_weight(first_parity, parity_shard, data_shard)
 
   field.multiply(first_parity ^ data_shard, field.inverse(parity_shard ^ data_shard))
+}
+
+pub spec fn column_of(layout: Layout, half: Half) -> Int {
+  if half.side is :first { half.shard } else { layout.data_count + half.shard }
+}
+
+pub proof fn data_half_is_itself(layout: Layout, half: Half, values: [u8]) {
+  require 0 <= half.shard < layout.data_count
+  claim dot(row_of(layout, half), values) == algebra.item(values, column_of(layout, half))
+
+  unfold row_of(layout, half)
+  algebra.dot_of_one_term(row_of(layout, half), values, column_of(layout, half))
+}
+
+pub proof fn no_half_comes_from_nothing(layout: Layout, half: Half) {
+  require 0 <= half.shard < layout.shard_count(), half.side is :first
+  claim not makes([], [], row_of(layout, half))
+
+  column = if half.shard < layout.data_count { half.shard } else { 0 }
+  values = unit(2 * layout.data_count, column)
+  prove row_of(layout, half)[column] != 0
+  algebra.dot_of_one_term(row_of(layout, half), values, column)
+  prove dot(row_of(layout, half), values) != 0
 }
