@@ -1,6 +1,6 @@
 // Rules that span several calls, proved of the calls as a user makes them.
 
-import ./piggyback { Code, Problem }
+import ./piggyback { Code, Half }
 
 // Whatever was encoded, and whichever shards are down, a plan gives back exactly the lost ones.
 pub fn plan_gives_back(code: Code, bytes: [u8], lost: [Int], unavailable: [Int]) -> Bool {
@@ -11,4 +11,33 @@ pub fn plan_gives_back(code: Code, bytes: [u8], lost: [Int], unavailable: [Int])
   halves = plan.halves.map(half => copy half.within(shards[half.shard]))
   prove plan.is_given(halves, shards)
   plan.rebuild(halves) == lost.map(shard => shards[shard])
+}
+
+// So does `repair`, whichever halves the servers refuse.
+pub fn repair_gives_back(
+  code: Code,
+  bytes: [u8],
+  lost: [Int],
+  unavailable: [Int],
+  refused: [Half],
+) -> Bool {
+  claim result
+
+  shards = code.encode(bytes)
+  repair = code.repair(lost, unavailable, halves => serve(shards, refused, halves)) catch _ {
+    return true
+  }
+
+  prove piggyback.is_served_from(shards)
+  repair.shards == lost.map(shard => shards[shard])
+}
+
+fn serve(shards: [List<u8>], refused: [Half], halves: [Half]) -> List<List<u8>?> {
+  claim piggyback.are_from(shards, halves, result)
+
+  halves.map(half => if refused.has(half) {
+    none
+  } else {
+    some(copy half.within(shards[half.shard]))
+  })
 }

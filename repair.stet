@@ -66,6 +66,15 @@ pub fn Code.repair<E>(
   unavailable: [Int],
   fetch: fn([Half]) -> List<List<u8>?> fails E,
 ) -> Repair fails Problem | E {
+  // If all that `fetch` delivered came from one stripe, the result is that stripe's lost shards.
+  claim if succeeds {
+    every stored: List<List<u8>> {
+      if @is_stripe(stored) and is_served_from(stored) {
+        result.shards == stripe.pick(stored, lost)
+      }
+    }
+  }
+
   // Even if all of a request arrives, the total is no more than ordinary decoding's.
   claim before Progress.request(progress, halves, _) {
     progress.buffers.size + halves.size <= 2 * @data_count()
@@ -81,9 +90,13 @@ pub fn Code.repair<E>(
   loop {
     invariant progress.buffers.size == progress.in_hand.size <= 2 * @data_count()
     invariant every half in progress.in_hand { 0 <= half.shard < @shard_count() }
+    invariant every stored: List<List<u8>> {
+      if is_served_from(stored) { progress.is_from(stored) }
+    }
 
     solution = @solve(lost, progress.down, progress.in_hand)
     needed = progress.in_hand.size + solution.halves.size
+    spec planned = progress.in_hand + solution.halves
     progress.request(solution.halves, fetch)
     if progress.in_hand.size < needed { continue }
 
@@ -91,6 +104,14 @@ pub fn Code.repair<E>(
     half_size = common_size(halves)
     var shards = List<List<u8>>()
     Mixer(needed, solution.recipes).run(halves, half_size, edit shards)
+    prove progress.in_hand == planned
+    prove every stored: List<List<u8>> {
+      if @is_stripe(stored) and progress.is_from(stored) { shards == stripe.pick(stored, lost) }
+    } by {
+      stripe.recipes_give_the_shards(@layout, stored, solution.recipes, planned, lost)
+      prove halves == planned.map(half => stripe.bytes_of(stored, half))
+    }
+
     return Repair { shards, savings: Savings.of(needed, @ordinary_halves(lost), half_size) }
   }
 }
@@ -98,20 +119,57 @@ pub fn Code.repair<E>(
 // What a repair has learned so far. `buffers` has the bytes of each half that's in hand.
 type Progress { down: List<Int>, in_hand: List<Half> = [], buffers: List<List<u8>> = [] }
 
+spec fn Progress.is_from(self, stored: [[u8]]) -> Bool {
+  @buffers.size == @in_hand.size
+    and every index, half in @in_hand { @buffers[index] == stripe.bytes_of(stored, half) }
+}
+
+// Every half that `fetch` has delivered so far is that half of these shards.
+pub spec fn is_served_from(stored: [[u8]]) -> Bool {
+  every ask(halves, _) returned answers { are_from(stored, halves, answers) }
+}
+
+pub spec fn are_from(stored: [[u8]], halves: [Half], answers: [List<u8>?]) -> Bool {
+  every index in 0..min(halves.size, answers.size) {
+    if answers[index] is some(bytes) { bytes == stripe.bytes_of(stored, halves[index]) }
+  }
+}
+
 fn Progress.request<E>(edit self, halves: [Half], fetch: fn([Half]) -> List<List<u8>?> fails E)
     fails Problem | E {
+  answers = ask(halves, fetch)
+  expect_count(halves.size, answers.size)
+  @record(halves, answers)
+}
+
+// A claim can't name the calls of a closure, so they all go through here.
+fn ask<E>(halves: [Half], fetch: fn([Half]) -> List<List<u8>?> fails E) -> List<List<u8>?> fails E {
+  fetch(halves)
+}
+
+fn Progress.record(edit self, halves: [Half], take answers: List<List<u8>?>) {
+  proved require answers.size == halves.size
   claim @buffers.size - old @buffers.size == @in_hand.size - old @in_hand.size <= halves.size
   claim every shard in old @down { @down.has(shard) }
   claim every half in @in_hand { (old @in_hand).has(half) or halves.has(half) }
-
-  // Each half either arrives or is blamed on its shard, so none goes uncounted.
-  claim if succeeds {
-    @buffers.size + @down.size == old @buffers.size + old @down.size + halves.size
+  claim if @in_hand.size == old @in_hand.size + halves.size { @in_hand == old @in_hand + halves }
+  claim every stored: List<List<u8>> {
+    if (old self).is_from(stored) and are_from(stored, halves, answers) { @is_from(stored) }
   }
 
-  answers = fetch(halves)
-  expect_count(halves.size, answers.size)
+  // Each half either arrives or is blamed on its shard, so none goes uncounted.
+  claim @buffers.size + @down.size == old @buffers.size + old @down.size + halves.size
+
   for index, answer in take answers {
+    invariant @in_hand.size <= old @in_hand.size + index
+    invariant if @in_hand.size == old @in_hand.size + index {
+      @in_hand == old @in_hand + halves[..index]
+    }
+
+    invariant every stored: List<List<u8>> {
+      if (old self).is_from(stored) and are_from(stored, halves, old answers) { @is_from(stored) }
+    }
+
     match take answer {
       some(bytes) => {
         @in_hand.push(halves[index])
