@@ -54,6 +54,11 @@ pub type Code { layout: Layout, encoder: Mixer }
 // Whether these are data shards, followed by the parities that the stored format gives them.
 pub spec fn Code.is_stripe(self, shards: [[u8]]) -> Bool { stripe.is_stripe(@layout, shards) }
 
+// The data shards' bytes, end to end.
+pub spec fn Code.data_in(self, shards: [[u8]]) -> [u8] {
+  stripe.joined(shards.first_items(@data_count()))
+}
+
 pub fn Code.new(data_count: Int, parity_count: Int) -> Code fails Problem {
   claim succeeds == (data_count >= 1 and parity_count >= 1 and data_count + parity_count <= 256)
   claim if succeeds {
@@ -104,7 +109,7 @@ pub fn Code.shard_size(self, data_size: Size) -> Int {
 pub fn Code.encode(self, bytes: [u8]) -> List<List<u8>> {
   claim result.size == @data_count() + @parity_count()
   claim every shard in result { shard.size == @shard_size(bytes.size) }
-  claim @is_stripe(result)
+  claim @is_stripe(result) and bytes.is_prefix_of(@data_in(result))
 
   shard_size = @shard_size(bytes.size)
   var shards = List.filled_by(@data_count(), index => {
@@ -113,9 +118,13 @@ pub fn Code.encode(self, bytes: [u8]) -> List<List<u8>> {
     shard
   })
 
+  spec data = shards
+  proof stripe.pieces_join_up(data, bytes, shard_size)
+
   var parities = List<List<u8>>()
   @write_parities(shards.map(shard => shard[..]), shard_size / 2, edit parities)
   shards.append(parities)
+  prove shards.first_items(@data_count()) == data
   shards
 }
 
@@ -153,9 +162,23 @@ fn Code.write_parities(self, data_shards: [[u8]], half_size: Size, edit parities
 // Returns the `data_size` bytes that were encoded. It takes an entry for every shard, with none for
 // those that are missing, and any `data_count` of them are enough.
 pub fn Code.decode(self, shards: [List<u8>?], data_size: Int) -> List<u8> fails Problem {
+  claim every stored: List<List<u8>> {
+    if succeeds and @is_stripe(stored) and are_left_of(shards, stored) {
+      result.size == data_size and result.is_prefix_of(@data_in(stored))
+    }
+  }
+
   expect_count(@shard_count(), shards.size)
   var views = List<[u8]>(), present = List<[u8]>(), missing = List<Int>()
   for index, shard in shards {
+    invariant views.size == index
+      and every done in 0..index { views[done] == (shards[done] else []) }
+    invariant every done in 0..index { missing.has(done) == (shards[done] is none) }
+    invariant every done in missing { 0 <= done < index }
+    invariant every bytes in present {
+      any done in 0..index { shards[done] == bytes }
+    }
+
     if shard is some(bytes) {
       views.push(bytes)
       present.push(bytes)
@@ -171,12 +194,59 @@ pub fn Code.decode(self, shards: [List<u8>?], data_size: Int) -> List<u8> fails 
   if data_size < 0 or data_size > capacity { fail :bad_data_size(data_size) }
 
   var rebuilt = List<List<u8>>()
-  plan.rebuild_into(plan.halves.map(half => half.within(views[half.shard])), edit rebuilt)
-  for index, shard in lost { views[shard] = rebuilt[index] }
+  halves = plan.halves.map(half => half.within(views[half.shard]))
+  plan.rebuild_into(halves, edit rebuilt)
+  prove every stored: List<List<u8>> {
+    if @is_stripe(stored) and are_left_of(shards, stored) { rebuilt == stripe.pick(stored, lost) }
+  } by {
+    prove every half in plan.halves { views[half.shard] == stored[half.shard] }
+    prove plan.is_given(halves, stored)
+  }
+
+  for index, shard in lost {
+    invariant views.size == shards.size
+    invariant every stored: List<List<u8>> {
+      if @is_stripe(stored) and are_left_of(shards, stored) {
+        every other in 0..@data_count() {
+          views[other] == stored[other] or lost[index..].has(other)
+        }
+      }
+    }
+
+    views[shard] = rebuilt[index]
+  }
+
+  prove every stored: List<List<u8>> {
+    if @is_stripe(stored) and are_left_of(shards, stored) {
+      @data_in(stored) == stripe.joined(views[..@data_count()])
+        and data_size <= @data_in(stored).size
+    }
+  } by {
+    prove views[..@data_count()] == stored.first_items(@data_count())
+    stripe.size_when_joined(views[..@data_count()], 2 * stripe.half_size(stored))
+    prove if present.size > 0 { present[0].size == 2 * stripe.half_size(stored) }
+  }
+
+  first_bytes(views[..@data_count()], data_size)
+}
+
+// Each shard that isn't missing is as it was stored.
+pub spec fn are_left_of(shards: [List<u8>?], stored: [[u8]]) -> Bool {
+  shards.size == stored.size
+    and every index, shard in shards { shard is none or shard == stored[index] }
+}
+
+fn first_bytes(shards: [[u8]], count: Size) -> List<u8> {
+  claim result == stripe.joined(shards).first_items(count)
 
   var bytes = List<u8>()
-  bytes.reserve(data_size)
-  for shard in views[..@data_count()] { bytes.extend(shard.first_items(data_size - bytes.size)) }
+  bytes.reserve(count)
+  for index, shard in shards {
+    invariant bytes == stripe.joined(shards[..index]).first_items(count)
+
+    bytes.extend(shard.first_items(count - bytes.size))
+  }
+
   bytes
 }
 

@@ -41,3 +41,19 @@ fn serve(shards: [List<u8>], refused: [Half], halves: [Half]) -> List<List<u8>?>
     some(copy half.within(shards[half.shard]))
   })
 }
+
+// Whichever shards are missing, what `decode` returns is what was encoded.
+pub fn decode_gives_back(code: Code, bytes: [u8], missing: [Int]) -> Bool {
+  claim result
+
+  shards = code.encode(bytes)
+  left = List.filled_by(shards.size, shard => if missing.has(shard) {
+    none
+  } else {
+    some(shards[shard])
+  })
+
+  prove piggyback.are_left_of(left, shards)
+  decoded = code.decode(left, bytes.size) catch _ { return true }
+  decoded == bytes
+}

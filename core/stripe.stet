@@ -182,3 +182,32 @@ pub proof fn recipes_give_the_shards(
     recipe_gives_the_shard(layout, shards, recipe, halves, lost[index])
   }
 }
+
+pub spec fn joined(shards: [[u8]]) -> [u8] {
+  shard = shards.last() else return []
+  joined(shards[..shards.size - 1]) + shard
+}
+
+pub proof fn size_when_joined(shards: [[u8]], size: Int) {
+  require every shard in shards { shard.size == size }
+  claim joined(shards).size == shards.size * size
+
+  if shards.size > 0 { size_when_joined(shards[..shards.size - 1], size) }
+}
+
+pub proof fn pieces_join_up(shards: [[u8]], bytes: [u8], size: Int) {
+  require size >= 0, every shard in shards { shard.size == size }
+  require every index, shard in shards {
+    bytes[min(index * size, bytes.size)..].first_items(size).is_prefix_of(shard)
+  }
+
+  claim bytes.first_items(shards.size * size).is_prefix_of(joined(shards))
+
+  if shards.size > 0 {
+    last = shards.size - 1
+    pieces_join_up(shards[..last], bytes, size)
+    size_when_joined(shards[..last], size)
+    prove bytes[min(last * size, bytes.size)..].first_items(size).is_prefix_of(shards[last])
+    cases last * size <= bytes.size
+  }
+}
