@@ -109,3 +109,8 @@ pub proof fn no_half_comes_from_nothing(layout: Layout, half: Half) {
   algebra.dot_of_one_term(row_of(layout, half), values, column)
   prove dot(row_of(layout, half), values) != 0
 }
+
+// Whether the half's byte is 0 at a position where the data's halves have these bytes.
+pub spec fn is_zero(layout: Layout, half: Half, data: [u8]) -> Bool {
+  dot(row_of(layout, half), data) == 0
+}
