@@ -192,3 +192,27 @@ pub proof fn picks_below(picks: [Int], end: Int) {
   claim picks.has(end - 1) == (picks.last() == end - 1)
   claim every at in 0..end - 1 { below(picks, end).has(at) == picks.has(at) }
 }
+
+pub spec fn are_zero(rows: [[u8]], values: [u8]) -> Bool {
+  every row in rows { dot(row, values) == 0 }
+}
+
+// The target's value follows from the rows': wherever theirs are all 0, so is its own.
+pub spec fn determine(rows: [[u8]], target: [u8]) -> Bool {
+  opaque
+
+  every values: List<u8> {
+    if values.size == target.size and are_zero(rows, values) { dot(target, values) == 0 }
+  }
+}
+
+pub proof fn what_is_made_is_determined(weights: [u8], rows: [[u8]], target: [u8]) {
+  require makes(weights, rows, target)
+  claim determine(rows, target)
+
+  prove every values: List<u8> {
+    if values.size == target.size and are_zero(rows, values) { dot(target, values) == 0 }
+  } by {
+    dot_of_zeros(weights, dots(rows, values))
+  }
+}

@@ -1,9 +1,9 @@
 // Gaussian elimination, a row at a time: which rows add something new, and how another row can be
 // made from them.
 
-part proofs/span
+part proofs/weights, proofs/probes
 
-import ./algebra { dot, dots, is_plus_multiple, makes }
+import ./algebra { determine, dot, dots, is_plus_multiple, makes }
 import ./field { Multiplier, times }
 
 // The rows that were accepted are its members, numbered in the order that they came.
@@ -16,6 +16,7 @@ pub type Span {
     and every member in @members { member.size == @width }
   claim every pivot in @pivots { pivot.fits(@width, @members.size) }
   claim every pivot in @pivots { has_weights(pivot.cells, @width, @members, []) }
+  claim is_triangular(@pivots) and tells_apart(@pivots, @width, @members)
 
 // The first `width` cells are a row that has 1 in `column`, and 0 in each earlier pivot's column.
 // The other `width` are the weights that make that row from the members.
@@ -28,13 +29,21 @@ pub fn Span.add(edit self, row: [u8]) -> Bool {
   require row.size == @width
   claim @width == old @width
   claim @members == if result { old @members + [row] } else { old @members }
+  claim result == not determine(old @members, row)
 
   var cells = @reduce(row)
   spec reduced = cells
 
   // Pivoting on the last column keeps a code's rows sparse: a parity's second half then leaves
   // just its piggyback behind.
-  column = cells[..@width].find_last_where(cell => cell != 0) else return false
+  column = cells[..@width].find_last_where(cell => cell != 0) else {
+    proof weights_make_the_row(cells, @members, row)
+    proof algebra.what_is_made_is_determined(cells[@width..@width + @members.size], @members, row)
+    return false
+  }
+
+  proof what_is_left_is_new(self, row, column)
+  proof room_for_a_pivot(self, cells, column)
   cells[@width + @pivots.size] = 1
 
   var scaled = List.filled(cells.size, u8(0))
@@ -44,6 +53,7 @@ pub fn Span.add(edit self, row: [u8]) -> Bool {
     weights_outlast_a_member(pivot.cells, @width, @members, row)
   }
 
+  proof new_pivot_fits_in(self, row, reduced, Pivot { column, cells: scaled })
   @pivots.push(Pivot { column, cells: scaled })
   @members = proof_only(@members + [row])
   true
@@ -56,9 +66,19 @@ pub fn Span.solve(self, row: [u8]) -> List<u8>? {
     weights.size == @members.size and makes(weights, @members, row)
   }
 
+  claim (result is not none) == determine(@members, row)
+  claim if @members.size == @width { result is not none }
+
   cells = @reduce(row)
-  if cells[..@width].any(cell => cell != 0) { return none }
+  if cells[..@width].any(cell => cell != 0) {
+    spec column = cells[..@width].find_where(cell => cell != 0) else 0
+    proof what_is_left_is_new(self, row, column)
+    proof room_for_a_pivot(self, cells, column)
+    return none
+  }
+
   proof weights_make_the_row(cells, @members, row)
+  proof algebra.what_is_made_is_determined(cells[@width..@width + @members.size], @members, row)
   copy cells[@width..@width + @pivots.size]
 }
 
@@ -67,11 +87,14 @@ fn Span.reduce(self, row: [u8]) -> List<u8> {
   require row.size == @width
   claim is_padded(result, @width, @members.size)
   claim has_weights(result, @width, @members, row)
+  claim is_left_of(result, row, @pivots) and is_cleared(result, @pivots)
 
   var cells = copy row
   cells.grow_by(@width, 0)
   proof row_has_no_weights(cells, @members, row)
-  for pivot in @pivots {
+  proof nothing_is_taken_at_first(cells, row)
+  for index, pivot in @pivots {
+    invariant is_left_of(cells, row, @pivots[..index]) and is_cleared(cells, @pivots[..index])
     invariant is_padded(cells, @width, @members.size)
     invariant has_weights(cells, @width, @members, row)
 
@@ -81,6 +104,8 @@ fn Span.reduce(self, row: [u8]) -> List<u8> {
       add_multiple(edit cells, factor, pivot.cells)
       proof adding_keeps_weights(cells, before, factor, pivot.cells, @members, row)
     }
+
+    proof one_more_pivot(cells, before, row, @pivots, index)
   }
 
   cells
