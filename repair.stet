@@ -30,6 +30,8 @@ pub spec fn Plan.lost_from(self, shards: [[u8]]) -> [[u8]] { stripe.pick(shards,
 
 // Plans to rebuild the shards in `lost`, without reading those or any in `unavailable`.
 pub fn Code.plan(self, lost: [Int], unavailable: [Int] = []) -> Plan fails Problem {
+  claim never panics
+  claim terminates
   claim if succeeds { result.is_for(self, lost) }
   claim if succeeds { result.halves.size <= 2 * @data_count() }
   claim if succeeds {
@@ -201,10 +203,8 @@ fn Code.solve(self, lost: [Int], unavailable: [Int], in_hand: [Half]) -> Solutio
   @expect_shards(lost)
   @expect_shards(unavailable)
   helpers = @helpers(lost, unavailable)
-  solution = planner.cheapest(@layout, lost, helpers, in_hand) else {
-    if helpers.size >= @data_count() { panic("any data_count shards determine the whole stripe") }
-    fail :too_few_shards(Mismatch { expected: @data_count(), actual: helpers.size })
-  }
+  solution = planner.cheapest(@layout, lost, helpers, in_hand)
+    else fail :too_few_shards(Mismatch { expected: @data_count(), actual: helpers.size })
 
   prove every half in solution.halves { 0 <= half.shard < @shard_count() }
   solution

@@ -3,10 +3,11 @@
 part proofs/planner
 
 import ./algebra { are_picks, makes, picked }
+import ./cauchy
 import ./generator { row_of, rows_of }
 import ./layout { Half, Layout }
 import ./mixer { Recipe }
-import ./span { Span }
+import ./span as elimination { Span }
 
 // `halves` are the ones to fetch. Each lost shard has a recipe, with a weight for each half that
 // was in hand and then for each of these.
@@ -24,10 +25,23 @@ pub spec fn rebuilds(layout: Layout, recipe: Recipe, halves: [Half], shard: Int)
     and makes(recipe.second, rows_of(layout, halves), row_of(layout, Half { shard, side: :second }))
 }
 
+// Whether the bytes of these halves settle those of another.
+pub spec fn determine(layout: Layout, halves: [Half], half: Half) -> Bool {
+  algebra.determine(rows_of(layout, halves), row_of(layout, half))
+}
+
+pub spec fn are_enough(layout: Layout, halves: [Half], lost: [Int]) -> Bool {
+  every shard in lost {
+    determine(layout, halves, Half { shard, side: :first })
+      and determine(layout, halves, Half { shard, side: :second })
+  }
+}
+
 // Returns none if the helpers don't hold enough. They must be in ascending order. `in_hand` has the
 // halves that earlier solutions for this repair asked for and got.
 pub fn cheapest(layout: Layout, lost: [Int], helpers: [Int], in_hand: [Half]) -> Solution? {
   require in_hand.size <= 2 * layout.data_count
+  proved require are_picks(helpers, layout.shard_count())
   claim if result is some(solution) {
     in_hand.size + solution.halves.size <= 2 * layout.data_count
       and every half in solution.halves { helpers.has(half.shard) }
@@ -37,7 +51,19 @@ pub fn cheapest(layout: Layout, lost: [Int], helpers: [Int], in_hand: [Half]) ->
     rebuild(layout, solution.recipes, in_hand + solution.halves, lost)
   }
 
+  claim if helpers.size >= layout.data_count { result is not none }
+
+  proof if helpers.size >= layout.data_count {
+    k_shards_are_enough(layout, helpers, in_hand + whole_shards(helpers), lost)
+  }
+
   ordinary = try solve(layout, lost, in_hand, whole_shards(helpers))
+  proof more_are_enough(
+    layout,
+    in_hand + whole_shards(helpers),
+    in_hand + second_halves_first(helpers),
+    lost,
+  )
   peeled = solve(layout, lost, in_hand, second_halves_first(helpers))
     else panic("the same halves hold enough in any order")
 
@@ -53,7 +79,7 @@ pub fn cheapest(layout: Layout, lost: [Int], helpers: [Int], in_hand: [Half]) ->
 // half comes from the first parity and the other piggybacks. If a second half is missing too, the
 // smallest group that's whole is read, to strip the piggyback from a parity that can stand in.
 fn second_halves_first(helpers: [Int]) -> List<Half> {
-  claim every half in result { helpers.has(half.shard) }
+  claim are_halves_of(result, helpers)
 
   seconds = helpers.map(shard => Half { shard, side: :second })
   seconds + helpers.map(shard => Half { shard, side: :first })
@@ -61,7 +87,7 @@ fn second_halves_first(helpers: [Int]) -> List<Half> {
 
 // The order of ordinary decoding, which reads the first `data_count` helpers in full.
 fn whole_shards(helpers: [Int]) -> List<Half> {
-  claim every half in result { helpers.has(half.shard) }
+  claim are_halves_of(result, helpers)
 
   helpers.flat_map(shard => [Half { shard, side: :first }, Half { shard, side: :second }])
 }
@@ -82,25 +108,23 @@ fn solve(layout: Layout, lost: [Int], in_hand: [Half], candidates: [Half]) -> So
     rebuild(layout, solution.recipes, in_hand + solution.halves, lost)
   }
 
-  data_halves = 2 * layout.data_count
-  var span = Span(data_halves)
+  claim (result is not none) == are_enough(layout, in_hand + candidates, lost)
+
+  var span = Span(2 * layout.data_count)
   for index, half in in_hand {
-    invariant span.width == data_halves and span.members == rows_of(layout, in_hand[..index])
+    invariant span.width == 2 * layout.data_count
+      and span.members == rows_of(layout, in_hand[..index])
 
     if not span.add(generator.row(layout, half)) { panic("each half that was fetched was new") }
   }
 
-  var taken = List<Half>()
-  for half in candidates {
-    invariant span.width == data_halves and span.members == rows_of(layout, in_hand + taken)
-
-    if in_hand.size + taken.size == data_halves { break }
-    if span.add(generator.row(layout, half)) { taken.push(half) }
-  }
+  taken = take_new(edit span, layout, proof_only(in_hand), candidates)
+  proof taken_are_as_good(layout, in_hand, candidates, taken, lost)
 
   var recipes = List<Recipe>()
   for index, shard in lost {
     invariant rebuild(layout, recipes, in_hand + taken, lost[..index])
+    invariant are_enough(layout, in_hand + taken, lost[..index])
 
     first = try span.solve(generator.row(layout, Half { shard, side: :first }))
     second = try span.solve(generator.row(layout, Half { shard, side: :second }))
@@ -128,6 +152,45 @@ fn solve(layout: Layout, lost: [Int], in_hand: [Half], candidates: [Half]) -> So
   }
 
   solution
+}
+
+// Adds the candidates to a span of the halves in hand, and returns those that it accepted.
+fn take_new(
+  edit span: Span,
+  layout: Layout,
+  in_hand: ProofOnly<List<Half>>,
+  candidates: [Half],
+) -> List<Half> {
+  proved require span.width == 2 * layout.data_count, span.members == rows_of(layout, in_hand)
+  claim span.width == old span.width and span.members == rows_of(layout, in_hand + result)
+  claim every half in result { candidates.has(half) }
+  claim is_greedy(layout, in_hand, candidates, result, candidates.size)
+
+  var taken = List<Half>()
+  for index, half in candidates {
+    invariant span.width == old span.width and span.members == rows_of(layout, in_hand + taken)
+    invariant every other in taken { candidates[..index].has(other) }
+    invariant is_greedy(layout, in_hand, candidates, taken, index)
+
+    if span.is_full() {
+      prove every later in index..candidates.size {
+        determine(layout, in_hand + candidates[..later], candidates[later])
+      } by {
+        elimination.full_span_determines_all(span, row_of(layout, candidates[later]))
+        more_determine(layout, in_hand + taken, in_hand + candidates[..later], candidates[later])
+      }
+
+      break
+    }
+
+    if span.add(generator.row(layout, half)) {
+      taken.push(half)
+    } else {
+      proof more_determine(layout, in_hand + taken, in_hand + candidates[..index], half)
+    }
+  }
+
+  taken
 }
 
 // The inputs that a solution keeps: all that are in hand, and the others that some recipe needs.

@@ -24,6 +24,13 @@ type Pivot { column: Size, cells: List<u8> }
 
 pub fn Span.new(width: Size) -> Span { Span { width } }
 
+// Whether there's a member for each column, so that no other row can be new.
+pub fn Span.is_full(self) -> Bool {
+  claim result == (@members.size == @width)
+
+  @pivots.size == @width
+}
+
 // Makes the row a member and returns true, unless it can already be made from the members.
 pub fn Span.add(edit self, row: [u8]) -> Bool {
   require row.size == @width
@@ -67,13 +74,11 @@ pub fn Span.solve(self, row: [u8]) -> List<u8>? {
   }
 
   claim (result is not none) == determine(@members, row)
-  claim if @members.size == @width { result is not none }
 
   cells = @reduce(row)
   if cells[..@width].any(cell => cell != 0) {
     spec column = cells[..@width].find_where(cell => cell != 0) else 0
     proof what_is_left_is_new(self, row, column)
-    proof room_for_a_pivot(self, cells, column)
     return none
   }
 

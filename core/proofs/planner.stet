@@ -37,3 +37,175 @@ proof fn narrowing_keeps_rebuilding(
     rows_of(layout, kept),
   )
 }
+
+spec fn are_halves_of(halves: [Half], shards: [Int]) -> Bool {
+  (every half in halves { shards.has(half.shard) }) and every shard in shards {
+    halves.has(Half { shard, side: :first }) and halves.has(Half { shard, side: :second })
+  }
+}
+
+// Each candidate before `end` was taken, unless it follows from what came before it.
+spec fn is_greedy(
+  layout: Layout,
+  in_hand: [Half],
+  candidates: [Half],
+  taken: [Half],
+  end: Int,
+) -> Bool {
+  end <= candidates.size and every index in 0..end {
+    taken.has(candidates[index])
+      or determine(layout, in_hand + candidates[..index], candidates[index])
+  }
+}
+
+spec fn are_zero(layout: Layout, halves: [Half], data: [u8]) -> Bool {
+  every half in halves { generator.is_zero(layout, half, data) }
+}
+
+proof fn zeros_carry_over(layout: Layout, halves: [Half], half: Half, data: [u8]) {
+  require determine(layout, halves, half),
+    are_zero(layout, halves, data),
+    data.size == 2 * layout.data_count
+  claim generator.is_zero(layout, half, data)
+
+  prove algebra.are_zero(rows_of(layout, halves), data)
+}
+
+proof fn zeros_show_it(layout: Layout, halves: [Half], half: Half) {
+  require every data: List<u8> {
+    if data.size == 2 * layout.data_count and are_zero(layout, halves, data) {
+      generator.is_zero(layout, half, data)
+    }
+  }
+
+  claim determine(layout, halves, half)
+
+  prove every data: List<u8> {
+    if algebra.are_zero(rows_of(layout, halves), data) { are_zero(layout, halves, data) }
+  } by {
+    prove every index, other in halves { rows_of(layout, halves)[index] == row_of(layout, other) }
+  }
+}
+
+// Wherever these halves are all 0, so are the others.
+spec fn cover(layout: Layout, halves: [Half], others: [Half]) -> Bool {
+  opaque
+
+  every data: List<u8> {
+    if data.size == 2 * layout.data_count and are_zero(layout, halves, data) {
+      are_zero(layout, others, data)
+    }
+  }
+}
+
+proof fn cover_determines(layout: Layout, halves: [Half], others: [Half], half: Half) {
+  require cover(layout, halves, others), determine(layout, others, half)
+  claim determine(layout, halves, half)
+
+  prove every data: List<u8> {
+    if data.size == 2 * layout.data_count and are_zero(layout, halves, data) {
+      generator.is_zero(layout, half, data)
+    }
+  } by {
+    zeros_carry_over(layout, others, half, data)
+  }
+
+  zeros_show_it(layout, halves, half)
+}
+
+proof fn cover_is_enough(layout: Layout, halves: [Half], others: [Half], lost: [Int]) {
+  require cover(layout, halves, others)
+  claim if are_enough(layout, others, lost) { are_enough(layout, halves, lost) } by {
+    prove every shard in lost {
+      determine(layout, halves, Half { shard, side: :first })
+        and determine(layout, halves, Half { shard, side: :second })
+    } by {
+      cover_determines(layout, halves, others, Half { shard, side: :first })
+      cover_determines(layout, halves, others, Half { shard, side: :second })
+    }
+  }
+}
+
+proof fn more_determine(layout: Layout, fewer: [Half], more: [Half], half: Half) {
+  require determine(layout, fewer, half), every other in fewer { more.has(other) }
+  claim determine(layout, more, half)
+
+  cover_determines(layout, more, fewer, half)
+}
+
+proof fn more_are_enough(layout: Layout, fewer: [Half], more: [Half], lost: [Int]) {
+  require every half in fewer { more.has(half) }
+  claim if are_enough(layout, fewer, lost) { are_enough(layout, more, lost) }
+
+  cover_is_enough(layout, more, fewer, lost)
+}
+
+proof fn taken_are_as_good(
+  layout: Layout,
+  in_hand: [Half],
+  candidates: [Half],
+  taken: [Half],
+  lost: [Int],
+) {
+  require is_greedy(layout, in_hand, candidates, taken, candidates.size),
+    every half in taken { candidates.has(half) }
+  claim are_enough(layout, in_hand + taken, lost) == are_enough(layout, in_hand + candidates, lost)
+
+  prove every data: List<u8> {
+    if data.size == 2 * layout.data_count and are_zero(layout, in_hand + taken, data) {
+      are_zero(layout, in_hand + candidates, data)
+    }
+  } by {
+    skipped_are_zero(layout, in_hand, candidates, taken, candidates.size, data)
+  }
+
+  cover_is_enough(layout, in_hand + taken, in_hand + candidates, lost)
+  more_are_enough(layout, in_hand + taken, in_hand + candidates, lost)
+}
+
+proof fn skipped_are_zero(
+  layout: Layout,
+  in_hand: [Half],
+  candidates: [Half],
+  taken: [Half],
+  end: Int,
+  data: [u8],
+) {
+  require end >= 0, is_greedy(layout, in_hand, candidates, taken, end)
+  require data.size == 2 * layout.data_count, are_zero(layout, in_hand + taken, data)
+  claim are_zero(layout, in_hand + candidates[..end], data)
+  decreases end
+
+  prove are_zero(layout, in_hand, data) and are_zero(layout, taken, data)
+
+  if end > 0 {
+    skipped_are_zero(layout, in_hand, candidates, taken, end - 1, data)
+    if not taken.has(candidates[end - 1]) {
+      zeros_carry_over(layout, in_hand + candidates[..end - 1], candidates[end - 1], data)
+    }
+
+    prove in_hand + candidates[..end] == in_hand + candidates[..end - 1] + [candidates[end - 1]]
+  }
+}
+
+proof fn k_shards_are_enough(layout: Layout, helpers: [Int], halves: [Half], lost: [Int]) {
+  require are_picks(helpers, layout.shard_count()), helpers.size >= layout.data_count
+  require every shard in helpers {
+    halves.has(Half { shard, side: :first }) and halves.has(Half { shard, side: :second })
+  }
+
+  claim are_enough(layout, halves, lost)
+
+  prove every half: Half { determine(layout, halves, half) } by {
+    prove every data: List<u8> {
+      if data.size == 2 * layout.data_count and are_zero(layout, halves, data) {
+        generator.is_zero(layout, half, data)
+      }
+    } by {
+      cauchy.any_k_shards_are_enough(layout, helpers, data)
+      algebra.dot_of_zeros(row_of(layout, half), data)
+    }
+
+    zeros_show_it(layout, halves, half)
+  }
+}

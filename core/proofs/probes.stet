@@ -152,3 +152,51 @@ proof fn new_pivot_fits_in(span: Span, row: [u8], reduced: [u8], pivot: Pivot) {
     field.associates(lead, field.one_over(lead), if cell == own { 1 } else { reduced[cell] })
   }
 }
+
+// With a pivot in every column, only zeros give 0 for all the members.
+proof fn full_span_pins_the_values(span: Span, values: [u8], from: Int) {
+  require span.pivots.size == span.width, values.size == span.width, span.width <= 1 << 47
+  require algebra.are_zero(span.members, values), 0 <= from <= span.width
+  claim every index in from..span.width { values[span.pivots[index].column] == 0 }
+  decreases span.width - from
+
+  if from < span.width {
+    full_span_pins_the_values(span, values, from + 1)
+    every_column_has_a_pivot(span)
+    pivot = span.pivots[from]
+    sample = values + repeated_byte(0, span.width)
+    prove every member in span.members { dot(member, sample) == 0 } by {
+      algebra.dot_of_same_terms(member, sample, member, values)
+    }
+
+    prove is_sample(sample, span.width, span.members)
+    prove dot(pivot.cells, sample) == 0
+    algebra.dot_of_one_term(pivot.cells, sample, pivot.column)
+  }
+}
+
+proof fn every_column_has_a_pivot(span: Span) {
+  require span.pivots.size == span.width
+  claim every column in 0..span.width {
+    any pivot in span.pivots { pivot.column == column }
+  }
+
+  prove every later in 0..span.width {
+    every earlier in 0..later { span.pivots[earlier].column != span.pivots[later].column }
+  }
+
+  pigeonhole_in_range(span.pivots, pivot => pivot.column, 0, span.width)
+}
+
+pub proof fn full_span_determines_all(span: Span, row: [u8]) {
+  require span.members.size == span.width, row.size == span.width, span.width <= 1 << 47
+  claim determine(span.members, row)
+
+  every_column_has_a_pivot(span)
+  prove every values: List<u8> {
+    if values.size == row.size and algebra.are_zero(span.members, values) { dot(row, values) == 0 }
+  } by {
+    full_span_pins_the_values(span, values, 0)
+    algebra.dot_of_zeros(row, values)
+  }
+}
