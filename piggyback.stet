@@ -168,12 +168,22 @@ pub fn Code.decode(self, shards: [List<u8>?], data_size: Int) -> List<u8> fails 
     }
   }
 
+  claim every stored: List<List<u8>> {
+    if @is_stripe(stored)
+        and are_left_of(shards, stored)
+        and 0 <= data_size <= @data_in(stored).size
+        and shards.count(shard => shard is not none) >= @data_count() {
+      succeeds
+    }
+  }
+
   expect_count(@shard_count(), shards.size)
   var views = List<[u8]>(), present = List<[u8]>(), missing = List<Int>()
   for index, shard in shards {
     invariant views.size == index
       and every done in 0..index { views[done] == (shards[done] else []) }
     invariant every done in 0..index { missing.has(done) == (shards[done] is none) }
+    invariant present.size == shards[..index].count(other => other is not none)
     invariant every done in missing { 0 <= done < index }
     invariant every bytes in present {
       any done in 0..index { shards[done] == bytes }
@@ -189,20 +199,28 @@ pub fn Code.decode(self, shards: [List<u8>?], data_size: Int) -> List<u8> fails 
   }
 
   lost = missing.filter(shard => shard < @data_count())
+  prove @helper_count(lost, missing) == shards.count(shard => shard is not none)
+  prove every stored: List<List<u8>> {
+    if @is_stripe(stored) {
+      @data_in(stored).size == 2 * stripe.half_size(stored) * @data_count()
+    }
+  } by {
+    stripe.size_when_joined(stored.first_items(@data_count()), 2 * stripe.half_size(stored))
+  }
+
   plan = @plan(lost, missing)
   capacity = 2 * half_of(common_size(present)) * @data_count()
   if data_size < 0 or data_size > capacity { fail :bad_data_size(data_size) }
 
   var rebuilt = List<List<u8>>()
   halves = plan.halves.map(half => half.within(views[half.shard]))
-  plan.rebuild_into(halves, edit rebuilt)
   prove every stored: List<List<u8>> {
-    if @is_stripe(stored) and are_left_of(shards, stored) { rebuilt == stripe.pick(stored, lost) }
+    if @is_stripe(stored) and are_left_of(shards, stored) { plan.is_given(halves, stored) }
   } by {
     prove every half in plan.halves { views[half.shard] == stored[half.shard] }
-    prove plan.is_given(halves, stored)
   }
 
+  plan.rebuild_into(halves, edit rebuilt)
   for index, shard in lost {
     invariant views.size == shards.size
     invariant every stored: List<List<u8>> {

@@ -1,31 +1,41 @@
 // Rules that span several calls, proved of the calls as a user makes them.
 
-import ./piggyback { Code, Half }
+import ./piggyback { Code, Half, Problem }
 
-// Whatever was encoded, and whichever shards are down, a plan gives back exactly the lost ones.
-pub fn plan_gives_back(code: Code, bytes: [u8], lost: [Int], unavailable: [Int]) -> Bool {
-  claim succeeds and result
+// Whatever was encoded, a plan gives back exactly the lost shards, if `data_count` others are left.
+pub fn plan_gives_back(code: Code, bytes: [u8], lost: [Int], unavailable: [Int]) -> Bool
+    fails Problem {
+  claim if succeeds { result }
+  claim if code.can_spare(lost, unavailable) { succeeds }
+  claim never panics
+  claim terminates
 
   shards = code.encode(bytes)
-  plan = code.plan(lost, unavailable) catch _ { return true }
+  plan = code.plan(lost, unavailable)
   halves = plan.halves.map(half => copy half.within(shards[half.shard]))
   prove plan.is_given(halves, shards)
   plan.rebuild(halves) == lost.map(shard => shards[shard])
 }
 
-// So does `repair`, whichever halves the servers refuse.
+// So does `repair`, whichever halves the servers refuse, if `data_count` of them refuse none.
 pub fn repair_gives_back(
   code: Code,
   bytes: [u8],
   lost: [Int],
   unavailable: [Int],
   refused: [Half],
-) -> Bool {
-  claim result
+) -> Bool fails Problem {
+  spec dead = refused.map(half => half.shard)
+
+  claim if succeeds { result }
+  claim if code.can_spare(lost, unavailable + dead) { succeeds }
+  claim never panics
+  claim terminates
 
   shards = code.encode(bytes)
-  repair = code.repair(lost, unavailable, halves => serve(shards, refused, halves)) catch _ {
-    return true
+  repair = code.repair(lost, unavailable, halves => serve(shards, refused, halves)) catch problem {
+    prove piggyback.is_served_from(shards) and piggyback.only_refuses(dead)
+    fail problem
   }
 
   prove piggyback.is_served_from(shards)
@@ -34,26 +44,29 @@ pub fn repair_gives_back(
 
 fn serve(shards: [List<u8>], refused: [Half], halves: [Half]) -> List<List<u8>?> {
   claim piggyback.are_from(shards, halves, result)
+  claim piggyback.refuse_only(refused.map(half => half.shard), halves, result)
 
-  halves.map(half => if refused.has(half) {
-    none
-  } else {
-    some(copy half.within(shards[half.shard]))
+  halves.map(half => {
+    if refused.has(half) { none } else { some(copy half.within(shards[half.shard])) }
   })
 }
 
-// Whichever shards are missing, what `decode` returns is what was encoded.
-pub fn decode_gives_back(code: Code, bytes: [u8], missing: [Int]) -> Bool {
-  claim result
+// `decode` returns what was encoded, from any `data_count` shards.
+pub fn decode_gives_back(code: Code, bytes: [u8], missing: [Int]) -> Bool fails Problem {
+  claim if succeeds { result }
+  claim if left_count(code, missing) >= code.data_count() { succeeds }
+  claim never panics
+  claim terminates
 
   shards = code.encode(bytes)
-  left = List.filled_by(shards.size, shard => if missing.has(shard) {
-    none
-  } else {
-    some(shards[shard])
+  left = List.filled_by(shards.size, shard => {
+    if missing.has(shard) { none } else { some(shards[shard]) }
   })
 
   prove piggyback.are_left_of(left, shards)
-  decoded = code.decode(left, bytes.size) catch _ { return true }
-  decoded == bytes
+  code.decode(left, bytes.size) == bytes
+}
+
+spec fn left_count(code: Code, missing: [Int]) -> Int {
+  range_list(0, code.shard_count()).count(shard => not missing.has(shard))
 }

@@ -3,7 +3,7 @@
 part of piggyback
 
 import ./core/algebra { are_picks }
-import ./core/planner { Solution }
+import ./core/planner { Solution, are_new }
 import ./core/stripe { is_solved }
 
 // Says what to fetch for one repair, and turns that into the lost shards. A plan holds no data, so
@@ -15,6 +15,7 @@ pub type Plan {
   layout: ProofOnly<Layout>,
   lost: ProofOnly<List<Int>>,
 }
+  claim @halves.size <= 2 * @layout.data_count
   claim @mixer.input_count == @halves.size and is_solved(@layout, @mixer.recipes, @halves, @lost)
 
 pub spec fn Plan.is_for(self, code: Code, lost: [Int]) -> Bool {
@@ -39,11 +40,7 @@ pub fn Code.plan(self, lost: [Int], unavailable: [Int] = []) -> Plan fails Probl
   }
 
   // A plan is only refused for a shard that doesn't exist, or for want of helpers.
-  claim if fails {
-    not @has_shards(lost)
-      or not @has_shards(unavailable)
-      or @helper_count(lost, unavailable) < @data_count()
-  }
+  claim if @can_spare(lost, unavailable) { succeeds }
 
   solution = @solve(lost, unavailable, [])
   Plan {
@@ -88,21 +85,61 @@ pub fn Code.repair<E>(
     }
   }
 
+  claim if succeeds { @has_shards(lost) }
+
+  // It succeeds if the helpers that never refuse are enough.
+  claim every stored: List<List<u8>> {
+    every dead: List<Int> {
+      if @is_stripe(stored)
+          and is_served_from(stored)
+          and only_refuses(dead)
+          and @can_spare(lost, unavailable + dead) {
+        succeeds
+      }
+    }
+  }
+
   var progress = Progress { down: copy unavailable }
   loop {
+    decreases @helper_count(lost, progress.down)
+    invariant are_new(@layout, progress.in_hand)
+    invariant if lost.is_empty() { progress.in_hand.is_empty() }
+    invariant every dead: List<Int> {
+      if only_refuses(dead) {
+        every shard in progress.down { (unavailable + dead).has(shard) }
+      }
+    }
+
     invariant progress.buffers.size == progress.in_hand.size <= 2 * @data_count()
     invariant every half in progress.in_hand { 0 <= half.shard < @shard_count() }
     invariant every stored: List<List<u8>> {
       if is_served_from(stored) { progress.is_from(stored) }
     }
 
+    spec down = progress.down
+    prove every dead: List<Int> {
+      if only_refuses(dead) and @can_spare(lost, unavailable + dead) { @can_spare(lost, down) }
+    } by {
+      fewer_down_leave_more(self, lost, down, unavailable + dead)
+    }
+
     solution = @solve(lost, progress.down, progress.in_hand)
     needed = progress.in_hand.size + solution.halves.size
     spec planned = progress.in_hand + solution.halves
     progress.request(solution.halves, fetch)
-    if progress.in_hand.size < needed { continue }
+    if progress.in_hand.size < needed {
+      prove any shard in progress.down { @is_helper(shard, lost, down) }
+      proof fewer_down_leave_more(self, lost, down, progress.down)
+      continue
+    }
 
     halves = progress.buffers.map(bytes => bytes[..])
+    prove every stored: List<List<u8>> {
+      if @is_stripe(stored) and progress.is_from(stored) {
+        every half in halves { half.size == stripe.half_size(stored) }
+      }
+    }
+
     half_size = common_size(halves)
     var shards = List<List<u8>>()
     Mixer(needed, solution.recipes).run(halves, half_size, edit shards)
@@ -114,6 +151,7 @@ pub fn Code.repair<E>(
       prove halves == planned.map(half => stripe.bytes_of(stored, half))
     }
 
+    prove needed <= @ordinary_halves(lost) <= 512 and half_size <= 1 << 48
     return Repair { shards, savings: Savings.of(needed, @ordinary_halves(lost), half_size) }
   }
 }
@@ -129,6 +167,16 @@ spec fn Progress.is_from(self, stored: [[u8]]) -> Bool {
 // Every half that `fetch` has delivered so far is that half of these shards.
 pub spec fn is_served_from(stored: [[u8]]) -> Bool {
   every ask(halves, _) returned answers { are_from(stored, halves, answers) }
+}
+
+// Every call of `fetch` so far has answered for each half, and has refused only these shards.
+pub spec fn only_refuses(dead: [Int]) -> Bool {
+  ask never failed and every ask(halves, _) returned answers { refuse_only(dead, halves, answers) }
+}
+
+pub spec fn refuse_only(dead: [Int], halves: [Half], answers: [List<u8>?]) -> Bool {
+  answers.size == halves.size
+    and every index, answer in answers { answer is not none or dead.has(halves[index].shard) }
 }
 
 pub spec fn are_from(stored: [[u8]], halves: [Half], answers: [List<u8>?]) -> Bool {
@@ -159,10 +207,31 @@ fn Progress.record(edit self, halves: [Half], take answers: List<List<u8>?>) {
     if (old self).is_from(stored) and are_from(stored, halves, answers) { @is_from(stored) }
   }
 
+  claim every layout: Layout {
+    if are_new(layout, old @in_hand + halves) { are_new(layout, @in_hand) }
+  }
+
+  claim every shard in @down { (old @down).has(shard) or is_refused(shard, halves, answers) }
+  claim if @in_hand.size < old @in_hand.size + halves.size {
+    any half in halves { @down.has(half.shard) }
+  }
+
   // Each half either arrives or is blamed on its shard, so none goes uncounted.
   claim @buffers.size + @down.size == old @buffers.size + old @down.size + halves.size
 
   for index, answer in take answers {
+    invariant every layout: Layout {
+      if are_new(layout, old @in_hand + halves) { are_new(layout, @in_hand + halves[index..]) }
+    }
+
+    invariant every shard in @down {
+      (old @down).has(shard) or is_refused(shard, halves, old answers)
+    }
+
+    invariant if @in_hand.size < old @in_hand.size + index {
+      any half in halves { @down.has(half.shard) }
+    }
+
     invariant @in_hand.size <= old @in_hand.size + index
     invariant if @in_hand.size == old @in_hand.size + index {
       @in_hand == old @in_hand + halves[..index]
@@ -170,6 +239,15 @@ fn Progress.record(edit self, halves: [Half], take answers: List<List<u8>?>) {
 
     invariant every stored: List<List<u8>> {
       if (old self).is_from(stored) and are_from(stored, halves, old answers) { @is_from(stored) }
+    }
+
+    prove @in_hand + halves[index..] == @in_hand + [halves[index]] + halves[index + 1..]
+    prove every layout: Layout {
+      if are_new(layout, @in_hand + halves[index..]) {
+        are_new(layout, @in_hand + halves[index + 1..])
+      }
+    } by {
+      planner.fewer_are_new(layout, @in_hand, halves[index], halves[index + 1..])
     }
 
     match take answer {
@@ -182,9 +260,34 @@ fn Progress.record(edit self, halves: [Half], take answers: List<List<u8>?>) {
   }
 }
 
+spec fn is_refused(shard: Int, halves: [Half], answers: [List<u8>?]) -> Bool {
+  any index in 0..min(halves.size, answers.size) {
+    answers[index] is none and halves[index].shard == shard
+  }
+}
+
+proof fn fewer_down_leave_more(code: Code, lost: [Int], fewer: [Int], more: [Int]) {
+  require every shard in fewer { more.has(shard) }
+  claim code.helper_count(lost, fewer) >= code.helper_count(lost, more)
+  claim if more.any(shard => code.is_helper(shard, lost, fewer)) {
+    code.helper_count(lost, fewer) > code.helper_count(lost, more)
+  }
+
+  if more.first_where(shard => code.is_helper(shard, lost, fewer)) is some(gone) {
+    prove every end in 0..code.shard_count() + 1 {
+      range_list(0, end).count(shard => code.is_helper(shard, lost, fewer))
+        >= range_list(0, end).count(shard => code.is_helper(shard, lost, more))
+          + if gone < end { 1 } else { 0 }
+    }
+  }
+}
+
 fn Code.solve(self, lost: [Int], unavailable: [Int], in_hand: [Half]) -> Solution fails Problem {
   require in_hand.size <= 2 * @data_count()
   proved require every half in in_hand { 0 <= half.shard < @shard_count() }
+  proved require are_new(@layout, in_hand)
+  claim if succeeds and lost.is_empty() { result.halves.is_empty() }
+  claim if succeeds { are_new(@layout, in_hand + result.halves) }
   claim if succeeds {
     is_solved(@layout, result.recipes, in_hand + result.halves, lost)
   }
@@ -194,11 +297,7 @@ fn Code.solve(self, lost: [Int], unavailable: [Int], in_hand: [Half]) -> Solutio
     every half in result.halves { @is_helper(half.shard, lost, unavailable) }
   }
 
-  claim if fails {
-    not @has_shards(lost)
-      or not @has_shards(unavailable)
-      or @helper_count(lost, unavailable) < @data_count()
-  }
+  claim if @can_spare(lost, unavailable) { succeeds }
 
   @expect_shards(lost)
   @expect_shards(unavailable)
@@ -233,6 +332,13 @@ fn Code.helpers(self, lost: [Int], unavailable: [Int]) -> List<Int> {
 
 pub spec fn Code.helper_count(self, lost: [Int], unavailable: [Int]) -> Int {
   range_list(0, @shard_count()).count(shard => @is_helper(shard, lost, unavailable))
+}
+
+// The shards exist, and at least `data_count` others are left.
+pub spec fn Code.can_spare(self, lost: [Int], unavailable: [Int]) -> Bool {
+  @has_shards(lost)
+    and @has_shards(unavailable)
+    and @helper_count(lost, unavailable) >= @data_count()
 }
 
 pub spec fn Code.has_shards(self, shards: [Int]) -> Bool {
@@ -275,6 +381,7 @@ pub fn Plan.rebuild_into(self, halves: [[u8]], edit shards: List<List<u8>>) fail
   }
 
   claim if fails { shards == old shards }
+  claim never panics
 
   expect_count(@halves.size, halves.size)
   half_size = common_size(halves)

@@ -50,6 +50,7 @@ pub type Mixer {
   pub readonly recipes: ProofOnly<List<Recipe>>,
   passes: List<Pass>,
 }
+  claim every recipe in @recipes { recipe.fits(@input_count) }
   claim @recipes.size == @output_count and every pass in @passes { pass.follows(@recipes) }
   claim every output in 0..@output_count {
     is_written(@passes, output, :first) and is_written(@passes, output, :second)
@@ -126,6 +127,10 @@ fn Pass.new(side: Side, first_output: Size, input_count: Size, rows: [[u8]]) -> 
 // `half_size` bytes.
 pub fn Mixer.run(self, inputs: [[u8]], half_size: Size, edit shards: List<List<u8>>) {
   require inputs.size == @input_count
+  proved require inputs.size <= cache_size,
+    half_size <= 1 << 48,
+    every input in inputs { input.size == half_size }
+  claim never panics
   claim shards == @recipes.map(recipe => recipe.shard(inputs, half_size))
   claim shards.size == @output_count and every shard in shards { shard.size == 2 * half_size }
 
@@ -201,6 +206,7 @@ simd fn run_vectors<width>(
   proved require block.end <= block.half_size,
     has_shape(shards, goal),
     pass.aims_at(goal, inputs, block.half_size)
+  claim never panics
   claim is_nearer(shards, old shards, goal)
   claim pass.has_written(shards, goal, block.half_size, block.start, block.end)
 
@@ -325,6 +331,7 @@ fn Pass.run_bytes(
   goal: ProofOnly<List<List<u8>>>,
 ) {
   proved require has_shape(shards, goal), @aims_at(goal, inputs, half_size)
+  claim never panics
   claim is_nearer(shards, old shards, goal)
   claim @has_written(shards, goal, half_size, 0, half_size)
 

@@ -37,11 +37,18 @@ pub spec fn are_enough(layout: Layout, halves: [Half], lost: [Int]) -> Bool {
   }
 }
 
+// None of the halves follows from those before it.
+pub spec fn are_new(layout: Layout, halves: [Half]) -> Bool {
+  opaque
+
+  every index, half in halves { not determine(layout, halves[..index], half) }
+}
+
 // Returns none if the helpers don't hold enough. They must be in ascending order. `in_hand` has the
 // halves that earlier solutions for this repair asked for and got.
 pub fn cheapest(layout: Layout, lost: [Int], helpers: [Int], in_hand: [Half]) -> Solution? {
   require in_hand.size <= 2 * layout.data_count
-  proved require are_picks(helpers, layout.shard_count())
+  proved require are_picks(helpers, layout.shard_count()), are_new(layout, in_hand)
   claim if result is some(solution) {
     in_hand.size + solution.halves.size <= 2 * layout.data_count
       and every half in solution.halves { helpers.has(half.shard) }
@@ -51,6 +58,8 @@ pub fn cheapest(layout: Layout, lost: [Int], helpers: [Int], in_hand: [Half]) ->
     rebuild(layout, solution.recipes, in_hand + solution.halves, lost)
   }
 
+  claim if result is some(solution) { are_new(layout, in_hand + solution.halves) }
+  claim if lost.is_empty() and result is some(solution) { solution.halves.is_empty() }
   claim if helpers.size >= layout.data_count { result is not none }
 
   proof if helpers.size >= layout.data_count {
@@ -99,6 +108,7 @@ fn whole_shards(helpers: [Int]) -> List<Half> {
 // plan never takes a repair past what ordinary decoding fetches.
 fn solve(layout: Layout, lost: [Int], in_hand: [Half], candidates: [Half]) -> Solution? {
   require in_hand.size <= 2 * layout.data_count
+  proved require are_new(layout, in_hand)
   claim if result is some(solution) {
     in_hand.size + solution.halves.size <= 2 * layout.data_count
       and every half in solution.halves { candidates.has(half) }
@@ -108,6 +118,8 @@ fn solve(layout: Layout, lost: [Int], in_hand: [Half], candidates: [Half]) -> So
     rebuild(layout, solution.recipes, in_hand + solution.halves, lost)
   }
 
+  claim if result is some(solution) { are_new(layout, in_hand + solution.halves) }
+  claim if lost.is_empty() and result is some(solution) { solution.halves.is_empty() }
   claim (result is not none) == are_enough(layout, in_hand + candidates, lost)
 
   var span = Span(2 * layout.data_count)
@@ -132,6 +144,7 @@ fn solve(layout: Layout, lost: [Int], in_hand: [Half], candidates: [Half]) -> So
   }
 
   inputs = used_inputs(in_hand.size, taken.size, recipes)
+  prove if lost.is_empty() { inputs.get(in_hand.size) is none }
   solution = Solution {
     halves: inputs[in_hand.size..].map(input => taken[input - in_hand.size]),
     recipes: recipes.map(recipe => narrowed(recipe, inputs)),
@@ -151,6 +164,7 @@ fn solve(layout: Layout, lost: [Int], in_hand: [Half], candidates: [Half]) -> So
     )
   }
 
+  proof picks_are_new(layout, in_hand + taken, inputs, in_hand + solution.halves)
   solution
 }
 
@@ -162,6 +176,8 @@ fn take_new(
   candidates: [Half],
 ) -> List<Half> {
   proved require span.width == 2 * layout.data_count, span.members == rows_of(layout, in_hand)
+  proved require are_new(layout, in_hand)
+  claim are_new(layout, in_hand + result)
   claim span.width == old span.width and span.members == rows_of(layout, in_hand + result)
   claim every half in result { candidates.has(half) }
   claim is_greedy(layout, in_hand, candidates, result, candidates.size)
@@ -170,6 +186,7 @@ fn take_new(
   for index, half in candidates {
     invariant span.width == old span.width and span.members == rows_of(layout, in_hand + taken)
     invariant every other in taken { candidates[..index].has(other) }
+    invariant are_new(layout, in_hand + taken)
     invariant is_greedy(layout, in_hand, candidates, taken, index)
 
     if span.is_full() {
@@ -184,6 +201,7 @@ fn take_new(
     }
 
     if span.add(generator.row(layout, half)) {
+      proof one_more_is_new(layout, in_hand + taken, half)
       taken.push(half)
     } else {
       proof more_determine(layout, in_hand + taken, in_hand + candidates[..index], half)

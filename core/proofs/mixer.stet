@@ -108,6 +108,8 @@ spec fn Pass.start(self, half_size: Int) -> Int {
 spec fn Pass.aims_at(self, goal: [[u8]], inputs: [[u8]], half_size: Int) -> Bool {
   @first_output + @rows.size <= goal.size
     and (every shard in goal { shard.size == 2 * half_size })
+    and (every input in inputs { input.size == half_size })
+    and (every row in @rows { row.size == inputs.size })
     and every output, row in @rows {
       every at in 0..half_size {
         goal[@first_output + output][@start(half_size) + at] == dot(row, column(inputs, at))

@@ -209,3 +209,31 @@ proof fn k_shards_are_enough(layout: Layout, helpers: [Int], halves: [Half], los
     zeros_show_it(layout, halves, half)
   }
 }
+
+proof fn one_more_is_new(layout: Layout, halves: [Half], half: Half) {
+  require are_new(layout, halves), not determine(layout, halves, half)
+  claim are_new(layout, halves + [half])
+
+  prove every index in 0..=halves.size { (halves + [half])[..index] == halves[..index] }
+}
+
+proof fn picks_are_new(layout: Layout, halves: [Half], picks: [Int], kept: [Half]) {
+  require are_new(layout, halves), are_picks(picks, halves.size)
+  require kept.size == picks.size, every index, pick in picks { kept[index] == halves[pick] }
+  claim are_new(layout, kept)
+
+  prove every index, half in kept { not determine(layout, kept[..index], half) } by {
+    prove every earlier in 0..index { halves[..picks[index]][picks[earlier]] == kept[earlier] }
+    more_determine(layout, kept[..index], halves[..picks[index]], half)
+    prove not determine(layout, halves[..picks[index]], halves[picks[index]])
+  }
+}
+
+pub proof fn fewer_are_new(layout: Layout, before: [Half], half: Half, after: [Half]) {
+  require are_new(layout, before + [half] + after)
+  claim are_new(layout, before + after)
+
+  picks =
+    range_list(0, before.size + after.size).map(at => if at < before.size { at } else { at + 1 })
+  picks_are_new(layout, before + [half] + after, picks, before + after)
+}
