@@ -15,7 +15,8 @@ pub type Plan {
   layout: ProofOnly<Layout>,
   lost: ProofOnly<List<Int>>,
 }
-  claim @halves.size <= 2 * @layout.data_count
+  claim @ordinary_halves == if @lost.is_empty() { 0 } else { 2 * @layout.data_count }
+  claim @halves.size <= @ordinary_halves
   claim @mixer.input_count == @halves.size and is_solved(@layout, @mixer.recipes, @halves, @lost)
 
 pub spec fn Plan.is_for(self, code: Code, lost: [Int]) -> Bool {
@@ -87,6 +88,12 @@ pub fn Code.repair<E>(
 
   claim if succeeds { @has_shards(lost) }
 
+  // The report has the bytes that `fetch` delivered, beside those of `data_count` whole shards.
+  claim if succeeds { result.savings.fetched_bytes == delivered_bytes() }
+  claim if succeeds {
+    result.savings.ordinary_bytes == @data_count() * (result.shards.first() else []).size
+  }
+
   // It succeeds if the helpers that never refuse are enough.
   claim every stored: List<List<u8>> {
     every dead: List<Int> {
@@ -103,6 +110,7 @@ pub fn Code.repair<E>(
   loop {
     decreases @helper_count(lost, progress.down)
     invariant are_new(@layout, progress.in_hand)
+    invariant delivered_bytes() == progress.buffers.sum(bytes => bytes.size)
     invariant if lost.is_empty() { progress.in_hand.is_empty() }
     invariant every dead: List<Int> {
       if only_refuses(dead) {
@@ -151,6 +159,10 @@ pub fn Code.repair<E>(
       prove halves == planned.map(half => stripe.bytes_of(stored, half))
     }
 
+    prove progress.buffers.sum(bytes => bytes.size) == needed * half_size by {
+      prove every index, bytes in progress.buffers { bytes.size == halves[index].size == half_size }
+    }
+
     prove needed <= @ordinary_halves(lost) <= 512 and half_size <= 1 << 48
     return Repair { shards, savings: Savings.of(needed, @ordinary_halves(lost), half_size) }
   }
@@ -173,6 +185,11 @@ pub spec fn is_served_from(stored: [[u8]]) -> Bool {
 pub spec fn only_refuses(dead: [Int]) -> Bool {
   ask never failed and every ask(halves, _) returned answers { refuse_only(dead, halves, answers) }
 }
+
+// The size of all that `fetch` has delivered so far.
+pub spec fn delivered_bytes() -> Int { ask.calls.sum(call => size_of(call.result else [])) }
+
+spec fn size_of(answers: [List<u8>?]) -> Int { answers.sum(answer => (answer else []).size) }
 
 pub spec fn refuse_only(dead: [Int], halves: [Half], answers: [List<u8>?]) -> Bool {
   answers.size == halves.size
@@ -216,10 +233,15 @@ fn Progress.record(edit self, halves: [Half], take answers: List<List<u8>?>) {
     any half in halves { @down.has(half.shard) }
   }
 
+  claim @buffers.sum(bytes => bytes.size)
+    == (old @buffers).sum(bytes => bytes.size) + size_of(answers)
+
   // Each half either arrives or is blamed on its shard, so none goes uncounted.
   claim @buffers.size + @down.size == old @buffers.size + old @down.size + halves.size
 
   for index, answer in take answers {
+    invariant @buffers.sum(bytes => bytes.size)
+      == (old @buffers).sum(bytes => bytes.size) + size_of((old answers)[..index])
     invariant every layout: Layout {
       if are_new(layout, old @in_hand + halves) { are_new(layout, @in_hand + halves[index..]) }
     }

@@ -20,6 +20,10 @@ pub spec fn rebuild(layout: Layout, recipes: [Recipe], halves: [Half], lost: [In
 }
 
 pub spec fn rebuilds(layout: Layout, recipe: Recipe, halves: [Half], shard: Int) -> Bool {
+  opaque
+
+  claim if result { recipe.fits(halves.size) }
+
   recipe.fits(halves.size)
     and makes(recipe.first, rows_of(layout, halves), row_of(layout, Half { shard, side: :first }))
     and makes(recipe.second, rows_of(layout, halves), row_of(layout, Half { shard, side: :second }))
@@ -31,6 +35,8 @@ pub spec fn determine(layout: Layout, halves: [Half], half: Half) -> Bool {
 }
 
 pub spec fn are_enough(layout: Layout, halves: [Half], lost: [Int]) -> Bool {
+  opaque
+
   every shard in lost {
     determine(layout, halves, Half { shard, side: :first })
       and determine(layout, halves, Half { shard, side: :second })
