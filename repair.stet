@@ -35,6 +35,10 @@ pub fn Code.plan(self, lost: [Int], unavailable: [Int] = []) -> Plan fails Probl
   claim never panics
   claim terminates
   claim if succeeds { result.is_for(self, lost) }
+  claim if succeeds and lost.size == 1 and unavailable.is_empty() {
+    planner.is_cheap(@layout, lost[0], result.halves.size)
+  }
+
   claim if succeeds { result.halves.size <= 2 * @data_count() }
   claim if succeeds {
     every half in result.halves { @is_helper(half.shard, lost, unavailable) }
@@ -309,6 +313,10 @@ fn Code.solve(self, lost: [Int], unavailable: [Int], in_hand: [Half]) -> Solutio
   proved require every half in in_hand { 0 <= half.shard < @shard_count() }
   proved require are_new(@layout, in_hand)
   claim if succeeds and lost.is_empty() { result.halves.is_empty() }
+  claim if succeeds and lost.size == 1 and unavailable.is_empty() and in_hand.is_empty() {
+    planner.is_cheap(@layout, lost[0], result.halves.size)
+  }
+
   claim if succeeds { are_new(@layout, in_hand + result.halves) }
   claim if succeeds {
     is_solved(@layout, result.recipes, in_hand + result.halves, lost)
@@ -324,6 +332,10 @@ fn Code.solve(self, lost: [Int], unavailable: [Int], in_hand: [Half]) -> Solutio
   @expect_shards(lost)
   @expect_shards(unavailable)
   helpers = @helpers(lost, unavailable)
+  prove if lost.size == 1 and unavailable.is_empty() {
+    planner.are_all_but(@layout, helpers, lost[0])
+  }
+
   solution = planner.cheapest(@layout, lost, helpers, in_hand)
     else fail :too_few_shards(Mismatch { expected: @data_count(), actual: helpers.size })
 

@@ -216,3 +216,12 @@ pub proof fn what_is_made_is_determined(weights: [u8], rows: [[u8]], target: [u8
     dot_of_zeros(weights, dots(rows, values))
   }
 }
+
+// The target doesn't follow from the other rows, if one that has a weight is left out.
+pub spec fn are_needed(weights: [u8], rows: [[u8]], target: [u8]) -> Bool {
+  opaque
+
+  every index in 0..rows.size {
+    item(weights, index) == 0 or not determine(rows.without(index), target)
+  }
+}

@@ -1,11 +1,11 @@
 // Chooses the halves that a repair reads, and works out how to make the lost shards from them.
 
-part proofs/planner
+part proofs/planner, proofs/traffic
 
 import ./algebra { are_picks, makes, picked }
 import ./cauchy
 import ./generator { row_of, rows_of }
-import ./layout { Half, Layout }
+import ./layout { Half, Layout, Side }
 import ./mixer { Recipe }
 import ./span as elimination { Span }
 
@@ -50,6 +50,24 @@ pub spec fn are_new(layout: Layout, halves: [Half]) -> Bool {
   every index, half in halves { not determine(layout, halves[..index], half) }
 }
 
+// What piggybacks promise, in halves, when one shard is lost and all the others can help.
+pub spec fn is_cheap(layout: Layout, shard: Int, half_count: Int) -> Bool {
+  opaque
+
+  k = layout.data_count
+  grouped = layout.group_sizes.sum()
+  (every parity, size in layout.group_sizes {
+    if layout.carries(parity, shard) { half_count <= k + size }
+  })
+    and if grouped <= shard <= k {
+      half_count <= k + (k - grouped) + layout.group_sizes.count(size => size > 0)
+    }
+}
+
+pub spec fn are_all_but(layout: Layout, helpers: [Int], lost: Int) -> Bool {
+  every shard in 0..layout.shard_count() { helpers.has(shard) == (shard != lost) }
+}
+
 // Returns none if the helpers don't hold enough. They must be in ascending order. `in_hand` has the
 // halves that earlier solutions for this repair asked for and got.
 pub fn cheapest(layout: Layout, lost: [Int], helpers: [Int], in_hand: [Half]) -> Solution? {
@@ -66,6 +84,13 @@ pub fn cheapest(layout: Layout, lost: [Int], helpers: [Int], in_hand: [Half]) ->
 
   claim if result is some(solution) { are_new(layout, in_hand + solution.halves) }
   claim if lost.is_empty() and result is some(solution) { solution.halves.is_empty() }
+  claim if lost.size == 1
+      and in_hand.is_empty()
+      and are_all_but(layout, helpers, lost[0])
+      and result is some(solution) {
+    is_cheap(layout, lost[0], solution.halves.size)
+  }
+
   claim if helpers.size >= layout.data_count { result is not none }
 
   proof if helpers.size >= layout.data_count {
@@ -82,6 +107,18 @@ pub fn cheapest(layout: Layout, lost: [Int], helpers: [Int], in_hand: [Half]) ->
   peeled = solve(layout, lost, in_hand, second_halves_first(helpers))
     else panic("the same halves hold enough in any order")
 
+  proof if lost.size == 1 and in_hand.is_empty() and are_all_but(layout, helpers, lost[0]) {
+    prove lost == [lost[0]] and in_hand + peeled.halves == peeled.halves
+    peeling_is_cheap(
+      layout,
+      lost[0],
+      helpers,
+      second_halves_first(helpers),
+      peeled.halves,
+      min(peeled.halves.size, ordinary.halves.size),
+    )
+  }
+
   // On a tie, whole shards mean fewer servers to ask.
   if peeled.halves.size < ordinary.halves.size { peeled } else { ordinary }
 }
@@ -95,6 +132,7 @@ pub fn cheapest(layout: Layout, lost: [Int], helpers: [Int], in_hand: [Half]) ->
 // smallest group that's whole is read, to strip the piggyback from a parity that can stand in.
 fn second_halves_first(helpers: [Int]) -> List<Half> {
   claim are_halves_of(result, helpers)
+  claim if are_picks(helpers, 256) { are_in_order(result) }
 
   seconds = helpers.map(shard => Half { shard, side: :second })
   seconds + helpers.map(shard => Half { shard, side: :first })
@@ -126,6 +164,10 @@ fn solve(layout: Layout, lost: [Int], in_hand: [Half], candidates: [Half]) -> So
 
   claim if result is some(solution) { are_new(layout, in_hand + solution.halves) }
   claim if lost.is_empty() and result is some(solution) { solution.halves.is_empty() }
+  claim if in_hand.is_empty() and result is some(solution) {
+    is_least(layout, solution.halves, candidates, lost)
+  }
+
   claim (result is not none) == are_enough(layout, in_hand + candidates, lost)
 
   var span = Span(2 * layout.data_count)
@@ -143,6 +185,9 @@ fn solve(layout: Layout, lost: [Int], in_hand: [Half], candidates: [Half]) -> So
   for index, shard in lost {
     invariant rebuild(layout, recipes, in_hand + taken, lost[..index])
     invariant are_enough(layout, in_hand + taken, lost[..index])
+    invariant every done, recipe in recipes {
+      needs_its_inputs(layout, recipe, in_hand + taken, lost[done])
+    }
 
     first = try span.solve(generator.row(layout, Half { shard, side: :first }))
     second = try span.solve(generator.row(layout, Half { shard, side: :second }))
@@ -171,6 +216,11 @@ fn solve(layout: Layout, lost: [Int], in_hand: [Half], candidates: [Half]) -> So
   }
 
   proof picks_are_new(layout, in_hand + taken, inputs, in_hand + solution.halves)
+  proof if in_hand.is_empty() {
+    prove in_hand + taken == taken
+    used_halves_are_least(layout, recipes, taken, inputs, solution.halves, candidates, lost)
+  }
+
   solution
 }
 

@@ -3,7 +3,7 @@
 
 part proofs/weights, proofs/probes
 
-import ./algebra { determine, dot, dots, is_plus_multiple, makes }
+import ./algebra { are_needed, determine, dot, dots, is_plus_multiple, makes }
 import ./field { Multiplier, times }
 
 // The rows that were accepted are its members, numbered in the order that they came.
@@ -75,6 +75,9 @@ pub fn Span.solve(self, row: [u8]) -> List<u8>? {
 
   claim (result is not none) == determine(@members, row)
 
+  // A member only has a weight if the others aren't enough.
+  claim if result is some(weights) { are_needed(weights, @members, row) }
+
   cells = @reduce(row)
   if cells[..@width].any(cell => cell != 0) {
     spec column = cells[..@width].find_where(cell => cell != 0) else 0
@@ -84,6 +87,7 @@ pub fn Span.solve(self, row: [u8]) -> List<u8>? {
 
   proof weights_make_the_row(cells, @members, row)
   proof algebra.what_is_made_is_determined(cells[@width..@width + @members.size], @members, row)
+  proof weighted_members_are_needed(self, row, cells[@width..@width + @members.size])
   copy cells[@width..@width + @pivots.size]
 }
 

@@ -200,3 +200,21 @@ pub proof fn full_span_determines_all(span: Span, row: [u8]) {
     algebra.dot_of_zeros(row, values)
   }
 }
+
+// The probe of a member's weight gives 0 for all the other members.
+proof fn weighted_members_are_needed(span: Span, row: [u8], weights: [u8]) {
+  require row.size == span.width <= 1 << 47, weights.size == span.members.size
+  require every index, weight in weights { weight == left(row, span.pivots, span.width + index) }
+  claim are_needed(weights, span.members, row)
+
+  prove every index, weight in weights {
+    weight == 0 or not determine(span.members.without(index), row)
+  } by {
+    values = probe(span.pivots, span.width, span.width + index)
+    prove every other, member in span.members { other == index or dot(member, values) == 0 } by {
+      prove other == index or left(member, span.pivots, span.width + index) == 0
+    }
+
+    prove algebra.are_zero(span.members.without(index), values) and dot(row, values) == weight
+  }
+}
