@@ -90,6 +90,11 @@ pub fn Code.repair<E>(
     }
   }
 
+  // A helper that has refused a half isn't asked again.
+  claim before ask(halves, _) {
+    every half in halves { not has_refused(half.shard) }
+  }
+
   claim if succeeds { @has_shards(lost) }
 
   // The report has the bytes that `fetch` delivered, beside those of `data_count` whole shards.
@@ -114,6 +119,10 @@ pub fn Code.repair<E>(
   loop {
     decreases @helper_count(lost, progress.down)
     invariant are_new(@layout, progress.in_hand)
+    invariant every shard: Int {
+      if has_refused(shard) { progress.down.has(shard) }
+    }
+
     invariant delivered_bytes() == progress.buffers.sum(bytes => bytes.size)
     invariant if lost.is_empty() { progress.in_hand.is_empty() }
     invariant every dead: List<Int> {
@@ -190,6 +199,10 @@ pub spec fn only_refuses(dead: [Int]) -> Bool {
   ask never failed and every ask(halves, _) returned answers { refuse_only(dead, halves, answers) }
 }
 
+spec fn has_refused(shard: Int) -> Bool {
+  any ask(halves, _) returned answers { is_refused(shard, halves, answers) }
+}
+
 // The size of all that `fetch` has delivered so far.
 pub spec fn delivered_bytes() -> Int { ask.calls.sum(call => size_of(call.result else [])) }
 
@@ -240,10 +253,16 @@ fn Progress.record(edit self, halves: [Half], take answers: List<List<u8>?>) {
   claim @buffers.sum(bytes => bytes.size)
     == (old @buffers).sum(bytes => bytes.size) + size_of(answers)
 
+  claim every index, answer in answers { answer is not none or @down.has(halves[index].shard) }
+
   // Each half either arrives or is blamed on its shard, so none goes uncounted.
   claim @buffers.size + @down.size == old @buffers.size + old @down.size + halves.size
 
   for index, answer in take answers {
+    invariant every done in 0..index {
+      (old answers)[done] is not none or @down.has(halves[done].shard)
+    }
+
     invariant @buffers.sum(bytes => bytes.size)
       == (old @buffers).sum(bytes => bytes.size) + size_of((old answers)[..index])
     invariant every layout: Layout {
