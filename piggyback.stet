@@ -6,7 +6,7 @@
 
 pub module
 
-part repair, savings
+part repair, progress, savings
 
 import ./core/generator
 import ./core/layout { Layout, max_shards }

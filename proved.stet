@@ -25,16 +25,14 @@ pub fn repair_gives_back(
   unavailable: [Int],
   refused: [Half],
 ) -> Bool fails Problem {
-  spec dead = refused.map(half => half.shard)
-
   claim if succeeds { result }
-  claim if code.can_spare(lost, unavailable + dead) { succeeds }
+  claim if code.can_spare(lost, unavailable + shards_of(refused)) { succeeds }
   claim never panics
   claim terminates
 
   shards = code.encode(bytes)
   repair = code.repair(lost, unavailable, halves => serve(shards, refused, halves)) catch problem {
-    prove piggyback.is_served_from(shards) and piggyback.only_refuses(dead)
+    prove piggyback.is_served_from(shards) and piggyback.only_refuses(shards_of(refused))
     fail problem
   }
 
@@ -42,9 +40,11 @@ pub fn repair_gives_back(
   repair.shards == lost.map(shard => shards[shard])
 }
 
+spec fn shards_of(halves: [Half]) -> [Int] { halves.map(half => half.shard) }
+
 fn serve(shards: [List<u8>], refused: [Half], halves: [Half]) -> List<List<u8>?> {
   claim piggyback.are_from(shards, halves, result)
-  claim piggyback.refuse_only(refused.map(half => half.shard), halves, result)
+  claim piggyback.refuse_only(shards_of(refused), halves, result)
 
   halves.map(half => {
     if refused.has(half) { none } else { some(copy half.within(shards[half.shard])) }

@@ -35,6 +35,8 @@ pub fn Code.plan(self, lost: [Int], unavailable: [Int] = []) -> Plan fails Probl
   claim never panics
   claim terminates
   claim if succeeds { result.is_for(self, lost) }
+
+  // With one shard lost and all the others up, the piggybacks are put to use.
   claim if succeeds and lost.size == 1 and unavailable.is_empty() {
     planner.is_cheap(@layout, lost[0], result.halves.size)
   }
@@ -44,7 +46,7 @@ pub fn Code.plan(self, lost: [Int], unavailable: [Int] = []) -> Plan fails Probl
     every half in result.halves { @is_helper(half.shard, lost, unavailable) }
   }
 
-  // A plan is only refused for a shard that doesn't exist, or for want of helpers.
+  // Any `data_count` helpers are enough.
   claim if @can_spare(lost, unavailable) { succeeds }
 
   solution = @solve(lost, unavailable, [])
@@ -178,152 +180,6 @@ pub fn Code.repair<E>(
 
     prove needed <= @ordinary_halves(lost) <= 512 and half_size <= 1 << 48
     return Repair { shards, savings: Savings.of(needed, @ordinary_halves(lost), half_size) }
-  }
-}
-
-// What a repair has learned so far. `buffers` has the bytes of each half that's in hand.
-type Progress { down: List<Int>, in_hand: List<Half> = [], buffers: List<List<u8>> = [] }
-
-spec fn Progress.is_from(self, stored: [[u8]]) -> Bool {
-  @buffers.size == @in_hand.size
-    and every index, half in @in_hand { @buffers[index] == stripe.bytes_of(stored, half) }
-}
-
-// Every half that `fetch` has delivered so far is that half of these shards.
-pub spec fn is_served_from(stored: [[u8]]) -> Bool {
-  every ask(halves, _) returned answers { are_from(stored, halves, answers) }
-}
-
-// Every call of `fetch` so far has answered for each half, and has refused only these shards.
-pub spec fn only_refuses(dead: [Int]) -> Bool {
-  ask never failed and every ask(halves, _) returned answers { refuse_only(dead, halves, answers) }
-}
-
-spec fn has_refused(shard: Int) -> Bool {
-  any ask(halves, _) returned answers { is_refused(shard, halves, answers) }
-}
-
-// The size of all that `fetch` has delivered so far.
-pub spec fn delivered_bytes() -> Int { ask.calls.sum(call => size_of(call.result else [])) }
-
-spec fn size_of(answers: [List<u8>?]) -> Int { answers.sum(answer => (answer else []).size) }
-
-pub spec fn refuse_only(dead: [Int], halves: [Half], answers: [List<u8>?]) -> Bool {
-  answers.size == halves.size
-    and every index, answer in answers { answer is not none or dead.has(halves[index].shard) }
-}
-
-pub spec fn are_from(stored: [[u8]], halves: [Half], answers: [List<u8>?]) -> Bool {
-  every index in 0..min(halves.size, answers.size) {
-    if answers[index] is some(bytes) { bytes == stripe.bytes_of(stored, halves[index]) }
-  }
-}
-
-fn Progress.request<E>(edit self, halves: [Half], fetch: fn([Half]) -> List<List<u8>?> fails E)
-    fails Problem | E {
-  answers = ask(halves, fetch)
-  expect_count(halves.size, answers.size)
-  @record(halves, answers)
-}
-
-// A claim can't name the calls of a closure, so they all go through here.
-fn ask<E>(halves: [Half], fetch: fn([Half]) -> List<List<u8>?> fails E) -> List<List<u8>?> fails E {
-  fetch(halves)
-}
-
-fn Progress.record(edit self, halves: [Half], take answers: List<List<u8>?>) {
-  proved require answers.size == halves.size
-  claim @buffers.size - old @buffers.size == @in_hand.size - old @in_hand.size <= halves.size
-  claim every shard in old @down { @down.has(shard) }
-  claim every half in @in_hand { (old @in_hand).has(half) or halves.has(half) }
-  claim if @in_hand.size == old @in_hand.size + halves.size { @in_hand == old @in_hand + halves }
-  claim every stored: List<List<u8>> {
-    if (old self).is_from(stored) and are_from(stored, halves, answers) { @is_from(stored) }
-  }
-
-  claim every layout: Layout {
-    if are_new(layout, old @in_hand + halves) { are_new(layout, @in_hand) }
-  }
-
-  claim every shard in @down { (old @down).has(shard) or is_refused(shard, halves, answers) }
-  claim if @in_hand.size < old @in_hand.size + halves.size {
-    any half in halves { @down.has(half.shard) }
-  }
-
-  claim @buffers.sum(bytes => bytes.size)
-    == (old @buffers).sum(bytes => bytes.size) + size_of(answers)
-
-  claim every index, answer in answers { answer is not none or @down.has(halves[index].shard) }
-
-  // Each half either arrives or is blamed on its shard, so none goes uncounted.
-  claim @buffers.size + @down.size == old @buffers.size + old @down.size + halves.size
-
-  for index, answer in take answers {
-    invariant every done in 0..index {
-      (old answers)[done] is not none or @down.has(halves[done].shard)
-    }
-
-    invariant @buffers.sum(bytes => bytes.size)
-      == (old @buffers).sum(bytes => bytes.size) + size_of((old answers)[..index])
-    invariant every layout: Layout {
-      if are_new(layout, old @in_hand + halves) { are_new(layout, @in_hand + halves[index..]) }
-    }
-
-    invariant every shard in @down {
-      (old @down).has(shard) or is_refused(shard, halves, old answers)
-    }
-
-    invariant if @in_hand.size < old @in_hand.size + index {
-      any half in halves { @down.has(half.shard) }
-    }
-
-    invariant @in_hand.size <= old @in_hand.size + index
-    invariant if @in_hand.size == old @in_hand.size + index {
-      @in_hand == old @in_hand + halves[..index]
-    }
-
-    invariant every stored: List<List<u8>> {
-      if (old self).is_from(stored) and are_from(stored, halves, old answers) { @is_from(stored) }
-    }
-
-    prove @in_hand + halves[index..] == @in_hand + [halves[index]] + halves[index + 1..]
-    prove every layout: Layout {
-      if are_new(layout, @in_hand + halves[index..]) {
-        are_new(layout, @in_hand + halves[index + 1..])
-      }
-    } by {
-      planner.fewer_are_new(layout, @in_hand, halves[index], halves[index + 1..])
-    }
-
-    match take answer {
-      some(bytes) => {
-        @in_hand.push(halves[index])
-        @buffers.push(bytes)
-      }
-      none => @down.push(halves[index].shard)
-    }
-  }
-}
-
-spec fn is_refused(shard: Int, halves: [Half], answers: [List<u8>?]) -> Bool {
-  any index in 0..min(halves.size, answers.size) {
-    answers[index] is none and halves[index].shard == shard
-  }
-}
-
-proof fn fewer_down_leave_more(code: Code, lost: [Int], fewer: [Int], more: [Int]) {
-  require every shard in fewer { more.has(shard) }
-  claim code.helper_count(lost, fewer) >= code.helper_count(lost, more)
-  claim if more.any(shard => code.is_helper(shard, lost, fewer)) {
-    code.helper_count(lost, fewer) > code.helper_count(lost, more)
-  }
-
-  if more.first_where(shard => code.is_helper(shard, lost, fewer)) is some(gone) {
-    prove every end in 0..code.shard_count() + 1 {
-      range_list(0, end).count(shard => code.is_helper(shard, lost, fewer))
-        >= range_list(0, end).count(shard => code.is_helper(shard, lost, more))
-          + if gone < end { 1 } else { 0 }
-    }
   }
 }
 
