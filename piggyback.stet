@@ -124,7 +124,6 @@ pub fn Code.encode(self, bytes: [u8]) -> List<List<u8>> {
   var parities = List<List<u8>>()
   @write_parities(shards.map(shard => shard[..]), shard_size / 2, edit parities)
   shards.append(parities)
-  prove shards.first_items(@data_count()) == data
   shards
 }
 
@@ -259,11 +258,7 @@ fn first_bytes(shards: [[u8]], count: Size) -> List<u8> {
 
   var bytes = List<u8>()
   bytes.reserve(count)
-  for index, shard in shards {
-    invariant bytes == stripe.joined(shards[..index]).first_items(count)
-
-    bytes.extend(shard.first_items(count - bytes.size))
-  }
+  for shard in shards { bytes.extend(shard.first_items(count - bytes.size)) }
 
   bytes
 }

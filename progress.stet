@@ -46,34 +46,20 @@ fn Progress.record(edit self, halves: [Half], take answers: List<List<u8>?>) {
   }
 
   for index, answer in take answers {
-    invariant every done in 0..index {
-      (old answers)[done] is not none or @down.has(halves[done].shard)
-    }
-
     invariant @buffers.sum(bytes => bytes.size)
       == (old @buffers).sum(bytes => bytes.size) + size_of((old answers)[..index])
     invariant every layout: Layout {
       if are_new(layout, old @in_hand + halves) { are_new(layout, @in_hand + halves[index..]) }
     }
 
-    invariant every shard in @down {
-      (old @down).has(shard) or is_refused(shard, halves, old answers)
-    }
-
     invariant if @in_hand.size < old @in_hand.size + index {
       any half in halves { @down.has(half.shard) }
     }
 
-    invariant @in_hand.size <= old @in_hand.size + index
     invariant if @in_hand.size == old @in_hand.size + index {
       @in_hand == old @in_hand + halves[..index]
     }
 
-    invariant every stored: List<List<u8>> {
-      if (old self).is_from(stored) and are_from(stored, halves, old answers) { @is_from(stored) }
-    }
-
-    prove @in_hand + halves[index..] == @in_hand + [halves[index]] + halves[index + 1..]
     prove every layout: Layout {
       if are_new(layout, @in_hand + halves[index..]) {
         are_new(layout, @in_hand + halves[index + 1..])

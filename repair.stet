@@ -229,9 +229,6 @@ fn Code.helpers(self, lost: [Int], unavailable: [Int]) -> List<Int> {
   var helpers = List<Int>()
   for shard in 0..@shard_count() {
     invariant are_picks(helpers, shard)
-    invariant every done in 0..shard { helpers.has(done) == @is_helper(done, lost, unavailable) }
-    invariant helpers.size
-      == range_list(0, shard).count(done => @is_helper(done, lost, unavailable))
 
     if not lost.has(shard) and not unavailable.has(shard) { helpers.push(shard) }
   }

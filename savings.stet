@@ -60,7 +60,6 @@ pub fn Code.savings(self, shard_size: ShardSize) -> Savings fails Problem {
   for shard in 0..@shard_count() {
     invariant shard == 0 or shard_size % 2 == 0
     invariant 2 * fetched_bytes == @planned_halves(shard) * shard_size
-    invariant ordinary_bytes == shard * @data_count() * shard_size
 
     proof one_loss_can_be_spared(self, shard)
     savings = @plan([shard]).savings(shard_size)
@@ -83,9 +82,4 @@ spec fn Code.halves_for(self, shard: Int) -> Int {
 proof fn one_loss_can_be_spared(code: Code, lost: Int) {
   require 0 <= lost < code.shard_count()
   claim code.can_spare([lost], [])
-
-  prove every end in 0..code.shard_count() + 1 {
-    range_list(0, end).count(shard => code.is_helper(shard, [lost], []))
-      == if lost < end { end - 1 } else { end }
-  }
 }

@@ -33,7 +33,7 @@ pub proof fn dot_of_one_term(weights: [u8], values: [u8], only: Int) {
   claim dot(weights, values) == times(weights[only], item(values, only))
 
   rest = weights[..weights.size - 1]
-  if only == rest.size { dot_of_zeros(rest, values) } else { dot_of_one_term(rest, values, only) }
+  if only < rest.size { dot_of_one_term(rest, values, only) }
 }
 
 // Two sums with the same terms are equal, even if one ends in more zeros.
@@ -142,10 +142,7 @@ pub proof fn dot_of_picks(weights: [u8], values: [u8], picks: [Int]) {
   claim dot(picked(weights, picks), picked(values, picks)) == dot(weights, values)
   decreases weights.size
 
-  if picks.size == 0 {
-    dot_of_zeros(weights, values)
-    return
-  }
+  if picks.size == 0 { return }
 
   last = weights.size - 1
   rest = if picks[picks.size - 1] == last { picks[..picks.size - 1] } else { picks }

@@ -105,12 +105,8 @@ proof fn zeros_limit_the_count(values: [u8], zeros: [Int]) {
   claim nonzero_count(values) + zeros.size <= values.size
   decreases values.size
 
-  if values.size == 0 {
-    prove zeros.first() is none
-    return
-  }
+  if values.size == 0 { return }
 
-  algebra.picks_below(zeros, values.size)
   zeros_limit_the_count(values[..values.size - 1], algebra.below(zeros, values.size))
 }
 
@@ -126,14 +122,11 @@ proof fn only_zeros_solve(values: [u8], parities: [Int]) {
   decreases parities.size
 
   if values.find_where(value => value != 0) is some(unknown) {
-    prove parities.size > 0
     used = parities[parities.size - 1]
     others = parities[..parities.size - 1]
     rest = eliminated(values, unknown, used)
     prove every at in 0..values.size { (rest[at] == 0) == (values[at] == 0 or at == unknown) }
-    one_fewer(values, rest, unknown)
     prove every parity in others { dot(rest, cauchy_row(parity, values.size)) == 0 } by {
-      prove parity < used
       elimination_keeps_a_zero(values, unknown, used, parity)
     }
 
@@ -146,14 +139,6 @@ spec fn over(a: u8, b: u8) -> u8 { times(a, one_over(b)) }
 
 spec fn eliminated(values: [u8], unknown: Int, used: Int) -> [u8] {
   range_list(0, values.size).map(at => over(times(plus(unknown, at), values[at]), plus(used, at)))
-}
-
-proof fn one_fewer(values: [u8], rest: [u8], unknown: Int) {
-  require rest.size == values.size, 0 <= unknown < values.size, values[unknown] != 0
-  require every at in 0..values.size { (rest[at] == 0) == (values[at] == 0 or at == unknown) }
-  claim nonzero_count(rest) < nonzero_count(values)
-
-  prove nonzero_count(rest) == nonzero_count(values.with_item_at(unknown, 0))
 }
 
 proof fn elimination_keeps_a_zero(values: [u8], unknown: Int, used: Int, parity: Int) {

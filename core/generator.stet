@@ -95,7 +95,6 @@ pub proof fn data_half_is_itself(layout: Layout, half: Half, values: [u8]) {
   require 0 <= half.shard < layout.data_count
   claim dot(row_of(layout, half), values) == algebra.item(values, column_of(layout, half))
 
-  unfold row_of(layout, half)
   algebra.dot_of_one_term(row_of(layout, half), values, column_of(layout, half))
 }
 
@@ -107,7 +106,6 @@ pub proof fn no_half_comes_from_nothing(layout: Layout, half: Half) {
   values = unit(2 * layout.data_count, column)
   prove row_of(layout, half)[column] != 0
   algebra.dot_of_one_term(row_of(layout, half), values, column)
-  prove dot(row_of(layout, half), values) != 0
 }
 
 // Whether the half's byte is 0 at a position where the data's halves have these bytes.

@@ -79,7 +79,6 @@ pub fn Mixer.new(input_count: Size, recipes: [Recipe]) -> Mixer {
 
   var passes = List<Pass>()
   for index, side in Side.all {
-    invariant every pass in passes { pass.follows(recipes) }
     invariant every done in Side.all[..index] {
       every output in 0..recipes.size { is_written(passes, output, done) }
     }
@@ -144,15 +143,8 @@ pub fn Mixer.run(self, inputs: [[u8]], half_size: Size, edit shards: List<List<u
   spec goal = @recipes.map(recipe => recipe.shard(inputs, half_size))
   prove every pass in @passes { pass.aims_at(goal, inputs, half_size) }
   if half_size < lanes {
-    for index, pass in @passes {
-      invariant has_shape(shards, goal)
-      invariant every done in @passes[..index] {
-        done.has_written(shards, goal, half_size, 0, half_size)
-      }
-
-      spec before = shards
+    for pass in @passes {
       pass.run_bytes(inputs, half_size, edit shards, proof_only(goal))
-      proof nothing_is_undone(@passes[..index], before, shards, goal, half_size, half_size)
     }
 
     proof all_is_written(self, shards, goal, half_size)
@@ -168,22 +160,17 @@ pub fn Mixer.run(self, inputs: [[u8]], half_size: Size, edit shards: List<List<u
 
     block = Block { start, end: min(start + block_size, half_size), half_size }
     for index, pass in @passes {
-      invariant has_shape(shards, goal)
       invariant every other in @passes { other.has_written(shards, goal, half_size, 0, start) }
       invariant every done in @passes[..index] {
         done.has_written(shards, goal, half_size, 0, block.end)
       }
 
-      spec before = shards
       match pass.added.size {
         1 => run_vectors<1>(pass, inputs, block, edit shards, proof_only(goal))
         2 => run_vectors<2>(pass, inputs, block, edit shards, proof_only(goal))
         3 => run_vectors<3>(pass, inputs, block, edit shards, proof_only(goal))
         else => run_vectors<max_pass_width>(pass, inputs, block, edit shards, proof_only(goal))
       }
-
-      proof nothing_is_undone(@passes, before, shards, goal, half_size, start)
-      proof nothing_is_undone(@passes[..index], before, shards, goal, half_size, block.end)
     }
   }
 
@@ -337,16 +324,8 @@ fn Pass.run_bytes(
 
   offset = @side.offset(half_size)
   for output, added in @added {
-    invariant is_nearer(shards, old shards, goal)
-    invariant every done in 0..output {
-      agree(shards[@first_output + done], goal[@first_output + done], offset, offset + half_size)
-    }
-
     for at in 0..half_size {
       invariant is_nearer(shards, old shards, goal)
-      invariant every done in 0..output {
-        agree(shards[@first_output + done], goal[@first_output + done], offset, offset + half_size)
-      }
 
       invariant agree(
         shards[@first_output + output],

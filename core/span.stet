@@ -103,6 +103,7 @@ fn Span.reduce(self, row: [u8]) -> List<u8> {
   proof row_has_no_weights(cells, @members, row)
   proof nothing_is_taken_at_first(cells, row)
   for index, pivot in @pivots {
+    // The columns of the pivots so far are clear, and the weights record what was taken out.
     invariant is_left_of(cells, row, @pivots[..index]) and is_cleared(cells, @pivots[..index])
     invariant is_padded(cells, @width, @members.size)
     invariant has_weights(cells, @width, @members, row)

@@ -63,14 +63,11 @@ pub proof fn parities_complete_a_stripe(
   claim is_stripe(layout, data + parities)
 
   shards = data + parities
-  prove half_size(shards) == half_size(data) and shards[..layout.data_count] == data
   prove every shard in layout.data_count..shards.size {
     is_sum(layout, shards, Half { shard, side: :first })
       and is_sum(layout, shards, Half { shard, side: :second })
   } by {
     recipe = recipes[shard - layout.data_count]
-    prove encodes(layout, recipe, shard)
-    prove shards[shard] == recipe.shard(data_halves(data), half_size(data))
     unfold recipe.shard(data_halves(data), half_size(data))
   }
 }
@@ -110,8 +107,6 @@ proof fn weights_give_the_half(
 
   prove column(halves.map(half => bytes_of(shards, half)), at)
     == dots(rows_of(layout, halves), data)
-  prove data.size == row_of(layout, target).size
-  prove dot(weights, dots(rows_of(layout, halves), data)) == dot(row_of(layout, target), data)
   every_half_is_a_sum(layout, shards, target, at)
 }
 
@@ -142,8 +137,6 @@ proof fn recipe_gives_the_shard(
   } by {
     weights_give_the_half(layout, shards, recipe.second, halves, Half { shard, side: :second }, at)
   }
-
-  unfold recipe.shard(inputs, size)
 }
 
 pub spec fn pick(shards: [[u8]], numbers: [Int]) -> [[u8]] {
@@ -207,7 +200,5 @@ pub proof fn pieces_join_up(shards: [[u8]], bytes: [u8], size: Int) {
     last = shards.size - 1
     pieces_join_up(shards[..last], bytes, size)
     size_when_joined(shards[..last], size)
-    prove bytes[min(last * size, bytes.size)..].first_items(size).is_prefix_of(shards[last])
-    cases last * size <= bytes.size
   }
 }

@@ -148,28 +148,10 @@ spec fn is_nearer(shards: [[u8]], before: [[u8]], goal: [[u8]]) -> Bool {
   }
 }
 
-proof fn nothing_is_undone(
-  passes: [Pass],
-  before: [[u8]],
-  shards: [[u8]],
-  goal: [[u8]],
-  half_size: Int,
-  end: Int,
-) {
-  require is_nearer(shards, before, goal)
-  require every pass in passes { pass.has_written(before, goal, half_size, 0, end) }
-  claim every pass in passes { pass.has_written(shards, goal, half_size, 0, end) }
-}
-
 proof fn all_is_written(mixer: Mixer, shards: [[u8]], goal: [[u8]], half_size: Int) {
   require has_shape(shards, goal),
     goal.size == mixer.output_count,
     every shard in goal { shard.size == 2 * half_size }
   require every pass in mixer.passes { pass.has_written(shards, goal, half_size, 0, half_size) }
   claim shards == goal
-
-  prove every output, shard in shards { shard == goal[output] } by {
-    prove agree(shard, goal[output], 0, half_size)
-    prove agree(shard, goal[output], half_size, 2 * half_size)
-  }
 }

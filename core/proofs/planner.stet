@@ -67,8 +67,6 @@ proof fn zeros_carry_over(layout: Layout, halves: [Half], half: Half, data: [u8]
     are_zero(layout, halves, data),
     data.size == 2 * layout.data_count
   claim generator.is_zero(layout, half, data)
-
-  prove algebra.are_zero(rows_of(layout, halves), data)
 }
 
 proof fn zeros_show_it(layout: Layout, halves: [Half], half: Half) {
@@ -79,12 +77,6 @@ proof fn zeros_show_it(layout: Layout, halves: [Half], half: Half) {
   }
 
   claim determine(layout, halves, half)
-
-  prove every data: List<u8> {
-    if algebra.are_zero(rows_of(layout, halves), data) { are_zero(layout, halves, data) }
-  } by {
-    prove every index, other in halves { rows_of(layout, halves)[index] == row_of(layout, other) }
-  }
 }
 
 // Wherever these halves are all 0, so are the others.
@@ -102,14 +94,6 @@ proof fn cover_determines(layout: Layout, halves: [Half], others: [Half], half: 
   require cover(layout, halves, others), determine(layout, others, half)
   claim determine(layout, halves, half)
 
-  prove every data: List<u8> {
-    if data.size == 2 * layout.data_count and are_zero(layout, halves, data) {
-      generator.is_zero(layout, half, data)
-    }
-  } by {
-    zeros_carry_over(layout, others, half, data)
-  }
-
   zeros_show_it(layout, halves, half)
 }
 
@@ -120,6 +104,7 @@ proof fn cover_is_enough(layout: Layout, halves: [Half], others: [Half], lost: [
       determine(layout, halves, Half { shard, side: :first })
         and determine(layout, halves, Half { shard, side: :second })
     } by {
+      // The same goes for each half.
       cover_determines(layout, halves, others, Half { shard, side: :first })
       cover_determines(layout, halves, others, Half { shard, side: :second })
     }
@@ -176,15 +161,11 @@ proof fn skipped_are_zero(
   claim are_zero(layout, in_hand + candidates[..end], data)
   decreases end
 
-  prove are_zero(layout, in_hand, data) and are_zero(layout, taken, data)
-
   if end > 0 {
     skipped_are_zero(layout, in_hand, candidates, taken, end - 1, data)
     if not taken.has(candidates[end - 1]) {
       zeros_carry_over(layout, in_hand + candidates[..end - 1], candidates[end - 1], data)
     }
-
-    prove in_hand + candidates[..end] == in_hand + candidates[..end - 1] + [candidates[end - 1]]
   }
 }
 
@@ -205,16 +186,12 @@ proof fn k_shards_are_enough(layout: Layout, helpers: [Int], halves: [Half], los
       cauchy.any_k_shards_are_enough(layout, helpers, data)
       algebra.dot_of_zeros(row_of(layout, half), data)
     }
-
-    zeros_show_it(layout, halves, half)
   }
 }
 
 proof fn one_more_is_new(layout: Layout, halves: [Half], half: Half) {
   require are_new(layout, halves), not determine(layout, halves, half)
   claim are_new(layout, halves + [half])
-
-  prove every index in 0..=halves.size { (halves + [half])[..index] == halves[..index] }
 }
 
 proof fn picks_are_new(layout: Layout, halves: [Half], picks: [Int], kept: [Half]) {
@@ -223,9 +200,7 @@ proof fn picks_are_new(layout: Layout, halves: [Half], picks: [Int], kept: [Half
   claim are_new(layout, kept)
 
   prove every index, half in kept { not determine(layout, kept[..index], half) } by {
-    prove every earlier in 0..index { halves[..picks[index]][picks[earlier]] == kept[earlier] }
     more_determine(layout, kept[..index], halves[..picks[index]], half)
-    prove not determine(layout, halves[..picks[index]], halves[picks[index]])
   }
 }
 

@@ -69,6 +69,8 @@ proof fn left_after_a_pivot(row: [u8], pivots: [Pivot], pivot: Pivot, cell: Int)
   factor = algebra.item(pivot.cells, cell)
   prove (pivots + [pivot])[..pivots.size] == pivots
   algebra.dot_is_linear(sums, base, factor, added, row)
+
+  // That has the probes as its weights, where `left` has the row.
   algebra.dot_commutes(sums, row)
   algebra.dot_commutes(base, row)
   algebra.dot_commutes(added, row)
@@ -81,7 +83,6 @@ proof fn one_more_pivot(cells: [u8], before: [u8], row: [u8], pivots: [Pivot], i
   require is_plus_multiple(cells, before, before[pivots[index].column], pivots[index].cells)
   claim is_left_of(cells, row, pivots[..index + 1]) and is_cleared(cells, pivots[..index + 1])
 
-  prove pivots[..index + 1] == pivots[..index] + [pivots[index]]
   prove every cell in 0..cells.size { cells[cell] == left(row, pivots[..index + 1], cell) } by {
     left_after_a_pivot(row, pivots[..index], pivots[index], cell)
   }
@@ -95,11 +96,7 @@ proof fn what_is_left_is_new(span: Span, row: [u8], column: Int) {
   claim not determine(span.members, row)
 
   values = probe(span.pivots, span.width, column)
-  prove every member in span.members { dot(member, values) == 0 } by {
-    prove left(member, span.pivots, column) == 0
-  }
-
-  prove algebra.are_zero(span.members, values) and dot(row, values) != 0
+  prove every member in span.members { dot(member, values) == 0 }
 }
 
 // Each pivot has a column of its own, and this is another.
@@ -108,9 +105,6 @@ proof fn room_for_a_pivot(span: Span, cells: [u8], column: Int) {
   claim span.pivots.size < span.width
 
   columns = span.pivots.map(pivot => Int(pivot.column)) + [column]
-  prove every later in 0..columns.size {
-    every earlier in 0..later { columns[earlier] != columns[later] }
-  }
 
   pigeonhole_in_range(columns, at => at, 0, span.width)
 }
@@ -181,10 +175,6 @@ proof fn every_column_has_a_pivot(span: Span) {
     any pivot in span.pivots { pivot.column == column }
   }
 
-  prove every later in 0..span.width {
-    every earlier in 0..later { span.pivots[earlier].column != span.pivots[later].column }
-  }
-
   pigeonhole_in_range(span.pivots, pivot => pivot.column, 0, span.width)
 }
 
@@ -211,9 +201,7 @@ proof fn weighted_members_are_needed(span: Span, row: [u8], weights: [u8]) {
     weight == 0 or not determine(span.members.without(index), row)
   } by {
     values = probe(span.pivots, span.width, span.width + index)
-    prove every other, member in span.members { other == index or dot(member, values) == 0 } by {
-      prove other == index or left(member, span.pivots, span.width + index) == 0
-    }
+    prove every other, member in span.members { other == index or dot(member, values) == 0 }
 
     prove algebra.are_zero(span.members.without(index), values) and dot(row, values) == weight
   }

@@ -69,17 +69,10 @@ proof fn used_halves_are_least(
       every input in inputs { way.has(taken[input]) }
     }
   } by {
-    prove every half in way { taken.has(half) } by {
-      prove is_new_in_turn(layout, candidates, half)
-    }
-
     prove every input in inputs { way.has(taken[input]) } by {
       if recipes.find_where(recipe => recipe.first[input] != 0 or recipe.second[input] != 0)
           is some(index) {
         recipe = recipes[index]
-        prove needs_its_inputs(layout, recipe, taken, lost[index])
-        prove determine(layout, way, first_half(lost[index]))
-          and determine(layout, way, second_half(lost[index]))
         a_needed_half_is_in_the_way(
           layout,
           recipe.first,
@@ -114,10 +107,7 @@ proof fn a_needed_half_is_in_the_way(
   require determine(layout, way, target), every half in way { taken.has(half) }
   claim algebra.item(weights, input) == 0 or way.has(taken[input])
 
-  if not way.has(taken[input]) {
-    more_determine(layout, way, taken.without(input), target)
-    prove rows_of(layout, taken.without(input)) == rows_of(layout, taken).without(input)
-  }
+  if not way.has(taken[input]) { more_determine(layout, way, taken.without(input), target) }
 }
 
 // The order of `second_halves_first`.
@@ -155,11 +145,7 @@ proof fn peeling_is_cheap(
     count <= halves.size
   claim is_cheap(layout, lost, count)
 
-  prove are_candidates(layout, candidates, lost) by {
-    prove every half: Half { candidates.has(half) == helpers.has(half.shard) } by {
-      cases half.side
-    }
-  }
+  prove are_candidates(layout, candidates, lost)
 
   prove every parity, size in layout.group_sizes {
     if layout.carries(parity, lost) { count <= layout.data_count + size }
@@ -185,16 +171,6 @@ proof fn no_more_than_a_way(
   require is_least(layout, halves, candidates, lost), are_new(layout, halves)
   require is_a_way(layout, way, candidates, lost), way.size <= 1024
   claim halves.size <= way.size
-
-  prove every index, half in halves { not halves[..index].has(half) } by {
-    zeros_show_it(layout, halves[..index], half)
-  }
-
-  prove every later in 0..halves.size {
-    every earlier in 0..later { halves[earlier] != halves[later] }
-  } by {
-    prove not halves[..later].has(halves[later])
-  }
 
   pigeonhole(halves, half => half, way)
 }
@@ -230,14 +206,6 @@ proof fn groups_are_in_order(layout: Layout, parity: Int) {
     layout.carries(parity, shard)
       == (group_start(layout, parity) <= shard < group_start(layout, parity + 1))
   }
-}
-
-proof fn one_parity_carries(layout: Layout, parity: Int, other: Int, shard: Int) {
-  require layout.carries(parity, shard)
-  claim 0 <= shard < layout.group_sizes.sum()
-  claim layout.carries(other, shard) == (other == parity)
-
-  cases other < parity, other > parity
 }
 
 // The second stripe, the piggyback, and the rest of the group.
@@ -293,7 +261,6 @@ proof fn first_to_show(layout: Layout, candidates: [Half], lost: Int, half: Half
   claim is_new_in_turn(layout, candidates, half)
 
   data = change(2 * layout.data_count, a, b)
-  prove candidates.has(half)
   if candidates.find(half) is some(index) {
     prove every other in candidates[..index] { is_zero(layout, other, data) } by {
       prove candidates.has(other) and comes_before(other, half)
@@ -347,13 +314,6 @@ proof fn first_parity_is_a_plain_sum(layout: Layout) {
   }
 
   claim every shard in 0..k { generator.cauchy_weight(k, k, shard) == 1 }
-
-  prove every shard in 0..k { generator.cauchy_weight(k, k, shard) == 1 } by {
-    prove u8.wrap(k) ^ u8.wrap(shard) != 0
-  }
-
-  unfold row_of(layout, first_half(k))
-  unfold row_of(layout, second_half(k))
 }
 
 proof fn second_stripe_is_new(layout: Layout, candidates: [Half], lost: Int, half: Half) {
@@ -364,7 +324,6 @@ proof fn second_stripe_is_new(layout: Layout, candidates: [Half], lost: Int, hal
 
   claim is_new_in_turn(layout, candidates, half)
 
-  first_parity_is_a_plain_sum(layout)
   first_to_show(
     layout,
     candidates,
@@ -381,10 +340,6 @@ proof fn piggyback_is_new(layout: Layout, candidates: [Half], lost: Int, parity:
   claim is_new_in_turn(layout, candidates, second_half(layout.data_count + parity))
 
   member = group_start(layout, parity)
-  groups_are_in_order(layout, parity)
-  prove every other in 0..parity { not layout.carries(other, member) } by {
-    one_parity_carries(layout, parity, other, member)
-  }
 
   first_to_show(layout, candidates, lost, second_half(layout.data_count + parity), member, -1)
 }
@@ -401,9 +356,6 @@ proof fn first_half_is_new(layout: Layout, candidates: [Half], lost: Int, shard:
   claim is_new_in_turn(layout, candidates, first_half(shard))
 
   first_parity_is_a_plain_sum(layout)
-  prove every parity in 0..layout.parity_count() { not layout.carries(parity, k) } by {
-    groups_are_in_order(layout, parity)
-  }
 
   if max(shard, lost) == k {
     first_to_show(layout, candidates, lost, first_half(shard), min(shard, lost), -1)
@@ -429,8 +381,6 @@ proof fn second_stripe_is_known(layout: Layout, lost: Int, data: [u8]) {
   if lost < k {
     algebra.dot_of_one_term(row_of(layout, second_half(k)), data, k + lost)
     generator.data_half_is_itself(layout, second_half(lost), data)
-  } else {
-    algebra.dot_of_zeros(row_of(layout, second_half(k)), data)
   }
 }
 
@@ -450,11 +400,8 @@ proof fn piggyback_is_left(layout: Layout, parity: Int, data: [u8]) {
 
   claim dot(row_of(layout, second_half(k + parity)), data) == dot(group, data)
 
-  groups_are_in_order(layout, parity)
   row = row_of(layout, second_half(k + parity))
-  prove every column in 0..k { row[column] == group[column] } by {
-    prove row[column] == weight(layout, second_half(k + parity), column)
-  }
+  prove every column in 0..k { row[column] == group[column] }
 
   algebra.dot_of_same_terms(row, data, group, data)
 }
@@ -482,9 +429,6 @@ proof fn zeros_show_enough(layout: Layout, way: [Half], lost: Int) {
   }
 
   claim are_enough(layout, way, [lost])
-
-  zeros_show_it(layout, way, first_half(lost))
-  zeros_show_it(layout, way, second_half(lost))
 }
 
 proof fn group_way_is_a_way(layout: Layout, lost: Int, parity: Int, candidates: [Half]) {
@@ -509,12 +453,6 @@ proof fn group_way_is_a_way(layout: Layout, lost: Int, parity: Int, candidates: 
   piggyback_is_new(layout, candidates, lost, parity)
   prove every half in firsts { is_new_in_turn(layout, candidates, half) } by {
     prove firsts.has(half) and layout.carries(parity, half.shard)
-    prove every other in 0..layout.parity_count() {
-      layout.carries(other, half.shard) == layout.carries(other, lost)
-    } by {
-      one_parity_carries(layout, parity, other, half.shard)
-      one_parity_carries(layout, parity, other, lost)
-    }
 
     first_half_is_new(layout, candidates, lost, half.shard)
   }
@@ -524,19 +462,6 @@ proof fn group_way_is_a_way(layout: Layout, lost: Int, parity: Int, candidates: 
       is_zero(layout, first_half(lost), data) and is_zero(layout, second_half(lost), data)
     }
   } by {
-    prove every shard in 0..k + 1 {
-      shard == lost or is_zero(layout, second_half(shard), data)
-    } by {
-      prove shard == lost or seconds.has(second_half(shard))
-    }
-
-    prove every shard in start..end {
-      shard == lost or is_zero(layout, first_half(shard), data)
-    } by {
-      prove shard == lost or firsts.has(first_half(shard))
-    }
-
-    prove way[k] == second_half(k + parity)
     second_stripe_is_known(layout, lost, data)
     piggyback_is_left(layout, parity, data)
     run_leaves_the_lost_half(layout, start, end, lost, data)
@@ -635,13 +560,6 @@ proof fn ungrouped_way_is_a_way(layout: Layout, lost: Int, candidates: [Half]) {
   }
 
   prove every half in firsts { is_new_in_turn(layout, candidates, half) } by {
-    prove firsts.has(half)
-    prove every parity in 0..layout.parity_count() {
-      not layout.carries(parity, half.shard) and not layout.carries(parity, lost)
-    } by {
-      groups_are_in_order(layout, parity)
-    }
-
     first_half_is_new(layout, candidates, lost, half.shard)
   }
 
@@ -650,27 +568,8 @@ proof fn ungrouped_way_is_a_way(layout: Layout, lost: Int, candidates: [Half]) {
       is_zero(layout, first_half(lost), data) and is_zero(layout, second_half(lost), data)
     }
   } by {
-    prove every shard in 0..k + 1 {
-      shard == lost or is_zero(layout, second_half(shard), data)
-    } by {
-      prove shard == lost or seconds.has(second_half(shard))
-    }
-
-    prove every shard in grouped..k + 1 {
-      shard == lost or is_zero(layout, first_half(shard), data)
-    } by {
-      prove shard == lost or firsts.has(first_half(shard))
-    }
-
-    prove every parity, size in layout.group_sizes {
-      size == 0 or is_zero(layout, second_half(k + parity), data)
-    } by {
-      prove size == 0 or carriers.has(second_half(k + parity))
-    }
-
     second_stripe_is_known(layout, lost, data)
     piggybacks_add_up(layout, layout.parity_count(), data)
-    prove group_start(layout, layout.parity_count()) == grouped
     ungrouped_half_is_known(layout, lost, data)
   }
 

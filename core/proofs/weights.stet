@@ -60,10 +60,6 @@ proof fn adding_keeps_weights(
 proof fn weights_outlast_a_member(cells: [u8], width: Int, members: [[u8]], row: [u8]) {
   require has_weights(cells, width, members, [])
   claim has_weights(cells, width, members + [row], [])
-
-  prove every sample: List<u8> {
-    if is_sample(sample, width, members + [row]) { is_sample(sample, width, members) }
-  }
 }
 
 proof fn new_pivot_has_weights(
@@ -88,15 +84,12 @@ proof fn new_pivot_has_weights(
     if is_sample(sample, row.size, members + [row]) { dot(scaled, sample) == 0 }
   } by {
     prove is_sample(sample, row.size, members)
-    prove algebra.item(sample, own) == dot(row, sample) by {
-      prove (members + [row])[members.size] == row
-    }
+    prove algebra.item(sample, own) == dot(row, sample)
 
     algebra.dot_of_one_term(unit, sample, own)
     algebra.dot_is_linear(cells, reduced, 1, unit, sample)
     prove dot(cells, sample) == 0
     algebra.dot_of_zeros(zeros, sample)
-    algebra.dot_is_linear(scaled, zeros, factor, cells, sample)
   }
 }
 
