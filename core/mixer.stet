@@ -74,7 +74,10 @@ type Pass {
   claim every output, row in @rows { is_split(row, @multiplied, @added[output], row.size) }
 
 pub fn Mixer.new(input_count: Size, recipes: [Recipe]) -> Mixer {
-  proved require every recipe in recipes { recipe.fits(input_count) }
+  require every recipe in recipes {
+    recipe.first.size == input_count and recipe.second.size == input_count
+  }
+
   claim result.input_count == input_count and result.recipes == recipes
 
   var passes = List<Pass>()
@@ -126,9 +129,8 @@ fn Pass.new(side: Side, first_output: Size, input_count: Size, rows: [[u8]]) -> 
 // `half_size` bytes.
 pub fn Mixer.run(self, inputs: [[u8]], half_size: Size, edit shards: List<List<u8>>) {
   require inputs.size == @input_count
-  proved require inputs.size <= cache_size,
-    half_size <= 1 << 48,
-    every input in inputs { input.size == half_size }
+  require inputs.size <= cache_size, half_size <= 1 << 48
+  require every input in inputs { input.size == half_size }
   claim never panics
   claim shards == @recipes.map(recipe => recipe.shard(inputs, half_size))
   claim shards.size == @output_count and every shard in shards { shard.size == 2 * half_size }

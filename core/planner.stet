@@ -72,7 +72,10 @@ pub spec fn are_all_but(layout: Layout, helpers: [Int], lost: Int) -> Bool {
 // halves that earlier solutions for this repair asked for and got.
 pub fn cheapest(layout: Layout, lost: [Int], helpers: [Int], in_hand: [Half]) -> Solution? {
   require in_hand.size <= 2 * layout.data_count
-  proved require are_picks(helpers, layout.shard_count()), are_new(layout, in_hand)
+  require every index, shard in helpers {
+    0 <= shard < layout.shard_count() and (index == 0 or helpers[index - 1] < shard)
+  }
+
   claim if result is some(solution) {
     in_hand.size + solution.halves.size <= 2 * layout.data_count
       and every half in solution.halves { helpers.has(half.shard) }
@@ -93,6 +96,7 @@ pub fn cheapest(layout: Layout, lost: [Int], helpers: [Int], in_hand: [Half]) ->
 
   claim if helpers.size >= layout.data_count { result is not none }
 
+  prove are_picks(helpers, layout.shard_count())
   proof if helpers.size >= layout.data_count {
     k_shards_are_enough(layout, helpers, in_hand + whole_shards(helpers), lost)
   }
@@ -152,7 +156,6 @@ fn whole_shards(helpers: [Int]) -> List<Half> {
 // plan never takes a repair past what ordinary decoding fetches.
 fn solve(layout: Layout, lost: [Int], in_hand: [Half], candidates: [Half]) -> Solution? {
   require in_hand.size <= 2 * layout.data_count
-  proved require are_new(layout, in_hand)
   claim if result is some(solution) {
     in_hand.size + solution.halves.size <= 2 * layout.data_count
       and every half in solution.halves { candidates.has(half) }
@@ -174,6 +177,7 @@ fn solve(layout: Layout, lost: [Int], in_hand: [Half], candidates: [Half]) -> So
   for index, half in in_hand {
     invariant span.width == 2 * layout.data_count
       and span.members == rows_of(layout, in_hand[..index])
+    invariant every done in 0..index { not determine(layout, in_hand[..done], in_hand[done]) }
 
     if not span.add(generator.row(layout, half)) { panic("each half that was fetched was new") }
   }
