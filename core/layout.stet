@@ -22,6 +22,15 @@ pub fn Side.offset(self, half_size: Size) -> Size {
 // Names one half of one shard.
 pub data Half { shard: Int, side: Side }
 
+pub spec fn first_half(shard: Int) -> Half { Half { shard: storable(shard), side: :first } }
+
+pub spec fn second_half(shard: Int) -> Half { Half { shard: storable(shard), side: :second } }
+
+// A proof's numbers have no limit, but a Half's has to fit in an Int.
+spec fn storable(shard: Int) -> Int {
+  if Int.min_value() <= shard <= Int.max_value() { shard } else { -1 }
+}
+
 // Returns this half of a whole shard's bytes.
 pub fn Half.within(self, shard: [u8]) -> [u8] {
   from shard

@@ -5,7 +5,7 @@ part proofs/planner, proofs/traffic
 import ./algebra { are_picks, makes, picked }
 import ./cauchy
 import ./generator { row_of, rows_of }
-import ./layout { Half, Layout, Side }
+import ./layout { Half, Layout, Side, first_half, second_half }
 import ./mixer { Recipe }
 import ./span as elimination { Span }
 
@@ -25,8 +25,8 @@ pub spec fn rebuilds(layout: Layout, recipe: Recipe, halves: [Half], shard: Int)
   claim if result { recipe.fits(halves.size) }
 
   recipe.fits(halves.size)
-    and makes(recipe.first, rows_of(layout, halves), row_of(layout, Half { shard, side: :first }))
-    and makes(recipe.second, rows_of(layout, halves), row_of(layout, Half { shard, side: :second }))
+    and makes(recipe.first, rows_of(layout, halves), row_of(layout, first_half(shard)))
+    and makes(recipe.second, rows_of(layout, halves), row_of(layout, second_half(shard)))
 }
 
 // Whether the bytes of these halves settle those of another.
@@ -38,8 +38,7 @@ pub spec fn are_enough(layout: Layout, halves: [Half], lost: [Int]) -> Bool {
   opaque
 
   every shard in lost {
-    determine(layout, halves, Half { shard, side: :first })
-      and determine(layout, halves, Half { shard, side: :second })
+    determine(layout, halves, first_half(shard)) and determine(layout, halves, second_half(shard))
   }
 }
 

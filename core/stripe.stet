@@ -2,7 +2,7 @@
 
 import ./algebra { column, dot, dots, item }
 import ./generator { row_of, rows_of }
-import ./layout { Half, Layout }
+import ./layout { Half, Layout, first_half, second_half }
 import ./mixer { Recipe }
 import ./planner
 
@@ -19,8 +19,8 @@ pub spec fn data_halves(data: [[u8]]) -> [[u8]] {
 }
 
 pub spec fn encodes(layout: Layout, recipe: Recipe, shard: Int) -> Bool {
-  recipe.first == row_of(layout, Half { shard, side: :first })
-    and recipe.second == row_of(layout, Half { shard, side: :second })
+  recipe.first == row_of(layout, first_half(shard))
+    and recipe.second == row_of(layout, second_half(shard))
 }
 
 // The shards have one even size, and each byte of a parity is the sum that the format defines.
@@ -35,8 +35,7 @@ pub spec fn is_stripe(layout: Layout, shards: [[u8]]) -> Bool {
   shards.size == layout.shard_count()
     and (every shard in shards { shard.size == 2 * half_size(shards) })
     and every shard in layout.data_count..shards.size {
-      is_sum(layout, shards, Half { shard, side: :first })
-        and is_sum(layout, shards, Half { shard, side: :second })
+      is_sum(layout, shards, first_half(shard)) and is_sum(layout, shards, second_half(shard))
     }
 }
 
@@ -64,8 +63,7 @@ pub proof fn parities_complete_a_stripe(
 
   shards = data + parities
   prove every shard in layout.data_count..shards.size {
-    is_sum(layout, shards, Half { shard, side: :first })
-      and is_sum(layout, shards, Half { shard, side: :second })
+    is_sum(layout, shards, first_half(shard)) and is_sum(layout, shards, second_half(shard))
   } by {
     recipe = recipes[shard - layout.data_count]
     unfold recipe.shard(data_halves(data), half_size(data))
@@ -80,7 +78,9 @@ proof fn every_half_is_a_sum(layout: Layout, shards: [[u8]], half: Half, at: Int
     generator.data_half_is_itself(layout, half, data_at(layout, shards, at))
     cases half.side
   } else {
-    prove is_sum(layout, shards, half) by { cases half.side }
+    prove half == first_half(half.shard) or half == second_half(half.shard) by { cases half.side }
+    prove is_sum(layout, shards, first_half(half.shard))
+      and is_sum(layout, shards, second_half(half.shard))
   }
 }
 
@@ -126,16 +126,16 @@ proof fn recipe_gives_the_shard(
   claim halves.size > 0
   claim recipe.shard(inputs, half_size(shards)) == shards[shard]
 
-  generator.no_half_comes_from_nothing(layout, Half { shard, side: :first })
+  generator.no_half_comes_from_nothing(layout, first_half(shard))
   size = half_size(shards)
   prove every at in 0..size { dot(recipe.first, column(inputs, at)) == shards[shard][at] } by {
-    weights_give_the_half(layout, shards, recipe.first, halves, Half { shard, side: :first }, at)
+    weights_give_the_half(layout, shards, recipe.first, halves, first_half(shard), at)
   }
 
   prove every at in 0..size {
     dot(recipe.second, column(inputs, at)) == shards[shard][size + at]
   } by {
-    weights_give_the_half(layout, shards, recipe.second, halves, Half { shard, side: :second }, at)
+    weights_give_the_half(layout, shards, recipe.second, halves, second_half(shard), at)
   }
 }
 

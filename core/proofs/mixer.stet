@@ -58,7 +58,22 @@ proof fn split_covers_a_prefix(row: [u8], multiplied: [Int], added: [Int], value
     end - 1,
   )
   prove dot(row[..end], values) == dot(row[..end - 1], values) ^ algebra.term(row, values, end - 1)
-  cases multiplied.has(end - 1), added.has(end - 1)
+
+  // The last input's term is in one of the two sums, unless it's 0.
+  last = algebra.term(row, values, end - 1)
+  products = dot_over(row, values, algebra.below(multiplied, end))
+  sums = dot_over(row, values, algebra.below(added, end))
+  if multiplied.has(end - 1) {
+    prove dot_over(row, values, multiplied) == products ^ last
+      and dot_over(row, values, added) == sums
+    algebra.regroups(products, last, sums, 0)
+  } else if added.has(end - 1) {
+    prove dot_over(row, values, multiplied) == products
+      and dot_over(row, values, added) == sums ^ last
+    algebra.regroups(products, 0, sums, last)
+  } else {
+    prove last == 0
+  }
 }
 
 // Each lane has the part of its column's sum that comes from the inputs that are done.

@@ -25,14 +25,14 @@ proof fn narrowing_keeps_rebuilding(
   algebra.picks_make_the_same(
     recipe.first,
     rows,
-    row_of(layout, Half { shard, side: :first }),
+    row_of(layout, first_half(shard)),
     inputs,
     rows_of(layout, kept),
   )
   algebra.picks_make_the_same(
     recipe.second,
     rows,
-    row_of(layout, Half { shard, side: :second }),
+    row_of(layout, second_half(shard)),
     inputs,
     rows_of(layout, kept),
   )
@@ -40,7 +40,7 @@ proof fn narrowing_keeps_rebuilding(
 
 spec fn are_halves_of(halves: [Half], shards: [Int]) -> Bool {
   (every half in halves { shards.has(half.shard) }) and every shard in shards {
-    halves.has(Half { shard, side: :first }) and halves.has(Half { shard, side: :second })
+    halves.has(first_half(shard)) and halves.has(second_half(shard))
   }
 }
 
@@ -101,12 +101,11 @@ proof fn cover_is_enough(layout: Layout, halves: [Half], others: [Half], lost: [
   require cover(layout, halves, others)
   claim if are_enough(layout, others, lost) { are_enough(layout, halves, lost) } by {
     prove every shard in lost {
-      determine(layout, halves, Half { shard, side: :first })
-        and determine(layout, halves, Half { shard, side: :second })
+      determine(layout, halves, first_half(shard)) and determine(layout, halves, second_half(shard))
     } by {
       // The same goes for each half.
-      cover_determines(layout, halves, others, Half { shard, side: :first })
-      cover_determines(layout, halves, others, Half { shard, side: :second })
+      cover_determines(layout, halves, others, first_half(shard))
+      cover_determines(layout, halves, others, second_half(shard))
     }
   }
 }
@@ -172,7 +171,7 @@ proof fn skipped_are_zero(
 proof fn k_shards_are_enough(layout: Layout, helpers: [Int], halves: [Half], lost: [Int]) {
   require are_picks(helpers, layout.shard_count()), helpers.size >= layout.data_count
   require every shard in helpers {
-    halves.has(Half { shard, side: :first }) and halves.has(Half { shard, side: :second })
+    halves.has(first_half(shard)) and halves.has(second_half(shard))
   }
 
   claim are_enough(layout, halves, lost)

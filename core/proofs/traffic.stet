@@ -39,10 +39,6 @@ spec fn needs_its_inputs(layout: Layout, recipe: Recipe, halves: [Half], shard: 
     )
 }
 
-spec fn first_half(shard: Int) -> Half { Half { shard, side: :first } }
-
-spec fn second_half(shard: Int) -> Half { Half { shard, side: :second } }
-
 proof fn used_halves_are_least(
   layout: Layout,
   recipes: [Recipe],
@@ -150,14 +146,11 @@ proof fn peeling_is_cheap(
   prove every parity, size in layout.group_sizes {
     if layout.carries(parity, lost) { count <= layout.data_count + size }
   } by {
-    way = group_way(layout, lost, parity)
-    group_way_is_a_way(layout, lost, parity, candidates)
-    no_more_than_a_way(layout, halves, way, candidates, [lost])
+    grouped_shard_is_cheap(layout, lost, parity, candidates, halves)
   }
 
   if layout.group_sizes.sum() <= lost <= layout.data_count {
-    ungrouped_way_is_a_way(layout, lost, candidates)
-    no_more_than_a_way(layout, halves, ungrouped_way(layout, lost), candidates, [lost])
+    ungrouped_shard_is_cheap(layout, lost, candidates, halves)
   }
 }
 
@@ -175,22 +168,19 @@ proof fn no_more_than_a_way(
   pigeonhole(halves, half => half, way)
 }
 
-// One side of each shard in `from..to`, which includes the lost one, apart from that.
-spec fn others(from: Int, to: Int, lost: Int, side: Side) -> [Half] {
-  opaque
-
-  require 0 <= from <= lost < to <= 256
-  claim result.size == to - from - 1
+// One side of each shard in `from..to`, apart from the lost one.
+spec fn all_but(lost: Int, from: Int, to: Int, side: Side) -> [Half] {
+  require 0 <= from <= to <= 256
+  claim result.size == if from <= lost < to { to - from - 1 } else { to - from }
   claim every half: Half {
     result.has(half) == (half.side == side and from <= half.shard < to and half.shard != lost)
   }
 
-  halves = range_list(from, to).map(shard => Half { shard, side })
-  prove every half: Half {
-    if half.side == side and from <= half.shard < to { halves[half.shard - from] == half }
-  }
+  decreases to
 
-  halves.without(lost - from)
+  if to == from { return [] }
+  last = if side is :first { first_half(to - 1) } else { second_half(to - 1) }
+  all_but(lost, from, to - 1, side) + if to - 1 == lost { [] } else { [last] }
 }
 
 spec fn group_start(layout: Layout, parity: Int) -> Int {
@@ -206,26 +196,6 @@ proof fn groups_are_in_order(layout: Layout, parity: Int) {
     layout.carries(parity, shard)
       == (group_start(layout, parity) <= shard < group_start(layout, parity + 1))
   }
-}
-
-// The second stripe, the piggyback, and the rest of the group.
-spec fn group_way(layout: Layout, lost: Int, parity: Int) -> [Half] {
-  start = group_start(layout, parity)
-  end = group_start(layout, parity + 1)
-  if not (0 <= start <= lost < end <= layout.data_count) { return [] }
-  others(0, layout.data_count + 1, lost, :second)
-    + [second_half(layout.data_count + parity)]
-    + others(start, end, lost, :first)
-}
-
-// The second stripe, every piggyback, and the rest of what no piggyback has.
-spec fn ungrouped_way(layout: Layout, lost: Int) -> [Half] {
-  k = layout.data_count
-  grouped = layout.group_sizes.sum()
-  if not (0 <= grouped <= lost <= k) { return [] }
-  others(0, k + 1, lost, :second)
-    + piggybacks(layout, layout.parity_count())
-    + others(grouped, k + 1, lost, :first)
 }
 
 spec fn piggybacks(layout: Layout, count: Int) -> [Half] {
@@ -431,21 +401,27 @@ proof fn zeros_show_enough(layout: Layout, way: [Half], lost: Int) {
   claim are_enough(layout, way, [lost])
 }
 
-proof fn group_way_is_a_way(layout: Layout, lost: Int, parity: Int, candidates: [Half]) {
+// The way for a member of a group: the second stripe, the piggyback, and the rest of the group.
+proof fn grouped_shard_is_cheap(
+  layout: Layout,
+  lost: Int,
+  parity: Int,
+  candidates: [Half],
+  halves: [Half],
+) {
   spec k = layout.data_count
-  spec way = group_way(layout, lost, parity)
 
   require are_candidates(layout, candidates, lost), layout.carries(parity, lost)
+  require is_least(layout, halves, candidates, [lost]), are_new(layout, halves)
 
-  claim is_a_way(layout, way, candidates, [lost])
-    and way.size == k + layout.group_sizes[parity] <= 1024
+  claim halves.size <= k + layout.group_sizes[parity]
 
   groups_are_in_order(layout, parity)
   start = group_start(layout, parity)
   end = group_start(layout, parity + 1)
-  seconds = others(0, k + 1, lost, :second)
-  firsts = others(start, end, lost, :first)
-  prove way == seconds + [second_half(k + parity)] + firsts
+  seconds = all_but(lost, 0, k + 1, :second)
+  firsts = all_but(lost, start, end, :first)
+  way = seconds + [second_half(k + parity)] + firsts
   prove every half in seconds { is_new_in_turn(layout, candidates, half) } by {
     second_stripe_is_new(layout, candidates, lost, half)
   }
@@ -468,6 +444,7 @@ proof fn group_way_is_a_way(layout: Layout, lost: Int, parity: Int, candidates: 
   }
 
   zeros_show_enough(layout, way, lost)
+  no_more_than_a_way(layout, halves, way, candidates, [lost])
 }
 
 proof fn piggybacks_add_up(layout: Layout, count: Int, data: [u8]) {
@@ -536,20 +513,20 @@ proof fn ungrouped_half_is_known(layout: Layout, lost: Int, data: [u8]) {
   }
 }
 
-proof fn ungrouped_way_is_a_way(layout: Layout, lost: Int, candidates: [Half]) {
+// The way for the others: the second stripe, every piggyback, and the rest of what's in no group.
+proof fn ungrouped_shard_is_cheap(layout: Layout, lost: Int, candidates: [Half], halves: [Half]) {
   spec k = layout.data_count
   spec grouped = layout.group_sizes.sum()
-  spec way = ungrouped_way(layout, lost)
 
   require are_candidates(layout, candidates, lost), grouped <= lost <= k
+  require is_least(layout, halves, candidates, [lost]), are_new(layout, halves)
 
-  claim is_a_way(layout, way, candidates, [lost])
-  claim way.size == k + (k - grouped) + layout.group_sizes.count(size => size > 0) <= 1024
+  claim halves.size <= k + (k - grouped) + layout.group_sizes.count(size => size > 0)
 
-  seconds = others(0, k + 1, lost, :second)
+  seconds = all_but(lost, 0, k + 1, :second)
   carriers = piggybacks(layout, layout.parity_count())
-  firsts = others(grouped, k + 1, lost, :first)
-  prove way == seconds + carriers + firsts
+  firsts = all_but(lost, grouped, k + 1, :first)
+  way = seconds + carriers + firsts
   prove every half in seconds { is_new_in_turn(layout, candidates, half) } by {
     second_stripe_is_new(layout, candidates, lost, half)
   }
@@ -574,4 +551,5 @@ proof fn ungrouped_way_is_a_way(layout: Layout, lost: Int, candidates: [Half]) {
   }
 
   zeros_show_enough(layout, way, lost)
+  no_more_than_a_way(layout, halves, way, candidates, [lost])
 }
