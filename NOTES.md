@@ -18,7 +18,7 @@
 - When piggybacks save nothing, a plan reads the `k` lowest-numbered available shards whole.
 - Ordinary repair counts as `k` whole shards, however many shards are lost. A plan for no shards fetches nothing and saves nothing.
 - A shard may be named twice, or as both lost and unavailable. One that's lost twice is returned twice.
-- A half that `fetch` couldn't get doesn't count as fetched. A half that arrived from a helper that later failed is still used, and counts.
+- A half that `fetch` couldn't get doesn't count as fetched. A half that arrived is still used, and counts, even if its helper failed later or refused its other half in the same request.
 - A half of the wrong size makes the repair fail, and isn't treated as a helper that's down, since nothing says which size is the right one.
 - A call that fails leaves the caller's output buffers as they were.
 - Reports of savings take shards of up to 128 TiB.

@@ -61,15 +61,25 @@ To rebuild a data shard, fetch `k` halves that carry no piggyback, which give al
 On one core of an AMD EPYC with AVX-512, bench/main.stet encodes 10 + 4 at 14 GB/s of data with shards of 1 MiB, and 11 GB/s with shards of 256 MiB. It rebuilds a data shard at 27 and 16 GB/s of fetched halves. A plan takes about 20 microseconds, and under a millisecond for one shard of the widest codes.
 
 ## What's proved
-These hold for every shape of code, whenever the call returns:
-- `encode` makes `k + r` shards of one size, which is the least that holds the data, rounded up to an even number. `encode_into` makes `r` parities of the data shards' size.
-- A plan lists at most `2k` halves, which is what ordinary decoding fetches, and none of them is from a shard that's lost or unavailable.
-- `repair` never asks for a shard that's lost or unavailable. The halves that have arrived and those that it asks for next never come to more than `2k`, however many helpers fail.
-- The fetched bytes that a plan reports are exactly the size of the halves that it lists.
+These hold for every shape of code and all data. proved.stet states the first two of the calls as you'd make them, from `encode` onward.
+- **You get back the bytes that you lost.** Given the halves that they ask for, `rebuild`, `rebuild_into` and `repair` return exactly the lost shards, whichever halves `fetch` refuses. `decode` returns the bytes that were encoded. This covers the field's tables, the elimination and the vector loop.
+- **Any `k` shards are enough.** With that many left, `plan`, `rebuild` and `decode` finish and succeed, with no panic. So does `repair`, if `k` helpers refuse nothing.
+- **The parities are those of the definition above,** for the groups that the code chose.
+- **They take no more storage.** `encode` makes `k + r` shards of one size, which is the least that holds the data, rounded up to an even number. `encode_into` makes `r` parities of the data shards' size.
+- **A repair never fetches more than ordinary decoding.** A plan lists at most `2k` halves. In `repair`, the halves that have arrived and those that it asks for next never come to more than `2k`, however many helpers fail.
+- **It only asks helpers that are up.** Neither a plan nor `repair` asks for a shard that's lost or unavailable, and `repair` doesn't go back to one that has refused a half.
+- **The piggybacks are used.** If one shard is lost and no other is unavailable, its plan lists at most `k` halves plus the size of its group. For parity 0, or a data shard that's in no group, it's at most `k`, plus the number of groups, plus the number of data shards that are in none.
+- **The byte counts in the reports are exact.** Fetched bytes are the size of the halves that a plan lists, or that `fetch` delivered to `repair`. Ordinary bytes are `k` whole shards, however many are lost, or 0 if none is. `code.savings` gives the totals for the plans that lose each shard by itself.
+
+Where the proofs stop:
+- They take the bytes that you hand over to be the ones that were stored, from one stripe of a code with the same shape.
+- That `repair` finishes without a panic is proved for a `fetch` that serves a stored stripe and refuses any set of halves. Yours may still panic or hang.
+- They don't cover running out of memory, or say anything about speed.
+
+The longer arguments are in core/cauchy.stet and core/proofs/. To read a file without its proofs, run `stet doc core/mixer.stet --code`.
 
 ## What's only tested
-- Rebuilt and decoded bytes are the original ones, and any `k` shards are enough. The tests try every pattern of losses for codes up to 6 + 4 and for 10 + 4, and samples for larger ones. If enough helpers ever gave no plan, the call would panic.
-- The parities match a plain version of the definition above, and the vector loop matches a plain sum.
-- `repair` finishes, and doesn't go back to a helper that has failed. Each call checks that no half that it fetched was redundant.
-- The other figures in the reports of savings are exact.
-- No other sizes of groups fetch less in total, for codes up to 10 + 4. A plan that works around missing helpers isn't promised to be the cheapest possible.
+- Which groups are chosen. The tests pin those of all 32,640 shapes, and the stored bytes of ten shapes from 1 + 255 to 255 + 1, to answers from a separate program. That the groups fit in the data and spare parity 0 is also checked whenever a code is made.
+- That those groups are good ones. No other sizes fetch less in total, for codes up to 10 + 4, and every data shard costs less than ordinary repair in samples from 3 + 2 to 40 + 12.
+- The saving when several shards are down, and that `repair` starts with the halves of `plan`. A plan that works around missing helpers isn't promised to be the cheapest possible.
+- Rebuilding a window of each half, the list that `code.groups()` returns, a report's percentage and wording, and which `Problem` a bad call gets.
