@@ -134,3 +134,8 @@ proof fn fewer_down_leave_more(code: Code, lost: [Int], fewer: [Int], more: [Int
     }
   }
 }
+
+proof fn equal_sizes_add_up(buffers: [List<u8>], views: [[u8]], size: Int) {
+  require views == buffers, every view in views { view.size == size }
+  claim buffers.sum(bytes => bytes.size) == buffers.size * size
+}

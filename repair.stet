@@ -174,10 +174,7 @@ pub fn Code.repair<E>(
       prove halves == planned.map(half => stripe.bytes_of(stored, half))
     }
 
-    prove progress.buffers.sum(bytes => bytes.size) == needed * half_size by {
-      prove every index, bytes in progress.buffers { bytes.size == halves[index].size == half_size }
-    }
-
+    proof equal_sizes_add_up(progress.buffers, halves, half_size)
     prove needed <= @ordinary_halves(lost) <= 512 and half_size <= 1 << 48
     return Repair { shards, savings: Savings.of(needed, @ordinary_halves(lost), half_size) }
   }
