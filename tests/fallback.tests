@@ -152,6 +152,13 @@ test "answers of the wrong number or size are refused" {
   })
 }
 
+test "a helper's shard that was cut short at an odd size is refused" {
+  code = Code(10, 4)
+  var cluster = Cluster(code)
+  cluster.shards[2].truncate(5)
+  expect code.repair([4], [], halves => cluster.fetch(halves)) fails :odd_shard_size(5)
+}
+
 data Canceled {}
 
 fn cancel(_halves: [Half]) -> List<List<u8>?> { fail Canceled {} }
