@@ -70,3 +70,27 @@ pub fn decode_gives_back(code: Code, bytes: [u8], missing: [Int]) -> Bool fails 
 spec fn left_count(code: Code, missing: [Int]) -> Int {
   range_list(0, code.shard_count()).count(shard => not missing.has(shard))
 }
+
+// A failing drive can leave any bytes, of any size. A call may refuse them, but it never panics.
+pub fn damage_never_panics(
+  code: Code,
+  shards: [List<u8>],
+  lost: [Int],
+  unavailable: [Int],
+  refused: [Half],
+  left: [List<u8>?],
+  data_size: Int,
+) {
+  require shards.size == code.shard_count()
+  claim never panics
+
+  _ = rebuild_from(code, shards, lost, unavailable) catch _ {}
+  _ = code.repair(lost, unavailable, halves => serve(shards, refused, halves)) catch _ {}
+  _ = code.decode(left, data_size) catch _ {}
+}
+
+fn rebuild_from(code: Code, shards: [List<u8>], lost: [Int], unavailable: [Int]) -> List<List<u8>>
+    fails Problem {
+  plan = code.plan(lost, unavailable)
+  plan.rebuild(plan.halves.map(half => copy half.within(shards[half.shard])))
+}

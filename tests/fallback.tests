@@ -159,6 +159,32 @@ test "a helper's shard that was cut short at an odd size is refused" {
   expect code.repair([4], [], halves => cluster.fetch(halves)) fails :odd_shard_size(5)
 }
 
+// With one data shard, a repair reads just one helper, and has no other size to compare.
+type SeveralData = Int where 2 <= it <= 30
+type StoredSize = Int where 0 <= it <= 13
+
+test "a helper's shard of the wrong size is refused if it's read" (
+  k: SeveralData,
+  r: ParityCount,
+  size: StoredSize,
+  seed: Int,
+) {
+  var rng = random.new(seed)
+  code = Code(k, r)
+  var cluster = Cluster(code)
+  [lost, damaged] = rng.sample(List.filled_by(k + r, shard => shard), 2) else panic("two shards")
+  cluster.shards[damaged].truncate(size)
+  cluster.shards[damaged].grow_to(size, 0)
+
+  if size == 6 or code.plan([lost]).halves.all(half => half.shard != damaged) {
+    expect_repair(code, edit cluster, [lost], [])
+  } else if size % 2 == 0 {
+    expect code.repair([lost], [], halves => cluster.fetch(halves)) fails :wrong_size(_)
+  } else {
+    expect code.repair([lost], [], halves => cluster.fetch(halves)) fails :odd_shard_size(_)
+  }
+}
+
 data Canceled {}
 
 fn cancel(_halves: [Half]) -> List<List<u8>?> { fail Canceled {} }
