@@ -12,6 +12,7 @@
 5. A plan never asks for a shard that I said was lost or unavailable.
 6. The savings that I'm told are the bytes that I really didn't fetch.
 7. Shards that I stored with one version can be repaired by the next, so the field, the coefficients and the choice of groups never change.
+8. Whatever a failing drive leaves of a shard, reading it doesn't crash my program.
 
 ## Other rules
 - The groups are chosen for the least total traffic if every shard, parities included, is equally likely to fail by itself.
@@ -19,6 +20,6 @@
 - Ordinary repair counts as `k` whole shards, however many shards are lost. A plan for no shards fetches nothing and saves nothing.
 - A shard may be named twice, or as both lost and unavailable. One that's lost twice is returned twice.
 - A half that `fetch` couldn't get doesn't count as fetched. A half that arrived is still used, and counts, even if its helper failed later or refused its other half in the same request.
-- A half of the wrong size makes the repair fail, and isn't treated as a helper that's down, since nothing says which size is the right one.
+- Halves of different sizes make the repair fail, since nothing says which size is the right one. So does a shard of an odd size that's given to `within`. Neither is treated as a helper that's down.
 - A call that fails leaves the caller's output buffers as they were.
 - Reports of savings take shards of up to 128 TiB.

@@ -39,6 +39,7 @@ demo/main.stet shows what's fetched as more servers go down. Build it with `stet
 | `code.repair(lost, unavailable, fetch)` | Plans, fetches and rebuilds. If a helper fails, it keeps what arrived and asks only for the rest. |
 | `plan.savings(shard_size)` | Gives the bytes fetched, the bytes that ordinary repair fetches, and the difference. |
 | `code.savings(shard_size)` | Gives the same in total, if each shard is lost once. |
+| `half.within(shard)` | Borrows that half of a whole shard's bytes, and fails if their size is odd. |
 | `code.groups()`, `code.shard_size(size)` | Say which shards ride on each parity, and how large `encode`'s shards will be. |
 | `code.encode_into(…)`, `plan.rebuild_into(…)` | Work on borrowed bytes, and reuse your output buffers. |
 
@@ -64,6 +65,7 @@ On one core of an AMD EPYC with AVX-512, bench/main.stet encodes 10 + 4 at 14 GB
 These hold for every shape of code and all data. proved.stet states the first two of the calls as you'd make them, from `encode` onward.
 - **You get back the bytes that you lost.** Given the halves that they ask for, `rebuild`, `rebuild_into` and `repair` return exactly the lost shards, whichever halves `fetch` refuses. `decode` returns the bytes that were encoded. This covers the field's tables, the elimination and the vector loop.
 - **Any `k` shards are enough.** With that many left, `plan`, `rebuild` and `decode` finish and succeed, with no panic. So does `repair`, if `k` helpers refuse nothing.
+- **Damaged shards can't cause a panic.** Whatever bytes they're given, of whatever size, `within`, `rebuild`, `repair` and `decode` don't panic. They may fail, or return wrong bytes.
 - **The parities are those of the definition above,** for the groups that the code chose.
 - **They take no more storage.** `encode` makes `k + r` shards of one size, which is the least that holds the data, rounded up to an even number. `encode_into` makes `r` parities of the data shards' size.
 - **A repair never fetches more than ordinary decoding.** A plan lists at most `2k` halves. In `repair`, the halves that have arrived and those that it asks for next never come to more than `2k`, however many helpers fail.
@@ -73,7 +75,7 @@ These hold for every shape of code and all data. proved.stet states the first tw
 
 Where the proofs stop:
 - They take the bytes that you hand over to be the ones that were stored, from one stripe of a code with the same shape.
-- That `repair` finishes without a panic is proved for a `fetch` that serves a stored stripe and refuses any set of halves. Yours may still panic or hang.
+- That `repair` finishes without a panic is proved for a `fetch` that serves shards from memory and refuses any set of halves. Yours may still panic or hang.
 - They don't cover running out of memory, or say anything about speed.
 
 The longer arguments are in core/cauchy.stet and core/proofs/. To read a file without its proofs, run `stet doc core/mixer.stet --code`.
@@ -82,4 +84,5 @@ The longer arguments are in core/cauchy.stet and core/proofs/. To read a file wi
 - Which groups are chosen. The tests pin those of all 32,640 shapes, and the stored bytes of ten shapes from 1 + 255 to 255 + 1, to answers from a separate program. That the groups fit in the data and spare parity 0 is also checked whenever a code is made.
 - That those groups are good ones. No other sizes fetch less in total, for codes up to 10 + 4, and every data shard costs less than ordinary repair in samples from 3 + 2 to 40 + 12.
 - The saving when several shards are down, and that `repair` starts with the halves of `plan`. A plan that works around missing helpers isn't promised to be the cheapest possible.
+- That a helper's shard of the wrong size is refused.
 - Rebuilding a window of each half, the list that `code.groups()` returns, a report's percentage and wording, and which `Problem` a bad call gets.

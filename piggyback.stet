@@ -9,39 +9,16 @@ pub module
 part repair, progress, savings
 
 import ./core/generator
-import ./core/layout { Layout, max_shards }
+import ./core/layout { Layout, half_of, max_shards }
 import ./core/mixer { Mixer, Recipe }
+import ./core/problem
 import ./core/stripe
 
 pub type Side = layout.Side
 pub type Half = layout.Half
-
-pub data Shape { data_count: Int, parity_count: Int }
-pub data Mismatch { expected: Int, actual: Int }
-
-pub type Problem =
-  | bad_shape(Shape)
-  | no_such_shard(Int)
-  | too_few_shards(Mismatch)
-  | wrong_count(Mismatch)
-  | wrong_size(Mismatch)
-  | odd_shard_size(Int)
-  | bad_data_size(Int)
-
-Problem is Shown {
-  fn text(self) -> Text {
-    match self {
-      :bad_shape(shape) => "can't have {shape.data_count} data and {shape.parity_count} parity "
-        + "shards: a code needs one or more of each, and at most {max_shards} in all"
-      :no_such_shard(shard) => "there's no shard {shard}"
-      :too_few_shards(count) => "needs {count.expected} shards, but has only {count.actual}"
-      :wrong_count(count) => "expected {count.expected} buffers, but got {count.actual}"
-      :wrong_size(size) => "one buffer has {size.expected} bytes, but another has {size.actual}"
-      :odd_shard_size(size) => "a shard of {size} bytes can't be cut into equal halves"
-      :bad_data_size(size) => "these shards can't hold {size} bytes"
-    }
-  }
-}
+pub type Problem = problem.Problem
+pub type Shape = problem.Shape
+pub type Mismatch = problem.Mismatch
 
 // A code holds no data and never changes, so one serves all the stripes of its shape.
 pub type Code { layout: Layout, encoder: Mixer }
@@ -268,15 +245,14 @@ fn expect_count(expected: Int, actual: Int) fails Problem {
 }
 
 fn common_size(buffers: [[u8]]) -> Size fails Problem {
+  claim if succeeds {
+    every buffer in buffers { buffer.size == result }
+  }
+
   expected = (buffers.first() else return 0).size
   for buffer in buffers {
     if buffer.size != expected { fail :wrong_size(Mismatch { expected, actual: buffer.size }) }
   }
 
   expected
-}
-
-fn half_of(shard_size: Size) -> Size fails Problem {
-  if shard_size % 2 != 0 { fail :odd_shard_size(shard_size) }
-  shard_size / 2
 }

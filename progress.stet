@@ -5,15 +5,19 @@ part of piggyback
 // What a repair has learned so far. `buffers` has the bytes of each half that's in hand.
 type Progress { down: List<Int>, in_hand: List<Half> = [], buffers: List<List<u8>> = [] }
 
-fn Progress.request<E>(edit self, halves: [Half], fetch: fn([Half]) -> List<List<u8>?> fails E)
-    fails Problem | E {
+fn Progress.request<E>(
+  edit self,
+  halves: [Half],
+  fetch: fn([Half]) -> List<List<u8>?> fails Problem | E,
+) fails Problem | E {
   answers = ask(halves, fetch)
   expect_count(halves.size, answers.size)
   @record(halves, answers)
 }
 
 // A claim can't name the calls of a closure, so they all go through here.
-fn ask<E>(halves: [Half], fetch: fn([Half]) -> List<List<u8>?> fails E) -> List<List<u8>?> fails E {
+fn ask<E>(halves: [Half], fetch: fn([Half]) -> List<List<u8>?> fails Problem | E) -> List<List<u8>?>
+    fails Problem | E {
   fetch(halves)
 }
 

@@ -42,9 +42,10 @@ pub fn repair_gives_back(
 
 spec fn shards_of(halves: [Half]) -> [Int] { halves.map(half => half.shard) }
 
-fn serve(shards: [List<u8>], refused: [Half], halves: [Half]) -> List<List<u8>?> {
-  claim piggyback.are_from(shards, halves, result)
-  claim piggyback.refuse_only(shards_of(refused), halves, result)
+fn serve(shards: [List<u8>], refused: [Half], halves: [Half]) -> List<List<u8>?> fails Problem {
+  claim if shards.all(shard => shard.size % 2 == 0) { succeeds }
+  claim if succeeds { piggyback.are_from(shards, halves, result) }
+  claim if succeeds { piggyback.refuse_only(shards_of(refused), halves, result) }
 
   halves.map(half => {
     if refused.has(half) { none } else { some(copy half.within(shards[half.shard])) }

@@ -70,7 +70,7 @@ pub fn Code.repair<E>(
   self,
   lost: [Int],
   unavailable: [Int],
-  fetch: fn([Half]) -> List<List<u8>?> fails E,
+  fetch: fn([Half]) -> List<List<u8>?> fails Problem | E,
 ) -> Repair fails Problem | E {
   // If all that `fetch` delivered came from one stripe, the result is that stripe's lost shards.
   claim if succeeds {

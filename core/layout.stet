@@ -4,6 +4,8 @@
 // consecutive data shards' first halves. The first parity's group is always empty, and the data
 // shards that come after the last group are in none.
 
+import ./problem { Problem }
+
 // Each shard needs an element of GF(2^8) for itself.
 pub const max_shards = 256
 
@@ -31,13 +33,17 @@ spec fn storable(shard: Int) -> Int {
   if Int.min_value() <= shard <= Int.max_value() { shard } else { -1 }
 }
 
-// Returns this half of a whole shard's bytes.
-pub fn Half.within(self, shard: [u8]) -> [u8] {
+// Returns this half of a whole shard's bytes. A shard of an odd size is damaged, and has no halves.
+pub fn Half.within(self, shard: [u8]) -> [u8] fails Problem {
   from shard
-  require shard.size % 2 == 0
 
-  half_size = shard.size / 2
+  half_size = half_of(shard.size)
   shard[@side.offset(half_size)..][..half_size]
+}
+
+pub fn half_of(shard_size: Size) -> Size fails Problem {
+  if shard_size % 2 != 0 { fail :odd_shard_size(shard_size) }
+  shard_size / 2
 }
 
 // `group_sizes` has an entry for each parity.

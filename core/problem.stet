@@ -1,0 +1,30 @@
+// The ways that a call can fail.
+
+import ./layout { max_shards }
+
+pub data Shape { data_count: Int, parity_count: Int }
+pub data Mismatch { expected: Int, actual: Int }
+
+pub type Problem =
+  | bad_shape(Shape)
+  | no_such_shard(Int)
+  | too_few_shards(Mismatch)
+  | wrong_count(Mismatch)
+  | wrong_size(Mismatch)
+  | odd_shard_size(Int)
+  | bad_data_size(Int)
+
+Problem is Shown {
+  fn text(self) -> Text {
+    match self {
+      :bad_shape(shape) => "can't have {shape.data_count} data and {shape.parity_count} parity "
+        + "shards: a code needs one or more of each, and at most {max_shards} in all"
+      :no_such_shard(shard) => "there's no shard {shard}"
+      :too_few_shards(count) => "needs {count.expected} shards, but has only {count.actual}"
+      :wrong_count(count) => "expected {count.expected} buffers, but got {count.actual}"
+      :wrong_size(size) => "one buffer has {size.expected} bytes, but another has {size.actual}"
+      :odd_shard_size(size) => "a shard of {size} bytes can't be cut into equal halves"
+      :bad_data_size(size) => "these shards can't hold {size} bytes"
+    }
+  }
+}
