@@ -3,6 +3,9 @@
 ## Open questions
 - **May a shard's size be odd?** The spec speaks of halves, so here a shard is two equal halves and its size is even. `encode` pads the data to fit, which makes a shard one byte longer than the least possible when that would be odd. Data whose size is a multiple of twice the number of data shards gets no padding.
 - **Which Reed-Solomon code is underneath?** The spec doesn't name one. It's a systematic Cauchy code over GF(2^8), so a stripe has at most 256 shards, and other libraries can't be expected to read its parities.
+- **Should one bad half cost its whole shard?** The spec speaks of unavailable shards, so here it does. With 4 + 2 and shard 0 lost, `repair` gives up if `fetch` refuses the first half of shard 1 and the second half of shard 2, though the other halves hold all the data. The alternative is to go on asking a helper for its other half, at the price of a second wait on a server that's really down.
+- **Should a repair get around a helper whose shard is the wrong size?** Here it fails, even with helpers to spare, and the Problem doesn't name the shard. A `fetch` that checks the size can refuse that half instead. The alternative is to pass `repair` the shard size.
+- **Must a plan be the cheapest when several shards are down?** Here it only has to be no worse than ordinary decoding. With 8 + 6, shard 11 lost, and 2 and 3 unavailable, it lists 16 halves where 14 would do. Finding the least would take a search.
 
 ## Rules that must always hold
 1. A repair gives me back exactly the bytes that I lost.
@@ -17,9 +20,9 @@
 ## Other rules
 - The groups are chosen for the least total traffic if every shard, parities included, is equally likely to fail by itself.
 - When piggybacks save nothing, a plan reads the `k` lowest-numbered available shards whole.
-- Ordinary repair counts as `k` whole shards, however many shards are lost. A plan for no shards fetches nothing and saves nothing.
+- Ordinary repair counts as `k` whole shards, however many shards are lost. A plan for no shards fetches nothing and saves nothing, and a repair of none calls `fetch` once, with an empty list.
 - A shard may be named twice, or as both lost and unavailable. One that's lost twice is returned twice.
 - A half that `fetch` couldn't get doesn't count as fetched. A half that arrived is still used, and counts, even if its helper failed later or refused its other half in the same request.
-- Halves of different sizes make the repair fail, since nothing says which size is the right one. So does a shard of an odd size that's given to `within`. Neither is treated as a helper that's down.
+- Halves of different sizes make the repair fail, since nothing says which size is the right one. So does a shard of an odd size that's given to `within`. Neither is treated as a helper that's down. If all the halves are wrong by the same amount, as when the one helper of a code with one data shard is cut short, that isn't noticed.
 - A call that fails leaves the caller's output buffers as they were.
 - Reports of savings take shards of up to 128 TiB.

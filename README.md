@@ -45,7 +45,7 @@ demo/main.stet shows what's fetched as more servers go down. Build it with `stet
 
 A shard's size is even, and a `Half` is its `:first` or `:second` half. To repair a shard that's too large to hold, give `rebuild` the same window of each half. It returns that window of the first half, followed by that of the second.
 
-The code repairs shards that are missing, and doesn't detect ones that are damaged. Keep a checksum for each half, and treat a bad one as unavailable.
+The code repairs shards that are missing, and doesn't detect ones that are damaged. Keep a checksum for each half, and treat a bad one as unavailable. That counts as losing its whole shard.
 
 ## How it works
 The shards' first halves, `a`, are one Reed-Solomon stripe, and their second halves, `b`, are another. In GF(2^8) with the polynomial 0x11d, data shard `i` has the weight `(k xor i) / ((k + j) xor i)` in parity `j`, so parity 0 is a plain XOR. Each other parity's `b` also carries a piggyback, which is the XOR of the `a` halves of one group of data shards.
@@ -76,6 +76,7 @@ These hold for every shape of code and all data. proved.stet states the first tw
 Where the proofs stop:
 - They take the bytes that you hand over to be the ones that were stored, from one stripe of a code with the same shape.
 - That `repair` finishes without a panic is proved for a `fetch` that serves shards from memory and refuses any set of halves. Yours may still panic or hang.
+- The rules on what `repair` asks for and counts are proved of the one helper that calls `fetch`. That `fetch` is called once by that helper, and from nowhere else, is only tested. So is a `fetch` that fails with an error of your own.
 - They don't cover running out of memory, or say anything about speed.
 
 The longer arguments are in core/cauchy.stet and core/proofs/. To read a file without its proofs, run `stet doc core/mixer.stet --code`.
