@@ -187,6 +187,12 @@ pub fn Code.decode(self, shards: [List<u8>?], data_size: Int) -> List<u8> fails 
   plan = @plan(lost, missing)
   capacity = 2 * half_of(common_size(present)) * @data_count()
   if data_size < 0 or data_size > capacity { fail :bad_data_size(data_size) }
+  prove every stored: List<List<u8>> {
+    if @is_stripe(stored) and are_left_of(shards, stored) { capacity <= @data_in(stored).size }
+  } by {
+    prove if present.size > 0 { present[0].size == 2 * stripe.half_size(stored) }
+    prove capacity == 0 or capacity == 2 * stripe.half_size(stored) * @data_count()
+  }
 
   var rebuilt = List<List<u8>>()
   halves = plan.halves.map(half => half.within(views[half.shard]))
@@ -213,12 +219,9 @@ pub fn Code.decode(self, shards: [List<u8>?], data_size: Int) -> List<u8> fails 
   prove every stored: List<List<u8>> {
     if @is_stripe(stored) and are_left_of(shards, stored) {
       @data_in(stored) == stripe.joined(views[..@data_count()])
-        and data_size <= @data_in(stored).size
     }
   } by {
     prove views[..@data_count()] == stored.first_items(@data_count())
-    stripe.size_when_joined(views[..@data_count()], 2 * stripe.half_size(stored))
-    prove if present.size > 0 { present[0].size == 2 * stripe.half_size(stored) }
   }
 
   first_bytes(views[..@data_count()], data_size)
