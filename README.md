@@ -74,9 +74,9 @@ These hold for every shape of code and all data. proved.stet states the first tw
 - **The byte counts in the reports are exact.** Fetched bytes are the size of the halves that a plan lists, or that `fetch` delivered to `repair`. Ordinary bytes are `k` whole shards, however many are lost, or 0 if none is. `code.savings` gives the totals for the plans that lose each shard by itself.
 
 Where the proofs stop:
-- They take the bytes that you hand over to be the ones that were stored, from one stripe of a code with the same shape.
-- That `repair` finishes without a panic is proved for a `fetch` that serves shards from memory and refuses any set of halves. Yours may still panic or hang.
-- The rules on what `repair` asks for and counts are proved of the one helper that calls `fetch`. That `fetch` is called once by that helper, and from nowhere else, is only tested. So is a `fetch` that fails with an error of your own.
+- The right bytes come back only if those that you hand over are the ones that were stored, from one stripe of a code with the same shape.
+- That `repair` doesn't panic is proved for a `fetch` that serves shards from memory and refuses any set of halves, and that it finishes, for one whose shards are undamaged. Yours may still panic or hang.
+- The rules on what `repair` fetches are proved of its requests. That each request is one call of your `fetch`, and that there are no other calls, is only tested. So is a `fetch` that fails with an error of your own.
 - They don't cover running out of memory, or say anything about speed.
 
 The longer arguments are in core/cauchy.stet and core/proofs/. To read a file without its proofs, run `stet doc core/mixer.stet --code`.
