@@ -8,6 +8,19 @@ pub fn random_stripe(code: Code, shard_size: Size, seed: Int = 1) -> List<List<u
   code.encode(rng.bytes(code.data_count() * shard_size))
 }
 
+// The stripe of the bytes 1, 2, 3 and so on, with four in each shard.
+pub fn counting_stripe(code: Code) -> List<List<u8>> {
+  code.encode(List.filled_by(4 * code.data_count(), at => u8(at + 1)))
+}
+
+// In "1a 2b", 1a is the first half of shard 1, and 2b is the second half of shard 2.
+pub fn halves_named(names: Str) -> List<Half> {
+  names.words().map(name => Half {
+    shard: name[..name.size - 1].to_int() else panic("a shard's number"),
+    side: if name.ends_with("a") { :first } else { :second },
+  })
+}
+
 pub fn read_half(shards: [List<u8>], half: Half) -> List<u8> {
   copy half.within(shards[half.shard])
 }
