@@ -1,6 +1,6 @@
 // Rules that span several calls, proved of the calls as a user makes them.
 
-import ./piggyback { Code, Half, Problem }
+import ./piggyback { Code, Half, Problem, Side }
 
 // Whatever was encoded, a plan gives back exactly the lost shards, if `data_count` others are left.
 pub fn plan_gives_back(code: Code, bytes: [u8], lost: [Int], unavailable: [Int]) -> Bool
@@ -17,7 +17,8 @@ pub fn plan_gives_back(code: Code, bytes: [u8], lost: [Int], unavailable: [Int])
   plan.rebuild(halves) == lost.map(shard => shards[shard])
 }
 
-// So does `repair`, whichever halves the servers refuse, if `data_count` of them refuse none.
+// So does `repair`, whichever halves the servers refuse, if `data_count` first halves and as
+// many second ones can be had.
 pub fn repair_gives_back(
   code: Code,
   bytes: [u8],
@@ -27,6 +28,12 @@ pub fn repair_gives_back(
 ) -> Bool fails Problem {
   claim if succeeds { result }
   claim if code.can_spare(lost, unavailable + shards_of(refused)) { succeeds }
+  claim if code.has_shards(lost + unavailable)
+      and good_count(code, lost + unavailable, refused, :first) >= code.data_count()
+      and good_count(code, lost + unavailable, refused, :second) >= code.data_count() {
+    succeeds
+  }
+
   claim never panics
   claim terminates
 
@@ -41,6 +48,12 @@ pub fn repair_gives_back(
 }
 
 spec fn shards_of(halves: [Half]) -> [Int] { halves.map(half => half.shard) }
+
+// How many halves on one side are neither bad nor part of a shard that's down.
+spec fn good_count(code: Code, down: [Int], bad: [Half], side: Side) -> Int {
+  range_list(0, code.shard_count())
+    .count(shard => { not down.has(shard) and not bad.has(Half { shard, side }) })
+}
 
 fn serve(shards: [List<u8>], refused: [Half], halves: [Half]) -> List<List<u8>?> fails Problem {
   claim if shards.all(shard => shard.size % 2 == 0) { succeeds }

@@ -1,7 +1,10 @@
 // Repairs in which single halves fail their checksums.
 
 import piggyback { Code, Half, Repair, Savings }
-import ./stripes { counting_stripe, halves_named, read_half }
+import random
+import ./stripes {
+  Oracle, all_halves, counting_stripe, halves_named, random_stripe, read_half, subsets,
+}
 
 // Servers that refuse some halves, and keep a record of the requests.
 type Servers { shards: List<List<u8>>, bad: List<Half>, requests: List<List<Half>> = [] }
@@ -32,4 +35,73 @@ test "six helpers with one bad half each don't stop a 10 + 4 repair" {
   var servers = Servers { shards: counting_stripe(code), bad: halves_named("0b 1b 2b 3a 5a 6a") }
   repair = servers.repair(code, [4])
   expect repair.shards == [[17, 18, 19, 20]] and repair.savings.fetched_bytes <= 40
+}
+
+// Runs a repair, and holds its outcome and each of its requests to the rules.
+fn expect_rules(code: Code, oracle: Oracle, lost: [Int], unavailable: [Int], bad: [Half]) {
+  var servers = Servers { shards: random_stripe(code, 6), bad }
+  allowed = all_halves(code).filter(half => not (lost + unavailable).has(half.shard))
+  if oracle.determine(allowed.filter(half => not bad.has(half)), lost) {
+    repair = servers.repair(code, lost, unavailable)
+    expect repair.shards == lost.map(shard => servers.shards[shard])
+    expect repair.savings.fetched_bytes
+      == 3 * servers.requests.sum(request => request.count(half => not bad.has(half)))
+  } else {
+    expect servers.repair(code, lost, unavailable) fails :too_few_shards(_)
+  }
+
+  var arrived = List<Half>(), refused = List<Half>()
+  for request in servers.requests {
+    unasked = allowed.filter(half => not arrived.has(half) and not refused.has(half))
+    expect request.all(half => unasked.has(half)) and Set.of(request).size == request.size
+    expect arrived.size + request.size <= 2 * code.data_count()
+    expect oracle.determine(arrived + request, lost)
+
+    // It only goes back to a helper if it can't do without that one.
+    doubtful = unasked.filter(half => refused.any(other => other.shard == half.shard))
+    for needed in request.filter(half => doubtful.has(half)) {
+      others =
+        unasked.filter(half => half != needed and (request.has(half) or not doubtful.has(half)))
+      expect not oracle.determine(arrived + others, lost)
+    }
+
+    for half in request {
+      if bad.has(half) { refused.push(half) } else { arrived.push(half) }
+    }
+  }
+}
+
+test "whichever halves of a small code are bad, a repair keeps the rules" {
+  set_time_limit(120s)
+  (k, r) = each((1, 3), (2, 3), (3, 2), (4, 2))
+  code = Code(k, r)
+  oracle = Oracle(code)
+  lost = each(0..k + r)
+  others = all_halves(code).filter(half => half.shard != lost)
+  for picks in subsets(others.size, others.size) {
+    expect_rules(code, oracle, [lost], [], picks.map(at => others[at]))
+  }
+}
+
+type DataCount = Int where 1 <= it <= 14
+type ParityCount = Int where 1 <= it <= 6
+
+test "bad halves can be mixed with lost and unavailable shards" (
+  k: DataCount,
+  r: ParityCount,
+  seed: Int,
+) {
+  set_time_limit(120s)
+  var rng = random.new(seed)
+  code = Code(k, r)
+  missing = rng.sample(List.filled_by(k + r, shard => shard), 1 + rng.below(r))
+  lost_count = 1 + rng.below(missing.size)
+  others = all_halves(code).filter(half => not missing.has(half.shard))
+
+  // The counts run from none to one more than can be spared.
+  oracle = Oracle(code)
+  for count in 0..=2 * (r - missing.size) + 1 {
+    bad = rng.sample(others, count)
+    expect_rules(code, oracle, missing[..lost_count], missing[lost_count..], bad)
+  }
 }

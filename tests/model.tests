@@ -42,3 +42,38 @@ pub fn piggybacked(data_shards: [List<u8>], parity: Int, group: [Int]) -> List<u
 
   sums
 }
+
+// The weight of each of the data's halves in one stored half. Each parity has an entry in `groups`.
+pub fn weights(k: Int, groups: [List<Int>], shard: Int, is_second: Bool) -> List<u8> {
+  var row = List.filled(2 * k, u8(0))
+  start = if is_second { k } else { 0 }
+  if shard < k {
+    row[start + shard] = 1
+    return row
+  }
+
+  for i in 0..k { row[start + i] = divided(u8(k ^ i), u8(shard ^ i)) }
+  if is_second {
+    for member in groups[shard - k] { row[member] = 1 }
+  }
+
+  row
+}
+
+// Whether each target is a weighted sum of the rows.
+pub fn are_sums_of(targets: [List<u8>], rows: [List<u8>]) -> Bool {
+  var all = rows + targets
+  for index in 0..rows.size {
+    pivot = copy all[index]
+    column = pivot.find_where(cell => cell != 0) else continue
+    for edit row in all[index + 1..] {
+      if row[column] == 0 { continue }
+      factor = row[column]
+      for at in 0..row.size {
+        row[at] = times(row[at], pivot[column]) ^ times(pivot[at], factor)
+      }
+    }
+  }
+
+  all[rows.size..].all(row => row.all(cell => cell == 0))
+}

@@ -1,7 +1,8 @@
 // Helpers for the other tests.
 
-import piggyback { Code, Half, Plan, Savings }
+import piggyback { Code, Half, Plan, Savings, Side }
 import random
+import ./model
 
 pub fn random_stripe(code: Code, shard_size: Size, seed: Int = 1) -> List<List<u8>> {
   var rng = random.new(seed)
@@ -23,6 +24,30 @@ pub fn halves_named(names: Str) -> List<Half> {
 
 pub fn read_half(shards: [List<u8>], half: Half) -> List<u8> {
   copy half.within(shards[half.shard])
+}
+
+pub fn halves_of(shards: [Int]) -> List<Half> {
+  shards.flat_map(shard => Side.all.map(side => Half { shard, side }))
+}
+
+pub fn all_halves(code: Code) -> List<Half> {
+  halves_of(List.filled_by(code.shard_count(), shard => shard))
+}
+
+// Says which halves determine which shards, by the README's definition of the code.
+pub type Oracle { rows: Map<Half, List<u8>> }
+
+pub fn Oracle.new(code: Code) -> Oracle {
+  groups = code.groups()
+  rows = Map.of(all_halves(code), half => {
+    (half, model.weights(code.data_count(), groups, half.shard, half.side is :second))
+  })
+
+  Oracle { rows }
+}
+
+pub fn Oracle.determine(self, halves: [Half], shards: [Int]) -> Bool {
+  model.are_sums_of(halves_of(shards).map(half => @rows[half]), halves.map(half => @rows[half]))
 }
 
 // Every set of at most `limit` of the numbers below `count`.
