@@ -3,7 +3,6 @@
 ## Open questions
 - **May a shard's size be odd?** The spec speaks of halves, so here a shard is two equal halves and its size is even. `encode` pads the data to fit, which makes a shard one byte longer than the least possible when that would be odd. Data whose size is a multiple of twice the number of data shards gets no padding.
 - **Which Reed-Solomon code is underneath?** The spec doesn't name one. It's a systematic Cauchy code over GF(2^8), so a stripe has at most 256 shards, and other libraries can't be expected to read its parities.
-- **Should one bad half cost its whole shard?** The spec speaks of unavailable shards, so here it does. With 4 + 2 and shard 0 lost, `repair` gives up if `fetch` refuses the first half of shard 1 and the second half of shard 2, though the other halves hold all the data. The alternative is to go on asking a helper for its other half, at the price of a second wait on a server that's really down.
 - **Should a repair get around a helper whose shard is the wrong size?** Here it fails, even with helpers to spare, and the Problem doesn't name the shard. A `fetch` that checks the size can refuse that half instead. The alternative is to pass `repair` the shard size.
 - **Must a plan be the cheapest when several shards are down?** Here it only has to be no worse than ordinary decoding. With 8 + 6, shard 11 lost, and 2 and 3 unavailable, it lists 16 halves where 14 would do. Finding the least would take a search.
 
@@ -11,11 +10,12 @@
 1. A repair gives me back exactly the bytes that I lost.
 2. I can lose any shards, up to as many as there are parities, and still read my data, just as with Reed-Solomon.
 3. Piggybacks cost me no storage: there are as many shards as with Reed-Solomon, and a parity is no larger than a data shard.
-4. A repair never fetches more than ordinary decoding would, even if a helper goes down in the middle of it.
-5. A plan never asks for a shard that I said was lost or unavailable.
+4. A repair never fetches more than ordinary decoding would, whichever halves are refused.
+5. A shard that I said was lost or unavailable is never asked for either half.
 6. The savings that I'm told are the bytes that I really didn't fetch.
 7. Shards that I stored with one version can be repaired by the next, so the field, the coefficients and the choice of groups never change.
 8. Whatever a failing drive leaves of a shard, reading it doesn't crash my program.
+9. If `k` first halves and `k` second halves can be had, a repair gives me back exactly my bytes.
 
 ## Other rules
 - The groups are chosen for the least total traffic if every shard, parities included, is equally likely to fail by itself.
@@ -23,6 +23,7 @@
 - Ordinary repair counts as `k` whole shards, however many shards are lost. A plan for no shards fetches nothing and saves nothing, and a repair of none calls `fetch` once, with an empty list.
 - A shard may be named twice, or as both lost and unavailable. One that's lost twice is returned twice.
 - A half that `fetch` couldn't get doesn't count as fetched. A half that arrived is still used, and counts, even if its helper failed later or refused its other half in the same request.
+- The count in `too_few_shards` is of whole shards, so it leaves out one that's known to lack a half.
 - Halves of different sizes make the repair fail, since nothing says which size is the right one. So does a shard of an odd size that's given to `within`. Neither is treated as a helper that's down. If all the halves are wrong by the same amount, as when the one helper of a code with one data shard is cut short, that isn't noticed.
 - A call that fails leaves the caller's output buffers as they were.
 - Reports of savings take shards of up to 128 TiB.

@@ -36,7 +36,7 @@ demo/main.stet shows what's fetched as more servers go down. Build it with `stet
 | `code.decode(shards, size)` | Returns the bytes from any `k` shards. Pass `none` for each missing one. |
 | `code.plan(lost, unavailable)` | Lists the halves to fetch. One plan serves every stripe with the same shards down. |
 | `plan.rebuild(halves)` | Returns the lost shards. |
-| `code.repair(lost, unavailable, fetch)` | Plans, fetches and rebuilds. If a helper fails, it keeps what arrived and asks only for the rest. |
+| `code.repair(lost, unavailable, fetch)` | Plans, fetches and rebuilds. If a half is refused, it keeps what arrived and asks only for the rest. |
 | `plan.savings(shard_size)` | Gives the bytes fetched, the bytes that ordinary repair fetches, and the difference. |
 | `code.savings(shard_size)` | Gives the same in total, if each shard is lost once. |
 | `half.within(shard)` | Borrows that half of a whole shard's bytes, and fails if their size is odd. |
@@ -45,7 +45,10 @@ demo/main.stet shows what's fetched as more servers go down. Build it with `stet
 
 A shard's size is even, and a `Half` is its `:first` or `:second` half. To repair a shard that's too large to hold, give `rebuild` the same window of each half. It returns that window of the first half, followed by that of the second.
 
-The code repairs shards that are missing, and doesn't detect ones that are damaged. Keep a checksum for each half, and treat a bad one as unavailable. That counts as losing its whole shard.
+The code repairs shards that are missing, and doesn't detect ones that are damaged. Keep a checksum for each half, and have `fetch` refuse a bad one by giving `none`. That costs just that half:
+- A repair succeeds whenever the halves that `fetch` will deliver determine the lost shards. Any `k` first halves with any `k` second halves do. Fewer of one side sometimes do, thanks to the piggybacks.
+- A helper that has refused may be down, and slow to say so. It's only asked for its other half when the halves that have arrived and those of the helpers that have refused nothing aren't enough.
+- No half is asked for twice. Once those that have arrived and those not yet asked for aren't enough, the repair fails with `too_few_shards`, and asks for no more.
 
 ## How it works
 The shards' first halves, `a`, are one Reed-Solomon stripe, and their second halves, `b`, are another. In GF(2^8) with the polynomial 0x11d, data shard `i` has the weight `(k xor i) / ((k + j) xor i)` in parity `j`, so parity 0 is a plain XOR. Each other parity's `b` also carries a piggyback, which is the XOR of the `a` halves of one group of data shards.
@@ -69,7 +72,7 @@ These hold for every shape of code and all data. proved.stet states the first tw
 - **The parities are those of the definition above,** for the groups that the code chose.
 - **They take no more storage.** `encode` makes `k + r` shards of one size, which is the least that holds the data, rounded up to an even number. `encode_into` makes `r` parities of the data shards' size.
 - **A repair never fetches more than ordinary decoding.** A plan lists at most `2k` halves. In `repair`, the halves that have arrived and those that it asks for next never come to more than `2k`, however many helpers fail.
-- **It only asks helpers that are up.** Neither a plan nor `repair` asks for a shard that's lost or unavailable, and `repair` doesn't go back to one that has refused a half.
+- **It only asks helpers that are up.** Neither a plan nor `repair` asks for a shard that's lost or unavailable.
 - **The piggybacks are used.** If one shard is lost and no other is unavailable, its plan lists at most `k` halves plus the size of its group. For parity 0, or a data shard that's in no group, it's at most `k`, plus the number of groups, plus the number of data shards that are in none.
 - **The byte counts in the reports are exact.** Fetched bytes are the size of the halves that a plan lists, or that `fetch` delivered to `repair`. Ordinary bytes are `k` whole shards, however many are lost, or 0 if none is. `code.savings` gives the totals for the plans that lose each shard by itself.
 

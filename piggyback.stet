@@ -9,7 +9,7 @@ pub module
 part repair, progress, savings
 
 import ./core/generator
-import ./core/layout { Layout, half_of, max_shards }
+import ./core/layout { Layout, first_half, half_of, max_shards, second_half }
 import ./core/mixer { Mixer, Recipe }
 import ./core/problem
 import ./core/stripe
@@ -34,6 +34,11 @@ pub spec fn Code.is_stripe(self, shards: [[u8]]) -> Bool { stripe.is_stripe(@lay
 // The data shards' bytes, end to end.
 pub spec fn Code.data_in(self, shards: [[u8]]) -> [u8] {
   stripe.joined(shards.first_items(@data_count()))
+}
+
+// Whether the bytes of these halves settle those of the shards, whatever the data is.
+pub spec fn Code.determines(self, halves: [Half], shards: [Int]) -> Bool {
+  planner.are_enough(@layout, halves, shards)
 }
 
 pub fn Code.new(data_count: Int, parity_count: Int) -> Code fails Problem {

@@ -3,7 +3,7 @@
 part of piggyback
 
 // What a repair has learned so far. `buffers` has the bytes of each half that's in hand.
-type Progress { down: List<Int>, in_hand: List<Half> = [], buffers: List<List<u8>> = [] }
+type Progress { refused: List<Half> = [], in_hand: List<Half> = [], buffers: List<List<u8>> = [] }
 
 fn Progress.request<E>(
   edit self,
@@ -26,7 +26,10 @@ fn Progress.record(edit self, halves: [Half], take answers: List<List<u8>?>) {
 
   // What's in hand grows by just the halves that arrived, with their bytes.
   claim @buffers.size - old @buffers.size == @in_hand.size - old @in_hand.size <= halves.size
-  claim every half in @in_hand { (old @in_hand).has(half) or halves.has(half) }
+  claim every half: Half {
+    @in_hand.has(half) == ((old @in_hand).has(half) or is_delivered(half, halves, answers))
+  }
+
   claim if @in_hand.size == old @in_hand.size + halves.size { @in_hand == old @in_hand + halves }
   claim @buffers.sum(bytes => bytes.size)
     == (old @buffers).sum(bytes => bytes.size) + size_of(answers)
@@ -38,15 +41,13 @@ fn Progress.record(edit self, halves: [Half], take answers: List<List<u8>?>) {
     if are_new(layout, old @in_hand + halves) { are_new(layout, @in_hand) }
   }
 
-  // What's down grows by just the shards that refused.
-  claim every shard in old @down { @down.has(shard) }
-  claim every index, answer in answers { answer is not none or @down.has(halves[index].shard) }
-  claim every shard in @down { (old @down).has(shard) or is_refused(shard, halves, answers) }
+  // What's refused grows by just the halves that didn't arrive.
+  claim every half: Half {
+    @refused.has(half) == ((old @refused).has(half) or is_refused(half, halves, answers))
+  }
 
-  // Each half either arrives or is blamed on its shard, so none goes uncounted.
-  claim @buffers.size + @down.size == old @buffers.size + old @down.size + halves.size
   claim if @in_hand.size < old @in_hand.size + halves.size {
-    any half in halves { @down.has(half.shard) }
+    any half in halves { @refused.has(half) }
   }
 
   for index, answer in take answers {
@@ -57,7 +58,7 @@ fn Progress.record(edit self, halves: [Half], take answers: List<List<u8>?>) {
     }
 
     invariant if @in_hand.size < old @in_hand.size + index {
-      any half in halves { @down.has(half.shard) }
+      any half in halves { @refused.has(half) }
     }
 
     invariant if @in_hand.size == old @in_hand.size + index {
@@ -77,9 +78,18 @@ fn Progress.record(edit self, halves: [Half], take answers: List<List<u8>?>) {
         @in_hand.push(halves[index])
         @buffers.push(bytes)
       }
-      none => @down.push(halves[index].shard)
+      none => @refused.push(halves[index])
     }
   }
+}
+
+fn shards_of(halves: [Half]) -> List<Int> { halves.map(half => half.shard) }
+
+// The halves that these shards may still hold.
+fn other_halves(refused: [Half]) -> List<Half> {
+  refused
+    .map(half => Half { ..half, side: if half.side is :first { :second } else { :first } })
+    .filter(half => not refused.has(half))
 }
 
 spec fn Progress.is_from(self, stored: [[u8]]) -> Bool {
@@ -97,8 +107,25 @@ pub spec fn only_refuses(dead: [Int]) -> Bool {
   ask never failed and every ask(halves, _) returned answers { refuse_only(dead, halves, answers) }
 }
 
+// Every call of `fetch` so far has answered for each half, and has refused none of these.
+pub spec fn never_refuses(good: [Half]) -> Bool {
+  ask never failed and every ask(halves, _) returned answers { refuse_none(good, halves, answers) }
+}
+
+spec fn was_asked_for(half: Half) -> Bool {
+  any ask(halves, _) returned _ { halves.has(half) }
+}
+
+spec fn has_arrived(half: Half) -> Bool {
+  any ask(halves, _) returned answers { is_delivered(half, halves, answers) }
+}
+
+spec fn was_refused(half: Half) -> Bool {
+  any ask(halves, _) returned answers { is_refused(half, halves, answers) }
+}
+
 spec fn has_refused(shard: Int) -> Bool {
-  any ask(halves, _) returned answers { is_refused(shard, halves, answers) }
+  was_refused(first_half(shard)) or was_refused(second_half(shard))
 }
 
 // The size of all that `fetch` has delivered so far.
@@ -111,15 +138,26 @@ pub spec fn refuse_only(dead: [Int], halves: [Half], answers: [List<u8>?]) -> Bo
     and every index, answer in answers { answer is not none or dead.has(halves[index].shard) }
 }
 
+pub spec fn refuse_none(good: [Half], halves: [Half], answers: [List<u8>?]) -> Bool {
+  answers.size == halves.size
+    and every index, answer in answers { answer is not none or not good.has(halves[index]) }
+}
+
 pub spec fn are_from(stored: [[u8]], halves: [Half], answers: [List<u8>?]) -> Bool {
   every index in 0..min(halves.size, answers.size) {
     if answers[index] is some(bytes) { bytes == stripe.bytes_of(stored, halves[index]) }
   }
 }
 
-spec fn is_refused(shard: Int, halves: [Half], answers: [List<u8>?]) -> Bool {
+spec fn is_delivered(half: Half, halves: [Half], answers: [List<u8>?]) -> Bool {
   any index in 0..min(halves.size, answers.size) {
-    answers[index] is none and halves[index].shard == shard
+    answers[index] is not none and halves[index] == half
+  }
+}
+
+spec fn is_refused(half: Half, halves: [Half], answers: [List<u8>?]) -> Bool {
+  any index in 0..min(halves.size, answers.size) {
+    answers[index] is none and halves[index] == half
   }
 }
 

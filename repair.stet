@@ -49,7 +49,7 @@ pub fn Code.plan(self, lost: [Int], unavailable: [Int] = []) -> Plan fails Probl
   // Any `data_count` helpers are enough.
   claim if @can_spare(lost, unavailable) { succeeds }
 
-  solution = @solve(lost, unavailable, [])
+  solution = @solve(lost, unavailable, [], [])
   Plan {
     halves: solution.halves,
     ordinary_halves: @ordinary_halves(lost),
@@ -61,11 +61,12 @@ pub fn Code.plan(self, lost: [Int], unavailable: [Int] = []) -> Plan fails Probl
 
 pub data Repair { shards: List<List<u8>>, savings: Savings }
 
-// Rebuilds the shards in `lost`, and gets around helpers that turn out to be down.
+// Rebuilds the shards in `lost`, and gets around halves that turn out to be bad or out of reach.
 //
 // `fetch` is given a list of halves, which it may read in parallel. It returns the bytes of each,
-// in that order, or none for one that it couldn't get. That shard isn't asked again, and `fetch` is
-// called with what a new plan needs beyond the halves that did arrive.
+// in that order, or none for one that it couldn't get. It's then called with what a new plan needs
+// beyond the halves that did arrive. A helper that has refused may be down, and slow to say so, so
+// it's only asked for its other half if the repair can't do without.
 pub fn Code.repair<E>(
   self,
   lost: [Int],
@@ -86,15 +87,31 @@ pub fn Code.repair<E>(
     progress.buffers.size + halves.size <= 2 * @data_count()
   }
 
-  claim before Progress.request(progress, halves, _) {
-    every half in halves {
-      @is_helper(half.shard, lost, unavailable) and not progress.down.has(half.shard)
+  claim before ask(halves, _) {
+    every half in halves { @is_helper(half.shard, lost, unavailable) }
+  }
+
+  // No half is asked for twice.
+  claim before ask(halves, _) {
+    every index, half in halves { not was_asked_for(half) and not halves[..index].has(half) }
+  }
+
+  // It doesn't go back to a helper that has refused, while there's a way to finish without.
+  claim before ask(halves, _) {
+    every way: List<Half> {
+      if @determines(way, lost) and every half in way {
+        has_arrived(half)
+          or (@is_helper(half.shard, lost, unavailable) and not has_refused(half.shard))
+      } {
+        every half in halves { not has_refused(half.shard) }
+      }
     }
   }
 
-  // A helper that has refused a half isn't asked again.
-  claim before ask(halves, _) {
-    every half in halves { not has_refused(half.shard) }
+  // No request is in vain: each would finish the repair, if all of it arrived.
+  claim before Progress.request(progress, halves, _) {
+    @determines(progress.in_hand + halves, lost)
+      and every half in progress.in_hand { has_arrived(half) }
   }
 
   claim if succeeds { @has_shards(lost) }
@@ -105,7 +122,19 @@ pub fn Code.repair<E>(
     result.savings.ordinary_bytes == @data_count() * (result.shards.first() else []).size
   }
 
-  // It succeeds if the helpers that never refuse are enough.
+  // It succeeds if the helpers' halves that are never refused determine the lost shards.
+  claim every stored: List<List<u8>> {
+    every good: List<Half> {
+      if @is_stripe(stored)
+          and is_served_from(stored)
+          and never_refuses(good)
+          and @can_repair_from(good, lost, unavailable) {
+        succeeds
+      }
+    }
+  }
+
+  // Any `data_count` helpers that never refuse are enough.
   claim every stored: List<List<u8>> {
     every dead: List<Int> {
       if @is_stripe(stored)
@@ -117,19 +146,14 @@ pub fn Code.repair<E>(
     }
   }
 
-  var progress = Progress { down: copy unavailable }
+  var progress = Progress {}
   loop {
-    decreases @helper_count(lost, progress.down)
     invariant are_new(@layout, progress.in_hand)
-    invariant every shard: Int {
-      if has_refused(shard) { progress.down.has(shard) }
-    }
-
     invariant delivered_bytes() == progress.buffers.sum(bytes => bytes.size)
     invariant if lost.is_empty() { progress.in_hand.is_empty() }
     invariant every dead: List<Int> {
       if only_refuses(dead) {
-        every shard in progress.down { (unavailable + dead).has(shard) }
+        every half in progress.refused { dead.has(half.shard) }
       }
     }
 
@@ -139,22 +163,18 @@ pub fn Code.repair<E>(
       if is_served_from(stored) { progress.is_from(stored) }
     }
 
-    spec down = progress.down
+    spec down = unavailable + shards_of(progress.refused)
     prove every dead: List<Int> {
       if only_refuses(dead) and @can_spare(lost, unavailable + dead) { @can_spare(lost, down) }
     } by {
       fewer_down_leave_more(self, lost, down, unavailable + dead)
     }
 
-    solution = @solve(lost, progress.down, progress.in_hand)
+    solution = @solve(lost, unavailable, progress.in_hand, progress.refused)
     needed = progress.in_hand.size + solution.halves.size
     spec planned = progress.in_hand + solution.halves
     progress.request(solution.halves, fetch)
-    if progress.in_hand.size < needed {
-      prove any shard in progress.down { @is_helper(shard, lost, down) }
-      proof fewer_down_leave_more(self, lost, down, progress.down)
-      continue
-    }
+    if progress.in_hand.size < needed { continue }
 
     halves = progress.buffers.map(bytes => bytes[..])
     prove every stored: List<List<u8>> {
@@ -180,12 +200,17 @@ pub fn Code.repair<E>(
   }
 }
 
-fn Code.solve(self, lost: [Int], unavailable: [Int], in_hand: [Half]) -> Solution fails Problem {
+fn Code.solve(self, lost: [Int], unavailable: [Int], in_hand: [Half], refused: [Half]) -> Solution
+    fails Problem {
   require in_hand.size <= 2 * @data_count()
   proved require every half in in_hand { 0 <= half.shard < @shard_count() }
   proved require are_new(@layout, in_hand)
   claim if succeeds and lost.is_empty() { result.halves.is_empty() }
-  claim if succeeds and lost.size == 1 and unavailable.is_empty() and in_hand.is_empty() {
+  claim if succeeds
+      and lost.size == 1
+      and unavailable.is_empty()
+      and in_hand.is_empty()
+      and refused.is_empty() {
     planner.is_cheap(@layout, lost[0], result.halves.size)
   }
 
@@ -196,19 +221,28 @@ fn Code.solve(self, lost: [Int], unavailable: [Int], in_hand: [Half]) -> Solutio
 
   claim if succeeds { in_hand.size + result.halves.size <= 2 * @data_count() }
   claim if succeeds {
-    every half in result.halves { @is_helper(half.shard, lost, unavailable) }
+    every half in result.halves {
+      @is_helper(half.shard, lost, unavailable) and not refused.has(half)
+    }
   }
 
-  claim if @can_spare(lost, unavailable) { succeeds }
+  claim if @can_spare(lost, unavailable + shards_of(refused)) { succeeds }
 
   @expect_shards(lost)
   @expect_shards(unavailable)
-  helpers = @helpers(lost, unavailable)
-  prove if lost.size == 1 and unavailable.is_empty() {
+  helpers = @helpers(lost, unavailable + shards_of(refused))
+  prove if lost.size == 1 and unavailable.is_empty() and refused.is_empty() {
     planner.are_all_but(@layout, helpers, lost[0])
   }
 
+  // The helpers that have refused come last, so they're only asked for what all the others lack.
   solution = planner.cheapest(@layout, lost, helpers, in_hand)
+    else planner.solve(
+      @layout,
+      lost,
+      in_hand,
+      planner.second_halves_first(helpers) + other_halves(refused),
+    )
     else fail :too_few_shards(Mismatch { expected: @data_count(), actual: helpers.size })
 
   prove every half in solution.halves { 0 <= half.shard < @shard_count() }
@@ -242,6 +276,14 @@ pub spec fn Code.can_spare(self, lost: [Int], unavailable: [Int]) -> Bool {
   @has_shards(lost)
     and @has_shards(unavailable)
     and @helper_count(lost, unavailable) >= @data_count()
+}
+
+// The shards exist, and these halves of the others determine the lost ones.
+pub spec fn Code.can_repair_from(self, halves: [Half], lost: [Int], unavailable: [Int]) -> Bool {
+  @has_shards(lost)
+    and @has_shards(unavailable)
+    and @determines(halves, lost)
+    and every half in halves { @is_helper(half.shard, lost, unavailable) }
 }
 
 pub spec fn Code.has_shards(self, shards: [Int]) -> Bool {

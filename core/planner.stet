@@ -94,6 +94,7 @@ pub fn cheapest(layout: Layout, lost: [Int], helpers: [Int], in_hand: [Half]) ->
   }
 
   claim if helpers.size >= layout.data_count { result is not none }
+  claim (result is not none) == are_enough(layout, in_hand + second_halves_first(helpers), lost)
 
   prove are_picks(helpers, layout.shard_count())
   proof if helpers.size >= layout.data_count {
@@ -133,7 +134,7 @@ pub fn cheapest(layout: Layout, lost: [Int], helpers: [Int], in_hand: [Half]) ->
 // The same order finds a way around helpers that are down. Without the group's own parity, the lost
 // half comes from the first parity and the other piggybacks. If a second half is missing too, the
 // smallest group that's whole is read, to strip the piggyback from a parity that can stand in.
-fn second_halves_first(helpers: [Int]) -> List<Half> {
+pub fn second_halves_first(helpers: [Int]) -> List<Half> {
   claim are_halves_of(result, helpers)
   claim if are_picks(helpers, 256) { are_in_order(result) }
 
@@ -153,7 +154,7 @@ fn whole_shards(helpers: [Int]) -> List<Half> {
 //
 // The data has only so many halves, and the ones in hand count toward them. That's why a change of
 // plan never takes a repair past what ordinary decoding fetches.
-fn solve(layout: Layout, lost: [Int], in_hand: [Half], candidates: [Half]) -> Solution? {
+pub fn solve(layout: Layout, lost: [Int], in_hand: [Half], candidates: [Half]) -> Solution? {
   require in_hand.size <= 2 * layout.data_count
   claim if result is some(solution) {
     in_hand.size + solution.halves.size <= 2 * layout.data_count

@@ -37,6 +37,30 @@ test "six helpers with one bad half each don't stop a 10 + 4 repair" {
   expect repair.shards == [[17, 18, 19, 20]] and repair.savings.fetched_bytes <= 40
 }
 
+test "a helper that has refused is left alone while the others are enough" {
+  code = Code(10, 4)
+  var servers = Servers { shards: counting_stripe(code), bad: halves_named("12b") }
+  repair = servers.repair(code, [4])
+  expect repair.shards == [[17, 18, 19, 20]]
+  expect repair.savings == Savings { fetched_bytes: 32, ordinary_bytes: 40 }
+  expect servers.requests == [code.plan([4]).halves, halves_named("11b 13b 9a 10a")]
+  expect not servers.requests[0].has(Half { shard: 12, side: :first })
+}
+
+test "a repair that can't succeed makes no further request" {
+  code = Code(4, 2)
+  var servers = Servers { shards: counting_stripe(code), bad: halves_named("1b 2b") }
+  expect servers.repair(code, [0]) fails :too_few_shards(_)
+  expect servers.requests.size == 1
+}
+
+test "an unavailable shard isn't asked, even as a last resort" {
+  code = Code(4, 2)
+  var servers = Servers { shards: counting_stripe(code), bad: halves_named("2b") }
+  expect servers.repair(code, [0], [1]) fails :too_few_shards(_)
+  expect servers.requests.all(request => request.all(half => half.shard != 1))
+}
+
 // Runs a repair, and holds its outcome and each of its requests to the rules.
 fn expect_rules(code: Code, oracle: Oracle, lost: [Int], unavailable: [Int], bad: [Half]) {
   var servers = Servers { shards: random_stripe(code, 6), bad }

@@ -11,6 +11,7 @@ type Cluster {
   rounds: Int = 0,
   delivered: List<Half> = [],
   refused: List<Int> = [],
+  was_asked_again: Bool = false,
 }
 
 fn Cluster.new(code: Code) -> Cluster {
@@ -18,7 +19,8 @@ fn Cluster.new(code: Code) -> Cluster {
 }
 
 fn Cluster.fetch(edit self, halves: [Half]) -> List<List<u8>?> {
-  expect halves.all(half => not @refused.has(half.shard) and not @delivered.has(half))
+  expect halves.all(half => not @delivered.has(half))
+  if halves.any(half => @refused.has(half.shard)) { @was_asked_again = true }
   @rounds += 1
 
   var answers = List<List<u8>?>()
@@ -40,6 +42,10 @@ fn expect_repair(code: Code, edit cluster: Cluster, lost: [Int], unavailable: [I
   repair = code.repair(lost, unavailable, halves => cluster.fetch(halves))
   expect repair.shards == lost.map(shard => cluster.shards[shard])
   expect cluster.delivered.size <= 2 * code.data_count()
+  if cluster.was_asked_again {
+    expect Set.of(lost + unavailable + cluster.refused).size > code.parity_count()
+  }
+
   expect cluster.delivered.all(half => not lost.has(half.shard) and not unavailable.has(half.shard))
   expect repair.savings
     == Savings { fetched_bytes: 3 * cluster.delivered.size, ordinary_bytes: 6 * code.data_count() }
