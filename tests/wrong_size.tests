@@ -1,7 +1,8 @@
 // Repairs that meet a helper whose shard is the wrong size.
 
-import piggyback { Code }
-import ./stripes { counting_stripe, read_half }
+import piggyback { Code, Half, Side }
+import random
+import ./stripes { counting_stripe, random_stripe, read_half }
 
 // What repairing shard 0 of a 4 + 2 stripe says, if shard 2 was cut from 4 bytes to this size.
 fn message_when_cut(size: Size) -> Text {
@@ -22,4 +23,55 @@ fn message_when_cut(size: Size) -> Text {
 test message_when_cut {
   2 => "a half of shard 1 has 2 bytes, but a half of shard 2 has 1"
   3 => "shard 2 has 3 bytes, and can't be cut into equal halves"
+}
+
+type SeveralData = Int where 2 <= it <= 30
+type ParityCount = Int where 2 <= it <= 9
+type WrongSize = Int where 0 <= it <= 6 and it != 3
+
+// One half may be wrong by itself, as when a file that was cut short is read by ranges.
+test "whichever half is the wrong size, the failure names its shard and another" (
+  k: SeveralData,
+  r: ParityCount,
+  size: WrongSize,
+  seed: Int,
+) {
+  var rng = random.new(seed)
+  code = Code(k, r)
+  shards = random_stripe(code, 6)
+  lost = rng.below(k + r)
+
+  // A refusal makes the order of the halves that arrive differ from any plan's.
+  bad = rng.sample(code.plan([lost]).halves, rng.below(2))
+  var arrived = List<Half>()
+  _ = code.repair([lost], [], halves => {
+    arrived.append(halves.filter(half => not bad.has(half)))
+    halves.map(half => if bad.has(half) { none } else { some(read_half(shards, half)) })
+  })
+
+  for wrong in arrived {
+    _ = code.repair([lost], [], halves => halves.map(half => {
+      if bad.has(half) { return none }
+      some(List.filled(if half == wrong { size } else { 3 }, u8(0)))
+    })) catch problem {
+      text = "{problem}"
+      expect text.contains("shard {wrong.shard} has {size}")
+      expect arrived.any(
+        half => half.shard != wrong.shard and text.contains("shard {half.shard} has 3")
+      )
+      continue
+    }
+
+    panic("the repair didn't notice")
+  }
+}
+
+test "whichever shard's size is odd, the failure names it" (shard: u8, half_size: u8, side: Side) {
+  size = 2 * Int(half_size) + 1
+  _ = Half { shard, side }.within(List.filled(size, u8(0))) catch problem {
+    expect "{problem}".contains("shard {shard} has {size}")
+    return
+  }
+
+  panic("it has no halves")
 }
