@@ -3,7 +3,6 @@
 ## Open questions
 - **May a shard's size be odd?** The spec speaks of halves, so here a shard is two equal halves and its size is even. `encode` pads the data to fit, which makes a shard one byte longer than the least possible when that would be odd. Data whose size is a multiple of twice the number of data shards gets no padding.
 - **Which Reed-Solomon code is underneath?** The spec doesn't name one. It's a systematic Cauchy code over GF(2^8), so a stripe has at most 256 shards, and other libraries can't be expected to read its parities.
-- **Should a repair get around a helper whose shard is the wrong size?** Here it fails, even with helpers to spare, and the Problem doesn't name the shard. A `fetch` that checks the size can refuse that half instead. The alternative is to pass `repair` the shard size.
 - **Must a plan be the cheapest when several shards are down?** Here it only has to be no worse than ordinary decoding. With 8 + 6, shard 11 lost, and 2 and 3 unavailable, it lists 16 halves where 14 would do. Finding the least would take a search.
 
 ## Rules that must always hold
@@ -24,6 +23,6 @@
 - A shard may be named twice, or as both lost and unavailable. One that's lost twice is returned twice.
 - A half that `fetch` couldn't get doesn't count as fetched. A half that arrived is still used, and counts, even if its helper failed later or refused its other half in the same request.
 - The count in `too_few_shards` is of whole shards, so it leaves out one that's known to lack a half.
-- Halves of different sizes make the repair fail, since nothing says which size is the right one. So does a shard of an odd size that's given to `within`. Neither is treated as a helper that's down. If all the halves are wrong by the same amount, as when the one helper of a code with one data shard is cut short, that isn't noticed.
+- `unequal_halves` names the same shard twice only if the repair read no other. If all the halves are wrong by the same amount, as when the one helper of a code with one data shard is cut short, that isn't noticed.
 - A call that fails leaves the caller's output buffers as they were.
 - Reports of savings take shards of up to 128 TiB.

@@ -4,7 +4,7 @@ An erasure code that fetches fewer bytes than Reed-Solomon to replace a failed s
 Add it to a program with `stet add PATH_TO_THIS_FOLDER storage/piggyback`.
 
 ```stet
-import storage/piggyback { Code }
+import storage/piggyback { Code, Half }
 
 fn main() {
   code = Code(10, 4)
@@ -24,6 +24,20 @@ fn main() {
 
   Console.print("{repair.shards == [shards[4]]}")  // true
   Console.print("{repair.savings}")  // 32,000 of 40,000 bytes fetched, 20.0% saved
+
+  // Server 2's shard was cut short. The `fetch` below refuses it, so the repair does without.
+  var damaged = copy shards
+  damaged[2].truncate(1001)
+  shard_size = code.shard_size(file.size)
+  rebuilt = code.repair([4], [], wanted => fetch(damaged, shard_size, wanted)).shards
+  Console.print("{rebuilt == [shards[4]]}")  // true
+}
+
+fn fetch(shards: [List<u8>], shard_size: Int, wanted: [Half]) -> List<List<u8>?> {
+  wanted.map(half => {
+    shard = shards[half.shard]
+    if shard.size == shard_size { some(copy half.within(shard)) } else { none }
+  })
 }
 ```
 
@@ -39,7 +53,7 @@ demo/main.stet shows what's fetched as more servers go down. Build it with `stet
 | `code.repair(lost, unavailable, fetch)` | Plans, fetches and rebuilds. If a half is refused, it keeps what arrived and asks only for the rest. |
 | `plan.savings(shard_size)` | Gives the bytes fetched, the bytes that ordinary repair fetches, and the difference. |
 | `code.savings(shard_size)` | Gives the same in total, if each shard is lost once. |
-| `half.within(shard)` | Borrows that half of a whole shard's bytes, and fails if their size is odd. |
+| `half.within(shard)` | Borrows that half of a whole shard's bytes, and fails with `odd_shard` if their size is odd. |
 | `code.groups()`, `code.shard_size(size)` | Say which shards ride on each parity, and how large `encode`'s shards will be. |
 | `code.encode_into(…)`, `plan.rebuild_into(…)` | Work on borrowed bytes, and reuse your output buffers. |
 
@@ -49,6 +63,8 @@ The code repairs shards that are missing, and doesn't detect ones that are damag
 - A repair succeeds whenever the halves that `fetch` will deliver determine the lost shards. Any `k` first halves with any `k` second halves do. Fewer of one side sometimes do, thanks to the piggybacks.
 - A helper that has refused may be down, and slow to say so. It's only asked for its other half when the halves that have arrived and those of the helpers that have refused nothing aren't enough.
 - No half is asked for twice. Once those that have arrived and those not yet asked for aren't enough, the repair fails with `too_few_shards`, and asks for no more.
+
+If `fetch` delivers halves of different sizes, the repair fails, since nothing says which size is right. Its `unequal_halves` names two shards, with the size of a half of each, as `odd_shard` names one with its whole size. To get around such a helper, have `fetch` check the size, as the example's last one does.
 
 ## How it works
 The shards' first halves, `a`, are one Reed-Solomon stripe, and their second halves, `b`, are another. In GF(2^8) with the polynomial 0x11d, data shard `i` has the weight `(k xor i) / ((k + j) xor i)` in parity `j`, so parity 0 is a plain XOR. Each other parity's `b` also carries a piggyback, which is the XOR of the `a` halves of one group of data shards.
@@ -88,5 +104,5 @@ The longer arguments are in core/cauchy.stet and core/proofs/. To read a file wi
 - Which groups are chosen. The tests pin those of all 32,640 shapes, and the stored bytes of ten shapes from 1 + 255 to 255 + 1, to answers from a separate program. That the groups fit in the data and spare parity 0 is also checked whenever a code is made.
 - That those groups are good ones. No other sizes fetch less in total, for codes up to 10 + 4, and every data shard costs less than ordinary repair in samples from 3 + 2 to 40 + 12.
 - The saving when several shards are down, and that `repair` starts with the halves of `plan`. A plan that works around missing helpers isn't promised to be the cheapest possible.
-- That a helper's shard of the wrong size is refused.
+- That a helper's shard of the wrong size is refused, and named.
 - Rebuilding a window of each half, the list that `code.groups()` returns, a report's percentage and wording, and which `Problem` a bad call gets.

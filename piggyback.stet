@@ -19,6 +19,7 @@ pub type Half = layout.Half
 pub type Problem = problem.Problem
 pub type Shape = problem.Shape
 pub type Mismatch = problem.Mismatch
+pub type Measured = problem.Measured
 
 // A code holds no data and never changes, so one serves all the stripes of its shape.
 pub type Code { layout: Layout, encoder: Mixer }

@@ -83,6 +83,30 @@ fn Progress.record(edit self, halves: [Half], take answers: List<List<u8>?>) {
   }
 }
 
+// Nothing says which size is right, so a failure names two shards that differ.
+fn Progress.half_size(self) -> Size fails Problem {
+  proved require @buffers.size == @in_hand.size
+  claim succeeds == every bytes in @buffers { bytes.size == @buffers[0].size }
+  claim if succeeds { result == (@buffers.first() else []).size }
+
+  expected = (@buffers.first() else return 0).size
+  unequal = @buffers.find_where(bytes => bytes.size != expected) else return expected
+  one = @measure(0)
+  other = @measure(unequal)
+
+  // If those are the halves of one shard, any other shard's differs from one of them.
+  if one.shard == other.shard and @in_hand.find_where(half => half.shard != one.shard) is some(at) {
+    third = @measure(at)
+    fail :unequal_halves(if third.size == one.size { other } else { one }, third)
+  }
+
+  fail :unequal_halves(one, other)
+}
+
+fn Progress.measure(self, index: Size) -> Measured {
+  Measured { shard: @in_hand[index].shard, size: @buffers[index].size }
+}
+
 fn shards_of(halves: [Half]) -> List<Int> { halves.map(half => half.shard) }
 
 // The halves that these shards may still hold.

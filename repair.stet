@@ -183,7 +183,7 @@ pub fn Code.repair<E>(
       }
     }
 
-    half_size = common_size(halves)
+    half_size = progress.half_size()
     var shards = List<List<u8>>()
     Mixer(needed, solution.recipes).run(halves, half_size, edit shards)
     prove progress.in_hand == planned

@@ -4,7 +4,7 @@
 // consecutive data shards' first halves. The first parity's group is always empty, and the data
 // shards that come after the last group are in none.
 
-import ./problem { Problem }
+import ./problem { Measured, Problem }
 
 // Each shard needs an element of GF(2^8) for itself.
 pub const max_shards = 256
@@ -37,7 +37,11 @@ spec fn storable(shard: Int) -> Int {
 pub fn Half.within(self, shard: [u8]) -> [u8] fails Problem {
   from shard
 
-  half_size = half_of(shard.size)
+  if shard.size % 2 != 0 {
+    fail :odd_shard(Measured { shard: @shard, size: shard.size })
+  }
+
+  half_size = shard.size / 2
   shard[@side.offset(half_size)..][..half_size]
 }
 

@@ -5,6 +5,9 @@ import ./layout { max_shards }
 pub data Shape { data_count: Int, parity_count: Int }
 pub data Mismatch { expected: Int, actual: Int }
 
+// The size of a shard, or of one of its halves.
+pub data Measured { shard: Int, size: Int }
+
 pub type Problem =
   | bad_shape(Shape)
   | no_such_shard(Int)
@@ -13,6 +16,8 @@ pub type Problem =
   | wrong_size(Mismatch)
   | odd_shard_size(Int)
   | bad_data_size(Int)
+  | unequal_halves(Measured, Measured)
+  | odd_shard(Measured)
 
 Problem is Shown {
   fn text(self) -> Text {
@@ -25,6 +30,10 @@ Problem is Shown {
       :wrong_size(size) => "one buffer has {size.expected} bytes, but another has {size.actual}"
       :odd_shard_size(size) => "a shard of {size} bytes can't be cut into equal halves"
       :bad_data_size(size) => "these shards can't hold {size} bytes"
+      :unequal_halves(one, other) => "a half of shard {one.shard} has {one.size} bytes, "
+        + "but a half of shard {other.shard} has {other.size}"
+      :odd_shard(odd) =>
+        "shard {odd.shard} has {odd.size} bytes, and can't be cut into equal halves"
     }
   }
 }

@@ -22,4 +22,5 @@ true
 26,000 of 40,000 bytes fetched, 35.0% saved
 true
 32,000 of 40,000 bytes fetched, 20.0% saved
+true
 END

@@ -1,4 +1,4 @@
-import piggyback { Code, Half, Mismatch, Savings, Side }
+import piggyback { Code, Half, Measured, Mismatch, Savings, Side }
 import random
 import ./stripes { random_stripe, read_half, subsets }
 
@@ -152,17 +152,20 @@ test "answers of the wrong number or size are refused" {
     actual: 1,
   })
 
-  expect code.repair([0], [], _ => [some([1]), some([1, 2])]) fails :wrong_size(Mismatch {
-    expected: 1,
-    actual: 2,
-  })
+  expect code.repair([0], [], _ => [some([1]), some([1, 2])]) fails :unequal_halves(
+    Measured { shard: 1, size: 1 },
+    Measured { shard: 1, size: 2 },
+  )
 }
 
 test "a helper's shard that was cut short at an odd size is refused" {
   code = Code(10, 4)
   var cluster = Cluster(code)
   cluster.shards[2].truncate(5)
-  expect code.repair([4], [], halves => cluster.fetch(halves)) fails :odd_shard_size(5)
+  expect code.repair([4], [], halves => cluster.fetch(halves)) fails :odd_shard(Measured {
+    shard: 2,
+    size: 5,
+  })
 }
 
 // With one data shard, a repair reads just one helper, and has no other size to compare.
@@ -185,9 +188,9 @@ test "a helper's shard of the wrong size is refused if it's read" (
   if size == 6 or code.plan([lost]).halves.all(half => half.shard != damaged) {
     expect_repair(code, edit cluster, [lost], [])
   } else if size % 2 == 0 {
-    expect code.repair([lost], [], halves => cluster.fetch(halves)) fails :wrong_size(_)
+    expect code.repair([lost], [], halves => cluster.fetch(halves)) fails :unequal_halves(_, _)
   } else {
-    expect code.repair([lost], [], halves => cluster.fetch(halves)) fails :odd_shard_size(_)
+    expect code.repair([lost], [], halves => cluster.fetch(halves)) fails :odd_shard(_)
   }
 }
 

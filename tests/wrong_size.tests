@@ -1,28 +1,48 @@
 // Repairs that meet a helper whose shard is the wrong size.
 
-import piggyback { Code, Half, Side }
+import piggyback { Code, Half, Measured, Problem, Side }
 import random
 import ./stripes { counting_stripe, random_stripe, read_half }
 
-// What repairing shard 0 of a 4 + 2 stripe says, if shard 2 was cut from 4 bytes to this size.
-fn message_when_cut(size: Size) -> Text {
-  code = Code(4, 2)
-  var shards = counting_stripe(code)
+fn stripe_with_shard_2_cut(size: Size) -> List<List<u8>> {
+  var shards = counting_stripe(Code(4, 2))
   shards[2].truncate(size)
-  _ = code.repair(
-    [0],
-    [],
-    halves => halves.map(half => some(read_half(shards, half))),
-  ) catch problem {
-    return "{problem}"
+  shards
+}
+
+fn problem_when_cut(size: Size) -> Problem {
+  shards = stripe_with_shard_2_cut(size)
+  _ = Code(4, 2)
+      .repair([0], [], halves => halves.map(half => some(read_half(shards, half)))) catch problem {
+    return problem
   }
 
-  "repaired"
+  panic("the repair didn't notice")
 }
+
+test problem_when_cut {
+  2 => :unequal_halves(Measured { shard: 1, size: 2 }, Measured { shard: 2, size: 1 })
+  3 => :odd_shard(Measured { shard: 2, size: 3 })
+}
+
+fn message_when_cut(size: Size) -> Text { "{problem_when_cut(size)}" }
 
 test message_when_cut {
   2 => "a half of shard 1 has 2 bytes, but a half of shard 2 has 1"
   3 => "shard 2 has 3 bytes, and can't be cut into equal halves"
+}
+
+// As in README.md.
+fn fetch(shards: [List<u8>], shard_size: Int, wanted: [Half]) -> List<List<u8>?> {
+  wanted.map(half => {
+    shard = shards[half.shard]
+    if shard.size == shard_size { some(copy half.within(shard)) } else { none }
+  })
+}
+
+test "a fetch that knows the shard size gets around a helper that was cut short" {
+  shards = stripe_with_shard_2_cut(each(2, 3))
+  expect Code(4, 2).repair([0], [], wanted => fetch(shards, 4, wanted)).shards == [[1, 2, 3, 4]]
 }
 
 type SeveralData = Int where 2 <= it <= 30
