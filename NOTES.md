@@ -14,7 +14,7 @@
 6. The savings that I'm told are the bytes that I really didn't fetch.
 7. Shards that I stored with one version can be repaired by the next, so the field, the coefficients and the choice of groups never change.
 8. Whatever a failing drive leaves of a shard, reading it doesn't crash my program.
-9. If `k` first halves and `k` second halves can be had, a repair gives me back exactly my bytes.
+9. If `k` first halves and `k` second halves can be had, I get back exactly my bytes, from a repair or from a read.
 
 ## Other rules
 - The groups are chosen for the least total traffic if every shard, parities included, is equally likely to fail by itself.

@@ -48,6 +48,7 @@ demo/main.stet shows what's fetched as more servers go down. Build it with `stet
 | `Code(k, r)` | Makes a code with `k` data shards and `r` parities, at most 256 in all, and chooses its groups. |
 | `code.encode(bytes)` | Returns the shards, numbered from 0 with the data first. Keep `bytes.size` for `decode`. |
 | `code.decode(shards, size)` | Returns the bytes from any `k` shards. Pass `none` for each missing one. |
+| `code.decode_halves(halves, size)` | Does the same from an entry for each half: shard 0's first and second, then shard 1's, and so on. It succeeds whenever those that you have determine the data. |
 | `code.plan(lost, unavailable)` | Lists the halves to fetch. One plan serves every stripe with the same shards down. |
 | `plan.rebuild(halves)` | Returns the lost shards. |
 | `code.repair(lost, unavailable, fetch)` | Plans, fetches and rebuilds. If a half is refused, it keeps what arrived and asks only for the rest. |

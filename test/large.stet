@@ -1,6 +1,6 @@
 // Runs large stripes through a built program. The shard size is no multiple of a vector or a block.
 
-import piggyback { Code }
+import piggyback { Code, Half, Side }
 import random
 
 const shard_size = 16_000_006
@@ -22,4 +22,19 @@ fn main() {
 
   survivors = List.filled_by(14, shard => if shard < 4 { none } else { some(shards[shard]) })
   if code.decode(survivors, bytes.size) != bytes { fail WrongBytes { step: "decoding" } }
+
+  // Seven shards have each lost a half.
+  halves = List.filled_by(28, at => {
+    half = Half { shard: at / 2, side: Side.all[at % 2] }
+    is_bad = half.shard < 7 and half.side == Side.all[half.shard % 2]
+    if is_bad { none } else { some(copy half.within(shards[half.shard])) }
+  })
+
+  if code.decode_halves(halves, bytes.size) != bytes { fail WrongBytes { step: "decoding halves" } }
+
+  repair = code.repair([0], [], wanted => {
+    wanted.map(half => copy halves[2 * half.shard + Int(half.side)])
+  })
+
+  if repair.shards != [shards[0]] { fail WrongBytes { step: "repairing around bad halves" } }
 }
