@@ -24,26 +24,103 @@ pub fn Code.decode_halves(self, halves: [List<u8>?], data_size: Int) -> List<u8>
     }
   }
 
+  claim never panics
+  claim terminates
+
   expect_count(2 * @shard_count(), halves.size)
   given = given_halves(halves)
-  lost = List.filled_by(@data_count(), shard => shard).filter(shard => not is_whole(halves, shard))
+  broken = broken_shards(halves)
+  lost = broken.filter(shard => shard < @data_count())
+  prove every shard in 0..@data_count() { lost.has(shard) or is_whole(halves, shard) }
+  prove every half in given { 0 <= half.shard < @shard_count() }
+  prove every shard in lost { 0 <= shard < @data_count() }
+  prove planner.are_new(@layout, [])
+  prove every good: List<Half> {
+    if are_given(halves, good) and @determines_data(good) { @determines([] + given, lost) }
+  } by {
+    prove every shard in lost { range_list(0, @data_count())[shard] == shard }
+    planner.fewer_lost_need_no_more(@layout, good, range_list(0, @data_count()), lost)
+    planner.more_are_enough(@layout, good, [] + given, lost)
+  }
+
   solution = planner.solve(@layout, lost, [], given) else {
-    whole = List.filled_by(@shard_count(), shard => shard).count(shard => is_whole(halves, shard))
+    whole = @shard_count() - broken.size
     fail :too_few_shards(Mismatch { expected: @data_count(), actual: whole })
   }
 
-  half_size = common_size(given.map(half => bytes_at(halves, half)))
+  prove every stored: List<List<u8>> {
+    if @is_stripe(stored) and are_halves_left_of(halves, stored) {
+      every half in given {
+        bytes_at(halves, half) == stripe.bytes_of(stored, half)
+          and bytes_at(halves, half).size == stripe.half_size(stored)
+      }
+    }
+  }
+
+  prove given.size > 0 by {
+    if lost.size > 0 {
+      generator.no_half_comes_from_nothing(@layout, first_half(lost[0]))
+    } else {
+      prove is_whole(halves, 0) and given.has(first_half(0))
+    }
+  }
+
+  present = given.map(half => bytes_at(halves, half))
+  prove every stored: List<List<u8>> {
+    if @is_stripe(stored) and are_halves_left_of(halves, stored) {
+      every bytes in present { bytes.size == stripe.half_size(stored) }
+    }
+  }
+
+  prove every stored: List<List<u8>> {
+    if @is_stripe(stored) and are_halves_left_of(halves, stored) {
+      every bytes in present { bytes.size == present[0].size }
+    }
+  }
+
+  half_size = common_size(present)
+  prove half_size == present[0].size <= 1 << 48
+  prove every stored: List<List<u8>> {
+    if @is_stripe(stored) and are_halves_left_of(halves, stored) {
+      half_size == stripe.half_size(stored)
+        and @data_in(stored).size == 2 * half_size * @data_count()
+    }
+  } by {
+    stripe.size_when_joined(stored.first_items(@data_count()), 2 * stripe.half_size(stored))
+  }
+
   if data_size < 0 or data_size > 2 * half_size * @data_count() { fail :bad_data_size(data_size) }
 
   var rebuilt = List<List<u8>>()
   inputs = solution.halves.map(half => bytes_at(halves, half))
+  prove every index, recipe in solution.recipes {
+    planner.rebuilds(@layout, recipe, [] + solution.halves, lost[index])
+      and recipe.fits(inputs.size)
+  }
+
   Mixer(inputs.size, solution.recipes).run(inputs, half_size, edit rebuilt)
+  prove every stored: List<List<u8>> {
+    if @is_stripe(stored) and are_halves_left_of(halves, stored) {
+      rebuilt == stripe.pick(stored, lost)
+    }
+  } by {
+    prove [] + solution.halves == solution.halves
+    stripe.recipes_give_the_shards(@layout, stored, solution.recipes, solution.halves, lost)
+    prove inputs == solution.halves.map(half => stripe.bytes_of(stored, half))
+  }
 
   var pieces = List<[u8]>()
   for shard in 0..@data_count() {
+    invariant every stored: List<List<u8>> {
+      if @is_stripe(stored) and are_halves_left_of(halves, stored) {
+        stripe.joined(pieces) == stripe.joined(stored[..shard])
+      }
+    }
+
     if lost.find(shard) is some(index) {
       pieces.push(rebuilt[index])
     } else {
+      prove is_whole(halves, shard)
       pieces.push(bytes_at(halves, Half { shard, side: :first }))
       pieces.push(bytes_at(halves, Half { shard, side: :second }))
     }
@@ -86,8 +163,21 @@ fn given_halves(halves: [List<u8>?]) -> List<Half> {
   given
 }
 
-fn is_whole(halves: [List<u8>?], shard: Int) -> Bool {
-  halves[2 * shard] is not none and halves[2 * shard + 1] is not none
+// The shards that lack one half, or both.
+fn broken_shards(halves: [List<u8>?]) -> List<Int> {
+  claim every shard in result { 0 <= shard < halves.size / 2 }
+  claim every shard in 0..halves.size / 2 { result.has(shard) == not is_whole(halves, shard) }
+
+  var broken = List<Int>()
+  for shard in 0..halves.size / 2 {
+    if halves[2 * shard] is none or halves[2 * shard + 1] is none { broken.push(shard) }
+  }
+
+  broken
+}
+
+spec fn is_whole(halves: [List<u8>?], shard: Int) -> Bool {
+  is_given(halves, first_half(shard)) and is_given(halves, second_half(shard))
 }
 
 fn bytes_at(halves: [List<u8>?], half: Half) -> [u8] {

@@ -42,6 +42,27 @@ pub spec fn Code.determines(self, halves: [Half], shards: [Int]) -> Bool {
   planner.are_enough(@layout, halves, shards)
 }
 
+// How many shards have their half on this side among these.
+pub spec fn Code.side_count(self, halves: [Half], side: Side) -> Int {
+  range_list(0, @shard_count()).count(shard => halves.has(Half { shard, side }))
+}
+
+// Any `data_count` first halves, with any `data_count` second ones, determine every shard.
+pub proof fn k_of_each_side_determine(code: Code, halves: [Half], shards: [Int]) {
+  claim if code.side_count(halves, :first) >= code.data_count()
+      and code.side_count(halves, :second) >= code.data_count() {
+    code.determines(halves, shards)
+  }
+
+  firsts =
+    range_list(0, code.shard_count()).filter(shard => halves.has(Half { shard, side: :first }))
+  seconds =
+    range_list(0, code.shard_count()).filter(shard => halves.has(Half { shard, side: :second }))
+  if firsts.size >= code.data_count() and seconds.size >= code.data_count() {
+    planner.k_of_each_side_are_enough(code.layout, firsts, seconds, halves, shards)
+  }
+}
+
 pub fn Code.new(data_count: Int, parity_count: Int) -> Code fails Problem {
   claim succeeds == (data_count >= 1 and parity_count >= 1 and data_count + parity_count <= 256)
   claim if succeeds {
@@ -239,7 +260,8 @@ pub spec fn are_left_of(shards: [List<u8>?], stored: [[u8]]) -> Bool {
     and every index, shard in shards { shard is none or shard == stored[index] }
 }
 
-fn first_bytes(shards: [[u8]], count: Size) -> List<u8> {
+fn first_bytes(shards: [[u8]], count: Int) -> List<u8> {
+  require count >= 0
   claim result == stripe.joined(shards).first_items(count)
 
   var bytes = List<u8>()
@@ -254,8 +276,9 @@ fn expect_count(expected: Int, actual: Int) fails Problem {
 }
 
 fn common_size(buffers: [[u8]]) -> Size fails Problem {
+  claim succeeds == every buffer in buffers { buffer.size == buffers[0].size }
   claim if succeeds {
-    every buffer in buffers { buffer.size == result }
+    result <= 1 << 48 and every buffer in buffers { buffer.size == result }
   }
 
   expected = (buffers.first() else return 0).size

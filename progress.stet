@@ -30,6 +30,7 @@ fn Progress.record(edit self, halves: [Half], take answers: List<List<u8>?>) {
     @in_hand.has(half) == ((old @in_hand).has(half) or is_delivered(half, halves, answers))
   }
 
+  claim every half in @in_hand { (old @in_hand).has(half) or halves.has(half) }
   claim if @in_hand.size == old @in_hand.size + halves.size { @in_hand == old @in_hand + halves }
   claim @buffers.sum(bytes => bytes.size)
     == (old @buffers).sum(bytes => bytes.size) + size_of(answers)
@@ -46,6 +47,7 @@ fn Progress.record(edit self, halves: [Half], take answers: List<List<u8>?>) {
     @refused.has(half) == ((old @refused).has(half) or is_refused(half, halves, answers))
   }
 
+  claim every half in @refused { (old @refused).has(half) or halves.has(half) }
   claim if @in_hand.size < old @in_hand.size + halves.size {
     any half in halves { @refused.has(half) }
   }
@@ -59,6 +61,16 @@ fn Progress.record(edit self, halves: [Half], take answers: List<List<u8>?>) {
 
     invariant if @in_hand.size < old @in_hand.size + index {
       any half in halves { @refused.has(half) }
+    }
+
+    invariant every half: Half {
+      @in_hand.has(half)
+        == ((old @in_hand).has(half) or is_delivered(half, halves, (old answers)[..index]))
+    }
+
+    invariant every half: Half {
+      @refused.has(half)
+        == ((old @refused).has(half) or is_refused(half, halves, (old answers)[..index]))
     }
 
     invariant if @in_hand.size == old @in_hand.size + index {
@@ -111,6 +123,10 @@ fn shards_of(halves: [Half]) -> List<Int> { halves.map(half => half.shard) }
 
 // The halves that these shards may still hold.
 fn other_halves(refused: [Half]) -> List<Half> {
+  claim every half: Half {
+    result.has(half) == (shards_of(refused).has(half.shard) and not refused.has(half))
+  }
+
   refused
     .map(half => Half { ..half, side: if half.side is :first { :second } else { :first } })
     .filter(half => not refused.has(half))
@@ -188,15 +204,33 @@ spec fn is_refused(half: Half, halves: [Half], answers: [List<u8>?]) -> Bool {
 proof fn fewer_down_leave_more(code: Code, lost: [Int], fewer: [Int], more: [Int]) {
   require every shard in fewer { more.has(shard) }
   claim code.helper_count(lost, fewer) >= code.helper_count(lost, more)
-  claim if more.any(shard => code.is_helper(shard, lost, fewer)) {
-    code.helper_count(lost, fewer) > code.helper_count(lost, more)
+}
+
+spec fn Code.unrefused_count(self, refused: [Half]) -> Int {
+  range_list(0, @shard_count()).count(shard => not refused.has(first_half(shard)))
+    + range_list(0, @shard_count()).count(shard => not refused.has(second_half(shard)))
+}
+
+proof fn a_refusal_leaves_fewer(code: Code, before: [Half], asked: [Half], after: [Half]) {
+  require every half in before { after.has(half) }
+  require every half in asked {
+    0 <= half.shard < code.shard_count() and not before.has(half)
   }
 
-  if more.first_where(shard => code.is_helper(shard, lost, fewer)) is some(gone) {
+  require any half in asked { after.has(half) }
+  claim code.unrefused_count(after) < code.unrefused_count(before)
+
+  if asked.first_where(half => after.has(half)) is some(gone) {
     prove every end in 0..code.shard_count() + 1 {
-      range_list(0, end).count(shard => code.is_helper(shard, lost, fewer))
-        >= range_list(0, end).count(shard => code.is_helper(shard, lost, more))
-          + if gone < end { 1 } else { 0 }
+      range_list(0, end).count(shard => not before.has(first_half(shard)))
+        >= range_list(0, end).count(shard => not after.has(first_half(shard)))
+          + if gone.side is :first and gone.shard < end { 1 } else { 0 }
+    }
+
+    prove every end in 0..code.shard_count() + 1 {
+      range_list(0, end).count(shard => not before.has(second_half(shard)))
+        >= range_list(0, end).count(shard => not after.has(second_half(shard)))
+          + if gone.side is :second and gone.shard < end { 1 } else { 0 }
     }
   }
 }

@@ -17,8 +17,7 @@ pub fn plan_gives_back(code: Code, bytes: [u8], lost: [Int], unavailable: [Int])
   plan.rebuild(halves) == lost.map(shard => shards[shard])
 }
 
-// So does `repair`, whichever halves the servers refuse, if `data_count` first halves and as
-// many second ones can be had.
+// So does `repair`, whichever halves the servers refuse, if `data_count` of them refuse none.
 pub fn repair_gives_back(
   code: Code,
   bytes: [u8],
@@ -28,12 +27,6 @@ pub fn repair_gives_back(
 ) -> Bool fails Problem {
   claim if succeeds { result }
   claim if code.can_spare(lost, unavailable + shards_of(refused)) { succeeds }
-  claim if code.has_shards(lost + unavailable)
-      and good_count(code, lost + unavailable, refused, :first) >= code.data_count()
-      and good_count(code, lost + unavailable, refused, :second) >= code.data_count() {
-    succeeds
-  }
-
   claim never panics
   claim terminates
 
@@ -47,7 +40,43 @@ pub fn repair_gives_back(
   repair.shards == lost.map(shard => shards[shard])
 }
 
+// It doesn't need whole shards. Any good halves that determine the lost ones will do, such as
+// `data_count` on each side.
+pub fn repair_survives_bad_halves(
+  code: Code,
+  bytes: [u8],
+  lost: [Int],
+  unavailable: [Int],
+  refused: [Half],
+) -> Bool fails Problem {
+  spec down = lost + unavailable
+  spec good = good_halves(code, down, refused)
+
+  claim if succeeds { result }
+  claim if code.has_shards(down)
+      and (code.determines(good, lost) or has_k_of_each_side(code, down, refused)) {
+    succeeds
+  }
+
+  shards = code.encode(bytes)
+  repair = code.repair(lost, unavailable, halves => serve(shards, refused, halves)) catch problem {
+    prove piggyback.is_served_from(shards) and piggyback.never_refuses(good)
+    prove not code.can_repair_from(good, lost, unavailable)
+    prove every half in good { code.is_helper(half.shard, lost, unavailable) }
+    proof enough_are_good(code, down, refused, lost)
+    fail problem
+  }
+
+  prove piggyback.is_served_from(shards)
+  repair.shards == lost.map(shard => shards[shard])
+}
+
 spec fn shards_of(halves: [Half]) -> [Int] { halves.map(half => half.shard) }
+
+spec fn has_k_of_each_side(code: Code, down: [Int], bad: [Half]) -> Bool {
+  good_count(code, down, bad, :first) >= code.data_count()
+    and good_count(code, down, bad, :second) >= code.data_count()
+}
 
 // How many halves on one side are neither bad nor part of a shard that's down.
 spec fn good_count(code: Code, down: [Int], bad: [Half], side: Side) -> Int {
@@ -55,10 +84,46 @@ spec fn good_count(code: Code, down: [Int], bad: [Half], side: Side) -> Int {
     .count(shard => { not down.has(shard) and not bad.has(Half { shard, side }) })
 }
 
+spec fn good_halves(code: Code, down: [Int], bad: [Half]) -> [Half] {
+  claim every half: Half {
+    result.has(half)
+      == (0 <= half.shard < code.shard_count() and not down.has(half.shard) and not bad.has(half))
+  }
+
+  shards = range_list(0, code.shard_count())
+  firsts = shards.map(shard => Half { shard, side: :first })
+  seconds = shards.map(shard => Half { shard, side: :second })
+  prove every half: Half {
+    if 0 <= half.shard < code.shard_count() {
+      firsts[half.shard] == half or seconds[half.shard] == half
+    }
+  } by {
+    cases half.side
+  }
+
+  (firsts + seconds).filter(half => not down.has(half.shard) and not bad.has(half))
+}
+
+proof fn enough_are_good(code: Code, down: [Int], bad: [Half], shards: [Int]) {
+  claim if has_k_of_each_side(code, down, bad) {
+    code.determines(good_halves(code, down, bad), shards)
+  }
+
+  good = good_halves(code, down, bad)
+  prove code.side_count(good, :first) == good_count(code, down, bad, :first)
+  prove code.side_count(good, :second) == good_count(code, down, bad, :second)
+  piggyback.k_of_each_side_determine(code, good, shards)
+}
+
 fn serve(shards: [List<u8>], refused: [Half], halves: [Half]) -> List<List<u8>?> fails Problem {
   claim if shards.all(shard => shard.size % 2 == 0) { succeeds }
   claim if succeeds { piggyback.are_from(shards, halves, result) }
   claim if succeeds { piggyback.refuse_only(shards_of(refused), halves, result) }
+  claim every good: List<Half> {
+    if succeeds and every half in good { not refused.has(half) } {
+      piggyback.refuse_none(good, halves, result)
+    }
+  }
 
   halves.map(half => {
     if refused.has(half) { none } else { some(copy half.within(shards[half.shard])) }
@@ -85,6 +150,26 @@ spec fn left_count(code: Code, missing: [Int]) -> Int {
   range_list(0, code.shard_count()).count(shard => not missing.has(shard))
 }
 
+// `decode_halves` returns it from any halves that determine it, such as `data_count` on each side.
+pub fn decode_halves_gives_back(code: Code, bytes: [u8], missing: [Half]) -> Bool fails Problem {
+  claim if succeeds { result }
+  claim if code.determines_data(good_halves(code, [], missing)) { succeeds }
+  claim if has_k_of_each_side(code, [], missing) { succeeds }
+  claim never panics
+  claim terminates
+
+  shards = code.encode(bytes)
+  left = List.filled_by(2 * shards.size, at => {
+    half = Half { shard: at / 2, side: if at % 2 == 0 { :first } else { :second } }
+    if missing.has(half) { none } else { some(copy half.within(shards[half.shard])) }
+  })
+
+  prove piggyback.are_halves_left_of(left, shards)
+  prove piggyback.are_given(left, good_halves(code, [], missing))
+  proof enough_are_good(code, [], missing, range_list(0, code.data_count()))
+  code.decode_halves(left, bytes.size) == bytes
+}
+
 // A failing drive can leave any bytes, of any size. A call may refuse them, but it never panics.
 pub fn damage_never_panics(
   code: Code,
@@ -101,6 +186,7 @@ pub fn damage_never_panics(
   _ = rebuild_from(code, shards, lost, unavailable) catch _ {}
   _ = code.repair(lost, unavailable, halves => serve(shards, refused, halves)) catch _ {}
   _ = code.decode(left, data_size) catch _ {}
+  _ = code.decode_halves(left, data_size) catch _ {}
 }
 
 fn rebuild_from(code: Code, shards: [List<u8>], lost: [Int], unavailable: [Int]) -> List<List<u8>>

@@ -148,7 +148,21 @@ pub fn Code.repair<E>(
 
   var progress = Progress {}
   loop {
+    decreases @unrefused_count(progress.refused)
     invariant are_new(@layout, progress.in_hand)
+    invariant every half: Half { progress.in_hand.has(half) == has_arrived(half) }
+    invariant every half: Half { progress.refused.has(half) == was_refused(half) }
+    invariant every half: Half {
+      if was_asked_for(half) { progress.in_hand.has(half) or progress.refused.has(half) }
+    }
+
+    invariant every half in progress.refused { @is_helper(half.shard, lost, unavailable) }
+    invariant every good: List<Half> {
+      if never_refuses(good) {
+        every half in good { not progress.refused.has(half) }
+      }
+    }
+
     invariant delivered_bytes() == progress.buffers.sum(bytes => bytes.size)
     invariant if lost.is_empty() { progress.in_hand.is_empty() }
     invariant every dead: List<Int> {
@@ -163,18 +177,20 @@ pub fn Code.repair<E>(
       if is_served_from(stored) { progress.is_from(stored) }
     }
 
-    spec down = unavailable + shards_of(progress.refused)
-    prove every dead: List<Int> {
-      if only_refuses(dead) and @can_spare(lost, unavailable + dead) { @can_spare(lost, down) }
-    } by {
-      fewer_down_leave_more(self, lost, down, unavailable + dead)
+    spec refused = progress.refused
+    prove every half: Half {
+      shards_of(refused).has(half.shard) == has_refused(half.shard)
     }
 
     solution = @solve(lost, unavailable, progress.in_hand, progress.refused)
     needed = progress.in_hand.size + solution.halves.size
     spec planned = progress.in_hand + solution.halves
     progress.request(solution.halves, fetch)
-    if progress.in_hand.size < needed { continue }
+    if progress.in_hand.size < needed {
+      prove any half in solution.halves { progress.refused.has(half) }
+      proof a_refusal_leaves_fewer(self, refused, solution.halves, progress.refused)
+      continue
+    }
 
     halves = progress.buffers.map(bytes => bytes[..])
     prove every stored: List<List<u8>> {
@@ -204,6 +220,7 @@ fn Code.solve(self, lost: [Int], unavailable: [Int], in_hand: [Half], refused: [
     fails Problem {
   require in_hand.size <= 2 * @data_count()
   proved require every half in in_hand { 0 <= half.shard < @shard_count() }
+  proved require every half in refused { @is_helper(half.shard, lost, unavailable) }
   proved require are_new(@layout, in_hand)
   claim if succeeds and lost.is_empty() { result.halves.is_empty() }
   claim if succeeds
@@ -219,6 +236,13 @@ fn Code.solve(self, lost: [Int], unavailable: [Int], in_hand: [Half], refused: [
     is_solved(@layout, result.recipes, in_hand + result.halves, lost)
   }
 
+  claim if succeeds { @determines(in_hand + result.halves, lost) }
+  claim if succeeds {
+    every index, half in result.halves {
+      not in_hand.has(half) and not result.halves[..index].has(half)
+    }
+  }
+
   claim if succeeds { in_hand.size + result.halves.size <= 2 * @data_count() }
   claim if succeeds {
     every half in result.halves {
@@ -226,7 +250,26 @@ fn Code.solve(self, lost: [Int], unavailable: [Int], in_hand: [Half], refused: [
     }
   }
 
-  claim if @can_spare(lost, unavailable + shards_of(refused)) { succeeds }
+  claim if refused.is_empty() and @can_spare(lost, unavailable) { succeeds }
+  claim every dead: List<Int> {
+    if @can_spare(lost, unavailable + dead) and every half in refused { dead.has(half.shard) } {
+      succeeds
+    }
+  }
+
+  claim every good: List<Half> {
+    if @can_repair_from(good, lost, unavailable) and every half in good { not refused.has(half) } {
+      succeeds
+    }
+  }
+
+  claim every way: List<Half> {
+    if succeeds and @determines(way, lost) and every half in way {
+      in_hand.has(half) or @is_helper(half.shard, lost, unavailable + shards_of(refused))
+    } {
+      every half in result.halves { not shards_of(refused).has(half.shard) }
+    }
+  }
 
   @expect_shards(lost)
   @expect_shards(unavailable)
@@ -235,17 +278,35 @@ fn Code.solve(self, lost: [Int], unavailable: [Int], in_hand: [Half], refused: [
     planner.are_all_but(@layout, helpers, lost[0])
   }
 
+  prove every dead: List<Int> {
+    if @can_spare(lost, unavailable + dead) and every half in refused { dead.has(half.shard) } {
+      helpers.size >= @data_count()
+    }
+  } by {
+    fewer_down_leave_more(self, lost, unavailable + shards_of(refused), unavailable + dead)
+  }
+
   // The helpers that have refused come last, so they're only asked for what all the others lack.
+  candidates = planner.second_halves_first(helpers) + other_halves(refused)
+  prove every half: Half {
+    candidates.has(half) == (@is_helper(half.shard, lost, unavailable) and not refused.has(half))
+  }
+
+  prove every good: List<Half> {
+    if @can_repair_from(good, lost, unavailable) and every half in good { not refused.has(half) } {
+      @determines(in_hand + candidates, lost)
+    }
+  } by {
+    planner.more_are_enough(@layout, good, in_hand + candidates, lost)
+  }
+
   solution = planner.cheapest(@layout, lost, helpers, in_hand)
-    else planner.solve(
-      @layout,
-      lost,
-      in_hand,
-      planner.second_halves_first(helpers) + other_halves(refused),
-    )
+    else planner.solve(@layout, lost, in_hand, candidates)
     else fail :too_few_shards(Mismatch { expected: @data_count(), actual: helpers.size })
 
   prove every half in solution.halves { 0 <= half.shard < @shard_count() }
+  proof planner.new_halves_differ(@layout, in_hand, solution.halves)
+  proof planner.what_rebuilds_is_enough(@layout, solution.recipes, in_hand + solution.halves, lost)
   solution
 }
 

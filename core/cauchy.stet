@@ -1,26 +1,24 @@
-// Why any `data_count` shards determine the data. None of this runs.
+// Why any `data_count` first halves and as many second ones determine the data. None of this runs.
 //
 // The code is linear, so two sets of data agree on some halves just if their difference gives those
-// halves the value 0. So it's enough to show that only zeros give 0 in that many shards.
+// halves the value 0. So it's enough to show that only zeros give 0 in that many halves.
 
 import ./algebra { are_picks, dot, term }
 import ./field { one_over, times }
 import ./generator { is_zero, row_of }
 import ./layout { Half, Layout, Side }
 
-pub proof fn any_k_shards_are_enough(layout: Layout, shards: [Int], data: [u8]) {
-  require are_picks(shards, layout.shard_count()), shards.size >= layout.data_count
+pub proof fn k_of_each_side_are_enough(layout: Layout, firsts: [Int], seconds: [Int], data: [u8]) {
+  require are_picks(firsts, layout.shard_count()), firsts.size >= layout.data_count
+  require are_picks(seconds, layout.shard_count()), seconds.size >= layout.data_count
   require data.size == 2 * layout.data_count
-  require every shard in shards {
-    is_zero(layout, Half { shard, side: :first }, data)
-      and is_zero(layout, Half { shard, side: :second }, data)
-  }
-
+  require every shard in firsts { is_zero(layout, Half { shard, side: :first }, data) }
+  require every shard in seconds { is_zero(layout, Half { shard, side: :second }, data) }
   claim every byte in data { byte == 0 }
 
   // Once the first halves are known, the piggybacks are too, and the second stripe is plain.
-  one_stripe_is_zero(layout, shards, data, :first)
-  one_stripe_is_zero(layout, shards, data, :second)
+  one_stripe_is_zero(layout, firsts, data, :first)
+  one_stripe_is_zero(layout, seconds, data, :second)
 }
 
 spec fn start_of(layout: Layout, side: Side) -> Int {

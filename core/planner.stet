@@ -94,11 +94,18 @@ pub fn cheapest(layout: Layout, lost: [Int], helpers: [Int], in_hand: [Half]) ->
   }
 
   claim if helpers.size >= layout.data_count { result is not none }
-  claim (result is not none) == are_enough(layout, in_hand + second_halves_first(helpers), lost)
+
+  // It finds a solution if there's any way to finish with these helpers.
+  claim every way: List<Half> {
+    if are_enough(layout, way, lost)
+        and every half in way { in_hand.has(half) or helpers.has(half.shard) } {
+      result is not none
+    }
+  }
 
   prove are_picks(helpers, layout.shard_count())
   proof if helpers.size >= layout.data_count {
-    k_shards_are_enough(layout, helpers, in_hand + whole_shards(helpers), lost)
+    k_of_each_side_are_enough(layout, helpers, helpers, in_hand + whole_shards(helpers), lost)
   }
 
   ordinary = try solve(layout, lost, in_hand, whole_shards(helpers))
@@ -136,6 +143,7 @@ pub fn cheapest(layout: Layout, lost: [Int], helpers: [Int], in_hand: [Half]) ->
 // smallest group that's whole is read, to strip the piggyback from a parity that can stand in.
 pub fn second_halves_first(helpers: [Int]) -> List<Half> {
   claim are_halves_of(result, helpers)
+  claim every half: Half { result.has(half) == helpers.has(half.shard) }
   claim if are_picks(helpers, 256) { are_in_order(result) }
 
   seconds = helpers.map(shard => Half { shard, side: :second })
@@ -145,6 +153,7 @@ pub fn second_halves_first(helpers: [Int]) -> List<Half> {
 // The order of ordinary decoding, which reads the first `data_count` helpers in full.
 fn whole_shards(helpers: [Int]) -> List<Half> {
   claim are_halves_of(result, helpers)
+  claim every half: Half { result.has(half) == helpers.has(half.shard) }
 
   helpers.flat_map(shard => [Half { shard, side: :first }, Half { shard, side: :second }])
 }
@@ -156,6 +165,7 @@ fn whole_shards(helpers: [Int]) -> List<Half> {
 // plan never takes a repair past what ordinary decoding fetches.
 pub fn solve(layout: Layout, lost: [Int], in_hand: [Half], candidates: [Half]) -> Solution? {
   require in_hand.size <= 2 * layout.data_count
+  require every half in candidates { 0 <= half.shard < layout.shard_count() }
   claim if result is some(solution) {
     in_hand.size + solution.halves.size <= 2 * layout.data_count
       and every half in solution.halves { candidates.has(half) }

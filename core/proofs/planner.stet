@@ -117,11 +117,16 @@ proof fn more_determine(layout: Layout, fewer: [Half], more: [Half], half: Half)
   cover_determines(layout, more, fewer, half)
 }
 
-proof fn more_are_enough(layout: Layout, fewer: [Half], more: [Half], lost: [Int]) {
+pub proof fn more_are_enough(layout: Layout, fewer: [Half], more: [Half], lost: [Int]) {
   require every half in fewer { more.has(half) }
   claim if are_enough(layout, fewer, lost) { are_enough(layout, more, lost) }
 
   cover_is_enough(layout, more, fewer, lost)
+}
+
+pub proof fn fewer_lost_need_no_more(layout: Layout, halves: [Half], more: [Int], fewer: [Int]) {
+  require are_enough(layout, halves, more), every shard in fewer { more.has(shard) }
+  claim are_enough(layout, halves, fewer)
 }
 
 proof fn taken_are_as_good(
@@ -168,12 +173,17 @@ proof fn skipped_are_zero(
   }
 }
 
-proof fn k_shards_are_enough(layout: Layout, helpers: [Int], halves: [Half], lost: [Int]) {
-  require are_picks(helpers, layout.shard_count()), helpers.size >= layout.data_count
-  require every shard in helpers {
-    halves.has(first_half(shard)) and halves.has(second_half(shard))
-  }
-
+pub proof fn k_of_each_side_are_enough(
+  layout: Layout,
+  firsts: [Int],
+  seconds: [Int],
+  halves: [Half],
+  lost: [Int],
+) {
+  require are_picks(firsts, layout.shard_count()), firsts.size >= layout.data_count
+  require are_picks(seconds, layout.shard_count()), seconds.size >= layout.data_count
+  require every shard in firsts { halves.has(first_half(shard)) }
+  require every shard in seconds { halves.has(second_half(shard)) }
   claim are_enough(layout, halves, lost)
 
   prove every half: Half { determine(layout, halves, half) } by {
@@ -182,7 +192,7 @@ proof fn k_shards_are_enough(layout: Layout, helpers: [Int], halves: [Half], los
         generator.is_zero(layout, half, data)
       }
     } by {
-      cauchy.any_k_shards_are_enough(layout, helpers, data)
+      cauchy.k_of_each_side_are_enough(layout, firsts, seconds, data)
       algebra.dot_of_zeros(row_of(layout, half), data)
     }
   }
@@ -200,6 +210,37 @@ proof fn picks_are_new(layout: Layout, halves: [Half], picks: [Int], kept: [Half
 
   prove every index, half in kept { not determine(layout, kept[..index], half) } by {
     more_determine(layout, kept[..index], halves[..picks[index]], half)
+  }
+}
+
+pub proof fn new_halves_differ(layout: Layout, in_hand: [Half], more: [Half]) {
+  require are_new(layout, in_hand + more)
+  claim every index, half in more { not in_hand.has(half) and not more[..index].has(half) }
+
+  prove every index, half in more { not in_hand.has(half) and not more[..index].has(half) } by {
+    before = (in_hand + more)[..in_hand.size + index]
+    prove before == in_hand + more[..index] and (in_hand + more)[before.size] == half
+    if before.has(half) { zeros_show_it(layout, before, half) }
+  }
+}
+
+pub proof fn what_rebuilds_is_enough(
+  layout: Layout,
+  recipes: [Recipe],
+  halves: [Half],
+  lost: [Int],
+) {
+  require rebuild(layout, recipes, halves, lost)
+  claim are_enough(layout, halves, lost)
+
+  prove every index, shard in lost {
+    determine(layout, halves, first_half(shard)) and determine(layout, halves, second_half(shard))
+  } by {
+    recipe = recipes[index]
+    rows = rows_of(layout, halves)
+    prove rebuilds(layout, recipe, halves, shard)
+    algebra.what_is_made_is_determined(recipe.first, rows, row_of(layout, first_half(shard)))
+    algebra.what_is_made_is_determined(recipe.second, rows, row_of(layout, second_half(shard)))
   }
 }
 
