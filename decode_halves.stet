@@ -32,58 +32,24 @@ pub fn Code.decode_halves(self, halves: [List<u8>?], data_size: Int) -> List<u8>
   broken = broken_shards(halves)
   lost = broken.filter(shard => shard < @data_count())
   prove every shard in 0..@data_count() { lost.has(shard) or is_whole(halves, shard) }
-  prove every half in given { 0 <= half.shard < @shard_count() }
-  prove every shard in lost { 0 <= shard < @data_count() }
-  prove planner.are_new(@layout, [])
-  prove every good: List<Half> {
-    if are_given(halves, good) and @determines_data(good) { @determines([] + given, lost) }
-  } by {
-    prove every shard in lost { range_list(0, @data_count())[shard] == shard }
-    planner.fewer_lost_need_no_more(@layout, good, range_list(0, @data_count()), lost)
-    planner.more_are_enough(@layout, good, [] + given, lost)
-  }
+  plan = @plan_from(given, lost) else fail :too_few_shards(Mismatch {
+    expected: @data_count(),
+    actual: @shard_count() - broken.size,
+  })
 
-  solution = planner.solve(@layout, lost, [], given) else {
-    whole = @shard_count() - broken.size
-    fail :too_few_shards(Mismatch { expected: @data_count(), actual: whole })
-  }
-
+  prove if lost.is_empty() { is_whole(halves, 0) and given.has(first_half(0)) }
+  present = bytes_of(halves, given)
   prove every stored: List<List<u8>> {
     if @is_stripe(stored) and are_halves_left_of(halves, stored) {
-      every half in given {
-        bytes_at(halves, half) == stripe.bytes_of(stored, half)
-          and bytes_at(halves, half).size == stripe.half_size(stored)
-      }
-    }
-  }
-
-  prove given.size > 0 by {
-    if lost.size > 0 {
-      generator.no_half_comes_from_nothing(@layout, first_half(lost[0]))
-    } else {
-      prove is_whole(halves, 0) and given.has(first_half(0))
-    }
-  }
-
-  present = given.map(half => bytes_at(halves, half))
-  prove every stored: List<List<u8>> {
-    if @is_stripe(stored) and are_halves_left_of(halves, stored) {
-      every bytes in present { bytes.size == stripe.half_size(stored) }
-    }
-  }
-
-  prove every stored: List<List<u8>> {
-    if @is_stripe(stored) and are_halves_left_of(halves, stored) {
-      every bytes in present { bytes.size == present[0].size }
+      present[0].size == stripe.half_size(stored)
+        and every bytes in present { bytes.size == present[0].size }
     }
   }
 
   half_size = common_size(present)
-  prove half_size == present[0].size <= 1 << 48
   prove every stored: List<List<u8>> {
     if @is_stripe(stored) and are_halves_left_of(halves, stored) {
-      half_size == stripe.half_size(stored)
-        and @data_in(stored).size == 2 * half_size * @data_count()
+      @data_in(stored).size == 2 * half_size * @data_count()
     }
   } by {
     stripe.size_when_joined(stored.first_items(@data_count()), 2 * stripe.half_size(stored))
@@ -92,23 +58,12 @@ pub fn Code.decode_halves(self, halves: [List<u8>?], data_size: Int) -> List<u8>
   if data_size < 0 or data_size > 2 * half_size * @data_count() { fail :bad_data_size(data_size) }
 
   var rebuilt = List<List<u8>>()
-  inputs = solution.halves.map(half => bytes_at(halves, half))
-  prove every index, recipe in solution.recipes {
-    planner.rebuilds(@layout, recipe, [] + solution.halves, lost[index])
-      and recipe.fits(inputs.size)
-  }
-
-  Mixer(inputs.size, solution.recipes).run(inputs, half_size, edit rebuilt)
+  inputs = bytes_of(halves, plan.halves)
   prove every stored: List<List<u8>> {
-    if @is_stripe(stored) and are_halves_left_of(halves, stored) {
-      rebuilt == stripe.pick(stored, lost)
-    }
-  } by {
-    prove [] + solution.halves == solution.halves
-    stripe.recipes_give_the_shards(@layout, stored, solution.recipes, solution.halves, lost)
-    prove inputs == solution.halves.map(half => stripe.bytes_of(stored, half))
+    if @is_stripe(stored) and are_halves_left_of(halves, stored) { plan.is_given(inputs, stored) }
   }
 
+  plan.rebuild_into(inputs, edit rebuilt)
   var pieces = List<[u8]>()
   for shard in 0..@data_count() {
     invariant every stored: List<List<u8>> {
@@ -127,6 +82,41 @@ pub fn Code.decode_halves(self, halves: [List<u8>?], data_size: Int) -> List<u8>
   }
 
   first_bytes(pieces, data_size)
+}
+
+// Plans to rebuild some data shards from these halves, which may include one of their own.
+fn Code.plan_from(self, given: [Half], lost: [Int]) -> Plan? {
+  proved require every half in given { 0 <= half.shard < @shard_count() }
+  proved require every shard in lost { 0 <= shard < @data_count() }
+  claim never panics
+  claim terminates
+  claim if result is some(plan) {
+    plan.is_for(self, lost) and every half in plan.halves { given.has(half) }
+  }
+
+  claim if result is not none { lost.is_empty() or not given.is_empty() }
+  claim every good: List<Half> {
+    if @determines_data(good) and every half in good { given.has(half) } { result is not none }
+  }
+
+  prove planner.are_new(@layout, [])
+  prove every good: List<Half> {
+    if @determines_data(good) and every half in good { given.has(half) } {
+      @determines([] + given, lost)
+    }
+  } by {
+    prove every shard in lost { range_list(0, @data_count())[shard] == shard }
+    planner.fewer_lost_need_no_more(@layout, good, range_list(0, @data_count()), lost)
+    planner.more_are_enough(@layout, good, [] + given, lost)
+  }
+
+  solution = try planner.solve(@layout, lost, [], given)
+  proof if lost.size > 0 {
+    generator.no_half_comes_from_nothing(@layout, first_half(lost[0]))
+  }
+
+  prove [] + solution.halves == solution.halves
+  @plan_of(solution, lost)
 }
 
 // Each half that isn't missing is as it was stored.
@@ -180,8 +170,25 @@ spec fn is_whole(halves: [List<u8>?], shard: Int) -> Bool {
   is_given(halves, first_half(shard)) and is_given(halves, second_half(shard))
 }
 
+fn bytes_of(halves: [List<u8>?], wanted: [Half]) -> List<[u8]> {
+  from halves
+  proved require are_given(halves, wanted)
+  claim result.size == wanted.size
+  claim every stored: List<List<u8>> {
+    if are_halves_left_of(halves, stored) {
+      result == wanted.map(half => stripe.bytes_of(stored, half))
+    }
+  }
+
+  claim never panics
+
+  wanted.map(half => bytes_at(halves, half))
+}
+
 fn bytes_at(halves: [List<u8>?], half: Half) -> [u8] {
   from halves
+  proved require is_given(halves, half)
+  claim never panics
 
   halves[2 * half.shard + half.side.offset(1)] else panic("the half was given")
 }

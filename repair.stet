@@ -49,7 +49,15 @@ pub fn Code.plan(self, lost: [Int], unavailable: [Int] = []) -> Plan fails Probl
   // Any `data_count` helpers are enough.
   claim if @can_spare(lost, unavailable) { succeeds }
 
-  solution = @solve(lost, unavailable, [], [])
+  @plan_of(@solve(lost, unavailable, [], []), lost)
+}
+
+fn Code.plan_of(self, take solution: Solution, lost: [Int]) -> Plan {
+  proved require is_solved(@layout, solution.recipes, solution.halves, lost)
+  proved require solution.halves.size <= @ordinary_halves(lost)
+  claim result.is_for(self, lost) and result.halves == (old solution).halves
+  claim never panics
+
   Plan {
     halves: solution.halves,
     ordinary_halves: @ordinary_halves(lost),

@@ -210,6 +210,7 @@ pub fn solve(layout: Layout, lost: [Int], in_hand: [Half], candidates: [Half]) -
 
   inputs = used_inputs(in_hand.size, taken.size, recipes)
   prove if lost.is_empty() { inputs.get(in_hand.size) is none }
+  prove every input in inputs[in_hand.size..] { 0 <= input - in_hand.size < taken.size }
   solution = Solution {
     halves: inputs[in_hand.size..].map(input => taken[input - in_hand.size]),
     recipes: recipes.map(recipe => narrowed(recipe, inputs)),
@@ -247,6 +248,8 @@ fn take_new(
 ) -> List<Half> {
   proved require span.width == 2 * layout.data_count, span.members == rows_of(layout, in_hand)
   proved require are_new(layout, in_hand)
+  proved require every half in candidates { 0 <= half.shard < layout.shard_count() }
+  claim never panics
   claim are_new(layout, in_hand + result)
   claim span.width == old span.width and span.members == rows_of(layout, in_hand + result)
   claim every half in result { candidates.has(half) }
@@ -313,6 +316,12 @@ fn is_used(recipe: Recipe, input: Int) -> Bool {
 }
 
 fn narrowed(recipe: Recipe, inputs: [Int]) -> Recipe {
+  proved require every input in inputs {
+    0 <= input < recipe.first.size and input < recipe.second.size
+  }
+
+  claim never panics
+
   Recipe {
     first: inputs.map(input => recipe.first[input]),
     second: inputs.map(input => recipe.second[input]),
