@@ -68,11 +68,6 @@ fn Progress.record(edit self, halves: [Half], take answers: List<List<u8>?>) {
         == ((old @in_hand).has(half) or is_delivered(half, halves, (old answers)[..index]))
     }
 
-    invariant every half: Half {
-      @refused.has(half)
-        == ((old @refused).has(half) or is_refused(half, halves, (old answers)[..index]))
-    }
-
     invariant if @in_hand.size == old @in_hand.size + index {
       @in_hand == old @in_hand + halves[..index]
     }

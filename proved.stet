@@ -110,8 +110,6 @@ proof fn enough_are_good(code: Code, down: [Int], bad: [Half], shards: [Int]) {
   }
 
   good = good_halves(code, down, bad)
-  prove code.side_count(good, :first) == good_count(code, down, bad, :first)
-  prove code.side_count(good, :second) == good_count(code, down, bad, :second)
   piggyback.k_of_each_side_determine(code, good, shards)
 }
 

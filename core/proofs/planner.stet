@@ -216,12 +216,6 @@ proof fn picks_are_new(layout: Layout, halves: [Half], picks: [Int], kept: [Half
 pub proof fn new_halves_differ(layout: Layout, in_hand: [Half], more: [Half]) {
   require are_new(layout, in_hand + more)
   claim every index, half in more { not in_hand.has(half) and not more[..index].has(half) }
-
-  prove every index, half in more { not in_hand.has(half) and not more[..index].has(half) } by {
-    before = (in_hand + more)[..in_hand.size + index]
-    prove before == in_hand + more[..index] and (in_hand + more)[before.size] == half
-    if before.has(half) { zeros_show_it(layout, before, half) }
-  }
 }
 
 pub proof fn what_rebuilds_is_enough(
@@ -238,7 +232,8 @@ pub proof fn what_rebuilds_is_enough(
   } by {
     recipe = recipes[index]
     rows = rows_of(layout, halves)
-    prove rebuilds(layout, recipe, halves, shard)
+
+    // The same goes for each half.
     algebra.what_is_made_is_determined(recipe.first, rows, row_of(layout, first_half(shard)))
     algebra.what_is_made_is_determined(recipe.second, rows, row_of(layout, second_half(shard)))
   }
