@@ -1,10 +1,5 @@
 # Notes
 
-## Open questions
-- **May a shard's size be odd?** The spec speaks of halves, so here a shard is two equal halves and its size is even. `encode` pads the data to fit, which makes a shard one byte longer than the least possible when that would be odd. Data whose size is a multiple of twice the number of data shards gets no padding.
-- **Which Reed-Solomon code is underneath?** The spec doesn't name one. It's a systematic Cauchy code over GF(2^8), so a stripe has at most 256 shards, and other libraries can't be expected to read its parities.
-- **Must a plan be the cheapest when several shards are down?** Here it only has to be no worse than ordinary decoding. With 8 + 6, shard 11 lost, and 2 and 3 unavailable, it lists 16 halves where 14 would do. Finding the least would take a search.
-
 ## Rules that must always hold
 1. A repair gives me back exactly the bytes that I lost.
 2. I can lose any shards, up to as many as there are parities, and still read my data, just as with Reed-Solomon.
@@ -22,7 +17,10 @@
 - Ordinary repair counts as `k` whole shards, however many shards are lost. A plan for no shards fetches nothing and saves nothing, and a repair of none calls `fetch` once, with an empty list.
 - A shard may be named twice, or as both lost and unavailable. One that's lost twice is returned twice.
 - A half that `fetch` couldn't get doesn't count as fetched. A half that arrived is still used, and counts, even if its helper failed later or refused its other half in the same request.
+- When a repair has to go back to helpers that have refused, it only asks them for what all the others lack, even if that means fetching more in total.
 - The count in `too_few_shards` is of whole shards, so it leaves out one that's known to lack a half.
-- `unequal_halves` names the same shard twice only if the repair read no other. If all the halves are wrong by the same amount, as when the one helper of a code with one data shard is cut short, that isn't noticed.
+- `unequal_halves` names the same shard twice only if the repair read no other. `decode`, `decode_halves` and `rebuild` name none, and fail with `wrong_size`.
+- If all the halves are wrong by the same amount, as when the one helper of a code with one data shard is cut short, that isn't noticed.
+- `decode_halves` needs all the data shards to be determined, however few bytes are wanted, and compares the sizes of halves that it doesn't use too.
 - A call that fails leaves the caller's output buffers as they were.
 - Reports of savings take shards of up to 128 TiB.

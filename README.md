@@ -82,14 +82,16 @@ To rebuild a data shard, fetch `k` halves that carry no piggyback, which give al
 On one core of an AMD EPYC with AVX-512, bench/main.stet encodes 10 + 4 at 14 GB/s of data with shards of 1 MiB, and 11 GB/s with shards of 256 MiB. It rebuilds a data shard at 27 and 16 GB/s of fetched halves. A plan takes about 20 microseconds, and under a millisecond for one shard of the widest codes.
 
 ## What's proved
-These hold for every shape of code and all data. proved.stet states the first two of the calls as you'd make them, from `encode` onward.
-- **You get back the bytes that you lost.** Given the halves that they ask for, `rebuild`, `rebuild_into` and `repair` return exactly the lost shards, whichever halves `fetch` refuses. `decode` returns the bytes that were encoded. This covers the field's tables, the elimination and the vector loop.
+These hold for every shape of code and all data. proved.stet states the first three of the calls as you'd make them, from `encode` onward.
+- **You get back the bytes that you lost.** Given the halves that they ask for, `rebuild`, `rebuild_into` and `repair` return exactly the lost shards, whichever halves `fetch` refuses. `decode` and `decode_halves` return the bytes that were encoded. This covers the field's tables, the elimination and the vector loop.
 - **Any `k` shards are enough.** With that many left, `plan`, `rebuild` and `decode` finish and succeed, with no panic. So does `repair`, if `k` helpers refuse nothing.
-- **Damaged shards can't cause a panic.** Whatever bytes they're given, of whatever size, `within`, `rebuild`, `repair` and `decode` don't panic. They may fail, or return wrong bytes.
+- **A bad half costs only itself.** `repair` succeeds if the helpers' halves that `fetch` doesn't refuse determine the lost shards, and `decode_halves` does if those that it's given determine the data. Any `k` first halves with any `k` second halves do both.
+- **Damaged shards can't cause a panic.** Whatever bytes they're given, of whatever size, `within`, `rebuild`, `repair`, `decode` and `decode_halves` don't panic. They may fail, or return wrong bytes.
 - **The parities are those of the definition above,** for the groups that the code chose.
 - **They take no more storage.** `encode` makes `k + r` shards of one size, which is the least that holds the data, rounded up to an even number. `encode_into` makes `r` parities of the data shards' size.
-- **A repair never fetches more than ordinary decoding.** A plan lists at most `2k` halves. In `repair`, the halves that have arrived and those that it asks for next never come to more than `2k`, however many helpers fail.
-- **It only asks helpers that are up.** Neither a plan nor `repair` asks for a shard that's lost or unavailable.
+- **A repair never fetches more than ordinary decoding.** A plan lists at most `2k` halves. In `repair`, the halves that have arrived and those that it asks for next never come to more than `2k`, whichever halves are refused.
+- **It only asks helpers that are up.** Neither a plan nor `repair` asks for a shard that's lost or unavailable. `repair` doesn't go back to a helper that has refused a half, if the halves that have arrived and those of the helpers that have refused nothing are enough.
+- **It doesn't ask in vain.** `repair` never asks for a half twice, and only makes a request that would finish the repair if all of it arrived.
 - **The piggybacks are used.** If one shard is lost and no other is unavailable, its plan lists at most `k` halves plus the size of its group. For parity 0, or a data shard that's in no group, it's at most `k`, plus the number of groups, plus the number of data shards that are in none.
 - **The byte counts in the reports are exact.** Fetched bytes are the size of the halves that a plan lists, or that `fetch` delivered to `repair`. Ordinary bytes are `k` whole shards, however many are lost, or 0 if none is. `code.savings` gives the totals for the plans that lose each shard by itself.
 
@@ -105,5 +107,6 @@ The longer arguments are in core/cauchy.stet and core/proofs/. To read a file wi
 - Which groups are chosen. The tests pin those of all 32,640 shapes, and the stored bytes of ten shapes from 1 + 255 to 255 + 1, to answers from a separate program. That the groups fit in the data and spare parity 0 is also checked whenever a code is made.
 - That those groups are good ones. No other sizes fetch less in total, for codes up to 10 + 4, and every data shard costs less than ordinary repair in samples from 3 + 2 to 40 + 12.
 - The saving when several shards are down, and that `repair` starts with the halves of `plan`. A plan that works around missing helpers isn't promised to be the cheapest possible.
+- That a repair or a read whose halves aren't enough fails with `too_few_shards`, and that a repair which goes back to several helpers needs each of them. The tests hold both to a slow model, for every set of bad halves in four small codes, and in samples up to 14 + 6.
 - That a helper's shard of the wrong size is refused, and named.
 - Rebuilding a window of each half, the list that `code.groups()` returns, a report's percentage and wording, and which `Problem` a bad call gets.
