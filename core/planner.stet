@@ -1,4 +1,4 @@
-// Chooses the halves that a repair reads, and works out how to make the lost shards from them.
+// Chooses the halves that a repair or a read fetches, and how to make what's missing from them.
 
 part proofs/planner, proofs/traffic
 
@@ -12,6 +12,16 @@ import ./span as elimination { Span }
 // `halves` are the ones to fetch. Each lost shard has a recipe, with a weight for each half that
 // was in hand and then for each of these.
 pub data Solution { halves: List<Half>, recipes: List<Recipe> }
+
+// The same for single halves: `weights` has a row for each one that's wanted.
+pub data Sums { halves: List<Half>, weights: List<List<u8>> }
+
+// Each row of weights makes its wanted half from these halves, whatever the data is.
+pub spec fn make_all(layout: Layout, weights: [[u8]], halves: [Half], wanted: [Half]) -> Bool {
+  weights.size == wanted.size and every index, row in weights {
+    row.size == halves.size and makes(row, rows_of(layout, halves), row_of(layout, wanted[index]))
+  }
+}
 
 // Each recipe makes its lost shard from these halves, whatever the data is.
 pub spec fn rebuild(layout: Layout, recipes: [Recipe], halves: [Half], lost: [Int]) -> Bool {
@@ -32,6 +42,12 @@ pub spec fn rebuilds(layout: Layout, recipe: Recipe, halves: [Half], shard: Int)
 // Whether the bytes of these halves settle those of another.
 pub spec fn determine(layout: Layout, halves: [Half], half: Half) -> Bool {
   algebra.determine(rows_of(layout, halves), row_of(layout, half))
+}
+
+pub spec fn determine_all(layout: Layout, halves: [Half], wanted: [Half]) -> Bool {
+  opaque
+
+  every half in wanted { determine(layout, halves, half) }
 }
 
 pub spec fn are_enough(layout: Layout, halves: [Half], lost: [Int]) -> Bool {
@@ -158,11 +174,7 @@ fn whole_shards(helpers: [Int]) -> List<Half> {
   helpers.flat_map(shard => [Half { shard, side: :first }, Half { shard, side: :second }])
 }
 
-// Goes through the candidates in order, and takes each one that says something new about the data.
-// There's then just one way to make the lost shards from those, and the solution has what it uses.
-//
-// The data has only so many halves, and the ones in hand count toward them. That's why a change of
-// plan never takes a repair past what ordinary decoding fetches.
+// Solves for both halves of each lost shard.
 pub fn solve(layout: Layout, lost: [Int], in_hand: [Half], candidates: [Half]) -> Solution? {
   require in_hand.size <= 2 * layout.data_count
   require every half in candidates { 0 <= half.shard < layout.shard_count() }
@@ -183,6 +195,48 @@ pub fn solve(layout: Layout, lost: [Int], in_hand: [Half], candidates: [Half]) -
 
   claim (result is not none) == are_enough(layout, in_hand + candidates, lost)
 
+  wanted = second_halves_first(lost)
+  prove every halves: List<Half> {
+    are_enough(layout, halves, lost) == determine_all(layout, halves, wanted)
+  } by {
+    shards_are_their_halves(layout, halves, lost, wanted)
+  }
+
+  proof shards_are_their_halves(layout, in_hand + candidates, lost, wanted)
+  sums = try solve_halves(layout, wanted, in_hand, candidates)
+  recipes = List.filled_by(lost.size, index => Recipe {
+    first: sums.weights[lost.size + index],
+    second: sums.weights[index],
+  })
+
+  Solution { halves: sums.halves, recipes }
+}
+
+// Goes through the candidates in order, and takes each one that says something new about the data.
+// There's then just one way to make the wanted halves from those, and the result has what it uses.
+//
+// The data has only so many halves, and the ones in hand count toward them. That's why a change of
+// plan never takes a repair past what ordinary decoding fetches.
+pub fn solve_halves(layout: Layout, wanted: [Half], in_hand: [Half], candidates: [Half]) -> Sums? {
+  require in_hand.size <= 2 * layout.data_count
+  require every half in candidates { 0 <= half.shard < layout.shard_count() }
+  claim if result is some(sums) {
+    in_hand.size + sums.halves.size <= 2 * layout.data_count
+      and every half in sums.halves { candidates.has(half) }
+  }
+
+  claim if result is some(sums) {
+    make_all(layout, sums.weights, in_hand + sums.halves, wanted)
+  }
+
+  claim if result is some(sums) { are_new(layout, in_hand + sums.halves) }
+  claim if wanted.is_empty() and result is some(sums) { sums.halves.is_empty() }
+  claim if in_hand.is_empty() and result is some(sums) {
+    is_least_for(layout, sums.halves, candidates, wanted)
+  }
+
+  claim (result is not none) == determine_all(layout, in_hand + candidates, wanted)
+
   var span = Span(2 * layout.data_count)
   for index, half in in_hand {
     invariant span.width == 2 * layout.data_count
@@ -193,50 +247,47 @@ pub fn solve(layout: Layout, lost: [Int], in_hand: [Half], candidates: [Half]) -
   }
 
   taken = take_new(edit span, layout, proof_only(in_hand), candidates)
-  proof taken_are_as_good(layout, in_hand, candidates, taken, lost)
+  proof taken_are_as_good(layout, in_hand, candidates, taken, wanted)
 
-  var recipes = List<Recipe>()
-  for index, shard in lost {
-    invariant rebuild(layout, recipes, in_hand + taken, lost[..index])
-    invariant are_enough(layout, in_hand + taken, lost[..index])
-    invariant every done, recipe in recipes {
-      needs_its_inputs(layout, recipe, in_hand + taken, lost[done])
+  var weights = List<List<u8>>()
+  for index, half in wanted {
+    invariant make_all(layout, weights, in_hand + taken, wanted[..index])
+    invariant determine_all(layout, in_hand + taken, wanted[..index])
+    invariant every done, row in weights {
+      needs_its_inputs(layout, row, in_hand + taken, wanted[done])
     }
 
-    first = try span.solve(generator.row(layout, Half { shard, side: :first }))
-    second = try span.solve(generator.row(layout, Half { shard, side: :second }))
-    recipes.push(Recipe { first, second })
+    weights.push(try span.solve(generator.row(layout, half)))
   }
 
-  inputs = used_inputs(in_hand.size, taken.size, recipes)
-  prove if lost.is_empty() { inputs.get(in_hand.size) is none }
+  inputs = used_inputs(in_hand.size, taken.size, weights)
+  prove if wanted.is_empty() { inputs.get(in_hand.size) is none }
   prove every input in inputs[in_hand.size..] { 0 <= input - in_hand.size < taken.size }
-  solution = Solution {
+  sums = Sums {
     halves: inputs[in_hand.size..].map(input => taken[input - in_hand.size]),
-    recipes: recipes.map(recipe => narrowed(recipe, inputs)),
+    weights: weights.map(row => narrowed(row, inputs)),
   }
 
-  prove every index, recipe in solution.recipes {
-    rebuilds(layout, recipe, in_hand + solution.halves, lost[index])
+  prove every index, row in sums.weights {
+    makes(row, rows_of(layout, in_hand + sums.halves), row_of(layout, wanted[index]))
   } by {
-    narrowing_keeps_rebuilding(
+    narrowing_makes_the_same(
       layout,
-      recipes[index],
+      weights[index],
       in_hand + taken,
-      lost[index],
+      wanted[index],
       inputs,
-      recipe,
-      in_hand + solution.halves,
+      in_hand + sums.halves,
     )
   }
 
-  proof picks_are_new(layout, in_hand + taken, inputs, in_hand + solution.halves)
+  proof picks_are_new(layout, in_hand + taken, inputs, in_hand + sums.halves)
   proof if in_hand.is_empty() {
     prove in_hand + taken == taken
-    used_halves_are_least(layout, recipes, taken, inputs, solution.halves, candidates, lost)
+    used_halves_are_least(layout, weights, taken, inputs, sums.halves, candidates, wanted)
   }
 
-  solution
+  sums
 }
 
 // Adds the candidates to a span of the halves in hand, and returns those that it accepted.
@@ -284,46 +335,37 @@ fn take_new(
   taken
 }
 
-// The inputs that a solution keeps: all that are in hand, and the others that some recipe needs.
-fn used_inputs(in_hand_count: Size, taken_count: Size, recipes: [Recipe]) -> List<Int> {
+// The inputs that a solution keeps: all that are in hand, and the others that some row needs.
+fn used_inputs(in_hand_count: Size, taken_count: Size, weights: [List<u8>]) -> List<Int> {
   spec count = in_hand_count + taken_count
 
-  proved require every recipe in recipes { recipe.fits(count) }
+  proved require every row in weights { row.size == count }
   claim in_hand_count <= result.size <= count and are_picks(result, count)
   claim every index, input in result {
     if index < in_hand_count { input == index } else { input >= in_hand_count }
   }
 
   claim every input in in_hand_count..count {
-    result.has(input) == recipes.any(recipe => is_used(recipe, input))
+    result.has(input) == weights.any(row => row[input] != 0)
   }
 
   var inputs = List.filled_by(in_hand_count, input => input)
   for input in in_hand_count..in_hand_count + taken_count {
     invariant are_picks(inputs, input)
     invariant every done in in_hand_count..input {
-      inputs.has(done) == recipes.any(recipe => is_used(recipe, done))
+      inputs.has(done) == weights.any(row => row[done] != 0)
     }
 
-    if recipes.any(recipe => is_used(recipe, input)) { inputs.push(input) }
+    if weights.any(row => row[input] != 0) { inputs.push(input) }
   }
 
   inputs
 }
 
-fn is_used(recipe: Recipe, input: Int) -> Bool {
-  recipe.first[input] != 0 or recipe.second[input] != 0
-}
-
-fn narrowed(recipe: Recipe, inputs: [Int]) -> Recipe {
-  proved require every input in inputs {
-    0 <= input < recipe.first.size and input < recipe.second.size
-  }
-
+fn narrowed(row: [u8], inputs: [Int]) -> List<u8> {
+  proved require every input in inputs { 0 <= input < row.size }
+  claim result == picked(row, inputs)
   claim never panics
 
-  Recipe {
-    first: inputs.map(input => recipe.first[input]),
-    second: inputs.map(input => recipe.second[input]),
-  }
+  inputs.map(input => row[input])
 }

@@ -2,40 +2,33 @@
 
 part of planner
 
-proof fn narrowing_keeps_rebuilding(
+proof fn narrowing_makes_the_same(
   layout: Layout,
-  recipe: Recipe,
+  row: [u8],
   halves: [Half],
-  shard: Int,
+  target: Half,
   inputs: [Int],
-  narrow: Recipe,
   kept: [Half],
 ) {
-  require rebuilds(layout, recipe, halves, shard), are_picks(inputs, halves.size)
-  require every input in 0..halves.size {
-    inputs.has(input) or (recipe.first[input] == 0 and recipe.second[input] == 0)
-  }
-
-  require narrow.first == picked(recipe.first, inputs),
-    narrow.second == picked(recipe.second, inputs)
+  require row.size == halves.size, makes(row, rows_of(layout, halves), row_of(layout, target))
+  require are_picks(inputs, halves.size)
+  require every input in 0..halves.size { inputs.has(input) or row[input] == 0 }
   require kept.size == inputs.size, every index, input in inputs { kept[index] == halves[input] }
-  claim rebuilds(layout, narrow, kept, shard)
+  claim makes(picked(row, inputs), rows_of(layout, kept), row_of(layout, target))
 
   rows = rows_of(layout, halves)
-  algebra.picks_make_the_same(
-    recipe.first,
-    rows,
-    row_of(layout, first_half(shard)),
-    inputs,
-    rows_of(layout, kept),
-  )
-  algebra.picks_make_the_same(
-    recipe.second,
-    rows,
-    row_of(layout, second_half(shard)),
-    inputs,
-    rows_of(layout, kept),
-  )
+  algebra.picks_make_the_same(row, rows, row_of(layout, target), inputs, rows_of(layout, kept))
+}
+
+proof fn shards_are_their_halves(layout: Layout, halves: [Half], lost: [Int], wanted: [Half]) {
+  require are_halves_of(wanted, lost)
+  claim are_enough(layout, halves, lost) == determine_all(layout, halves, wanted)
+
+  prove every half in wanted {
+    half == first_half(half.shard) or half == second_half(half.shard)
+  } by {
+    cases half.side
+  }
 }
 
 spec fn are_halves_of(halves: [Half], shards: [Int]) -> Bool {
@@ -97,6 +90,22 @@ proof fn cover_determines(layout: Layout, halves: [Half], others: [Half], half: 
   zeros_show_it(layout, halves, half)
 }
 
+proof fn cover_determines_all(layout: Layout, halves: [Half], others: [Half], wanted: [Half]) {
+  require cover(layout, halves, others)
+  claim if determine_all(layout, others, wanted) { determine_all(layout, halves, wanted) } by {
+    prove every half in wanted { determine(layout, halves, half) } by {
+      cover_determines(layout, halves, others, half)
+    }
+  }
+}
+
+pub proof fn more_determine_all(layout: Layout, fewer: [Half], more: [Half], wanted: [Half]) {
+  require every half in fewer { more.has(half) }
+  claim if determine_all(layout, fewer, wanted) { determine_all(layout, more, wanted) }
+
+  cover_determines_all(layout, more, fewer, wanted)
+}
+
 proof fn cover_is_enough(layout: Layout, halves: [Half], others: [Half], lost: [Int]) {
   require cover(layout, halves, others)
   claim if are_enough(layout, others, lost) { are_enough(layout, halves, lost) } by {
@@ -134,11 +143,12 @@ proof fn taken_are_as_good(
   in_hand: [Half],
   candidates: [Half],
   taken: [Half],
-  lost: [Int],
+  wanted: [Half],
 ) {
   require is_greedy(layout, in_hand, candidates, taken, candidates.size),
     every half in taken { candidates.has(half) }
-  claim are_enough(layout, in_hand + taken, lost) == are_enough(layout, in_hand + candidates, lost)
+  claim determine_all(layout, in_hand + taken, wanted)
+    == determine_all(layout, in_hand + candidates, wanted)
 
   prove every data: List<u8> {
     if data.size == 2 * layout.data_count and are_zero(layout, in_hand + taken, data) {
@@ -148,8 +158,8 @@ proof fn taken_are_as_good(
     skipped_are_zero(layout, in_hand, candidates, taken, candidates.size, data)
   }
 
-  cover_is_enough(layout, in_hand + taken, in_hand + candidates, lost)
-  more_are_enough(layout, in_hand + taken, in_hand + candidates, lost)
+  cover_determines_all(layout, in_hand + taken, in_hand + candidates, wanted)
+  more_determine_all(layout, in_hand + taken, in_hand + candidates, wanted)
 }
 
 proof fn skipped_are_zero(

@@ -30,61 +30,52 @@ spec fn is_least(layout: Layout, halves: [Half], candidates: [Half], lost: [Int]
   }
 }
 
-spec fn needs_its_inputs(layout: Layout, recipe: Recipe, halves: [Half], shard: Int) -> Bool {
-  algebra.are_needed(recipe.first, rows_of(layout, halves), row_of(layout, first_half(shard)))
-    and algebra.are_needed(
-      recipe.second,
-      rows_of(layout, halves),
-      row_of(layout, second_half(shard)),
-    )
+// The same, where single halves are wanted.
+spec fn is_least_for(layout: Layout, halves: [Half], candidates: [Half], wanted: [Half]) -> Bool {
+  opaque
+
+  every way: List<Half> {
+    if is_a_way_to(layout, way, candidates, wanted) {
+      every half in halves { way.has(half) }
+    }
+  }
+}
+
+spec fn is_a_way_to(layout: Layout, way: [Half], candidates: [Half], wanted: [Half]) -> Bool {
+  determine_all(layout, way, wanted)
+    and every half in way { is_new_in_turn(layout, candidates, half) }
+}
+
+spec fn needs_its_inputs(layout: Layout, row: [u8], halves: [Half], target: Half) -> Bool {
+  algebra.are_needed(row, rows_of(layout, halves), row_of(layout, target))
 }
 
 proof fn used_halves_are_least(
   layout: Layout,
-  recipes: [Recipe],
+  weights: [[u8]],
   taken: [Half],
   inputs: [Int],
   used: [Half],
   candidates: [Half],
-  lost: [Int],
+  wanted: [Half],
 ) {
-  require is_greedy(layout, [], candidates, taken, candidates.size), recipes.size == lost.size
-  require every index, recipe in recipes {
-    recipe.fits(taken.size) and needs_its_inputs(layout, recipe, taken, lost[index])
+  require is_greedy(layout, [], candidates, taken, candidates.size), weights.size == wanted.size
+  require every index, row in weights {
+    row.size == taken.size and needs_its_inputs(layout, row, taken, wanted[index])
   }
 
   require are_picks(inputs, taken.size), used == inputs.map(input => taken[input])
-  require every input in inputs {
-    recipes.any(recipe => recipe.first[input] != 0 or recipe.second[input] != 0)
-  }
-
-  claim is_least(layout, used, candidates, lost)
+  require every input in inputs { weights.any(row => row[input] != 0) }
+  claim is_least_for(layout, used, candidates, wanted)
 
   prove every way: List<Half> {
-    if is_a_way(layout, way, candidates, lost) {
+    if is_a_way_to(layout, way, candidates, wanted) {
       every input in inputs { way.has(taken[input]) }
     }
   } by {
     prove every input in inputs { way.has(taken[input]) } by {
-      if recipes.find_where(recipe => recipe.first[input] != 0 or recipe.second[input] != 0)
-          is some(index) {
-        recipe = recipes[index]
-        a_needed_half_is_in_the_way(
-          layout,
-          recipe.first,
-          taken,
-          input,
-          way,
-          first_half(lost[index]),
-        )
-        a_needed_half_is_in_the_way(
-          layout,
-          recipe.second,
-          taken,
-          input,
-          way,
-          second_half(lost[index]),
-        )
+      if weights.find_where(row => row[input] != 0) is some(index) {
+        a_needed_half_is_in_the_way(layout, weights[index], taken, input, way, wanted[index])
       }
     }
   }
