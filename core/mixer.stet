@@ -179,6 +179,16 @@ pub fn Mixer.run(self, inputs: [[u8]], half_size: Size, edit shards: List<List<u
   proof all_is_written(self, shards, goal, half_size)
 }
 
+// Returns a sum of the inputs for each row of weights. Every input must have `size` bytes.
+pub fn weighted_sums(weights: [List<u8>], inputs: [[u8]], size: Size) -> List<List<u8>> {
+  // A mixer makes whole shards, so each sum is the first half of one.
+  recipes = weights.map(row => Recipe { first: row, second: List.filled(row.size, u8(0)) })
+  var sums = List<List<u8>>()
+  Mixer(inputs.size, recipes).run(inputs, size, edit sums)
+  for edit sum in sums { sum.truncate(size) }
+  sums
+}
+
 // A range of positions within a half.
 data Block { start: Size, end: Size, half_size: Size }
 
