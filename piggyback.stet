@@ -6,7 +6,7 @@
 
 pub module
 
-part decode_halves, repair, progress, savings
+part decode_halves, read, repair, progress, savings
 
 import ./core/generator
 import ./core/layout { Layout, first_half, half_of, max_shards, second_half }
@@ -20,6 +20,7 @@ pub type Problem = problem.Problem
 pub type Shape = problem.Shape
 pub type Mismatch = problem.Mismatch
 pub type Measured = problem.Measured
+pub type BadRange = problem.BadRange
 
 // A code holds no data and never changes, so one serves all the stripes of its shape.
 pub type Code { layout: Layout, encoder: Mixer }

@@ -37,6 +37,12 @@ test message {
   :wrong_size(Mismatch { expected: 8, actual: 7 })      => "one buffer has 8 bytes, but another has 7"
   :odd_shard_size(7)                                    => "a shard of 7 bytes can't be cut into equal halves"
   :bad_data_size(-1)                                    => "these shards can't hold -1 bytes"
+  :bad_shard_size(-2)                                   => "can't read shards of -2 bytes: the size must be from 0 to 128 TiB"
+}
+
+test "a bad range's message gives its numbers" {
+  expect message(:bad_range(BadRange { offset: 75, length: 6, data_size: 80 }))
+    == "can't read 6 bytes from offset 75: the data has 80"
 }
 
 test "a bad shape's message gives the limits" {

@@ -8,6 +8,8 @@ pub data Mismatch { expected: Int, actual: Int }
 // The size of a shard, or of one of its halves.
 pub data Measured { shard: Int, size: Int }
 
+pub data BadRange { offset: Int, length: Int, data_size: Int }
+
 pub type Problem =
   | bad_shape(Shape)
   | no_such_shard(Int)
@@ -18,6 +20,8 @@ pub type Problem =
   | bad_data_size(Int)
   | unequal_halves(Measured, Measured)
   | odd_shard(Measured)
+  | bad_shard_size(Int)
+  | bad_range(BadRange)
 
 Problem is Shown {
   fn text(self) -> Text {
@@ -34,6 +38,10 @@ Problem is Shown {
         + "but a half of shard {other.shard} has {other.size}"
       :odd_shard(odd) =>
         "shard {odd.shard} has {odd.size} bytes, and can't be cut into equal halves"
+      :bad_shard_size(size) =>
+        "can't read shards of {size} bytes: the size must be from 0 to 128 TiB"
+      :bad_range(range) => "can't read {range.length} bytes from offset {range.offset}: "
+        + "the data has {range.data_size}"
     }
   }
 }
