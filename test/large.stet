@@ -1,6 +1,6 @@
 // Runs large stripes through a built program. The shard size is no multiple of a vector or a block.
 
-import piggyback { Code, Half, Side }
+import piggyback { Code, Half, Piece, Side }
 import random
 
 const shard_size = 16_000_006
@@ -37,4 +37,19 @@ fn main() {
   })
 
   if repair.shards != [shards[0]] { fail WrongBytes { step: "repairing around bad halves" } }
+
+  // Shard 4 is down and shard 7 refuses. The ranges start and end at different positions.
+  for (offset, length) in [(5, bytes.size - 5), (4 * shard_size + 1001, shard_size - 3_000_000)] {
+    reading = code.read(shard_size, offset, length, [4], pieces => serve(shards, 7, pieces))
+    if reading.bytes != bytes[offset..][..length] {
+      fail WrongBytes { step: "reading at {offset}" }
+    }
+  }
+}
+
+fn serve(shards: [List<u8>], refusing: Int, pieces: [Piece]) -> List<List<u8>?> {
+  pieces.map(piece => {
+    if piece.shard == refusing { return none }
+    some(copy shards[piece.shard][piece.offset..][..piece.length])
+  })
 }

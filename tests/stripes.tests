@@ -47,7 +47,11 @@ pub fn Oracle.new(code: Code) -> Oracle {
 }
 
 pub fn Oracle.determine(self, halves: [Half], shards: [Int]) -> Bool {
-  model.are_sums_of(halves_of(shards).map(half => @rows[half]), halves.map(half => @rows[half]))
+  @determine_halves(halves, halves_of(shards))
+}
+
+pub fn Oracle.determine_halves(self, halves: [Half], wanted: [Half]) -> Bool {
+  model.are_sums_of(wanted.map(half => @rows[half]), halves.map(half => @rows[half]))
 }
 
 // Every set of at most `limit` of the numbers below `count`.
