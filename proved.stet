@@ -1,6 +1,6 @@
 // Rules that span several calls, proved of the calls as a user makes them.
 
-import ./piggyback { Code, Half, Problem, Side }
+import ./piggyback { Code, Half, Piece, Problem, Side }
 
 // Whatever was encoded, a plan gives back exactly the lost shards, if `data_count` others are left.
 pub fn plan_gives_back(code: Code, bytes: [u8], lost: [Int], unavailable: [Int]) -> Bool
@@ -166,6 +166,54 @@ pub fn decode_halves_gives_back(code: Code, bytes: [u8], missing: [Half]) -> Boo
   prove piggyback.are_given(left, good_halves(code, [], missing))
   proof enough_are_good(code, [], missing, range_list(0, code.data_count()))
   code.decode_halves(left, bytes.size) == bytes
+}
+
+// `read` returns any range of what was encoded, whichever halves the servers refuse.
+pub fn read_gives_back(
+  code: Code,
+  bytes: [u8],
+  offset: Size,
+  length: Size,
+  unavailable: [Int],
+  refused: [Half],
+) -> Bool fails Problem {
+  require offset + length <= bytes.size <= 1 << 47
+  claim if succeeds { result }
+
+  shards = code.encode(bytes)
+  shard_size = code.shard_size(bytes.size)
+  prove code.is_stripe_of(shards, shard_size)
+  reading = code.read(
+    shard_size,
+    offset,
+    length,
+    unavailable,
+    pieces => serve_pieces(shards, shard_size, refused, pieces),
+  )
+  prove piggyback.is_read_from(shards)
+  reading.bytes == bytes[offset..offset + length]
+}
+
+// Gives what the shards have of each piece, which is less than all of it if one was cut short.
+fn serve_pieces(
+  shards: [List<u8>],
+  shard_size: Int,
+  refused: [Half],
+  pieces: [Piece],
+) -> List<List<u8>?> {
+  claim piggyback.pieces_are_from(shards, pieces, result)
+  claim never panics
+
+  pieces.map(piece => {
+    half = Half {
+      shard: piece.shard,
+      side: if piece.offset < shard_size / 2 { :first } else { :second },
+    }
+
+    if refused.has(half) { return none }
+    shard = try shards.get(piece.shard)
+    some(copy (try shard.slice(piece.offset, shard.size)).first_items(try Size.of(piece.length)))
+  })
 }
 
 // A failing drive can leave any bytes, of any size. A call may refuse them, but it never panics.

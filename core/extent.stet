@@ -12,10 +12,27 @@ pub fn nth_half(index: Size) -> Half {
   Half { shard: index / 2, side: if index % 2 == 0 { :first } else { :second } }
 }
 
+// Whether this half's byte at this position is in the range.
+pub spec fn Extent.wants(self, half: Half, position: Int) -> Bool {
+  0 <= position < @half_size and @start <= number_of(half) * @half_size + position < @end
+}
+
+pub spec fn number_of(half: Half) -> Int {
+  2 * half.shard + if half.side is :first { 0 } else { 1 }
+}
+
 // The halves whose byte at this position is in the range.
 pub fn Extent.wanted_at(self, position: Position) -> List<Half> {
+  require position < @half_size
+  claim every half: Half { result.has(half) == @wants(half, position) }
+  claim every half in result { 0 <= half.shard < @data_count }
+
   var wanted = List<Half>()
   for index in 0..2 * @data_count {
+    invariant every half: Half {
+      wanted.has(half) == (@wants(half, position) and number_of(half) < index)
+    }
+
     if @start <= index * @half_size + position < @end { wanted.push(nth_half(index)) }
   }
 
@@ -25,6 +42,8 @@ pub fn Extent.wanted_at(self, position: Position) -> List<Half> {
 // Cuts the positions where the range starts and ends. That makes at most three bands, however large
 // the shards are, and the same halves are wanted throughout each.
 pub fn Extent.bands(self) -> List<Band> {
+  claim every band in result { band.end <= @half_size }
+
   first = @start % @half_size
   last = @end % @half_size
   cuts = [0, min(first, last), max(first, last), @half_size]

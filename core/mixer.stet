@@ -181,6 +181,15 @@ pub fn Mixer.run(self, inputs: [[u8]], half_size: Size, edit shards: List<List<u
 
 // Returns a sum of the inputs for each row of weights. Every input must have `size` bytes.
 pub fn weighted_sums(weights: [List<u8>], inputs: [[u8]], size: Size) -> List<List<u8>> {
+  require inputs.size <= cache_size, size <= 1 << 48
+  require every row in weights { row.size == inputs.size }
+  require every input in inputs { input.size == size }
+  claim never panics
+  claim result.size == weights.size and every sum in result { sum.size == size }
+  claim every index, sum in result {
+    every at in 0..size { sum[at] == dot(weights[index], column(inputs, at)) }
+  }
+
   // A mixer makes whole shards, so each sum is the first half of one.
   recipes = weights.map(row => Recipe { first: row, second: List.filled(row.size, u8(0)) })
   var sums = List<List<u8>>()

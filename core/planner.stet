@@ -16,6 +16,22 @@ pub data Solution { halves: List<Half>, recipes: List<Recipe> }
 // The same for single halves: `weights` has a row for each one that's wanted.
 pub data Sums { halves: List<Half>, weights: List<List<u8>> }
 
+// The sums make the wanted halves, from those in hand and from candidates that each add something.
+pub spec fn Sums.are_for(
+  self,
+  layout: Layout,
+  wanted: [Half],
+  in_hand: [Half],
+  candidates: [Half],
+) -> Bool {
+  in_hand.size + @halves.size <= 2 * layout.data_count
+    and (every half in @halves { candidates.has(half) })
+    and make_all(layout, @weights, in_hand + @halves, wanted)
+    and are_new(layout, in_hand + @halves)
+    and (if wanted.is_empty() { @halves.is_empty() })
+    and if in_hand.is_empty() { is_least_for(layout, @halves, candidates, wanted) }
+}
+
 // Each row of weights makes its wanted half from these halves, whatever the data is.
 pub spec fn make_all(layout: Layout, weights: [[u8]], halves: [Half], wanted: [Half]) -> Bool {
   weights.size == wanted.size and every index, row in weights {
@@ -220,21 +236,8 @@ pub fn solve(layout: Layout, lost: [Int], in_hand: [Half], candidates: [Half]) -
 pub fn solve_halves(layout: Layout, wanted: [Half], in_hand: [Half], candidates: [Half]) -> Sums? {
   require in_hand.size <= 2 * layout.data_count
   require every half in candidates { 0 <= half.shard < layout.shard_count() }
-  claim if result is some(sums) {
-    in_hand.size + sums.halves.size <= 2 * layout.data_count
-      and every half in sums.halves { candidates.has(half) }
-  }
-
-  claim if result is some(sums) {
-    make_all(layout, sums.weights, in_hand + sums.halves, wanted)
-  }
-
-  claim if result is some(sums) { are_new(layout, in_hand + sums.halves) }
-  claim if wanted.is_empty() and result is some(sums) { sums.halves.is_empty() }
-  claim if in_hand.is_empty() and result is some(sums) {
-    is_least_for(layout, sums.halves, candidates, wanted)
-  }
-
+  require every half in wanted { 0 <= half.shard < layout.shard_count() }
+  claim if result is some(sums) { sums.are_for(layout, wanted, in_hand, candidates) }
   claim (result is not none) == determine_all(layout, in_hand + candidates, wanted)
 
   var span = Span(2 * layout.data_count)
@@ -245,6 +248,25 @@ pub fn solve_halves(layout: Layout, wanted: [Half], in_hand: [Half], candidates:
 
     if not span.add(generator.row(layout, half)) { panic("each half that was fetched was new") }
   }
+
+  solve_from(span, layout, wanted, in_hand, candidates)
+}
+
+// The rest of `solve_halves`, given a span of the halves in hand.
+fn solve_from(
+  take span: Span,
+  layout: Layout,
+  wanted: [Half],
+  in_hand: [Half],
+  candidates: [Half],
+) -> Sums? {
+  proved require span.width == 2 * layout.data_count, span.members == rows_of(layout, in_hand)
+  proved require are_new(layout, in_hand)
+  proved require every half in wanted + candidates { 0 <= half.shard < layout.shard_count() }
+  claim never panics
+  claim terminates
+  claim if result is some(sums) { sums.are_for(layout, wanted, in_hand, candidates) }
+  claim (result is not none) == determine_all(layout, in_hand + candidates, wanted)
 
   taken = take_new(edit span, layout, proof_only(in_hand), candidates)
   proof taken_are_as_good(layout, in_hand, candidates, taken, wanted)

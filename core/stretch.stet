@@ -33,10 +33,14 @@ pub fn halves_at(stretches: [Stretch], position: Int) -> List<Half> {
 
 // Puts the stretches in the order that they're stored, and joins those of a half that touch.
 pub fn joined(stretches: [Stretch]) -> List<Stretch> {
+  claim every run in result { is_made_of(run, stretches) }
+
   sorted =
     stretches.sorted_by(stretch => (stretch.half.shard, Int(stretch.half.side), stretch.band.start))
   var runs = List<Stretch>()
   for next in sorted {
+    invariant every run in runs { is_made_of(run, stretches) }
+
     if runs.last() is some(last) and last.half == next.half and last.band.end == next.band.start {
       runs[runs.size - 1].band = Band { start: last.band.start, end: next.band.end }
     } else {
@@ -45,4 +49,14 @@ pub fn joined(stretches: [Stretch]) -> List<Stretch> {
   }
 
   runs
+}
+
+// The run starts where a stretch of its half does, and ends where one does.
+pub spec fn is_made_of(run: Stretch, stretches: [Stretch]) -> Bool {
+  (any stretch in stretches {
+    stretch.half == run.half and stretch.band.start == run.band.start
+  })
+    and any stretch in stretches {
+      stretch.half == run.half and stretch.band.end == run.band.end
+    }
 }

@@ -84,7 +84,7 @@ proof fn every_half_is_a_sum(layout: Layout, shards: [[u8]], half: Half, at: Int
   }
 }
 
-proof fn weights_give_the_half(
+pub proof fn weights_give_the_half(
   layout: Layout,
   shards: [[u8]],
   weights: [u8],
@@ -186,6 +186,16 @@ pub proof fn size_when_joined(shards: [[u8]], size: Int) {
   claim joined(shards).size == shards.size * size
 
   if shards.size > 0 { size_when_joined(shards[..shards.size - 1], size) }
+}
+
+pub proof fn byte_when_joined(shards: [[u8]], size: Int, shard: Int, at: Int) {
+  require every other in shards { other.size == size }
+  require 0 <= shard < shards.size, 0 <= at < size
+  claim joined(shards).get(shard * size + at) == shards[shard][at]
+
+  last = shards.size - 1
+  size_when_joined(shards[..last], size)
+  if shard < last { byte_when_joined(shards[..last], size, shard, at) }
 }
 
 pub proof fn pieces_join_up(shards: [[u8]], bytes: [u8], size: Int) {
