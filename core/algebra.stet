@@ -214,6 +214,62 @@ pub proof fn what_is_made_is_determined(weights: [u8], rows: [[u8]], target: [u8
   }
 }
 
+// If a row is needed to determine a target, the target can stand in for it, and determine that row.
+pub proof fn exchange(rows: [[u8]], row: [u8], target: [u8]) {
+  require row.size == target.size <= 1 << 47, every other in rows { other.size == row.size }
+  require determine(rows + [row], target), not determine(rows, target)
+  claim determine(rows + [target], row)
+
+  prove every base: List<u8> {
+    every added: List<u8> {
+      if base.size == added.size == row.size
+          and are_zero(rows, base)
+          and are_zero(rows + [target], added) {
+        dot(target, base) == 0 or dot(row, added) == 0
+      }
+    }
+  } by {
+    if dot(row, added) != 0 { cancel_a_row(rows, row, target, base, added) }
+  }
+}
+
+// Some multiple of `added` makes the row's value 0 as well, and leaves the target's as it was.
+proof fn cancel_a_row(rows: [[u8]], row: [u8], target: [u8], base: [u8], added: [u8]) {
+  require base.size == added.size == target.size,
+    target.size <= 1 << 47,
+    determine(rows + [row], target)
+  require row.size == target.size, every other in rows { other.size == row.size }
+  require are_zero(rows, base), are_zero(rows + [target], added), dot(row, added) != 0
+  claim dot(target, base) == 0
+
+  inverse = field.one_over(dot(row, added))
+  factor = times(dot(row, base), inverse)
+  values = range_list(0, base.size).map(at => base[at] ^ times(factor, added[at]))
+  prove every other in rows { dot(other, values) == 0 } by {
+    values_are_linear(other, values, base, factor, added)
+  }
+
+  prove dot(row, values) == 0 by {
+    values_are_linear(row, values, base, factor, added)
+    field.associates(dot(row, base), inverse, dot(row, added))
+    field.commutes(inverse, dot(row, added))
+  }
+
+  prove are_zero(rows + [row], values)
+  prove dot(target, values) == 0 and dot(target, added) == 0
+  values_are_linear(target, values, base, factor, added)
+}
+
+proof fn values_are_linear(weights: [u8], sums: [u8], base: [u8], factor: u8, added: [u8]) {
+  require is_plus_multiple(sums, base, factor, added), weights.size == sums.size
+  claim dot(weights, sums) == dot(weights, base) ^ times(factor, dot(weights, added))
+
+  dot_is_linear(sums, base, factor, added, weights)
+  dot_commutes(weights, sums)
+  dot_commutes(weights, base)
+  dot_commutes(weights, added)
+}
+
 // The target doesn't follow from the other rows, if one that has a weight is left out.
 pub spec fn are_needed(weights: [u8], rows: [[u8]], target: [u8]) -> Bool {
   opaque

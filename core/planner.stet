@@ -1,6 +1,6 @@
 // Chooses the halves that a repair or a read fetches, and how to make what's missing from them.
 
-part proofs/planner, proofs/traffic
+part proofs/order, proofs/planner, proofs/traffic
 
 import ./algebra { are_picks, makes, picked }
 import ./cauchy
