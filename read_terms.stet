@@ -45,3 +45,30 @@ spec fn is_missed(half: Half, request: [Stretch], answers: [List<u8>?]) -> Bool 
     request[index].half == half and not has_length(answers[index], request[index].band.size())
   }
 }
+
+// Ordinary decoding fetches both halves of `data_count` shards, at each position that's wanted.
+pub spec fn Code.ordinary_read(self, shard_size: Int, length: Int) -> Int {
+  2 * @data_count() * min(length, shard_size / 2)
+}
+
+// The size of all the pieces that `fetch` has delivered so far.
+pub spec fn bytes_read() -> Int { Reader.record.calls.sum(call => call.result else 0) }
+
+// The stretches that these answers deliver.
+spec fn delivered(request: [Stretch], answers: [List<u8>?]) -> [Stretch] {
+  claim every stretch in result { request.has(stretch) }
+
+  last = answers.size - 1
+  stretch = request.get(last) else return []
+  earlier = delivered(request, answers[..last])
+  if has_length(answers[last], stretch.band.size()) { earlier + [stretch] } else { earlier }
+}
+
+proof fn delivered_was_asked_for(request: [Stretch], answers: [List<u8>?]) {
+  require answers.size <= request.size
+  claim stretches.are_within(delivered(request, answers), request[..answers.size])
+
+  if answers.size > 0 {
+    delivered_was_asked_for(request, answers[..answers.size - 1])
+  }
+}

@@ -249,6 +249,24 @@ pub proof fn what_rebuilds_is_enough(
   }
 }
 
+pub proof fn what_is_made_is_determined(
+  layout: Layout,
+  weights: [[u8]],
+  halves: [Half],
+  wanted: [Half],
+) {
+  require make_all(layout, weights, halves, wanted)
+  claim determine_all(layout, halves, wanted)
+
+  prove every index, half in wanted { determine(layout, halves, half) } by {
+    algebra.what_is_made_is_determined(
+      weights[index],
+      rows_of(layout, halves),
+      row_of(layout, half),
+    )
+  }
+}
+
 pub proof fn fewer_are_new(layout: Layout, before: [Half], half: Half, after: [Half]) {
   require are_new(layout, before + [half] + after)
   claim are_new(layout, before + after)
