@@ -168,7 +168,7 @@ pub fn decode_halves_gives_back(code: Code, bytes: [u8], missing: [Half]) -> Boo
   code.decode_halves(left, bytes.size) == bytes
 }
 
-// `read` returns any range of what was encoded, whichever halves the servers refuse.
+// `read` returns exactly its range of what was encoded, whichever halves the servers refuse.
 pub fn read_gives_back(
   code: Code,
   bytes: [u8],
@@ -177,21 +177,50 @@ pub fn read_gives_back(
   unavailable: [Int],
   refused: [Half],
 ) -> Bool fails Problem {
-  require offset + length <= bytes.size <= 1 << 47
+  require offset + length <= bytes.size
   claim if succeeds { result }
 
   shards = code.encode(bytes)
   shard_size = code.shard_size(bytes.size)
   prove code.is_stripe_of(shards, shard_size)
-  reading = code.read(
-    shard_size,
-    offset,
-    length,
-    unavailable,
-    pieces => serve_pieces(shards, shard_size, refused, pieces),
-  )
+  reading = code.read(shard_size, offset, length, unavailable, pieces => {
+    serve_pieces(shards, shard_size, refused, pieces)
+  })
+
   prove piggyback.is_read_from(shards)
+  prove reading.bytes.size == length and code.has_at(shards, offset, reading.bytes)
   reading.bytes == bytes[offset..offset + length]
+}
+
+// It succeeds for any range, if `data_count` halves can be had on each side.
+pub fn read_survives_bad_halves(
+  code: Code,
+  bytes: [u8],
+  offset: Size,
+  length: Size,
+  unavailable: [Int],
+  refused: [Half],
+) fails Problem {
+  spec good = good_halves(code, unavailable, refused)
+
+  require code.shard_size(bytes.size) <= 1 << 47
+  require offset + length <= code.data_count() * code.shard_size(bytes.size)
+  claim if code.has_shards(unavailable) and has_k_of_each_side(code, unavailable, refused) {
+    succeeds
+  }
+
+  shards = code.encode(bytes)
+  shard_size = code.shard_size(bytes.size)
+  prove are_intact(good, shards, shard_size, refused)
+  _ = code.read(shard_size, offset, length, unavailable, pieces => {
+    serve_pieces(shards, shard_size, refused, pieces)
+  }) catch problem {
+    prove piggyback.always_delivers(good, shard_size)
+    prove not code.can_read_from(good, shard_size, offset, length, unavailable)
+    proof enough_are_good(code, unavailable, refused, range_list(0, code.data_count()))
+    proof piggyback.data_determines_any_range(code, good, shard_size, offset, length)
+    fail problem
+  }
 }
 
 // Gives what the shards have of each piece, which is less than all of it if one was cut short.
@@ -202,6 +231,12 @@ fn serve_pieces(
   pieces: [Piece],
 ) -> List<List<u8>?> {
   claim piggyback.pieces_are_from(shards, pieces, result)
+  claim every good: List<Half> {
+    if are_intact(good, shards, shard_size, refused) {
+      piggyback.deliver_all(good, shard_size, pieces, result)
+    }
+  }
+
   claim never panics
 
   pieces.map(piece => {
@@ -214,6 +249,14 @@ fn serve_pieces(
     shard = try shards.get(piece.shard)
     some(copy (try shard.slice(piece.offset, shard.size)).first_items(try Size.of(piece.length)))
   })
+}
+
+spec fn are_intact(halves: [Half], shards: [[u8]], shard_size: Int, refused: [Half]) -> Bool {
+  opaque
+
+  every half in halves {
+    not refused.has(half) and (shards.get(half.shard) else []).size == shard_size
+  }
 }
 
 // A failing drive can leave any bytes, of any size. A call may refuse them, but it never panics.
@@ -239,4 +282,22 @@ fn rebuild_from(code: Code, shards: [List<u8>], lost: [Int], unavailable: [Int])
     fails Problem {
   plan = code.plan(lost, unavailable)
   plan.rebuild(plan.halves.map(half => copy half.within(shards[half.shard])))
+}
+
+// Nor does a read panic or hang, whatever its numbers are, and whatever is left of the shards.
+pub fn no_read_panics(
+  code: Code,
+  shards: [List<u8>],
+  shard_size: Int,
+  offset: Int,
+  length: Int,
+  unavailable: [Int],
+  refused: [Half],
+) {
+  claim never panics
+  claim terminates
+
+  _ = code.read(shard_size, offset, length, unavailable, pieces => {
+    serve_pieces(shards, shard_size, refused, pieces)
+  }) catch _ {}
 }

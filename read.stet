@@ -20,8 +20,7 @@ pub data Reading { bytes: List<u8>, fetched_bytes: Int, refused: List<Half> }
 //
 // `fetch` is given a list of pieces, which it may read in parallel. Each lies within one half. It
 // returns the bytes of each, in that order, or none for one that it couldn't get. An answer of the
-// wrong length counts as none. After a refusal, it's called with what's needed in that half's
-// place.
+// wrong length counts as none. It's then called with what's needed in place of those halves.
 pub fn Code.read<E>(
   self,
   shard_size: Int,
@@ -31,9 +30,11 @@ pub fn Code.read<E>(
   fetch: fn([Piece]) -> List<List<u8>?> fails Problem | E,
 ) -> Reading fails Problem | E {
   // If all that `fetch` delivered came from one stripe, the result is that range of its data.
-  claim every stored: List<List<u8>> {
-    if succeeds and @is_stripe_of(stored, shard_size) and is_read_from(stored) {
-      result.bytes.size == length and appears_at(@data_in(stored), result.bytes, offset)
+  claim if succeeds {
+    every stored: List<List<u8>> {
+      if @is_stripe_of(stored, shard_size) and is_read_from(stored) {
+        result.bytes.size == length and @has_at(stored, offset, result.bytes)
+      }
     }
   }
 
@@ -49,6 +50,18 @@ pub fn Code.read<E>(
   }
 
   claim if succeeds { result.fetched_bytes == bytes_read() }
+
+  // It succeeds if the available halves that are never refused determine the wanted bytes.
+  claim every good: List<Half> {
+    if @can_read_from(good, shard_size, offset, length, unavailable)
+        and always_delivers(good, shard_size) {
+      succeeds
+    }
+  }
+
+  claim if not @is_valid_read(shard_size, offset, length, unavailable) {
+    fails and ask_for_pieces never called
+  }
 
   half_size = half_of(ShardSize.of(shard_size) else fail :bad_shard_size(shard_size))
   @expect_shards(unavailable)
@@ -66,8 +79,21 @@ pub fn Code.read<E>(
   if length == 0 { return Reading { bytes: [], fetched_bytes: 0, refused: [] } }
 
   extent = Extent { data_count: @layout.data_count, half_size, start: offset, end: offset + length }
+  prove every good: List<Half> {
+    if @determines_range(good, shard_size, offset, length) { @determines_extent(good, extent) }
+  } by {
+    range_is_its_positions(self, good, extent)
+  }
+
   var reader = Reader {}, fetched_bytes = 0
   loop {
+    decreases @unrefused_count(reader.refused)
+    invariant every good: List<Half> {
+      if always_delivers(good, shard_size) {
+        every half in good { not reader.refused.has(half) }
+      }
+    }
+
     invariant fit(@layout, extent, reader.arrived.stretches)
     invariant are_lean(@layout, extent, reader.arrived.stretches)
     invariant fetched_bytes == total_size(reader.arrived.stretches) == bytes_read()
@@ -79,17 +105,26 @@ pub fn Code.read<E>(
     }
 
     request = @next_request(extent, unavailable, reader.arrived.stretches, reader.refused)
-    refusals = reader.refused.size
-    pieces = request.map(stretch => stretch.piece(half_size))
+    refusal_count = reader.refused.size
+    spec refused_before = reader.refused
+    pieces = request.map(stretch => stretch.piece(extent.half_size))
     proof coverage.lean_is_cheap(@layout, extent, reader.arrived.stretches + request)
     prove pieces.sum(piece => piece.length) == total_size(request)
-    prove bytes_read() + total_size(request) <= @ordinary_read(shard_size, length)
+    prove bytes_read() + total_size(request) <= @ordinary_read(shard_size, length) <= 1 << 55
     answers = ask_for_pieces(pieces, fetch)
     expect_count(request.size, answers.size)
     prove every stored: List<List<u8>> {
       if @is_stripe_of(stored, shard_size) and pieces_are_from(stored, pieces, answers) {
         are_stored(stored, request, answers)
       }
+    }
+
+    prove every good: List<Half> {
+      if deliver_all(good, shard_size, pieces, answers) {
+        every half in good { not is_missed(half, request, answers) }
+      }
+    } by {
+      good_are_not_missed(good, extent, request, pieces, answers)
     }
 
     proof delivered_was_asked_for(request, answers)
@@ -101,12 +136,14 @@ pub fn Code.read<E>(
       request,
     )
     fetched_bytes += reader.record(request, answers)
-    if reader.refused.size == refusals { break }
+    if reader.refused.size == refusal_count { break }
+    proof a_missed_stretch_leaves_fewer(self, refused_before, request, reader.refused)
   }
 
   var refused = reader.refused.sorted_by(half => (half.shard, Int(half.side)))
   refused.dedup()
-  Reading { bytes: (take reader.arrived).into_data(@layout, extent), fetched_bytes, refused }
+  bytes = (take reader.arrived).into_data(@layout, extent) else panic("the last request was enough")
+  Reading { bytes, fetched_bytes, refused }
 }
 
 // A claim can't name the calls of a closure, so they all go through here.
@@ -122,10 +159,16 @@ type Reader { arrived: Gathered = Gathered(), refused: List<Half> = [] }
 
 // Returns how many bytes arrived.
 fn Reader.record(edit self, request: [Stretch], take answers: List<List<u8>?>) -> Int {
-  proved require answers.size == request.size
-  claim result == total_size(delivered(request, answers))
+  proved require answers.size == request.size, total_size(request) <= Int.max_value()
+  claim never panics
+  claim result == total_size(delivered(request, answers)) and 0 <= result <= total_size(request)
   claim @arrived.stretches == old @arrived.stretches + delivered(request, answers)
-  claim if @refused.size == old @refused.size { delivered(request, answers) == request }
+  claim if @refused.size == old @refused.size {
+    delivered(request, answers) == request
+  } else {
+    any stretch in request { @refused.has(stretch.half) }
+  }
+
   claim every stored: List<List<u8>> {
     if (old @arrived).is_from(stored) and are_stored(stored, request, answers) {
       @arrived.is_from(stored)
@@ -143,6 +186,8 @@ fn Reader.record(edit self, request: [Stretch], take answers: List<List<u8>?>) -
     invariant @arrived.stretches
       == old @arrived.stretches + delivered(request, (old answers)[..index])
     invariant @refused.size >= old @refused.size
+    invariant @refused.size == old @refused.size
+      or any stretch in request { @refused.has(stretch.half) }
     invariant if @refused.size == old @refused.size {
       delivered(request, (old answers)[..index]) == request[..index]
     }
@@ -159,6 +204,7 @@ fn Reader.record(edit self, request: [Stretch], take answers: List<List<u8>?>) -
     }
 
     stretch = request[index]
+    prove total_size(request[..index + 1]) <= total_size(request)
     match take answer {
       some(bytes) if bytes.size == stretch.band.size() => {
         size += bytes.size
@@ -193,6 +239,17 @@ fn Code.next_request(
   }
 
   claim if succeeds { finish(@layout, extent, arrived + result, extent.half_size) }
+
+  claim every good: List<Half> {
+    if @determines_extent(good, extent) and every half in good {
+      @is_helper(half.shard, [], unavailable) and not refused.has(half)
+    } {
+      succeeds
+    }
+  }
+
+  claim never panics
+  claim terminates
 
   helpers = @helpers([], unavailable + shards_of(refused))
   last_resort = other_halves(refused)
@@ -231,6 +288,8 @@ fn Code.halves_to_fetch(
   helpers: [Int],
   last_resort: [Half],
 ) -> List<Half>? {
+  proved require are_new(@layout, in_hand), in_hand.size <= 2 * @data_count(), @has_shards(helpers)
+  proved require every half in wanted + in_hand + last_resort { 0 <= half.shard < @shard_count() }
   claim if result is some(halves) {
     are_new(@layout, in_hand + halves) and planner.determine_all(@layout, in_hand + halves, wanted)
   }
@@ -243,10 +302,36 @@ fn Code.halves_to_fetch(
     every half in halves { helpers.has(half.shard) or last_resort.has(half) }
   }
 
-  // The wanted halves come first, so that none is rebuilt if it can be fetched.
+  claim every good: List<Half> {
+    if planner.determine_all(@layout, good, wanted)
+        and every half in good { helpers.has(half.shard) or last_resort.has(half) } {
+      result is not none
+    }
+  }
+
+  claim never panics
+  claim terminates
+
+  // The wanted halves come first, so that none is rebuilt if it can be fetched. If they all can,
+  // leaving out the others saves most of the time that planning takes.
   var candidates = wanted.filter(half => helpers.has(half.shard))
   lacking = wanted.filter(half => not helpers.has(half.shard) and not in_hand.has(half))
   if not lacking.is_empty() { candidates += order_for(lacking, helpers) + last_resort }
+
+  prove every good: List<Half> {
+    if planner.determine_all(@layout, good, wanted)
+        and every half in good { helpers.has(half.shard) or last_resort.has(half) } {
+      planner.determine_all(@layout, in_hand + candidates, wanted)
+    }
+  } by {
+    planner.halves_determine_themselves(@layout, wanted)
+    planner.more_determine_all(
+      @layout,
+      if lacking.is_empty() { wanted } else { good },
+      in_hand + candidates,
+      wanted,
+    )
+  }
 
   sums = try planner.solve_halves(@layout, wanted, in_hand, candidates)
   proof planner.what_is_made_is_determined(@layout, sums.weights, in_hand + sums.halves, wanted)

@@ -2,11 +2,12 @@
 
 part proofs/gathered
 
+import ./coverage { finish, fit }
 import ./extent as extents { Extent }
 import ./layout { Half, Layout }
 import ./mixer
 import ./planner
-import ./stretch as stretches { Band, Position, Stretch, halves_at }
+import ./stretch as stretches { Band, Position, Stretch, found_at, halves_at }
 import ./stripe
 
 // `buffers` has the bytes of each stretch. They stay in the lists that they came in.
@@ -35,6 +36,11 @@ pub spec fn data_in(layout: Layout, stored: [[u8]]) -> [u8] {
   stripe.joined(stored.first_items(layout.data_count))
 }
 
+pub spec fn is_range_of(layout: Layout, extent: Extent, stored: [[u8]], bytes: [u8]) -> Bool {
+  bytes.size == extent.end - extent.start
+    and appears_at(data_in(layout, stored), bytes, extent.start)
+}
+
 pub fn Gathered.new() -> Gathered { Gathered {} }
 
 pub fn Gathered.add(edit self, stretch: Stretch, take bytes: List<u8>) {
@@ -48,22 +54,52 @@ pub fn Gathered.add(edit self, stretch: Stretch, take bytes: List<u8>) {
   @buffers.push(bytes)
 }
 
-// Returns the range's bytes, which what's here must determine.
-pub fn Gathered.into_data(take self, layout: Layout, extent: Extent) -> List<u8> {
-  claim result.size == extent.end - extent.start
+// Returns the range's bytes, or none if what's here doesn't determine them.
+pub fn Gathered.into_data(take self, layout: Layout, extent: Extent) -> List<u8>? {
+  require extent.data_count == layout.data_count
+  require every stretch in @stretches {
+    0 <= stretch.half.shard < layout.shard_count() and extent.is_aligned(stretch.band)
+  }
+
   claim every stored: List<List<u8>> {
-    if is_stripe_for(layout, extent, stored) and (old self).is_from(stored) {
-      appears_at(data_in(layout, stored), result, extent.start)
+    if result is some(bytes)
+        and is_stripe_for(layout, extent, stored)
+        and (old self).is_from(stored) {
+      is_range_of(layout, extent, stored, bytes)
     }
   }
 
-  for band in extent.bands() {
+  claim if finish(layout, extent, old @stretches, extent.half_size) { result is not none }
+  claim never panics
+  claim terminates
+
+  bands = extent.bands()
+  for index, band in bands {
+    invariant fit(layout, extent, @stretches) and (old @stretches).is_prefix_of(@stretches)
+    invariant have_wanted(extent, @stretches, extents.end_of(bands[..index]))
     invariant every stored: List<List<u8>> {
       if is_stripe_for(layout, extent, stored) and (old self).is_from(stored) { @is_from(stored) }
     }
 
-    @rebuild(layout, band, extent.wanted_at(band.start))
+    spec before = @stretches
+    proof enough_stays_enough(layout, extent, old @stretches, before, band.start)
+    if not @rebuild(layout, extent, band) { return none }
+    proof one_more_band_is_here(extent, before, @stretches, band)
   }
+
+  @put_together(proof_only(layout), extent)
+}
+
+fn Gathered.put_together(self, layout: ProofOnly<Layout>, extent: Extent) -> List<u8> {
+  proved require have_wanted(extent, @stretches, extent.half_size)
+  claim every stored: List<List<u8>> {
+    if is_stripe_for(layout, extent, stored) and @is_from(stored) {
+      is_range_of(layout, extent, stored, result)
+    }
+  }
+
+  claim never panics
+  claim terminates
 
   prove every stored: List<List<u8>> {
     if is_stripe_for(layout, extent, stored) { extent.end <= data_in(layout, stored).size }
@@ -82,6 +118,7 @@ pub fn Gathered.into_data(take self, layout: Layout, extent: Extent) -> List<u8>
     }
 
     at = extent.start + bytes.size
+    proof wanted_byte_is_here(extent, @stretches, at)
     run = @bytes_from(extents.nth_half(at / extent.half_size), at % extent.half_size)
     prove every stored: List<List<u8>> {
       if is_stripe_for(layout, extent, stored) and @is_from(stored) {
@@ -97,9 +134,20 @@ pub fn Gathered.into_data(take self, layout: Layout, extent: Extent) -> List<u8>
   bytes
 }
 
-// Adds the wanted halves that this band lacks.
-fn Gathered.rebuild(edit self, layout: Layout, band: Band, wanted: [Half]) {
-  require every half in wanted { 0 <= half.shard < layout.data_count }
+// Adds the wanted halves that this band lacks. Returns false if the others don't determine them.
+fn Gathered.rebuild(edit self, layout: Layout, extent: Extent, band: Band) -> Bool {
+  spec wanted = extent.wanted(band.start)
+
+  proved require extent.data_count == layout.data_count, extent.is_band(band)
+  proved require fit(layout, extent, @stretches)
+  claim fit(layout, extent, @stretches) and (old @stretches).is_prefix_of(@stretches)
+  claim if planner.determine_all(layout, found_at(old @stretches, band.start), wanted) { result }
+  claim if result {
+    every half in wanted { is_here(@stretches, half, band.start) }
+  }
+
+  claim never panics
+  claim terminates
   claim every stored: List<List<u8>> {
     if stripe.is_stripe(layout, stored)
         and band.end <= stripe.half_size(stored)
@@ -109,10 +157,19 @@ fn Gathered.rebuild(edit self, layout: Layout, band: Band, wanted: [Half]) {
   }
 
   in_hand = halves_at(@stretches, band.start)
-  lacking = wanted.filter(half => not in_hand.has(half))
-  if lacking.is_empty() { return }
+  lacking = extent.wanted_at(band.start).filter(half => not in_hand.has(half))
+  if lacking.is_empty() { return true }
 
-  sums = planner.solve_halves(layout, lacking, [], in_hand) else panic("enough was fetched")
+  prove planner.are_new(layout, []) and [] + in_hand == in_hand
+  prove if planner.determine_all(layout, in_hand, wanted) {
+    planner.determine_all(layout, in_hand, lacking)
+  }
+
+  sums = planner.solve_halves(layout, lacking, [], in_hand) else return false
+  prove every stretch in @stretches {
+    not stretch.band.has(band.start) or band.end <= stretch.band.end
+  }
+
   inputs = sums.halves.map(half => @bytes_from(half, band.start)[..band.size()])
   rebuilt = mixer.weighted_sums(sums.weights, inputs, band.size())
   prove every stored: List<List<u8>> {
@@ -140,6 +197,11 @@ fn Gathered.rebuild(edit self, layout: Layout, band: Band, wanted: [Half]) {
   }
 
   for index, bytes in take rebuilt {
+    invariant fit(layout, extent, @stretches) and (old @stretches).is_prefix_of(@stretches)
+    invariant every half in wanted {
+      is_here(@stretches, half, band.start) or lacking[index..].has(half)
+    }
+
     invariant every stored: List<List<u8>> {
       if stripe.is_stripe(layout, stored)
           and band.end <= stripe.half_size(stored)
@@ -150,11 +212,18 @@ fn Gathered.rebuild(edit self, layout: Layout, band: Band, wanted: [Half]) {
 
     @add(Stretch { half: lacking[index], band }, bytes)
   }
+
+  true
 }
 
 // A half's bytes, from this position to the end of the stretch that has it.
 fn Gathered.bytes_from(self, half: Half, position: Position) -> [u8] {
-  claim result.size > 0
+  proved require is_here(@stretches, half, position)
+  claim any stretch in @stretches {
+    stretch.has(half, position) and result.size == stretch.band.end - position
+  }
+
+  claim never panics
   claim every stored: List<List<u8>> {
     if @is_from(stored) { appears_at(stripe.bytes_of(stored, half), result, position) }
   }

@@ -1,4 +1,4 @@
-// Why a read's bytes are the ones that were stored.
+// Why a read has every byte that it wants, and why those are the ones that were stored.
 
 part of gathered
 
@@ -55,4 +55,62 @@ proof fn run_is_in_the_data(layout: Layout, stored: [[u8]], half_size: Size, at:
   }
 
   prove run.is_empty() or stripe.joined(data).get(at + run.size - 1) == run[run.size - 1]
+}
+
+spec fn is_here(all: [Stretch], half: Half, position: Int) -> Bool {
+  any stretch in all { stretch.has(half, position) }
+}
+
+// The stretches have every wanted byte at the positions before `end`.
+spec fn have_wanted(extent: Extent, all: [Stretch], end: Int) -> Bool {
+  opaque
+
+  every position in 0..end {
+    every half in extent.wanted(position) { is_here(all, half, position) }
+  }
+}
+
+proof fn enough_stays_enough(
+  layout: Layout,
+  extent: Extent,
+  fewer: [Stretch],
+  more: [Stretch],
+  position: Int,
+) {
+  require fewer.is_prefix_of(more), 0 <= position < extent.half_size
+  claim if finish(layout, extent, fewer, extent.half_size) {
+    planner.determine_all(layout, found_at(more, position), extent.wanted(position))
+  }
+
+  planner.more_determine_all(
+    layout,
+    found_at(fewer, position),
+    found_at(more, position),
+    extent.wanted(position),
+  )
+}
+
+proof fn one_more_band_is_here(extent: Extent, before: [Stretch], after: [Stretch], band: Band) {
+  require have_wanted(extent, before, band.start), before.is_prefix_of(after)
+  require extent.is_band(band), every stretch in after { extent.is_aligned(stretch.band) }
+  require every half in extent.wanted(band.start) { is_here(after, half, band.start) }
+  claim have_wanted(extent, after, band.end)
+
+  prove every position in band.start..band.end {
+    every half in extent.wanted(position) { is_here(after, half, position) }
+  } by {
+    extents.wanted_throughout(extent, band, position)
+  }
+}
+
+proof fn wanted_byte_is_here(extent: Extent, all: [Stretch], at: Size) {
+  spec half = extents.nth_half(at / extent.half_size)
+  spec position = at % extent.half_size
+
+  require have_wanted(extent, all, extent.half_size), extent.start <= at < extent.end
+
+  claim is_here(all, half, position)
+
+  prove extents.number_of(half) == at / extent.half_size
+  prove extent.wanted(position).has(half)
 }

@@ -99,6 +99,14 @@ proof fn cover_determines_all(layout: Layout, halves: [Half], others: [Half], wa
   }
 }
 
+pub proof fn halves_determine_themselves(layout: Layout, halves: [Half]) {
+  claim determine_all(layout, halves, halves)
+
+  prove every half in halves { determine(layout, halves, half) } by {
+    zeros_show_it(layout, halves, half)
+  }
+}
+
 pub proof fn more_determine_all(layout: Layout, fewer: [Half], more: [Half], wanted: [Half]) {
   require every half in fewer { more.has(half) }
   claim if determine_all(layout, fewer, wanted) { determine_all(layout, more, wanted) }
