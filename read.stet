@@ -183,28 +183,13 @@ fn Reader.record(edit self, request: [Stretch], take answers: List<List<u8>?>) -
   for index, answer in take answers {
     invariant size == total_size(delivered(request, (old answers)[..index]))
     invariant 0 <= size <= total_size(request[..index])
-    invariant @arrived.stretches
-      == old @arrived.stretches + delivered(request, (old answers)[..index])
-    invariant @refused.size >= old @refused.size
     invariant @refused.size == old @refused.size
       or any stretch in request { @refused.has(stretch.half) }
     invariant if @refused.size == old @refused.size {
       delivered(request, (old answers)[..index]) == request[..index]
     }
 
-    invariant every stored: List<List<u8>> {
-      if (old @arrived).is_from(stored) and are_stored(stored, request, old answers) {
-        @arrived.is_from(stored)
-      }
-    }
-
-    invariant every half: Half {
-      @refused.has(half)
-        == ((old @refused).has(half) or is_missed(half, request, (old answers)[..index]))
-    }
-
     stretch = request[index]
-    prove total_size(request[..index + 1]) <= total_size(request)
     match take answer {
       some(bytes) if bytes.size == stretch.band.size() => {
         size += bytes.size

@@ -80,7 +80,6 @@ pub proof fn data_determines_any_range(
     }
   } by {
     prove range_list(0, code.data_count())[half.shard] == half.shard
-    prove half == first_half(half.shard) or half == second_half(half.shard) by { cases half.side }
   }
 }
 
@@ -214,13 +213,6 @@ proof fn good_are_not_missed(
   require pieces == request.map(stretch => stretch.piece(extent.half_size))
   require deliver_all(good, 2 * extent.half_size, pieces, answers)
   claim every half in good { not is_missed(half, request, answers) }
-
-  prove every index, stretch in request {
-    half_with(pieces[index], 2 * extent.half_size) == stretch.half
-      and is_in_one_half(pieces[index], 2 * extent.half_size)
-  } by {
-    cases stretch.half.side
-  }
 }
 
 proof fn a_missed_stretch_leaves_fewer(

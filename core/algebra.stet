@@ -265,6 +265,8 @@ proof fn values_are_linear(weights: [u8], sums: [u8], base: [u8], factor: u8, ad
   claim dot(weights, sums) == dot(weights, base) ^ times(factor, dot(weights, added))
 
   dot_is_linear(sums, base, factor, added, weights)
+
+  // That has the weights and the values the other way around.
   dot_commutes(weights, sums)
   dot_commutes(weights, base)
   dot_commutes(weights, added)

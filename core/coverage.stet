@@ -118,12 +118,9 @@ pub proof fn more_finish(
   prove every position in 0..extent.half_size {
     determine_all(layout, found_at(base + more, position), extent.wanted(position))
   } by {
+    // The same goes for each list.
     stretches.found_in_both(base, fewer, position)
     stretches.found_in_both(base, more, position)
-    prove every half in found_at(fewer, position) { found_at(more, position).has(half) } by {
-      prove found_at(more, position).count_of(half) >= found_at(fewer, position).count_of(half) > 0
-    }
-
     planner.more_determine_all(
       layout,
       found_at(base + fewer, position),
@@ -142,8 +139,6 @@ pub proof fn lean_is_cheap(layout: Layout, extent: Extent, all: [Stretch]) {
   claim total_size(all) <= 2 * layout.data_count * min(length, extent.half_size)
 
   cheap_up_to(layout, extent, all, extent.half_size)
-  all_is_counted(all, extent.half_size)
-  prove extent.touched_before(extent.half_size) == min(length, extent.half_size)
 }
 
 proof fn cheap_up_to(layout: Layout, extent: Extent, all: [Stretch], end: Int) {
@@ -154,7 +149,6 @@ proof fn cheap_up_to(layout: Layout, extent: Extent, all: [Stretch], end: Int) {
   if end == 0 { return }
   cheap_up_to(layout, extent, all, end - 1)
   one_more_position(all, end - 1)
-  prove is_lean_at(layout, extent, found_at(all, end - 1), end - 1)
   extents.wanted_is_touched(extent, end - 1)
 }
 
@@ -170,11 +164,4 @@ proof fn one_more_position(all: [Stretch], position: Int) {
   claim size_before(all, position + 1) == size_before(all, position) + found_at(all, position).size
 
   if all.size > 0 { one_more_position(all[..all.size - 1], position) }
-}
-
-proof fn all_is_counted(all: [Stretch], end: Int) {
-  require every stretch in all { stretch.band.end <= end }
-  claim size_before(all, end) == total_size(all)
-
-  if all.size > 0 { all_is_counted(all[..all.size - 1], end) }
 }

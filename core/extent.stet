@@ -49,8 +49,6 @@ pub fn Extent.wanted_at(self, position: Position) -> List<Half> {
 
   var wanted = List<Half>()
   for index in 0..2 * @data_count {
-    invariant wanted == @wanted_among(index, position)
-
     if @start <= index * @half_size + position < @end { wanted.push(nth_half(index)) }
   }
 
@@ -70,7 +68,6 @@ pub fn Extent.bands(self) -> List<Band> {
 
   var bands = List<Band>()
   for index in 0..3 {
-    invariant every done, band in bands { @is_band(band) and band.start == end_of(bands[..done]) }
     invariant end_of(bands) == cuts[index]
 
     if cuts[index] < cuts[index + 1] {
@@ -112,38 +109,14 @@ pub proof fn wanted_is_touched(extent: Extent, position: Int) {
 
   claim gain == 1 or (gain == 0 and extent.wanted(position).is_empty())
 
-  if extent.wanted(position).first() is some(half) {
-    prove extent.wants(half, position)
-    row = extent.start / extent.half_size
-    first = extent.start % extent.half_size
-    in_order(extent.half_size, number_of(half), position, extent.start)
-    prove number_of(half) * extent.half_size
-      >= row * extent.half_size + if position < first { extent.half_size } else { 0 }
-  }
+  if extent.wanted(position).first() is some(half) { prove extent.wants(half, position) }
 }
 
 pub proof fn wanted_throughout(extent: Extent, band: Band, position: Int) {
   require extent.is_band(band), band.start <= position < band.end
   claim extent.wanted(position) == extent.wanted(band.start)
 
-  prove every half: Half {
-    extent.wants(half, position) == extent.wants(half, band.start)
-  } by {
-    in_order(extent.half_size, number_of(half), position, extent.start)
-    in_order(extent.half_size, number_of(half), position, extent.end)
-    in_order(extent.half_size, number_of(half), band.start, extent.start)
-    in_order(extent.half_size, number_of(half), band.start, extent.end)
-  }
-
   prove every count in 0..=2 * extent.data_count {
     extent.wanted_among(count, position) == extent.wanted_among(count, band.start)
   }
-}
-
-// The data is in the order of its halves, and then of their positions.
-proof fn in_order(half_size: Int, number: Int, position: Int, offset: Int) {
-  require 0 <= position < half_size, offset >= 0
-  claim (number * half_size + position < offset)
-    == (number < offset / half_size
-      or (number == offset / half_size and position < offset % half_size))
 }

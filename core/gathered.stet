@@ -75,7 +75,6 @@ pub fn Gathered.into_data(take self, layout: Layout, extent: Extent) -> List<u8>
 
   bands = extent.bands()
   for index, band in bands {
-    invariant fit(layout, extent, @stretches) and (old @stretches).is_prefix_of(@stretches)
     invariant have_wanted(extent, @stretches, extents.end_of(bands[..index]))
     invariant every stored: List<List<u8>> {
       if is_stripe_for(layout, extent, stored) and (old self).is_from(stored) { @is_from(stored) }
@@ -110,7 +109,6 @@ fn Gathered.put_together(self, layout: ProofOnly<Layout>, extent: Extent) -> Lis
   var bytes = List<u8>()
   bytes.reserve(extent.end - extent.start)
   while extent.start + bytes.size < extent.end {
-    invariant extent.start + bytes.size <= extent.end
     invariant every stored: List<List<u8>> {
       if is_stripe_for(layout, extent, stored) and @is_from(stored) {
         appears_at(data_in(layout, stored), bytes, extent.start)
@@ -118,7 +116,6 @@ fn Gathered.put_together(self, layout: ProofOnly<Layout>, extent: Extent) -> Lis
     }
 
     at = extent.start + bytes.size
-    proof wanted_byte_is_here(extent, @stretches, at)
     run = @bytes_from(extents.nth_half(at / extent.half_size), at % extent.half_size)
     prove every stored: List<List<u8>> {
       if is_stripe_for(layout, extent, stored) and @is_from(stored) {

@@ -44,7 +44,6 @@ pub fn joined(stretches: [Stretch]) -> List<Stretch> {
     stretches.sorted_by(stretch => (stretch.half.shard, Int(stretch.half.side), stretch.band.start))
   var runs = List<Stretch>()
   for index, next in sorted {
-    invariant every run in runs { is_made_of(run, stretches) }
     invariant every half: Half {
       every position: Position {
         copies(runs, half, position) == copies(sorted[..index], half, position)
@@ -64,6 +63,8 @@ pub fn joined(stretches: [Stretch]) -> List<Stretch> {
     }
   } by {
     prove copies(sorted, half, position) == copies(stretches, half, position)
+
+    // The same goes for each list.
     copies_are_found(runs, half, position)
     copies_are_found(stretches, half, position)
   }
@@ -127,20 +128,12 @@ pub proof fn found_in_both(firsts: [Stretch], others: [Stretch], position: Int) 
   claim found_at(firsts + others, position)
     == found_at(firsts, position) + found_at(others, position)
 
-  if others.size > 0 {
-    found_in_both(firsts, others[..others.size - 1], position)
-    prove (firsts + others)[..firsts.size + others.size - 1] == firsts + others[..others.size - 1]
-  }
+  if others.size > 0 { found_in_both(firsts, others[..others.size - 1], position) }
 }
 
 pub proof fn earlier_ones_add_nothing(base: [Stretch], earlier: [Stretch], position: Int) {
   require every stretch in earlier { stretch.band.end <= position }
   claim found_at(base + earlier, position) == found_at(base, position)
-
-  found_in_both(base, earlier, position)
-  if found_at(earlier, position).first() is some(half) {
-    prove found_at(earlier, position).has(half)
-  }
 }
 
 pub proof fn found_in_a_band(halves: [Half], band: Band, position: Int) {
@@ -151,7 +144,5 @@ pub proof fn found_in_a_band(halves: [Half], band: Band, position: Int) {
   if halves.size > 0 {
     earlier = halves[..halves.size - 1]
     found_in_a_band(earlier, band, position)
-    prove halves.map(half => Stretch { half, band })[..earlier.size]
-      == earlier.map(half => Stretch { half, band })
   }
 }

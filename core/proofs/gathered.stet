@@ -28,13 +28,10 @@ proof fn sum_is_stored(
 
   claim is_stored(stored, target, sum)
 
-  prove every index, half in halves { inputs[index].size > 0 and 0 <= half.shard < stored.size }
   prove every at in 0..sum.size {
     sum[at] == stripe.bytes_of(stored, target.half)[band.start + at]
   } by {
     stripe.weights_give_the_half(layout, stored, weights, halves, target.half, band.start + at)
-    prove column(inputs, at)
-      == column(halves.map(half => stripe.bytes_of(stored, half)), band.start + at)
   }
 }
 
@@ -47,14 +44,10 @@ proof fn run_is_in_the_data(layout: Layout, stored: [[u8]], half_size: Size, at:
   data = stored.first_items(layout.data_count)
   half = extents.nth_half(at / half_size)
   start = half.side.offset(half_size) + at % half_size
-  prove half.shard < layout.data_count
-  prove at == half.shard * (2 * half_size) + start
   stripe.size_when_joined(data, 2 * half_size)
   prove every done in 0..run.size { stripe.joined(data).get(at + done) == run[done] } by {
     stripe.byte_when_joined(data, 2 * half_size, half.shard, start + done)
   }
-
-  prove run.is_empty() or stripe.joined(data).get(at + run.size - 1) == run[run.size - 1]
 }
 
 spec fn is_here(all: [Stretch], half: Half, position: Int) -> Bool {
@@ -95,22 +88,4 @@ proof fn one_more_band_is_here(extent: Extent, before: [Stretch], after: [Stretc
   require extent.is_band(band), every stretch in after { extent.is_aligned(stretch.band) }
   require every half in extent.wanted(band.start) { is_here(after, half, band.start) }
   claim have_wanted(extent, after, band.end)
-
-  prove every position in band.start..band.end {
-    every half in extent.wanted(position) { is_here(after, half, position) }
-  } by {
-    extents.wanted_throughout(extent, band, position)
-  }
-}
-
-proof fn wanted_byte_is_here(extent: Extent, all: [Stretch], at: Size) {
-  spec half = extents.nth_half(at / extent.half_size)
-  spec position = at % extent.half_size
-
-  require have_wanted(extent, all, extent.half_size), extent.start <= at < extent.end
-
-  claim is_here(all, half, position)
-
-  prove extents.number_of(half) == at / extent.half_size
-  prove extent.wanted(position).has(half)
 }

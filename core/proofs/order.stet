@@ -11,11 +11,6 @@ pub proof fn any_of_them_are_new(layout: Layout, all: [Half], picks: [Half]) {
     each_comes_once(layout, all, half)
   }
 
-  prove every index, half in picks { not picks[..index].has(half) } by {
-    prove picks.count_of(half) == picks[..index].count_of(half) + picks[index..].count_of(half)
-    prove picks[index..].has(half)
-  }
-
   prove every index, half in picks { not determine(layout, picks[..index], half) } by {
     none_follows_from_the_others(layout, all, picks[..index], half)
   }
@@ -29,7 +24,6 @@ pub proof fn each_comes_once(layout: Layout, all: [Half], half: Half) {
 
   if all.last() is some(last) {
     earlier = all[..all.size - 1]
-    prove all == earlier + [last]
     new_halves_differ(layout, earlier, [last])
     each_comes_once(layout, earlier, half)
   }
@@ -43,7 +37,6 @@ proof fn none_follows_from_the_others(layout: Layout, all: [Half], others: [Half
 
   last = all[all.size - 1]
   earlier = all[..all.size - 1]
-  prove are_new(layout, earlier) and not determine(layout, earlier, last)
   if not determine(layout, others, half) { return }
   if half == last {
     more_determine(layout, others, earlier, last)
@@ -64,6 +57,5 @@ proof fn halves_exchange(layout: Layout, halves: [Half], needed: Half, target: H
 
   rows = rows_of(layout, halves)
   prove rows_of(layout, halves + [needed]) == rows + [row_of(layout, needed)]
-  prove rows_of(layout, halves + [target]) == rows + [row_of(layout, target)]
   algebra.exchange(rows, row_of(layout, needed), row_of(layout, target))
 }

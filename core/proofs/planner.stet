@@ -23,12 +23,6 @@ proof fn narrowing_makes_the_same(
 proof fn shards_are_their_halves(layout: Layout, halves: [Half], lost: [Int], wanted: [Half]) {
   require are_halves_of(wanted, lost)
   claim are_enough(layout, halves, lost) == determine_all(layout, halves, wanted)
-
-  prove every half in wanted {
-    half == first_half(half.shard) or half == second_half(half.shard)
-  } by {
-    cases half.side
-  }
 }
 
 spec fn are_halves_of(halves: [Half], shards: [Int]) -> Bool {
@@ -101,10 +95,6 @@ proof fn cover_determines_all(layout: Layout, halves: [Half], others: [Half], wa
 
 pub proof fn halves_determine_themselves(layout: Layout, halves: [Half]) {
   claim determine_all(layout, halves, halves)
-
-  prove every half in halves { determine(layout, halves, half) } by {
-    zeros_show_it(layout, halves, half)
-  }
 }
 
 pub proof fn more_determine_all(layout: Layout, fewer: [Half], more: [Half], wanted: [Half]) {
