@@ -4,7 +4,7 @@ An erasure code that fetches fewer bytes than Reed-Solomon to replace a failed s
 Add it to a program with `stet add PATH_TO_THIS_FOLDER storage/piggyback`.
 
 ```stet
-import storage/piggyback { Code, Half }
+import storage/piggyback { Code, Half, Piece }
 
 fn main() {
   code = Code(10, 4)
@@ -31,12 +31,22 @@ fn main() {
   shard_size = code.shard_size(file.size)
   rebuilt = code.repair([4], [], wanted => fetch(damaged, shard_size, wanted)).shards
   Console.print("{rebuilt == [shards[4]]}")  // true
+
+  // Meanwhile a customer reads 18 bytes of the file from offset 16,000, which were on server 4.
+  reading = code.read(shard_size, 16_000, 18, [4], pieces => fetch_pieces(shards, pieces))
+  Console.print("{reading.bytes.utf8_lossy()}: {reading.fetched_bytes}")  // Drive replacements: 180
 }
 
 fn fetch(shards: [List<u8>], shard_size: Int, wanted: [Half]) -> List<List<u8>?> {
   wanted.map(half => {
     shard = shards[half.shard]
     if shard.size == shard_size { some(copy half.within(shard)) } else { none }
+  })
+}
+
+fn fetch_pieces(shards: [List<u8>], pieces: [Piece]) -> List<List<u8>?> {
+  pieces.map(piece => {
+    some(copy try shards[piece.shard].slice(piece.offset, piece.offset + piece.length))
   })
 }
 ```
@@ -49,6 +59,7 @@ demo/main.stet shows what's fetched as more servers go down. Build it with `stet
 | `code.encode(bytes)` | Returns the shards, numbered from 0 with the data first. Keep `bytes.size` for `decode`. |
 | `code.decode(shards, size)` | Returns the bytes from any `k` shards. Pass `none` for each missing one. |
 | `code.decode_halves(halves, size)` | Does the same from an entry for each half: shard 0's first and second, then shard 1's, and so on. It succeeds whenever those that you have determine the data. |
+| `code.read(shard_size, offset, length, unavailable, fetch)` | Returns a range of the data, and fetches only what that takes. See below. |
 | `code.plan(lost, unavailable)` | Lists the halves to fetch. One plan serves every stripe with the same shards down. |
 | `plan.rebuild(halves)` | Returns the lost shards. |
 | `code.repair(lost, unavailable, fetch)` | Plans, fetches and rebuilds. If a half is refused, it keeps what arrived and asks only for the rest. |
@@ -67,6 +78,21 @@ The code repairs shards that are missing, and doesn't detect ones that are damag
 
 If `fetch` delivers halves of different sizes, the repair fails, since nothing says which size is right. Its `unequal_halves` names two shards, with the size of a half of each, as `odd_shard` names one with its whole size. To get around such a helper, have `fetch` check the size, as the example's last one does.
 
+## Reading a range
+`read` takes an offset and a length in the data, which is the data shards end to end, padding included. It returns those `bytes`, the count of `fetched_bytes`, and the halves that were `refused`, so that you can repair them later. Its time and memory follow the bytes that it fetches, with shards of any size up to 128 TiB.
+
+Its `fetch` is given pieces. Each is a `shard`, an `offset` in that shard and a `length`, and lies within one half. Give each piece's bytes, or `none` to refuse it. An answer of the wrong length is a refusal too. Later requests leave out that piece's half, and only go back to its shard's other half where nothing else will do. Once the bytes can't be had, the read fails with `too_few_shards`. A range outside the data fails with `bad_range`, before any request.
+
+The cost goes by position, which is a distance from the start of a half. With at most one shard down:
+
+| Wanted bytes that a position lacks | The most that's fetched there |
+|-|-|
+| None | Its wanted bytes, if it has any. |
+| One | `k` bytes, plus those that are wanted from the other side's halves. |
+| Both of that shard's | A byte for each half in its repair plan, plus the other shards' wanted bytes that the plan doesn't list. |
+
+So with 10 + 4, serving 4 KiB from one half of a failed server fetches 40 KiB. **With several shards down, a second half can cost more than with plain Reed-Solomon,** since a parity's piggyback has to be taken out before it can stand in. With 4 + 2 and shards 2 and 4 down, a byte of shard 2's second half costs 6 bytes instead of 4. No position costs more than `2k`.
+
 ## How it works
 The shards' first halves, `a`, are one Reed-Solomon stripe, and their second halves, `b`, are another. In GF(2^8) with the polynomial 0x11d, data shard `i` has the weight `(k xor i) / ((k + j) xor i)` in parity `j`, so parity 0 is a plain XOR. Each other parity's `b` also carries a piggyback, which is the XOR of the `a` halves of one group of data shards.
 
@@ -82,7 +108,7 @@ To rebuild a data shard, fetch `k` halves that carry no piggyback, which give al
 On one core of an AMD EPYC with AVX-512, bench/main.stet encodes 10 + 4 at 14 GB/s of data with shards of 1 MiB, and 11 GB/s with shards of 256 MiB. It rebuilds a data shard at 27 and 16 GB/s of fetched halves. A plan takes about 20 microseconds, and under a millisecond for one shard of the widest codes.
 
 ## What's proved
-These hold for every shape of code and all data. proved.stet states the first three of the calls as you'd make them, from `encode` onward.
+These hold for every shape of code and all data. proved.stet states the first three, and the first two about `read`, of the calls as you'd make them, from `encode` onward.
 - **You get back the bytes that you lost.** Given the halves that they ask for, `rebuild`, `rebuild_into` and `repair` return exactly the lost shards, whichever halves `fetch` refuses. `decode` and `decode_halves` return the bytes that were encoded. This covers the field's tables, the elimination and the vector loop.
 - **Any `k` shards are enough.** With that many left, `plan`, `rebuild` and `decode` finish and succeed, with no panic. So does `repair`, if `k` helpers refuse nothing.
 - **A bad half costs only itself.** `repair` succeeds if the helpers' halves that `fetch` doesn't refuse determine the lost shards, and `decode_halves` does if those that it's given determine the data. Any `k` first halves with any `k` second halves do both.
@@ -94,11 +120,15 @@ These hold for every shape of code and all data. proved.stet states the first th
 - **It doesn't ask in vain.** `repair` never asks for a half twice, and only makes a request that would finish the repair if all of it arrived.
 - **The piggybacks are used.** If one shard is lost and no other is unavailable, its plan lists at most `k` halves plus the size of its group. For parity 0, or a data shard that's in no group, it's at most `k`, plus the number of groups, plus the number of data shards that are in none.
 - **The byte counts in the reports are exact.** Fetched bytes are the size of the halves that a plan lists, or that `fetch` delivered to `repair`. Ordinary bytes are `k` whole shards, however many are lost, or 0 if none is. `code.savings` gives the totals for the plans that lose each shard by itself.
+- **`read` returns exactly the bytes that were stored in its range,** whichever pieces `fetch` refuses or answers with the wrong length.
+- **Any range can be read from `k` first halves and `k` second halves.** So it can from any available halves that are never refused, if they determine the wanted bytes.
+- **`read` only asks shards that are up, and never fetches more than ordinary decoding.** The bytes that have arrived and those that it asks for next never come to more than `2k` times the number of positions that are wanted, so they're within `k` whole shards. `fetched_bytes` is the size of the pieces that arrived. No piece is empty or crosses the end of a half.
+- **No number makes `read` panic or hang.** A bad shard size, shard or range fails before any request.
 
 Where the proofs stop:
 - The right bytes come back only if those that you hand over are the ones that were stored, from one stripe of a code with the same shape.
-- That `repair` doesn't panic is proved for a `fetch` that serves shards from memory and refuses any set of halves, and that it finishes, for one whose shards are undamaged. Yours may still panic or hang.
-- The rules on what `repair` fetches are proved of its requests. That each request is one call of your `fetch`, and that there are no other calls, is only tested. So is a `fetch` that fails with an error of your own.
+- That `repair` and `read` don't panic, and that `read` finishes, is proved for a `fetch` that serves shards from memory and refuses any set of halves. That `repair` finishes is proved for one whose shards are undamaged. Yours may still panic or hang.
+- The rules on what `repair` and `read` fetch are proved of their requests. That each request is one call of your `fetch`, and that there are no other calls, is only tested. So is a `fetch` that fails with an error of your own.
 - They don't cover running out of memory, or say anything about speed.
 
 The longer arguments are in core/cauchy.stet and core/proofs/. To read a file without its proofs, run `stet doc core/mixer.stet --code`.
@@ -107,6 +137,7 @@ The longer arguments are in core/cauchy.stet and core/proofs/. To read a file wi
 - Which groups are chosen. The tests pin those of all 32,640 shapes, and the stored bytes of ten shapes from 1 + 255 to 255 + 1, to answers from a separate program. That the groups fit in the data and spare parity 0 is also checked whenever a code is made.
 - That those groups are good ones. No other sizes fetch less in total, for codes up to 10 + 4, and every data shard costs less than ordinary repair in samples from 3 + 2 to 40 + 12.
 - The saving when several shards are down, and that `repair` starts with the halves of `plan`. A plan that works around missing helpers isn't promised to be the cheapest possible.
-- That a repair or a read whose halves aren't enough fails with `too_few_shards`, and that a repair which goes back to several helpers needs each of them. The tests hold both to a slow model, for every set of bad halves in four small codes, and in samples up to 14 + 6.
+- That a repair or a `decode_halves` whose halves aren't enough fails with `too_few_shards`, and that a repair which goes back to several helpers needs each of them. The tests hold both to a slow model, for every set of bad halves in four small codes, and in samples up to 14 + 6.
+- The other rules on a read's requests: the costs in the table above, that pieces which touch are joined, that no byte is spare or asked for twice, and what's asked for after a refusal. So are its list of refused halves, and that a hopeless read stops with `too_few_shards`. The tests hold these to the slow model, for every range of small stripes and in samples up to 14 + 6, and check the costs with one shard unavailable for every shape up to 17 + 6.
 - That a helper's shard of the wrong size is refused, and named.
 - Rebuilding a window of each half, the list that `code.groups()` returns, a report's percentage and wording, and which `Problem` a bad call gets.

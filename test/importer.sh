@@ -23,4 +23,5 @@ true
 true
 32,000 of 40,000 bytes fetched, 20.0% saved
 true
+Drive replacements: 180
 END
