@@ -4,7 +4,7 @@
 1. A repair gives me back exactly the bytes that I lost.
 2. I can lose any shards, up to as many as there are parities, and still read my data, just as with Reed-Solomon.
 3. Piggybacks cost me no storage: there are as many shards as with Reed-Solomon, and a parity is no larger than a data shard.
-4. A repair never fetches more than ordinary decoding would, whichever halves are refused.
+4. A repair never fetches more than ordinary decoding would, whichever halves are refused, and whichever shards only come whole.
 5. A shard that I said was lost or unavailable is never asked for either half.
 6. The savings that I'm told are the bytes that I really didn't fetch.
 7. Shards that I stored with one version can be repaired by the next, so the field, the coefficients and the choice of groups never change.
@@ -13,10 +13,14 @@
 10. A read gives me exactly the bytes that I stored in that range.
 11. A read never fetches more than ordinary decoding would, which is `2k` bytes at each position where a byte is wanted.
 12. No shard size, offset, length or shard number that I give to a read crashes my program.
+13. A plan never lists just one half of a shard that only comes whole.
+14. Naming shards that only come whole never makes a rebuild impossible, and I get back exactly the bytes that I lost.
 
 ## Other rules
 - The groups are chosen for the least total traffic if every shard, parities included, is equally likely to fail by itself.
-- When piggybacks save nothing, a plan reads the `k` lowest-numbered available shards whole.
+- When piggybacks save nothing, a plan reads the `k` lowest-numbered available shards whole. That includes when the other halves of the shards that only come whole would bring it to `2k` halves or more.
+- `plan` looks for an unknown shard among the lost, then the unavailable, and then those that only come whole, even if nothing is lost or too few are left.
+- A shard that only comes whole may also be lost or unavailable, and then neither half is listed.
 - Ordinary repair counts as `k` whole shards, however many shards are lost. A plan for no shards fetches nothing and saves nothing, and a repair of none calls `fetch` once, with an empty list.
 - A shard may be named twice, or as both lost and unavailable. One that's lost twice is returned twice.
 - A half that `fetch` couldn't get doesn't count as fetched. A half that arrived is still used, and counts, even if its helper failed later or refused its other half in the same request.
