@@ -116,15 +116,15 @@ fn Progress.measure(self, index: Size) -> Measured {
 
 fn shards_of(halves: [Half]) -> List<Int> { halves.map(half => half.shard) }
 
-// The halves that these shards may still hold.
-fn other_halves(refused: [Half]) -> List<Half> {
+// The rest of the shards that these halves belong to.
+fn other_halves(halves: [Half]) -> List<Half> {
   claim every half: Half {
-    result.has(half) == (shards_of(refused).has(half.shard) and not refused.has(half))
+    result.has(half) == (shards_of(halves).has(half.shard) and not halves.has(half))
   }
 
-  refused
+  halves
     .map(half => Half { ..half, side: if half.side is :first { :second } else { :first } })
-    .filter(half => not refused.has(half))
+    .filter(half => not halves.has(half))
 }
 
 spec fn Progress.is_from(self, stored: [[u8]]) -> Bool {

@@ -31,13 +31,17 @@ pub spec fn Plan.is_given(self, halves: [[u8]], shards: [[u8]]) -> Bool {
 pub spec fn Plan.lost_from(self, shards: [[u8]]) -> [[u8]] { stripe.pick(shards, @lost) }
 
 // Plans to rebuild the shards in `lost`, without reading those or any in `unavailable`.
-pub fn Code.plan(self, lost: [Int], unavailable: [Int] = []) -> Plan fails Problem {
+//
+// `whole_only` names the shards whose servers can't send just a half. The plan lists both halves of
+// each or neither, and still fetches no more than ordinary decoding.
+pub fn Code.plan(self, lost: [Int], unavailable: [Int] = [], whole_only: [Int] = []) -> Plan
+    fails Problem {
   claim never panics
   claim terminates
   claim if succeeds { result.is_for(self, lost) }
 
   // With one shard lost and all the others up, the piggybacks are put to use.
-  claim if succeeds and lost.size == 1 and unavailable.is_empty() {
+  claim if succeeds and lost.size == 1 and unavailable.is_empty() and whole_only.is_empty() {
     planner.is_cheap(@layout, lost[0], result.halves.size)
   }
 
@@ -49,7 +53,11 @@ pub fn Code.plan(self, lost: [Int], unavailable: [Int] = []) -> Plan fails Probl
   // Any `data_count` helpers are enough.
   claim if @can_spare(lost, unavailable) { succeeds }
 
-  @plan_of(@solve(lost, unavailable, [], []), lost)
+  @expect_shards(lost)
+  @expect_shards(unavailable)
+  @expect_shards(whole_only)
+  usual = @solve(lost, unavailable, [], [])
+  @plan_of(@keep_whole(usual, lost, unavailable, whole_only), lost)
 }
 
 fn Code.plan_of(self, take solution: Solution, lost: [Int]) -> Plan {

@@ -190,6 +190,28 @@ fn whole_shards(helpers: [Int]) -> List<Half> {
   helpers.flat_map(shard => [Half { shard, side: :first }, Half { shard, side: :second }])
 }
 
+// Ordinary decoding from just `data_count` helpers, with both halves of each.
+pub fn from_whole_shards(layout: Layout, lost: [Int], helpers: [Int]) -> Solution {
+  halves = second_halves_first(helpers)
+  solution = solve(layout, lost, [], halves) else panic("any `data_count` shards are enough")
+
+  // `solve` leaves out any half that it has no use for.
+  unused = halves.filter(half => not solution.halves.has(half))
+  solution.with_spare(unused)
+}
+
+// Fetches these halves too, and gives them no weight.
+pub fn Solution.with_spare(self, spare: [Half]) -> Solution {
+  zeros = List.filled(spare.size, u8(0))
+  Solution {
+    halves: @halves + spare,
+    recipes: @recipes.map(recipe => Recipe {
+      first: recipe.first + zeros,
+      second: recipe.second + zeros,
+    }),
+  }
+}
+
 // Solves for both halves of each lost shard.
 pub fn solve(layout: Layout, lost: [Int], in_hand: [Half], candidates: [Half]) -> Solution? {
   require in_hand.size <= 2 * layout.data_count

@@ -13,11 +13,14 @@ fn main() {
   bytes = rng.bytes(10 * shard_size - 7)
   shards = code.encode(bytes)
 
-  for lost in 0..code.shard_count() {
-    plan = code.plan([lost])
-    var rebuilt = List<List<u8>>()
-    plan.rebuild_into(plan.halves.map(half => half.within(shards[half.shard])), edit rebuilt)
-    if rebuilt != [shards[lost]] { fail WrongBytes { step: "rebuilding shard {lost}" } }
+  // No shard, a few or all of them only come whole.
+  for whole_count in [0, 3, 14] {
+    for lost in 0..code.shard_count() {
+      plan = code.plan([lost], whole_only: List.filled_by(whole_count, shard => shard))
+      var rebuilt = List<List<u8>>()
+      plan.rebuild_into(plan.halves.map(half => half.within(shards[half.shard])), edit rebuilt)
+      if rebuilt != [shards[lost]] { fail WrongBytes { step: "rebuilding shard {lost}" } }
+    }
   }
 
   survivors = List.filled_by(14, shard => if shard < 4 { none } else { some(shards[shard]) })

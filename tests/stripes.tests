@@ -65,8 +65,14 @@ pub fn subsets(count: Int, limit: Int) -> List<List<Int>> {
 }
 
 // Plans and runs a repair, and checks the rules that hold for all of them.
-pub fn expect_repair(code: Code, shards: [List<u8>], lost: [Int], unavailable: [Int]) -> Plan {
-  plan = code.plan(lost, unavailable)
+pub fn expect_repair(
+  code: Code,
+  shards: [List<u8>],
+  lost: [Int],
+  unavailable: [Int],
+  whole_only: [Int] = [],
+) -> Plan {
+  plan = code.plan(lost, unavailable, whole_only)
   expect plan.halves.size <= 2 * code.data_count()
   expect plan.halves.all(half => not lost.has(half.shard) and not unavailable.has(half.shard))
 
