@@ -122,6 +122,8 @@ fn other_halves(halves: [Half]) -> List<Half> {
     result.has(half) == (shards_of(halves).has(half.shard) and not halves.has(half))
   }
 
+  claim if halves.all_distinct(half => half) { result.all_distinct(half => half) }
+
   halves
     .map(half => Half { ..half, side: if half.side is :first { :second } else { :first } })
     .filter(half => not halves.has(half))

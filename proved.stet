@@ -3,21 +3,43 @@
 import ./piggyback { Code, Half, Piece, Problem, Side }
 
 // Whatever was encoded, a plan gives back exactly the lost shards, if `data_count` others are left.
-pub fn plan_gives_back(code: Code, bytes: [u8], lost: [Int], unavailable: [Int]) -> Bool
-    fails Problem {
+pub fn plan_gives_back(
+  code: Code,
+  bytes: [u8],
+  lost: [Int],
+  unavailable: [Int],
+  whole_only: [Int],
+) -> Bool fails Problem {
   claim if succeeds { result }
-  claim if code.can_spare(lost, unavailable) { succeeds }
+  claim if code.can_spare(lost, unavailable) and code.has_shards(whole_only) { succeeds }
   claim never panics
   claim terminates
 
   shards = code.encode(bytes)
-  plan = code.plan(lost, unavailable)
+  plan = code.plan(lost, unavailable, whole_only)
   halves = plan.halves.map(half => copy half.within(shards[half.shard]))
   prove plan.is_given(halves, shards)
   plan.rebuild(halves) == lost.map(shard => shards[shard])
 }
 
-// So does `repair`, whichever halves the servers refuse, if `data_count` of them refuse none.
+// Naming shards that only come whole never costs a plan, and costs at most a half for each of them
+// that the usual plan splits. If it splits none, nothing changes.
+pub proof fn whole_shards_cost_little(
+  code: Code,
+  lost: [Int],
+  unavailable: [Int],
+  whole_only: [Int],
+) {
+  require code.has_shards(whole_only)
+  claim if code.plan(lost, unavailable) returns usual {
+    code.plan(lost, unavailable, whole_only) returns plan
+      and plan.halves.size <= usual.halves.size + code.split_count(usual.halves, whole_only)
+      and if piggyback.splits_none(usual.halves, whole_only) { plan.halves == usual.halves }
+  }
+}
+
+// `repair` gives back the lost shards, whichever halves are refused, if `data_count` servers refuse
+// none.
 pub fn repair_gives_back(
   code: Code,
   bytes: [u8],
@@ -265,6 +287,7 @@ pub fn damage_never_panics(
   shards: [List<u8>],
   lost: [Int],
   unavailable: [Int],
+  whole_only: [Int],
   refused: [Half],
   left: [List<u8>?],
   data_size: Int,
@@ -272,15 +295,20 @@ pub fn damage_never_panics(
   require shards.size == code.shard_count()
   claim never panics
 
-  _ = rebuild_from(code, shards, lost, unavailable) catch _ {}
+  _ = rebuild_from(code, shards, lost, unavailable, whole_only) catch _ {}
   _ = code.repair(lost, unavailable, halves => serve(shards, refused, halves)) catch _ {}
   _ = code.decode(left, data_size) catch _ {}
   _ = code.decode_halves(left, data_size) catch _ {}
 }
 
-fn rebuild_from(code: Code, shards: [List<u8>], lost: [Int], unavailable: [Int]) -> List<List<u8>>
-    fails Problem {
-  plan = code.plan(lost, unavailable)
+fn rebuild_from(
+  code: Code,
+  shards: [List<u8>],
+  lost: [Int],
+  unavailable: [Int],
+  whole_only: [Int],
+) -> List<List<u8>> fails Problem {
+  plan = code.plan(lost, unavailable, whole_only)
   plan.rebuild(plan.halves.map(half => copy half.within(shards[half.shard])))
 }
 

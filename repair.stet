@@ -50,8 +50,12 @@ pub fn Code.plan(self, lost: [Int], unavailable: [Int] = [], whole_only: [Int] =
     every half in result.halves { @is_helper(half.shard, lost, unavailable) }
   }
 
+  claim if succeeds { result.halves.all_distinct(half => half) }
+  claim if succeeds { splits_none(result.halves, whole_only) }
+
   // Any `data_count` helpers are enough.
-  claim if @can_spare(lost, unavailable) { succeeds }
+  claim if @can_spare(lost, unavailable) and @has_shards(whole_only) { succeeds }
+  claim if succeeds { @has_shards(whole_only) }
 
   @expect_shards(lost)
   @expect_shards(unavailable)

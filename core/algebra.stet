@@ -178,6 +178,30 @@ pub proof fn picks_make_the_same(
   }
 }
 
+// `padded` is the weights, followed by `count` zeros.
+pub spec fn is_padded(padded: [u8], weights: [u8], count: Int) -> Bool {
+  padded.size == weights.size + count
+    and every at in 0..padded.size { padded[at] == item(weights, at) }
+}
+
+pub proof fn padding_makes_the_same(
+  padded: [u8],
+  weights: [u8],
+  more: [[u8]],
+  rows: [[u8]],
+  target: [u8],
+) {
+  require makes(weights, rows, target), weights.size == rows.size
+  require rows.is_prefix_of(more), is_padded(padded, weights, more.size - rows.size)
+  claim makes(padded, more, target)
+
+  prove every values: List<u8> {
+    dot(padded, dots(more, values)) == dot(weights, dots(rows, values))
+  } by {
+    dot_of_same_terms(padded, dots(more, values), weights, dots(rows, values))
+  }
+}
+
 // Leaves out `end - 1`, if that's picked.
 pub spec fn below(picks: [Int], end: Int) -> [Int] {
   if picks.last() == end - 1 { picks[..picks.size - 1] } else { picks }

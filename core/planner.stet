@@ -192,16 +192,42 @@ fn whole_shards(helpers: [Int]) -> List<Half> {
 
 // Ordinary decoding from just `data_count` helpers, with both halves of each.
 pub fn from_whole_shards(layout: Layout, lost: [Int], helpers: [Int]) -> Solution {
+  require helpers.size == layout.data_count
+  require every index, shard in helpers {
+    0 <= shard < layout.shard_count() and (index == 0 or helpers[index - 1] < shard)
+  }
+
+  require every shard in lost { 0 <= shard < layout.shard_count() }
+  claim never panics
+  claim terminates
+  claim rebuild(layout, result.recipes, result.halves, lost)
+  claim every half: Half { result.halves.has(half) == helpers.has(half.shard) }
+  claim result.halves.all_distinct(half => half) and result.halves.size <= 2 * helpers.size
+
   halves = second_halves_first(helpers)
+  proof k_of_each_side_are_enough(layout, helpers, helpers, [] + halves, lost)
   solution = solve(layout, lost, [], halves) else panic("any `data_count` shards are enough")
 
   // `solve` leaves out any half that it has no use for.
   unused = halves.filter(half => not solution.halves.has(half))
+  proof new_halves_differ(layout, [], solution.halves)
+  proof each_shard_has_two_halves(solution.halves + unused, helpers)
   solution.with_spare(unused)
 }
 
 // Fetches these halves too, and gives them no weight.
 pub fn Solution.with_spare(self, spare: [Half]) -> Solution {
+  claim result.halves == @halves + spare
+  claim every layout: Layout {
+    every lost: List<Int> {
+      if rebuild(layout, @recipes, @halves, lost) {
+        rebuild(layout, result.recipes, result.halves, lost)
+      }
+    }
+  } by {
+    spare_halves_do_no_harm(layout, self, result, spare, lost)
+  }
+
   zeros = List.filled(spare.size, u8(0))
   Solution {
     halves: @halves + spare,
@@ -242,6 +268,7 @@ pub fn solve(layout: Layout, lost: [Int], in_hand: [Half], candidates: [Half]) -
 
   proof shards_are_their_halves(layout, in_hand + candidates, lost, wanted)
   sums = try solve_halves(layout, wanted, in_hand, candidates)
+  prove sums.weights.size == 2 * lost.size
   recipes = List.filled_by(lost.size, index => Recipe {
     first: sums.weights[lost.size + index],
     second: sums.weights[index],

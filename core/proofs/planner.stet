@@ -273,3 +273,54 @@ pub proof fn fewer_are_new(layout: Layout, before: [Half], half: Half, after: [H
     range_list(0, before.size + after.size).map(at => if at < before.size { at } else { at + 1 })
   picks_are_new(layout, before + [half] + after, picks, before + after)
 }
+
+pub proof fn each_shard_has_two_halves(halves: [Half], shards: [Int]) {
+  require halves.all_distinct(half => half), every half in halves { shards.has(half.shard) }
+  claim halves.size <= 2 * shards.size
+
+  all = shards.map(shard => first_half(shard)) + shards.map(shard => second_half(shard))
+  prove every half in halves { all.has(half) } by { cases half.side }
+  pigeonhole(halves, half => half, all)
+}
+
+proof fn spare_halves_do_no_harm(
+  layout: Layout,
+  before: Solution,
+  after: Solution,
+  spare: [Half],
+  lost: [Int],
+) {
+  require rebuild(layout, before.recipes, before.halves, lost)
+  require after.halves == before.halves + spare, after.recipes.size == before.recipes.size
+  require every index, recipe in after.recipes {
+    algebra.is_padded(recipe.first, before.recipes[index].first, spare.size)
+      and algebra.is_padded(recipe.second, before.recipes[index].second, spare.size)
+  }
+
+  claim rebuild(layout, after.recipes, after.halves, lost)
+
+  rows = rows_of(layout, before.halves)
+  more = rows_of(layout, after.halves)
+  prove every index, recipe in after.recipes {
+    rebuilds(layout, recipe, after.halves, lost[index])
+  } by {
+    plain = before.recipes[index]
+    prove rebuilds(layout, plain, before.halves, lost[index])
+
+    // The same goes for each half.
+    algebra.padding_makes_the_same(
+      recipe.first,
+      plain.first,
+      more,
+      rows,
+      row_of(layout, first_half(lost[index])),
+    )
+    algebra.padding_makes_the_same(
+      recipe.second,
+      plain.second,
+      more,
+      rows,
+      row_of(layout, second_half(lost[index])),
+    )
+  }
+}
