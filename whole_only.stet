@@ -75,10 +75,5 @@ proof fn one_spare_for_each_split(code: Code, halves: [Half], whole_only: [Int],
     prove range_list(0, code.shard_count())[half.shard] == half.shard
   }
 
-  prove every half in spare { (half.side is :first) == halves.has(second_half(half.shard)) } by {
-    cases half.side
-  }
-
-  prove spare.all_distinct(half => half.shard)
   pigeonhole(spare, half => half.shard, split)
 }

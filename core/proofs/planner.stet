@@ -279,7 +279,6 @@ pub proof fn each_shard_has_two_halves(halves: [Half], shards: [Int]) {
   claim halves.size <= 2 * shards.size
 
   all = shards.map(shard => first_half(shard)) + shards.map(shard => second_half(shard))
-  prove every half in halves { all.has(half) } by { cases half.side }
   pigeonhole(halves, half => half, all)
 }
 
@@ -305,7 +304,6 @@ proof fn spare_halves_do_no_harm(
     rebuilds(layout, recipe, after.halves, lost[index])
   } by {
     plain = before.recipes[index]
-    prove rebuilds(layout, plain, before.halves, lost[index])
 
     // The same goes for each half.
     algebra.padding_makes_the_same(
