@@ -17,6 +17,10 @@ fn main() {
   Console.print("{plan.rebuild(halves) == [shards[4]]}")  // true
   Console.print("{plan.savings(shards[0].size)}")  // 26,000 of 40,000 bytes fetched, 35.0% saved
 
+  // If servers 7 and 12 can only send a whole shard, name them. The plan lists both their halves.
+  wider = code.plan([4], whole_only: [7, 12])
+  Console.print("{wider.savings(shards[0].size)}")  // 30,000 of 40,000 bytes fetched, 25.0% saved
+
   // Or let `repair` ask for them. Here server 12 doesn't answer, so it finds another way.
   repair = code.repair([4], [], wanted => wanted.map(half => {
     if half.shard == 12 { none } else { some(copy half.within(shards[half.shard])) }
@@ -60,7 +64,7 @@ demo/main.stet shows what's fetched as more servers go down. Build it with `stet
 | `code.decode(shards, size)` | Returns the bytes from any `k` shards. Pass `none` for each missing one. |
 | `code.decode_halves(halves, size)` | Does the same from an entry for each half: shard 0's first and second, then shard 1's, and so on. It succeeds whenever those that you have determine the data. |
 | `code.read(shard_size, offset, length, unavailable, fetch)` | Returns a range of the data, and fetches only what that takes. See below. |
-| `code.plan(lost, unavailable)` | Lists the halves to fetch. One plan serves every stripe with the same shards down. |
+| `code.plan(lost, unavailable, whole_only)` | Lists the halves to fetch. The last two lists are optional. One plan serves every stripe with the same shards down. |
 | `plan.rebuild(halves)` | Returns the lost shards. |
 | `code.repair(lost, unavailable, fetch)` | Plans, fetches and rebuilds. If a half is refused, it keeps what arrived and asks only for the rest. |
 | `plan.savings(shard_size)` | Gives the bytes fetched, the bytes that ordinary repair fetches, and the difference. |
@@ -77,6 +81,11 @@ The code repairs shards that are missing, and doesn't detect ones that are damag
 - No half is asked for twice. Once those that have arrived and those not yet asked for aren't enough, the repair fails with `too_few_shards`, and asks for no more.
 
 If `fetch` delivers halves of different sizes, the repair fails, since nothing says which size is right. Its `unequal_halves` names two shards, with the size of a half of each, as `odd_shard` names one with its whole size. To get around such a helper, have `fetch` check the size, as the example's last one does.
+
+## Servers that only send a whole shard
+Name their shards, data or parity, in `plan`'s `whole_only`. The plan lists both halves of each or neither, and its report counts them all. A shard's halves may be far apart in the list, so fetch it once and cut it with `half.within`. Give `rebuild` every listed half, in the plan's order, as usual.
+
+Where the usual plan has just one half of a named shard, the other is added. If that would leave no saving, the plan reads `k` whole shards instead, so it never costs more than ordinary repair. `repair`, `read` and `code.savings` take no such list, and count as if every server could send a part of its shard.
 
 ## Reading a range
 `read` takes an offset and a length in the data, which is the data shards end to end, padding included. It returns those `bytes`, the count of `fetched_bytes`, and the halves that were `refused`, so that you can repair them later. Its time and memory follow the bytes that it fetches, with shards of any size up to 128 TiB.
@@ -118,7 +127,8 @@ These hold for every shape of code and all data. proved.stet states the first th
 - **A repair never fetches more than ordinary decoding.** A plan lists at most `2k` halves. In `repair`, the halves that have arrived and those that it asks for next never come to more than `2k`, whichever halves are refused.
 - **It only asks helpers that are up.** Neither a plan nor `repair` asks for a shard that's lost or unavailable. `repair` doesn't go back to a helper that has refused a half, if the halves that have arrived and those of the helpers that have refused nothing are enough.
 - **It doesn't ask in vain.** `repair` never asks for a half twice, and only makes a request that would finish the repair if all of it arrived.
-- **The piggybacks are used.** If one shard is lost and no other is unavailable, its plan lists at most `k` halves plus the size of its group. For parity 0, or a data shard that's in no group, it's at most `k`, plus the number of groups, plus the number of data shards that are in none.
+- **The piggybacks are used.** If one shard is lost, no other is unavailable and none only comes whole, its plan lists at most `k` halves plus the size of its group. For parity 0, or a data shard that's in no group, it's at most `k`, plus the number of groups, plus the number of data shards that are in none.
+- **A plan never lists just one half of a shard that only comes whole,** or any half twice. If there's a plan without naming such shards, there's one with them. It has at most one more half for each of which the usual plan lists just one, and if there's none, it lists the usual halves in their order. The rules above on getting your bytes back, on helpers and on `2k` halves hold for it too.
 - **The byte counts in the reports are exact.** Fetched bytes are the size of the halves that a plan lists, or that `fetch` delivered to `repair`. Ordinary bytes are `k` whole shards, however many are lost, or 0 if none is. `code.savings` gives the totals for the plans that lose each shard by itself.
 - **`read` returns exactly the bytes that were stored in its range,** whichever pieces `fetch` refuses or answers with the wrong length.
 - **Any range can be read from `k` first halves and `k` second halves.** So it can from any available halves that are never refused, if they determine the wanted bytes.
@@ -136,7 +146,8 @@ The longer arguments are in core/cauchy.stet and core/proofs/. To read a file wi
 ## What's only tested
 - Which groups are chosen. The tests pin those of all 32,640 shapes, and the stored bytes of ten shapes from 1 + 255 to 255 + 1, to answers from a separate program. That the groups fit in the data and spare parity 0 is also checked whenever a code is made.
 - That those groups are good ones. No other sizes fetch less in total, for codes up to 10 + 4, and every data shard costs less than ordinary repair in samples from 3 + 2 to 40 + 12.
-- The saving when several shards are down, and that `repair` starts with the halves of `plan`. A plan that works around missing helpers isn't promised to be the cheapest possible.
+- The saving when several shards are down, and that `repair` starts with the halves of `plan`. A plan that works around missing helpers, or shards that only come whole, isn't promised to be the cheapest possible.
+- Which `k` shards a plan reads when piggybacks save nothing, and that repeating or reordering the shards in `whole_only` changes nothing.
 - That a repair or a `decode_halves` whose halves aren't enough fails with `too_few_shards`, and that a repair which goes back to several helpers needs each of them. The tests hold both to a slow model, for every set of bad halves in four small codes, and in samples up to 14 + 6.
 - The other rules on a read's requests: the costs in the table above, that pieces which touch are joined, that no byte is spare or asked for twice, and what's asked for after a refusal. So are its list of refused halves, and that a hopeless read stops with `too_few_shards`. The tests hold these to the slow model, for every range of small stripes and in samples up to 14 + 6, and check the costs with one shard unavailable for every shape up to 17 + 6.
 - That a helper's shard of the wrong size is refused, and named.

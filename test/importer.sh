@@ -20,6 +20,7 @@ out/main > printed.txt
 diff - printed.txt <<END
 true
 26,000 of 40,000 bytes fetched, 35.0% saved
+30,000 of 40,000 bytes fetched, 25.0% saved
 true
 32,000 of 40,000 bytes fetched, 20.0% saved
 true
