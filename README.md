@@ -117,7 +117,7 @@ To rebuild a data shard, fetch `k` halves that carry no piggyback, which give al
 On one core of an AMD EPYC with AVX-512, bench/main.stet encodes 10 + 4 at 14 GB/s of data with shards of 1 MiB, and 11 GB/s with shards of 256 MiB. It rebuilds a data shard at 27 and 16 GB/s of fetched halves. A plan takes about 20 microseconds, and under a millisecond for one shard of the widest codes.
 
 ## What's proved
-These hold for every shape of code and all data. proved.stet states the first three, and the first two about `read`, of the calls as you'd make them, from `encode` onward.
+These hold for every shape of code and all data. proved.stet states the main ones for a whole round trip, from `encode` until you have your bytes back.
 - **You get back the bytes that you lost.** Given the halves that they ask for, `rebuild`, `rebuild_into` and `repair` return exactly the lost shards, whichever halves `fetch` refuses. `decode` and `decode_halves` return the bytes that were encoded. This covers the field's tables, the elimination and the vector loop.
 - **Any `k` shards are enough.** With that many left, `plan`, `rebuild` and `decode` finish and succeed, with no panic. So does `repair`, if `k` helpers refuse nothing.
 - **A bad half costs only itself.** `repair` succeeds if the helpers' halves that `fetch` doesn't refuse determine the lost shards, and `decode_halves` does if those that it's given determine the data. Any `k` first halves with any `k` second halves do both.
@@ -128,16 +128,19 @@ These hold for every shape of code and all data. proved.stet states the first th
 - **It only asks helpers that are up.** Neither a plan nor `repair` asks for a shard that's lost or unavailable. `repair` doesn't go back to a helper that has refused a half, if the halves that have arrived and those of the helpers that have refused nothing are enough.
 - **It doesn't ask in vain.** `repair` never asks for a half twice, and only makes a request that would finish the repair if all of it arrived.
 - **The piggybacks are used.** If one shard is lost, no other is unavailable and none only comes whole, its plan lists at most `k` halves plus the size of its group. For parity 0, or a data shard that's in no group, it's at most `k`, plus the number of groups, plus the number of data shards that are in none.
-- **A plan never lists just one half of a shard that only comes whole,** or any half twice. If there's a plan without naming such shards, there's one with them. It has at most one more half for each of which the usual plan lists just one, and if there's none, it lists the usual halves in their order. The rules above on getting your bytes back, on helpers and on `2k` halves hold for it too.
+- **A plan never lists just one half of a shard that only comes whole,** or any half twice. It still gives back your bytes, asks only helpers that are up, and lists at most `2k` halves.
+- **Naming such shards never makes a rebuild impossible.** Each adds at most one half, and only if the usual plan lists just one of its halves. If that's true of none of them, you get the usual plan, in the same order.
 - **The byte counts in the reports are exact.** Fetched bytes are the size of the halves that a plan lists, or that `fetch` delivered to `repair`. Ordinary bytes are `k` whole shards, however many are lost, or 0 if none is. `code.savings` gives the totals for the plans that lose each shard by itself.
 - **`read` returns exactly the bytes that were stored in its range,** whichever pieces `fetch` refuses or answers with the wrong length.
-- **Any range can be read from `k` first halves and `k` second halves.** So it can from any available halves that are never refused, if they determine the wanted bytes.
-- **`read` only asks shards that are up, and never fetches more than ordinary decoding.** The bytes that have arrived and those that it asks for next never come to more than `2k` times the number of positions that are wanted, so they're within `k` whole shards. `fetched_bytes` is the size of the pieces that arrived. No piece is empty or crosses the end of a half.
+- **Any range can be read from `k` first halves and `k` second halves.** Fewer will do if they determine the wanted bytes. They have to be available, and never refused.
+- **`read` only asks shards that are up.** No piece is empty or crosses the end of a half.
+- **`read` never fetches more than ordinary decoding,** taken as `2k` bytes for each wanted position, and so at most `k` whole shards. That's proved of the pieces that it has kept together with those that it asks for next, and `fetched_bytes` is the size of those that it kept. That it keeps every piece that arrives is only tested.
 - **No number makes `read` panic or hang.** A bad shard size, shard or range fails before any request.
 
 Where the proofs stop:
-- The right bytes come back only if those that you hand over are the ones that were stored, from one stripe of a code with the same shape.
-- That `repair` and `read` don't panic, and that `read` finishes, is proved for a `fetch` that serves shards from memory and refuses any set of halves. That `repair` finishes is proved for one whose shards are undamaged. Yours may still panic or hang.
+- You have to hand over the bytes that were stored, in the order asked for, from one stripe of a code with the same shape. `read` also needs the true shard size. Otherwise a call may return wrong bytes with no warning.
+- The limits and reports leave out whatever is refused, even if your `fetch` downloaded it before finding a bad checksum.
+- Your own `fetch` may panic or hang. `repair` and `read` are proved to finish without a panic if it serves shards from memory, whichever halves it refuses. That `repair` finishes is only proved for undamaged shards.
 - The rules on what `repair` and `read` fetch are proved of their requests. That each request is one call of your `fetch`, and that there are no other calls, is only tested. So is a `fetch` that fails with an error of your own.
 - They don't cover running out of memory, or say anything about speed.
 
@@ -150,5 +153,5 @@ The longer arguments are in core/cauchy.stet and core/proofs/. To read a file wi
 - Which `k` shards a plan reads when piggybacks save nothing, and that repeating or reordering the shards in `whole_only` changes nothing.
 - That a repair or a `decode_halves` whose halves aren't enough fails with `too_few_shards`, and that a repair which goes back to several helpers needs each of them. The tests hold both to a slow model, for every set of bad halves in four small codes, and in samples up to 14 + 6.
 - The other rules on a read's requests: the costs in the table above, that pieces which touch are joined, that no byte is spare or asked for twice, and what's asked for after a refusal. So are its list of refused halves, and that a hopeless read stops with `too_few_shards`. The tests hold these to the slow model, for every range of small stripes and in samples up to 14 + 6, and check the costs with one shard unavailable for every shape up to 17 + 6.
-- That a helper's shard of the wrong size is refused, and named.
+- That a repair fails, and names the shards, if its halves differ in size. If they're all cut short alike, it doesn't notice.
 - Rebuilding a window of each half, the list that `code.groups()` returns, a report's percentage and wording, and which `Problem` a bad call gets.
