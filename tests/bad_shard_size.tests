@@ -1,0 +1,23 @@
+// Shard sizes that no stripe can have, which every call refuses as a read does.
+
+import piggyback { Code }
+
+fn out_of_range() -> List<Int> { [-2, -1, (1 << 47) + 2, Int.min_value(), Int.max_value()] }
+
+test "a plan's report fails on a bad shard size" {
+  plan = Code(4, 2).plan([0])
+  size = each(out_of_range())
+  expect plan.savings(size) fails :bad_shard_size(size)
+  expect plan.savings(21) fails :odd_shard_size(21)
+}
+
+test "a code's total fails on a bad shard size" {
+  size = each(out_of_range())
+  expect Code(4, 2).savings(size) fails :bad_shard_size(size)
+  expect Code(4, 2).savings(21) fails :odd_shard_size(21)
+}
+
+test "shards of exactly 128 TiB have a total" {
+  expect "{Code(4, 2).savings(1 << 47)}"
+    == "2,885,118,511,284,224 of 3,377,699,720,527,872 bytes fetched, 14.6% saved"
+}
