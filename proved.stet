@@ -1,6 +1,6 @@
 // Rules that span several calls, proved of the calls as a user makes them.
 
-import ./piggyback { Code, Half, Piece, Problem, Side }
+import ./piggyback { Code, Half, Piece, Plan, Problem, Side }
 
 // Whatever was encoded, a plan gives back exactly the lost shards, if `data_count` others are left.
 pub fn plan_gives_back(
@@ -328,4 +328,12 @@ pub fn no_read_panics(
   _ = code.read(shard_size, offset, length, unavailable, pieces => {
     serve_pieces(shards, shard_size, refused, pieces)
   }) catch _ {}
+}
+
+// Nor does a report, whatever number it's given for the shard size.
+pub fn no_report_panics(code: Code, plan: Plan, shard_size: Int) {
+  claim never panics
+
+  _ = plan.savings(shard_size) catch _ {}
+  _ = code.savings(shard_size) catch _ {}
 }
