@@ -12,7 +12,7 @@
 9. If `k` first halves and `k` second halves can be had, I get back exactly my bytes, from a repair, from a decode, or from a read of any range.
 10. A read gives me exactly the bytes that I stored in that range.
 11. A read never fetches more than ordinary decoding would, which is `2k` bytes at each position where a byte is wanted.
-12. No shard size, offset, length or shard number that I give to a read crashes my program.
+12. No shard size that I give to any call crashes my program, and nor does any offset, length or shard number that I give to a read.
 13. A plan never lists just one half of a shard that only comes whole.
 14. Naming shards that only come whole never makes a rebuild impossible, and I get back exactly the bytes that I lost.
 
@@ -30,7 +30,7 @@
 - If all the halves are wrong by the same amount, as when the one helper of a code with one data shard is cut short, that isn't noticed.
 - `decode_halves` needs all the data shards to be determined, however few bytes are wanted, and compares the sizes of halves that it doesn't use too.
 - A call that fails leaves the caller's output buffers as they were.
-- Reports of savings take shards of up to 128 TiB. So does `read`, which fails with `bad_shard_size` for a larger or a negative size, and with `odd_shard_size` for any other odd one.
+- `read` and the reports of savings take shards of up to 128 TiB. They fail with `bad_shard_size` for a larger or a negative size, and with `odd_shard_size` for any other odd one.
 - `read` checks the shard size, then the unavailable shards, and then the range, even if that's empty.
 - A request lists its pieces by shard, and then by offset.
 - A read fails with `wrong_count`, as a repair does, if `fetch` gives more or fewer answers than there are pieces.

@@ -6,7 +6,7 @@
 
 pub module
 
-part decode_halves, read, read_terms, repair, progress, savings, whole_only
+part decode_halves, read, read_terms, repair, progress, savings, shard_size, whole_only
 
 import ./core/generator
 import ./core/layout { Layout, first_half, half_of, max_shards, second_half }

@@ -63,7 +63,7 @@ pub fn Code.read<E>(
     fails and ask_for_pieces never called
   }
 
-  half_size = half_of(ShardSize.of(shard_size) else fail :bad_shard_size(shard_size))
+  half_size = checked_half_size(shard_size)
   @expect_shards(unavailable)
   data_size = 2 * @data_count() * half_size
   if offset < 0 or length < 0 or offset > data_size - length {

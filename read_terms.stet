@@ -20,8 +20,7 @@ pub spec fn Code.is_valid_read(
   length: Int,
   unavailable: [Int],
 ) -> Bool {
-  0 <= shard_size <= 1 << 47
-    and shard_size % 2 == 0
+  is_shard_size(shard_size)
     and 0 <= offset <= offset + length <= @data_count() * shard_size
     and @has_shards(unavailable)
 }

@@ -2,9 +2,6 @@
 
 part of piggyback
 
-// Up to 128 TiB, so that the total for repairing every shard of the widest code fits in an Int.
-pub type ShardSize = Int where 0 <= it <= 1 << 47
-
 pub data Savings { fetched_bytes: Int, ordinary_bytes: Int }
   where 0 <= fetched_bytes <= ordinary_bytes
 
@@ -32,8 +29,8 @@ Savings is Shown {
 }
 
 // What this plan fetches for one stripe.
-pub fn Plan.savings(self, shard_size: ShardSize) -> Savings fails Problem {
-  claim succeeds == (shard_size % 2 == 0)
+pub fn Plan.savings(self, shard_size: Int) -> Savings fails Problem {
+  claim succeeds == is_shard_size(shard_size)
   claim if succeeds { 2 * result.fetched_bytes == @halves.size * shard_size }
   claim if succeeds {
     result.ordinary_bytes == if @lost.is_empty() { 0 } else { @layout.data_count * shard_size }
@@ -41,13 +38,13 @@ pub fn Plan.savings(self, shard_size: ShardSize) -> Savings fails Problem {
 
   claim never panics
 
-  Savings.of(@halves.size, @ordinary_halves, half_of(shard_size))
+  Savings.of(@halves.size, @ordinary_halves, checked_half_size(shard_size))
 }
 
 // The total for one stripe if each of its shards, parities included, is lost once and by itself.
 // That's the saving to expect when any server is as likely to fail as another.
-pub fn Code.savings(self, shard_size: ShardSize) -> Savings fails Problem {
-  claim succeeds == (shard_size % 2 == 0)
+pub fn Code.savings(self, shard_size: Int) -> Savings fails Problem {
+  claim succeeds == is_shard_size(shard_size)
   claim if succeeds {
     2 * result.fetched_bytes == @planned_halves(@shard_count()) * shard_size
   }
@@ -58,7 +55,7 @@ pub fn Code.savings(self, shard_size: ShardSize) -> Savings fails Problem {
 
   var fetched_bytes = 0, ordinary_bytes = 0
   for shard in 0..@shard_count() {
-    invariant shard == 0 or shard_size % 2 == 0
+    invariant shard == 0 or is_shard_size(shard_size)
     invariant 2 * fetched_bytes == @planned_halves(shard) * shard_size
 
     proof one_loss_can_be_spared(self, shard)
