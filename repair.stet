@@ -92,6 +92,7 @@ pub fn Code.repair<E>(
   lost: [Int],
   unavailable: [Int],
   fetch: fn([Half]) -> List<List<u8>?> fails Problem | E,
+  _shard_size: Int? = none,
 ) -> Repair fails Problem | E {
   // If all that `fetch` delivered came from one stripe, the result is that stripe's lost shards.
   claim if succeeds {

@@ -1,7 +1,7 @@
 // Reading a range. 1a is the first half of shard 1, and 2b is the second half of shard 2.
 
 import piggyback { BadRange, Code, Half, Mismatch, Piece, Reading }
-import ./stripes { halves_named }
+import ./stripes { halves_named, numbers }
 
 // Servers that refuse some halves, give what they have of any other piece, and record the requests.
 type Servers {
@@ -15,10 +15,6 @@ type Servers {
 fn Servers.new(k: Int, r: Int, bad: Str = "") -> Servers {
   code = Code(k, r)
   Servers { shards: code.encode(numbers(1, 20 * k)), code, bad: halves_named(bad) }
-}
-
-fn numbers(first: Int, last: Int) -> List<u8> {
-  List.filled_by(last + 1 - first, at => u8(first + at))
 }
 
 fn Servers.fetch(edit self, pieces: [Piece]) -> List<List<u8>?> {

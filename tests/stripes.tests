@@ -14,6 +14,17 @@ pub fn counting_stripe(code: Code) -> List<List<u8>> {
   code.encode(List.filled_by(4 * code.data_count(), at => u8(at + 1)))
 }
 
+pub fn numbers(first: Int, last: Int) -> List<u8> {
+  List.filled_by(last + 1 - first, at => u8(first + at))
+}
+
+// Cuts the bytes short, or pads them with zeros.
+pub fn resize(bytes: [u8], size: Size) -> List<u8> {
+  var resized = copy bytes.first_items(size)
+  resized.grow_to(size, 0)
+  resized
+}
+
 // In "1a 2b", 1a is the first half of shard 1, and 2b is the second half of shard 2.
 pub fn halves_named(names: Str) -> List<Half> {
   names.words().map(name => Half {
