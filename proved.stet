@@ -93,6 +93,62 @@ pub fn repair_survives_bad_halves(
   repair.shards == lost.map(shard => shards[shard])
 }
 
+// If it's told the shard size, the bad halves can instead arrive as any bytes of another size.
+pub fn repair_survives_wrong_sizes(
+  code: Code,
+  bytes: [u8],
+  lost: [Int],
+  unavailable: [Int],
+  bad: [Half],
+  instead: [List<u8>?],
+) -> Bool fails Problem {
+  spec down = lost + unavailable
+  spec good = good_halves(code, down, bad)
+
+  require code.shard_size(bytes.size) <= 1 << 47
+  require instead.size == bad.size, none_has_size(instead, code.shard_size(bytes.size) / 2)
+  claim if succeeds { result }
+  claim if code.has_shards(down)
+      and (code.determines(good, lost) or has_k_of_each_side(code, down, bad)) {
+    succeeds
+  }
+
+  shards = code.encode(bytes)
+  shard_size = code.shard_size(bytes.size)
+  repair = code.repair(
+    lost,
+    unavailable,
+    halves => serve_damaged(shards, bad, instead, halves),
+    shard_size,
+  ) catch problem {
+    prove piggyback.is_served_from(shards) and piggyback.never_refuses(good)
+    prove not code.can_repair_from(good, lost, unavailable)
+    prove every half in good { code.is_helper(half.shard, lost, unavailable) }
+    proof enough_are_good(code, down, bad, lost)
+    fail problem
+  }
+
+  prove piggyback.is_served_from(shards)
+  repair.shards == lost.map(shard => shards[shard])
+}
+
+fn none_has_size(entries: [List<u8>?], size: Int) -> Bool {
+  entries.all(entry => not (entry is some(bytes) and bytes.size == size))
+}
+
+// Answers for each bad half with its entry in `instead`.
+fn serve_damaged(
+  shards: [List<u8>],
+  bad: [Half],
+  instead: [List<u8>?],
+  halves: [Half],
+) -> List<List<u8>?> fails Problem {
+  halves.map(half => {
+    if bad.find(half) is some(index) { return copy instead[index] }
+    some(copy half.within(shards[half.shard]))
+  })
+}
+
 spec fn shards_of(halves: [Half]) -> [Int] { halves.map(half => half.shard) }
 
 spec fn has_k_of_each_side(code: Code, down: [Int], bad: [Half]) -> Bool {

@@ -1,21 +1,31 @@
-// Repairs in which single halves fail their checksums.
+// Repairs in which single halves fail their checksums, or are the wrong size.
 
 import piggyback { Code, Half, Repair, Savings }
 import random
 import ./stripes {
-  Oracle, all_halves, counting_stripe, halves_named, random_stripe, read_half, subsets,
+  Oracle, all_halves, counting_stripe, halves_named, random_stripe, read_half, resize, subsets,
 }
 
-// Servers that refuse some halves, and keep a record of the requests.
-type Servers { shards: List<List<u8>>, bad: List<Half>, requests: List<List<Half>> = [] }
+// Servers that refuse some halves, and keep a record of the requests. If there's a `wrong_size`,
+// they send those halves at that size instead, and the repair is told the shard size.
+type Servers {
+  shards: List<List<u8>>,
+  bad: List<Half>,
+  wrong_size: Size? = none,
+  requests: List<List<Half>> = [],
+}
 
 fn Servers.fetch(edit self, halves: [Half]) -> List<List<u8>?> {
   @requests.push(copy halves)
-  halves.map(half => if @bad.has(half) { none } else { some(read_half(@shards, half)) })
+  halves.map(half => {
+    bytes = read_half(@shards, half)
+    if @bad.has(half) { some(resize(bytes, try @wrong_size)) } else { some(bytes) }
+  })
 }
 
 fn Servers.repair(edit self, code: Code, lost: [Int], unavailable: [Int] = []) -> Repair {
-  code.repair(lost, unavailable, halves => @fetch(halves))
+  shard_size: Int? = if @wrong_size is none { none } else { @shards[0].size }
+  code.repair(lost, unavailable, halves => @fetch(halves), shard_size)
 }
 
 test "two helpers with one bad half each don't stop a 4 + 2 repair" {
@@ -62,8 +72,15 @@ test "an unavailable shard isn't asked, even as a last resort" {
 }
 
 // Runs a repair, and holds its outcome and each of its requests to the rules.
-fn expect_rules(code: Code, oracle: Oracle, lost: [Int], unavailable: [Int], bad: [Half]) {
-  var servers = Servers { shards: random_stripe(code, 6), bad }
+fn expect_rules(
+  code: Code,
+  oracle: Oracle,
+  lost: [Int],
+  unavailable: [Int],
+  bad: [Half],
+  wrong_size: Size? = none,
+) {
+  var servers = Servers { shards: random_stripe(code, 6), bad, wrong_size }
   allowed = all_halves(code).filter(half => not (lost + unavailable).has(half.shard))
   if oracle.determine(allowed.filter(half => not bad.has(half)), lost) {
     repair = servers.repair(code, lost, unavailable)
@@ -109,10 +126,12 @@ test "whichever halves of a small code are bad, a repair keeps the rules" {
 
 type DataCount = Int where 1 <= it <= 14
 type ParityCount = Int where 1 <= it <= 6
+type WrongSize = Int where 0 <= it <= 6 and it != 3
 
 test "bad halves can be mixed with lost and unavailable shards" (
   k: DataCount,
   r: ParityCount,
+  wrong_size: WrongSize,
   seed: Int,
 ) {
   set_time_limit(120s)
@@ -127,5 +146,6 @@ test "bad halves can be mixed with lost and unavailable shards" (
   for count in 0..=2 * (r - missing.size) + 1 {
     bad = rng.sample(others, count)
     expect_rules(code, oracle, missing[..lost_count], missing[lost_count..], bad)
+    expect_rules(code, oracle, missing[..lost_count], missing[lost_count..], bad, wrong_size)
   }
 }
