@@ -15,6 +15,8 @@
 12. No shard size that I give to any call crashes my program, and nor does any offset, length or shard number that I give to a read.
 13. A plan never lists just one half of a shard that only comes whole.
 14. Naming shards that only come whole never makes a rebuild impossible, and I get back exactly the bytes that I lost.
+15. If I give the shard size, a shard or half of any other size never affects the bytes that I get back.
+16. If I give it, a wrong size costs only that shard or half. If the rest are as I stored them, and are enough, I get back exactly my bytes.
 
 ## Other rules
 - The groups are chosen for the least total traffic if every shard, parities included, is equally likely to fail by itself.
@@ -27,10 +29,10 @@
 - When a repair has to go back to helpers that have refused, it only asks them for what all the others lack, even if that means fetching more in total.
 - The count in `too_few_shards` is of whole shards, so it leaves out one that's known to lack a half.
 - `unequal_halves` names the same shard twice only if the repair read no other. `decode`, `decode_halves` and `rebuild` name none, and fail with `wrong_size`.
-- If all the halves are wrong by the same amount, as when the one helper of a code with one data shard is cut short, that isn't noticed.
+- With no shard size, if all the halves are wrong by the same amount, as when the one helper of a code with one data shard is cut short, that isn't noticed.
 - `decode_halves` needs all the data shards to be determined, however few bytes are wanted, and compares the sizes of halves that it doesn't use too.
 - A call that fails leaves the caller's output buffers as they were.
-- `read` and the reports of savings take shards of up to 128 TiB. They fail with `bad_shard_size` for a larger or a negative size, and with `odd_shard_size` for any other odd one.
+- Every call that's given a shard size checks it first, and takes up to 128 TiB. It fails with `bad_shard_size` for a larger or a negative size, and with `odd_shard_size` for any other odd one.
 - `read` checks the shard size, then the unavailable shards, and then the range, even if that's empty.
 - A request lists its pieces by shard, and then by offset.
 - A read fails with `wrong_count`, as a repair does, if `fetch` gives more or fewer answers than there are pieces.

@@ -21,6 +21,19 @@ fn ask<E>(halves: [Half], fetch: fn([Half]) -> List<List<u8>?> fails Problem | E
   fetch(halves)
 }
 
+fn refuse_wrong_sizes(take answers: List<List<u8>?>, half_size: Size?) -> List<List<u8>?> {
+  claim result.size == (old answers).size
+  claim every index, answer in old answers {
+    result[index] == if is_usable(answer, half_size) { answer } else { none }
+  }
+
+  for edit answer in answers {
+    if not is_usable(answer, half_size) { answer = none }
+  }
+
+  answers
+}
+
 fn Progress.record(edit self, halves: [Half], take answers: List<List<u8>?>) {
   proved require answers.size == halves.size
 
@@ -90,7 +103,7 @@ fn Progress.record(edit self, halves: [Half], take answers: List<List<u8>?>) {
   }
 }
 
-// Nothing says which size is right, so a failure names two shards that differ.
+// With no shard size, nothing says which is right, so a failure names two shards that differ.
 fn Progress.half_size(self) -> Size fails Problem {
   proved require @buffers.size == @in_hand.size
   claim succeeds == every bytes in @buffers { bytes.size == @buffers[0].size }

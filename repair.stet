@@ -87,12 +87,15 @@ pub data Repair { shards: List<List<u8>>, savings: Savings }
 // in that order, or none for one that it couldn't get. It's then called with what a new plan needs
 // beyond the halves that did arrive. A helper that has refused may be down, and slow to say so, so
 // it's only asked for its other half if the repair can't do without.
+//
+// Give `shard_size` if you know it. An answer that isn't half that size then counts as none, here
+// and in the claims. Without it, halves that are all wrong by the same amount give a wrong shard.
 pub fn Code.repair<E>(
   self,
   lost: [Int],
   unavailable: [Int],
   fetch: fn([Half]) -> List<List<u8>?> fails Problem | E,
-  _shard_size: Int? = none,
+  shard_size: Int? = none,
 ) -> Repair fails Problem | E {
   // If all that `fetch` delivered came from one stripe, the result is that stripe's lost shards.
   claim if succeeds {
@@ -136,6 +139,7 @@ pub fn Code.repair<E>(
   }
 
   claim if succeeds { @has_shards(lost) }
+  claim if not is_absent_or_valid(shard_size) { fails and ask never called }
 
   // The report has the bytes that `fetch` delivered, beside those of `data_count` whole shards.
   claim if succeeds { result.savings.fetched_bytes == delivered_bytes() }
@@ -149,7 +153,8 @@ pub fn Code.repair<E>(
       if @is_stripe(stored)
           and is_served_from(stored)
           and never_refuses(good)
-          and @can_repair_from(good, lost, unavailable) {
+          and @can_repair_from(good, lost, unavailable)
+          and is_absent_or_valid(shard_size) {
         succeeds
       }
     }
@@ -161,12 +166,14 @@ pub fn Code.repair<E>(
       if @is_stripe(stored)
           and is_served_from(stored)
           and only_refuses(dead)
-          and @can_spare(lost, unavailable + dead) {
+          and @can_spare(lost, unavailable + dead)
+          and is_absent_or_valid(shard_size) {
         succeeds
       }
     }
   }
 
+  expected_size = expected_half_size(shard_size)
   var progress = Progress {}
   loop {
     decreases @unrefused_count(progress.refused)
@@ -206,7 +213,7 @@ pub fn Code.repair<E>(
     solution = @solve(lost, unavailable, progress.in_hand, progress.refused)
     needed = progress.in_hand.size + solution.halves.size
     spec planned = progress.in_hand + solution.halves
-    progress.request(solution.halves, fetch)
+    progress.request(solution.halves, halves => refuse_wrong_sizes(fetch(halves), expected_size))
     if progress.in_hand.size < needed {
       prove any half in solution.halves { progress.refused.has(half) }
       proof a_refusal_leaves_fewer(self, refused, solution.halves, progress.refused)
