@@ -4,7 +4,12 @@ part of piggyback
 
 // Like `decode`, but takes an entry for every half: shard 0's first and second, then shard 1's, and
 // so on. Any `data_count` first halves with as many second ones are enough, and sometimes fewer.
-pub fn Code.decode_halves(self, halves: [List<u8>?], data_size: Int) -> List<u8> fails Problem {
+pub fn Code.decode_halves(
+  self,
+  halves: [List<u8>?],
+  data_size: Int,
+  _shard_size: Int? = none,
+) -> List<u8> fails Problem {
   claim every stored: List<List<u8>> {
     if succeeds and @is_stripe(stored) and are_halves_left_of(halves, stored) {
       result.size == data_size and result.is_prefix_of(@data_in(stored))

@@ -165,7 +165,8 @@ fn Code.write_parities(self, data_shards: [[u8]], half_size: Size, edit parities
 
 // Returns the `data_size` bytes that were encoded. It takes an entry for every shard, with none for
 // those that are missing, and any `data_count` of them are enough.
-pub fn Code.decode(self, shards: [List<u8>?], data_size: Int) -> List<u8> fails Problem {
+pub fn Code.decode(self, shards: [List<u8>?], data_size: Int, _shard_size: Int? = none) -> List<u8>
+    fails Problem {
   claim every stored: List<List<u8>> {
     if succeeds and @is_stripe(stored) and are_left_of(shards, stored) {
       result.size == data_size and result.is_prefix_of(@data_in(stored))

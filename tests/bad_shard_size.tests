@@ -32,3 +32,14 @@ test "a repair fails on a bad shard size, before any other check or any request"
   expect code.repair(lost, [], no_request, size) fails :bad_shard_size(size)
   expect code.repair(lost, [], no_request, 21) fails :odd_shard_size(21)
 }
+
+test "decoding fails on a bad shard size, before any other check" {
+  code = Code(4, 2)
+  size = each(out_of_range())
+  entries = List.filled(each(0, 6, 12), some(List.filled(20, u8(0))))
+  data_size = each(80, -1)
+  expect code.decode(entries, data_size, size) fails :bad_shard_size(size)
+  expect code.decode(entries, data_size, 21) fails :odd_shard_size(21)
+  expect code.decode_halves(entries, data_size, size) fails :bad_shard_size(size)
+  expect code.decode_halves(entries, data_size, 21) fails :odd_shard_size(21)
+}
