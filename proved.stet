@@ -222,6 +222,26 @@ pub fn decode_gives_back(code: Code, bytes: [u8], missing: [Int]) -> Bool fails 
   code.decode(left, bytes.size) == bytes
 }
 
+// If it's told the shard size, the other shards can be any bytes of another size.
+pub fn decode_survives_wrong_sizes(
+  code: Code,
+  bytes: [u8],
+  bad: [Int],
+  instead: [List<u8>?],
+) -> Bool fails Problem {
+  require code.shard_size(bytes.size) <= 1 << 47
+  require instead.size == bad.size, none_has_size(instead, code.shard_size(bytes.size))
+  claim if succeeds { result }
+  claim if left_count(code, bad) >= code.data_count() { succeeds }
+
+  shards = code.encode(bytes)
+  left = List.filled_by(shards.size, shard => {
+    if bad.find(shard) is some(index) { copy instead[index] } else { some(shards[shard]) }
+  })
+
+  code.decode(left, bytes.size, code.shard_size(bytes.size)) == bytes
+}
+
 spec fn left_count(code: Code, missing: [Int]) -> Int {
   range_list(0, code.shard_count()).count(shard => not missing.has(shard))
 }
@@ -244,6 +264,30 @@ pub fn decode_halves_gives_back(code: Code, bytes: [u8], missing: [Half]) -> Boo
   prove piggyback.are_given(left, good_halves(code, [], missing))
   proof enough_are_good(code, [], missing, range_list(0, code.data_count()))
   code.decode_halves(left, bytes.size) == bytes
+}
+
+// If it's told the shard size, the other halves can be any bytes of another size.
+pub fn decode_halves_survives_wrong_sizes(
+  code: Code,
+  bytes: [u8],
+  bad: [Half],
+  instead: [List<u8>?],
+) -> Bool fails Problem {
+  require code.shard_size(bytes.size) <= 1 << 47
+  require instead.size == bad.size, none_has_size(instead, code.shard_size(bytes.size) / 2)
+  claim if succeeds { result }
+  claim if code.determines_data(good_halves(code, [], bad)) { succeeds }
+  claim if has_k_of_each_side(code, [], bad) { succeeds }
+
+  shards = code.encode(bytes)
+  left = List.filled_by(2 * shards.size, at => {
+    half = Half { shard: at / 2, side: if at % 2 == 0 { :first } else { :second } }
+    if bad.find(half) is some(index) { return copy instead[index] }
+    some(copy half.within(shards[half.shard]))
+  })
+
+  proof enough_are_good(code, [], bad, range_list(0, code.data_count()))
+  code.decode_halves(left, bytes.size, code.shard_size(bytes.size)) == bytes
 }
 
 // `read` returns exactly its range of what was encoded, whichever halves the servers refuse.
@@ -337,7 +381,8 @@ spec fn are_intact(halves: [Half], shards: [[u8]], shard_size: Int, refused: [Ha
   }
 }
 
-// A failing drive can leave any bytes, of any size. A call may refuse them, but it never panics.
+// A failing drive can leave any bytes, of any size. A call may refuse them, but it never panics,
+// whatever it's told of the shard size.
 pub fn damage_never_panics(
   code: Code,
   shards: [List<u8>],
@@ -347,14 +392,20 @@ pub fn damage_never_panics(
   refused: [Half],
   left: [List<u8>?],
   data_size: Int,
+  shard_size: Int?,
 ) {
   require shards.size == code.shard_count()
   claim never panics
 
   _ = rebuild_from(code, shards, lost, unavailable, whole_only) catch _ {}
-  _ = code.repair(lost, unavailable, halves => serve(shards, refused, halves)) catch _ {}
-  _ = code.decode(left, data_size) catch _ {}
-  _ = code.decode_halves(left, data_size) catch _ {}
+  _ = code.repair(
+    lost,
+    unavailable,
+    halves => serve(shards, refused, halves),
+    shard_size,
+  ) catch _ {}
+  _ = code.decode(left, data_size, shard_size) catch _ {}
+  _ = code.decode_halves(left, data_size, shard_size) catch _ {}
 }
 
 fn rebuild_from(

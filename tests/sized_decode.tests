@@ -1,6 +1,7 @@
 // Decoding that's told the shard size. 1a is the first half of shard 1, and 2b the second of 2.
 
-import piggyback { Code, Mismatch }
+import piggyback { Code, Mismatch, Problem }
+import random
 import ./stripes { all_halves, halves_named, numbers, read_half, resize }
 
 // The 4 + 2 stripe of the bytes 1 to 80, with its shards of 20 bytes cut or padded to these sizes.
@@ -83,4 +84,47 @@ test "a half of the wrong size costs only itself" {
   code = Code(4, 2)
   expect code.decode_halves(halves_with("0a 1b 2a 3b", 9), 80, 20) == numbers(1, 80)
   expect code.decode_halves(halves_with("0b 1b 2b", 11), 80, 20) fails :too_few_shards(_)
+}
+
+type Outcome = decoded(List<u8>) | failed(Problem)
+
+fn outcome(decode: fn() -> List<u8> fails Problem) -> Outcome {
+  :decoded(decode() catch problem { return :failed(problem) })
+}
+
+// Random bytes of this size, or of some other, or nothing.
+fn random_entry(edit rng: random.Rng, size: Size) -> List<u8>? {
+  match rng.below(8) {
+    0 => none
+    1 | 2 => rng.bytes(rng.below(2 * size + 3))
+    else => rng.bytes(size)
+  }
+}
+
+fn emptied_unless(entries: [List<u8>?], size: Size) -> List<List<u8>?> {
+  entries.map(entry => if entry?.size == size { copy entry } else { none })
+}
+
+type Few = Int where 1 <= it <= 6
+type HalfSize = Int where 0 <= it <= 4
+
+// The entries are no stripe, so the bytes show just which of them were used.
+test "an entry of the wrong size is as good as empty, whatever the others hold" (
+  k: Few,
+  r: Few,
+  half_size: HalfSize,
+  seed: Int,
+) {
+  var rng = random.new(seed)
+  code = Code(k, r)
+  shard_size = 2 * half_size
+  size = rng.below(k * shard_size + 3) - 1
+
+  shards = List.filled_by(k + r, _ => random_entry(edit rng, shard_size))
+  expect outcome(() => code.decode(shards, size, shard_size))
+    == outcome(() => code.decode(emptied_unless(shards, shard_size), size))
+
+  halves = List.filled_by(2 * (k + r), _ => random_entry(edit rng, half_size))
+  expect outcome(() => code.decode_halves(halves, size, shard_size))
+    == outcome(() => code.decode_halves(emptied_unless(halves, half_size), size))
 }
