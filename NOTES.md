@@ -25,12 +25,11 @@
 - A shard that only comes whole may also be lost or unavailable, and then neither half is listed.
 - Ordinary repair counts as `k` whole shards, however many shards are lost. A plan for no shards fetches nothing and saves nothing, and a repair of none calls `fetch` once, with an empty list.
 - A shard may be named twice, or as both lost and unavailable. One that's lost twice is returned twice.
-- A half that `fetch` couldn't get doesn't count as fetched. A half that arrived is still used, and counts, even if its helper failed later or refused its other half in the same request.
+- A half that `fetch` couldn't get, or that a given shard size rules out, doesn't count as fetched. A half that arrived is still used, and counts, even if its helper failed later or refused its other half in the same request.
 - When a repair has to go back to helpers that have refused, it only asks them for what all the others lack, even if that means fetching more in total.
 - The count in `too_few_shards` is of whole shards, so it leaves out one that's known to lack a half.
 - `unequal_halves` names the same shard twice only if the repair read no other. `decode`, `decode_halves` and `rebuild` name none, and fail with `wrong_size`.
-- With no shard size, if all the halves are wrong by the same amount, as when the one helper of a code with one data shard is cut short, that isn't noticed.
-- `decode_halves` needs all the data shards to be determined, however few bytes are wanted, and compares the sizes of halves that it doesn't use too.
+- `decode_halves` needs all the data shards to be determined, however few bytes are wanted, and with no shard size it compares the sizes of halves that it doesn't use too.
 - A call that fails leaves the caller's output buffers as they were.
 - Every call that's given a shard size checks it first, and takes up to 128 TiB. It fails with `bad_shard_size` for a larger or a negative size, and with `odd_shard_size` for any other odd one.
 - `read` checks the shard size, then the unavailable shards, and then the range, even if that's empty.

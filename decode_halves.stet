@@ -4,14 +4,17 @@ part of piggyback
 
 // Like `decode`, but takes an entry for every half: shard 0's first and second, then shard 1's, and
 // so on. Any `data_count` first halves with as many second ones are enough, and sometimes fewer.
+// If you give `shard_size`, an entry that isn't half that size counts as missing.
 pub fn Code.decode_halves(
   self,
   halves: [List<u8>?],
   data_size: Int,
-  _shard_size: Int? = none,
+  shard_size: Int? = none,
 ) -> List<u8> fails Problem {
+  spec left = kept(halves, halved(shard_size))
+
   claim every stored: List<List<u8>> {
-    if succeeds and @is_stripe(stored) and are_halves_left_of(halves, stored) {
+    if succeeds and @is_stripe(stored) and are_halves_left_of(left, stored) {
       result.size == data_size and result.is_prefix_of(@data_in(stored))
     }
   }
@@ -20,10 +23,11 @@ pub fn Code.decode_halves(
   claim every stored: List<List<u8>> {
     every good: List<Half> {
       if @is_stripe(stored)
-          and are_halves_left_of(halves, stored)
+          and are_halves_left_of(left, stored)
           and 0 <= data_size <= @data_in(stored).size
-          and are_given(halves, good)
-          and @determines_data(good) {
+          and are_given(left, good)
+          and @determines_data(good)
+          and is_absent_or_valid(shard_size) {
         succeeds
       }
     }
@@ -32,20 +36,22 @@ pub fn Code.decode_halves(
   claim never panics
   claim terminates
 
+  expect_shard_size(shard_size)
   expect_count(2 * @shard_count(), halves.size)
-  given = given_halves(halves)
-  broken = broken_shards(halves)
+  usable = usable_of(halves, halved(shard_size))
+  given = given_halves(usable)
+  broken = broken_shards(usable)
   lost = broken.filter(shard => shard < @data_count())
-  prove every shard in 0..@data_count() { lost.has(shard) or is_whole(halves, shard) }
+  prove every shard in 0..@data_count() { lost.has(shard) or is_whole(usable, shard) }
   plan = @plan_from(given, lost) else fail :too_few_shards(Mismatch {
     expected: @data_count(),
     actual: @shard_count() - broken.size,
   })
 
-  prove if lost.is_empty() { is_whole(halves, 0) and given.has(first_half(0)) }
-  present = bytes_of(halves, given)
+  prove if lost.is_empty() { is_whole(usable, 0) and given.has(first_half(0)) }
+  present = bytes_of(usable, given)
   prove every stored: List<List<u8>> {
-    if @is_stripe(stored) and are_halves_left_of(halves, stored) {
+    if @is_stripe(stored) and are_halves_left_of(usable, stored) {
       present[0].size == stripe.half_size(stored)
         and every bytes in present { bytes.size == present[0].size }
     }
@@ -53,7 +59,7 @@ pub fn Code.decode_halves(
 
   half_size = common_size(present)
   prove every stored: List<List<u8>> {
-    if @is_stripe(stored) and are_halves_left_of(halves, stored) {
+    if @is_stripe(stored) and are_halves_left_of(usable, stored) {
       @data_in(stored).size == 2 * half_size * @data_count()
     }
   } by {
@@ -63,16 +69,16 @@ pub fn Code.decode_halves(
   if data_size < 0 or data_size > 2 * half_size * @data_count() { fail :bad_data_size(data_size) }
 
   var rebuilt = List<List<u8>>()
-  inputs = bytes_of(halves, plan.halves)
+  inputs = bytes_of(usable, plan.halves)
   prove every stored: List<List<u8>> {
-    if @is_stripe(stored) and are_halves_left_of(halves, stored) { plan.is_given(inputs, stored) }
+    if @is_stripe(stored) and are_halves_left_of(usable, stored) { plan.is_given(inputs, stored) }
   }
 
   plan.rebuild_into(inputs, edit rebuilt)
   var pieces = List<[u8]>()
   for shard in 0..@data_count() {
     invariant every stored: List<List<u8>> {
-      if @is_stripe(stored) and are_halves_left_of(halves, stored) {
+      if @is_stripe(stored) and are_halves_left_of(usable, stored) {
         stripe.joined(pieces) == stripe.joined(stored[..shard])
       }
     }
@@ -80,9 +86,9 @@ pub fn Code.decode_halves(
     if lost.find(shard) is some(index) {
       pieces.push(rebuilt[index])
     } else {
-      prove is_whole(halves, shard)
-      pieces.push(bytes_at(halves, Half { shard, side: :first }))
-      pieces.push(bytes_at(halves, Half { shard, side: :second }))
+      prove is_whole(usable, shard)
+      pieces.push(bytes_at(usable, Half { shard, side: :first }))
+      pieces.push(bytes_at(usable, Half { shard, side: :second }))
     }
   }
 
@@ -125,7 +131,7 @@ fn Code.plan_from(self, given: [Half], lost: [Int]) -> Plan? {
 }
 
 // Each half that isn't missing is as it was stored.
-pub spec fn are_halves_left_of(halves: [List<u8>?], stored: [[u8]]) -> Bool {
+pub spec fn are_halves_left_of(halves: [[u8]?], stored: [[u8]]) -> Bool {
   halves.size == 2 * stored.size and every shard in 0..stored.size {
     (halves[2 * shard] is none or halves[2 * shard] == stripe.bytes_of(stored, first_half(shard)))
       and (halves[2 * shard + 1] is none
@@ -133,11 +139,11 @@ pub spec fn are_halves_left_of(halves: [List<u8>?], stored: [[u8]]) -> Bool {
   }
 }
 
-pub spec fn are_given(halves: [List<u8>?], good: [Half]) -> Bool {
+pub spec fn are_given(halves: [[u8]?], good: [Half]) -> Bool {
   every half in good { is_given(halves, half) }
 }
 
-pub spec fn is_given(halves: [List<u8>?], half: Half) -> Bool {
+pub spec fn is_given(halves: [[u8]?], half: Half) -> Bool {
   at = 2 * half.shard + if half.side is :first { 0 } else { 1 }
   0 <= at < halves.size and halves[at] is not none
 }
@@ -146,7 +152,7 @@ pub spec fn Code.determines_data(self, halves: [Half]) -> Bool {
   @determines(halves, range_list(0, @data_count()))
 }
 
-fn given_halves(halves: [List<u8>?]) -> List<Half> {
+fn given_halves(halves: [[u8]?]) -> List<Half> {
   claim every half: Half { result.has(half) == is_given(halves, half) }
 
   var given = List<Half>()
@@ -159,7 +165,7 @@ fn given_halves(halves: [List<u8>?]) -> List<Half> {
 }
 
 // The shards that lack one half, or both.
-fn broken_shards(halves: [List<u8>?]) -> List<Int> {
+fn broken_shards(halves: [[u8]?]) -> List<Int> {
   claim every shard in result { 0 <= shard < halves.size / 2 }
   claim every shard in 0..halves.size / 2 { result.has(shard) == not is_whole(halves, shard) }
 
@@ -171,11 +177,11 @@ fn broken_shards(halves: [List<u8>?]) -> List<Int> {
   broken
 }
 
-spec fn is_whole(halves: [List<u8>?], shard: Int) -> Bool {
+spec fn is_whole(halves: [[u8]?], shard: Int) -> Bool {
   is_given(halves, first_half(shard)) and is_given(halves, second_half(shard))
 }
 
-fn bytes_of(halves: [List<u8>?], wanted: [Half]) -> List<[u8]> {
+fn bytes_of(halves: [[u8]?], wanted: [Half]) -> List<[u8]> {
   from halves
   proved require are_given(halves, wanted)
   claim result.size == wanted.size
@@ -190,7 +196,7 @@ fn bytes_of(halves: [List<u8>?], wanted: [Half]) -> List<[u8]> {
   wanted.map(half => bytes_at(halves, half))
 }
 
-fn bytes_at(halves: [List<u8>?], half: Half) -> [u8] {
+fn bytes_at(halves: [[u8]?], half: Half) -> [u8] {
   from halves
   proved require is_given(halves, half)
   claim never panics

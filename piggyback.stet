@@ -165,33 +165,41 @@ fn Code.write_parities(self, data_shards: [[u8]], half_size: Size, edit parities
 
 // Returns the `data_size` bytes that were encoded. It takes an entry for every shard, with none for
 // those that are missing, and any `data_count` of them are enough.
-pub fn Code.decode(self, shards: [List<u8>?], data_size: Int, _shard_size: Int? = none) -> List<u8>
+//
+// Give `shard_size` if you know it. A shard of any other size then counts as missing. Without it,
+// shards that were all cut or padded alike give wrong bytes.
+pub fn Code.decode(self, shards: [List<u8>?], data_size: Int, shard_size: Int? = none) -> List<u8>
     fails Problem {
+  spec left = kept(shards, shard_size)
+
   claim every stored: List<List<u8>> {
-    if succeeds and @is_stripe(stored) and are_left_of(shards, stored) {
+    if succeeds and @is_stripe(stored) and are_left_of(left, stored) {
       result.size == data_size and result.is_prefix_of(@data_in(stored))
     }
   }
 
   claim every stored: List<List<u8>> {
     if @is_stripe(stored)
-        and are_left_of(shards, stored)
+        and are_left_of(left, stored)
         and 0 <= data_size <= @data_in(stored).size
-        and shards.count(shard => shard is not none) >= @data_count() {
+        and left.count(shard => shard is not none) >= @data_count()
+        and is_absent_or_valid(shard_size) {
       succeeds
     }
   }
 
+  expect_shard_size(shard_size)
   expect_count(@shard_count(), shards.size)
+  usable = usable_of(shards, shard_size)
   var views = List<[u8]>(), present = List<[u8]>(), missing = List<Int>()
-  for index, shard in shards {
+  for index, shard in usable {
     invariant views.size == index
-      and every done in 0..index { views[done] == (shards[done] else []) }
-    invariant every done in 0..index { missing.has(done) == (shards[done] is none) }
-    invariant present.size == shards[..index].count(other => other is not none)
+      and every done in 0..index { views[done] == (usable[done] else []) }
+    invariant every done in 0..index { missing.has(done) == (usable[done] is none) }
+    invariant present.size == usable[..index].count(other => other is not none)
     invariant every done in missing { 0 <= done < index }
     invariant every bytes in present {
-      any done in 0..index { shards[done] == bytes }
+      any done in 0..index { usable[done] == bytes }
     }
 
     if shard is some(bytes) {
@@ -204,7 +212,7 @@ pub fn Code.decode(self, shards: [List<u8>?], data_size: Int, _shard_size: Int? 
   }
 
   lost = missing.filter(shard => shard < @data_count())
-  prove @helper_count(lost, missing) == shards.count(shard => shard is not none)
+  prove @helper_count(lost, missing) == usable.count(shard => shard is not none)
   prove every stored: List<List<u8>> {
     if @is_stripe(stored) {
       @data_in(stored).size == 2 * stripe.half_size(stored) * @data_count()
@@ -217,7 +225,7 @@ pub fn Code.decode(self, shards: [List<u8>?], data_size: Int, _shard_size: Int? 
   capacity = 2 * half_of(common_size(present)) * @data_count()
   if data_size < 0 or data_size > capacity { fail :bad_data_size(data_size) }
   prove every stored: List<List<u8>> {
-    if @is_stripe(stored) and are_left_of(shards, stored) { capacity <= @data_in(stored).size }
+    if @is_stripe(stored) and are_left_of(usable, stored) { capacity <= @data_in(stored).size }
   } by {
     prove if present.size > 0 { present[0].size == 2 * stripe.half_size(stored) }
     prove capacity == 0 or capacity == 2 * stripe.half_size(stored) * @data_count()
@@ -226,16 +234,16 @@ pub fn Code.decode(self, shards: [List<u8>?], data_size: Int, _shard_size: Int? 
   var rebuilt = List<List<u8>>()
   halves = plan.halves.map(half => half.within(views[half.shard]))
   prove every stored: List<List<u8>> {
-    if @is_stripe(stored) and are_left_of(shards, stored) { plan.is_given(halves, stored) }
+    if @is_stripe(stored) and are_left_of(usable, stored) { plan.is_given(halves, stored) }
   } by {
     prove every half in plan.halves { views[half.shard] == stored[half.shard] }
   }
 
   plan.rebuild_into(halves, edit rebuilt)
   for index, shard in lost {
-    invariant views.size == shards.size
+    invariant views.size == usable.size
     invariant every stored: List<List<u8>> {
-      if @is_stripe(stored) and are_left_of(shards, stored) {
+      if @is_stripe(stored) and are_left_of(usable, stored) {
         every other in 0..@data_count() {
           views[other] == stored[other] or lost[index..].has(other)
         }
@@ -246,7 +254,7 @@ pub fn Code.decode(self, shards: [List<u8>?], data_size: Int, _shard_size: Int? 
   }
 
   prove every stored: List<List<u8>> {
-    if @is_stripe(stored) and are_left_of(shards, stored) {
+    if @is_stripe(stored) and are_left_of(usable, stored) {
       @data_in(stored) == stripe.joined(views[..@data_count()])
     }
   } by {
@@ -257,7 +265,7 @@ pub fn Code.decode(self, shards: [List<u8>?], data_size: Int, _shard_size: Int? 
 }
 
 // Each shard that isn't missing is as it was stored.
-pub spec fn are_left_of(shards: [List<u8>?], stored: [[u8]]) -> Bool {
+pub spec fn are_left_of(shards: [[u8]?], stored: [[u8]]) -> Bool {
   shards.size == stored.size
     and every index, shard in shards { shard is none or shard == stored[index] }
 }

@@ -21,14 +21,11 @@ fn ask<E>(halves: [Half], fetch: fn([Half]) -> List<List<u8>?> fails Problem | E
   fetch(halves)
 }
 
-fn refuse_wrong_sizes(take answers: List<List<u8>?>, half_size: Size?) -> List<List<u8>?> {
-  claim result.size == (old answers).size
-  claim every index, answer in old answers {
-    result[index] == if is_usable(answer, half_size) { answer } else { none }
-  }
+fn refuse_wrong_sizes(take answers: List<List<u8>?>, half_size: Int?) -> List<List<u8>?> {
+  claim result == kept(old answers, half_size)
 
   for edit answer in answers {
-    if not is_usable(answer, half_size) { answer = none }
+    if answer is some(bytes) and not is_usable(bytes, half_size) { answer = none }
   }
 
   answers

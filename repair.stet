@@ -173,7 +173,7 @@ pub fn Code.repair<E>(
     }
   }
 
-  expected_size = expected_half_size(shard_size)
+  expect_shard_size(shard_size)
   var progress = Progress {}
   loop {
     decreases @unrefused_count(progress.refused)
@@ -213,7 +213,10 @@ pub fn Code.repair<E>(
     solution = @solve(lost, unavailable, progress.in_hand, progress.refused)
     needed = progress.in_hand.size + solution.halves.size
     spec planned = progress.in_hand + solution.halves
-    progress.request(solution.halves, halves => refuse_wrong_sizes(fetch(halves), expected_size))
+    progress.request(
+      solution.halves,
+      halves => refuse_wrong_sizes(fetch(halves), halved(shard_size)),
+    )
     if progress.in_hand.size < needed {
       prove any half in solution.halves { progress.refused.has(half) }
       proof a_refusal_leaves_fewer(self, refused, solution.halves, progress.refused)

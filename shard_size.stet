@@ -19,10 +19,31 @@ fn checked_half_size(shard_size: Int) -> Size fails Problem {
   half_of(ShardSize.of(shard_size) else fail :bad_shard_size(shard_size))
 }
 
-// The size that each half must have, if the caller gave a shard size.
-fn expected_half_size(shard_size: Int?) -> Size? fails Problem { checked_half_size(try shard_size) }
+fn expect_shard_size(shard_size: Int?) fails Problem {
+  claim succeeds == is_absent_or_valid(shard_size)
 
-// An entry of the wrong size counts as missing. If no size is expected, any will do.
-fn is_usable(entry: List<u8>?, expected: Int?) -> Bool {
-  entry is some(bytes) and (expected is none or expected == bytes.size)
+  if shard_size is some(size) { _ = checked_half_size(size) }
+}
+
+fn halved(shard_size: Int?) -> Int? { (try shard_size) / 2 }
+
+// The entries that count. If a size is given, one of any other size is as good as missing.
+pub spec fn kept(entries: [[u8]?], size: Int?) -> [[u8]?] {
+  claim if size is none { result == entries }
+
+  entries.map(entry => {
+    if size is some(right) and entry is some(bytes) and bytes.size != right { none } else { entry }
+  })
+}
+
+fn is_usable(bytes: [u8], size: Int?) -> Bool { size is none or size == bytes.size }
+
+// Borrows the usable entries, and leaves the others empty.
+fn usable_of(entries: [List<u8>?], size: Int?) -> List<[u8]?> {
+  from entries
+  claim result == kept(entries, size)
+
+  entries.map(entry => {
+    if entry is some(bytes) and is_usable(bytes, size) { some(bytes[..]) } else { none }
+  })
 }
