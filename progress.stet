@@ -48,6 +48,7 @@ fn Progress.record(edit self, halves: [Half], take answers: List<List<u8>?>) {
     if (old self).is_from(stored) and are_from(stored, halves, answers) { @is_from(stored) }
   }
 
+  claim every bytes in @buffers { (old @buffers).has(bytes) or answers.has(bytes) }
   claim every layout: Layout {
     if are_new(layout, old @in_hand + halves) { are_new(layout, @in_hand) }
   }
@@ -185,12 +186,12 @@ pub spec fn refuse_only(dead: [Int], halves: [Half], answers: [List<u8>?]) -> Bo
     and every index, answer in answers { answer is not none or dead.has(halves[index].shard) }
 }
 
-pub spec fn refuse_none(good: [Half], halves: [Half], answers: [List<u8>?]) -> Bool {
+pub spec fn refuse_none(good: [Half], halves: [Half], answers: [[u8]?]) -> Bool {
   answers.size == halves.size
     and every index, answer in answers { answer is not none or not good.has(halves[index]) }
 }
 
-pub spec fn are_from(stored: [[u8]], halves: [Half], answers: [List<u8>?]) -> Bool {
+pub spec fn are_from(stored: [[u8]], halves: [Half], answers: [[u8]?]) -> Bool {
   every index in 0..min(halves.size, answers.size) {
     if answers[index] is some(bytes) { bytes == stripe.bytes_of(stored, halves[index]) }
   }

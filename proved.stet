@@ -143,6 +143,21 @@ fn serve_damaged(
   instead: [List<u8>?],
   halves: [Half],
 ) -> List<List<u8>?> fails Problem {
+  spec half_size = (shards.first() else []).size / 2
+
+  claim if shards.all(shard => shard.size % 2 == 0) { succeeds }
+  claim if succeeds and none_has_size(instead, half_size) {
+    piggyback.are_from(shards, halves, piggyback.kept(result, half_size))
+  }
+
+  claim every good: List<Half> {
+    if succeeds
+        and shards.all(shard => shard.size == 2 * half_size)
+        and every half in good { not bad.has(half) } {
+      piggyback.refuse_none(good, halves, piggyback.kept(result, half_size))
+    }
+  }
+
   halves.map(half => {
     if bad.find(half) is some(index) { return copy instead[index] }
     some(copy half.within(shards[half.shard]))
@@ -280,12 +295,21 @@ pub fn decode_halves_survives_wrong_sizes(
   claim if has_k_of_each_side(code, [], bad) { succeeds }
 
   shards = code.encode(bytes)
-  left = List.filled_by(2 * shards.size, at => {
-    half = Half { shard: at / 2, side: if at % 2 == 0 { :first } else { :second } }
-    if bad.find(half) is some(index) { return copy instead[index] }
-    some(copy half.within(shards[half.shard]))
+  halves = List.filled_by(2 * shards.size, at => {
+    Half { shard: at / 2, side: if at % 2 == 0 { :first } else { :second } }
   })
 
+  left = serve_damaged(shards, bad, instead, halves)
+  spec counted = piggyback.kept(left, code.shard_size(bytes.size) / 2)
+  prove piggyback.are_from(shards, halves, counted)
+  prove piggyback.refuse_none(good_halves(code, [], bad), halves, counted)
+  prove every shard in 0..shards.size {
+    halves[2 * shard] == Half { shard, side: :first }
+      and halves[2 * shard + 1] == Half { shard, side: :second }
+  }
+
+  prove piggyback.are_halves_left_of(counted, shards)
+  prove piggyback.are_given(counted, good_halves(code, [], bad))
   proof enough_are_good(code, [], bad, range_list(0, code.data_count()))
   code.decode_halves(left, bytes.size, code.shard_size(bytes.size)) == bytes
 }

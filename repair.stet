@@ -140,6 +140,9 @@ pub fn Code.repair<E>(
 
   claim if succeeds { @has_shards(lost) }
   claim if not is_absent_or_valid(shard_size) { fails and ask never called }
+  claim if succeeds and shard_size is some(size) {
+    every shard in result.shards { shard.size == size }
+  }
 
   // The report has the bytes that `fetch` delivered, beside those of `data_count` whole shards.
   claim if succeeds { result.savings.fetched_bytes == delivered_bytes() }
@@ -192,6 +195,7 @@ pub fn Code.repair<E>(
     }
 
     invariant delivered_bytes() == progress.buffers.sum(bytes => bytes.size)
+    invariant every bytes in progress.buffers { is_usable(bytes, halved(shard_size)) }
     invariant if lost.is_empty() { progress.in_hand.is_empty() }
     invariant every dead: List<Int> {
       if only_refuses(dead) {
@@ -231,6 +235,11 @@ pub fn Code.repair<E>(
     }
 
     half_size = progress.half_size()
+    prove if shard_size is some(size) and needed > 0 { 2 * half_size == size }
+    proof if lost.size > 0 {
+      generator.no_half_comes_from_nothing(@layout, first_half(lost[0]))
+    }
+
     var shards = List<List<u8>>()
     Mixer(needed, solution.recipes).run(halves, half_size, edit shards)
     prove progress.in_hand == planned
