@@ -82,6 +82,11 @@ The code repairs shards that are missing, and doesn't detect ones that are damag
 
 If `fetch` delivers halves of different sizes, the repair fails, since nothing says which size is right. Its `unequal_halves` names two shards, with the size of a half of each, as `odd_shard` names one with its whole size. To get around such a helper, have `fetch` check the size, as the example's last one does.
 
+## Retiring or adding a parity server
+**A stripe only works with the number of parities that encoded it.** The piggybacks depend on that number, and nothing in a shard records it. So another number can give wrong bytes with no warning, even if you give the shard size, as when a 10 + 3 code repairs a 10 + 4 stripe.
+
+To retire a parity server, keep the code and name its shard as unavailable, or pass `none` for it when you decode. Or else encode the parities again with the new shape, which is also how to add one. `encode_into` does that from the data shards, which stay as they are.
+
 ## Servers that only send a whole shard
 Name their shards, data or parity, in `plan`'s `whole_only`. The plan lists both halves of each or neither, and its report counts them all. A shard's halves may be far apart in the list, so fetch it once and cut it with `half.within`. Give `rebuild` every listed half, in the plan's order, as usual.
 
