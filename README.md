@@ -10,42 +10,39 @@ fn main() {
   code = Code(10, 4)
   file = "Drive replacements slow every customer. ".repeat(1000)
   shards = code.encode(file)  // Store one on each of 14 servers.
+  shard_size = code.shard_size(file.size)  // Keep this, and the file's size.
 
   // Server 4 has failed. Fetch the halves that the plan lists, in its order.
   plan = code.plan([4])
   halves = plan.halves.map(half => copy half.within(shards[half.shard]))
   Console.print("{plan.rebuild(halves) == [shards[4]]}")  // true
-  Console.print("{plan.savings(shards[0].size)}")  // 26,000 of 40,000 bytes fetched, 35.0% saved
+  Console.print("{plan.savings(shard_size)}")  // 26,000 of 40,000 bytes fetched, 35.0% saved
 
   // If servers 7 and 12 can only send a whole shard, name them. The plan lists both their halves.
   wider = code.plan([4], whole_only: [7, 12])
-  Console.print("{wider.savings(shards[0].size)}")  // 30,000 of 40,000 bytes fetched, 25.0% saved
+  Console.print("{wider.savings(shard_size)}")  // 30,000 of 40,000 bytes fetched, 25.0% saved
 
-  // Or let `repair` ask for them. Here server 12 doesn't answer, so it finds another way.
-  repair = code.repair([4], [], wanted => wanted.map(half => {
-    if half.shard == 12 { none } else { some(copy half.within(shards[half.shard])) }
-  }))
-
+  // Or let `repair` ask for them. Here server 12 has nothing to give, so it finds another way.
+  var stored = shards.map(shard => some(copy shard))
+  stored[12] = none
+  repair = code.repair([4], [], wanted => fetch(stored, wanted), shard_size)
   Console.print("{repair.shards == [shards[4]]}")  // true
   Console.print("{repair.savings}")  // 32,000 of 40,000 bytes fetched, 20.0% saved
 
-  // Server 2's shard was cut short. The `fetch` below refuses it, so the repair does without.
-  var damaged = copy shards
-  damaged[2].truncate(1001)
-  shard_size = code.shard_size(file.size)
-  rebuilt = code.repair([4], [], wanted => fetch(damaged, shard_size, wanted)).shards
+  // Server 2's shard was cut short too. Given the shard size, a repair or a decode does without it.
+  stored[2] = copy shards[2][..1000]
+  rebuilt = code.repair([4], [], wanted => fetch(stored, wanted), shard_size).shards
   Console.print("{rebuilt == [shards[4]]}")  // true
+  Console.print("{code.decode(stored, file.size, shard_size) == file.bytes}")  // true
 
   // Meanwhile a customer reads 18 bytes of the file from offset 16,000, which were on server 4.
   reading = code.read(shard_size, 16_000, 18, [4], pieces => fetch_pieces(shards, pieces))
   Console.print("{reading.bytes.utf8_lossy()}: {reading.fetched_bytes}")  // Drive replacements: 180
 }
 
-fn fetch(shards: [List<u8>], shard_size: Int, wanted: [Half]) -> List<List<u8>?> {
-  wanted.map(half => {
-    shard = shards[half.shard]
-    if shard.size == shard_size { some(copy half.within(shard)) } else { none }
-  })
+// A failure here would end the repair, so a shard that has no equal halves is refused instead.
+fn fetch(stored: [List<u8>?], wanted: [Half]) -> List<List<u8>?> {
+  wanted.map(half => some(copy half.within(try stored[half.shard])) catch :odd_shard(_) { none })
 }
 
 fn fetch_pieces(shards: [List<u8>], pieces: [Piece]) -> List<List<u8>?> {
@@ -61,12 +58,12 @@ demo/main.stet shows what's fetched as more servers go down. Build it with `stet
 |-|-|
 | `Code(k, r)` | Makes a code with `k` data shards and `r` parities, at most 256 in all, and chooses its groups. |
 | `code.encode(bytes)` | Returns the shards, numbered from 0 with the data first. Keep `bytes.size` for `decode`. |
-| `code.decode(shards, size)` | Returns the bytes from any `k` shards. Pass `none` for each missing one. |
-| `code.decode_halves(halves, size)` | Does the same from an entry for each half: shard 0's first and second, then shard 1's, and so on. It succeeds whenever those that you have determine the data. |
+| `code.decode(shards, size, shard_size)` | Returns the bytes from any `k` shards. Pass `none` for each missing one. The shard size is optional, but see below. |
+| `code.decode_halves(halves, size, shard_size)` | Does the same from an entry for each half: shard 0's first and second, then shard 1's, and so on. It succeeds whenever those that you have determine the data. |
 | `code.read(shard_size, offset, length, unavailable, fetch)` | Returns a range of the data, and fetches only what that takes. See below. |
 | `code.plan(lost, unavailable, whole_only)` | Lists the halves to fetch. The last two lists are optional. One plan serves every stripe with the same shards down. |
 | `plan.rebuild(halves)` | Returns the lost shards. |
-| `code.repair(lost, unavailable, fetch)` | Plans, fetches and rebuilds. If a half is refused, it keeps what arrived and asks only for the rest. |
+| `code.repair(lost, unavailable, fetch, shard_size)` | Plans, fetches and rebuilds. If a half is refused, it keeps what arrived and asks only for the rest. The shard size is optional here too. |
 | `plan.savings(shard_size)` | Gives the bytes fetched, the bytes that ordinary repair fetches, and the difference. |
 | `code.savings(shard_size)` | Gives the same in total, if each shard is lost once. |
 | `half.within(shard)` | Borrows that half of a whole shard's bytes, and fails with `odd_shard` if their size is odd. |
@@ -75,12 +72,19 @@ demo/main.stet shows what's fetched as more servers go down. Build it with `stet
 
 A shard's size is even, and a `Half` is its `:first` or `:second` half. To repair a shard that's too large to hold, give `rebuild` the same window of each half. It returns that window of the first half, followed by that of the second.
 
-The code repairs shards that are missing, and doesn't detect ones that are damaged. Keep a checksum for each half, and have `fetch` refuse a bad one by giving `none`. That costs just that half:
+The code repairs shards that are missing, and doesn't detect damage that leaves their size alone. Keep a checksum for each half, and have `fetch` refuse a bad one by giving `none`. That costs just that half:
 - A repair succeeds whenever the halves that `fetch` will deliver determine the lost shards. Any `k` first halves with any `k` second halves do. Fewer of one side sometimes do, thanks to the piggybacks.
 - A helper that has refused may be down, and slow to say so. It's only asked for its other half when the halves that have arrived and those of the helpers that have refused nothing aren't enough.
 - No half is asked for twice. Once those that have arrived and those not yet asked for aren't enough, the repair fails with `too_few_shards`, and asks for no more.
 
-If `fetch` delivers halves of different sizes, the repair fails, since nothing says which size is right. Its `unequal_halves` names two shards, with the size of a half of each, as `odd_shard` names one with its whole size. To get around such a helper, have `fetch` check the size, as the example's last one does.
+## Give the shard size
+The shards alone can't say which size is right, so give it to `repair`, `decode` and `decode_halves`. A shard that isn't that size, or a half that isn't half of it, then counts as missing. Nothing is trimmed or padded to fit. In a repair such a half is a refusal, and doesn't count as fetched. A failure of your `fetch` still ends the repair, so catch `within`'s `odd_shard`, as the example does.
+
+Without the size, these calls can only compare what they're given, and that's all that `rebuild` ever does:
+- **If the sizes are all wrong alike, you can get wrong bytes with no warning.** That happens if a store pads every shard, or if every helper that a repair reads was cut short. With one data shard, it reads just one.
+- If the sizes differ, the call fails, even over a shard that it could do without. A repair's `unequal_halves` names two shards, with the size of a half of each, as `odd_shard` names one with its whole size.
+
+A shard size is an even number from 0 to 128 TiB. Every call that takes one, reads and reports included, fails on any other with `bad_shard_size` or `odd_shard_size`.
 
 ## Retiring or adding a parity server
 **A stripe only works with the number of parities that encoded it.** The piggybacks depend on that number, and nothing in a shard records it. So another number can give wrong bytes with no warning, even if you give the shard size, as when a 10 + 3 code repairs a 10 + 4 stripe.
@@ -126,6 +130,8 @@ These hold for every shape of code and all data. proved.stet states the main one
 - **You get back the bytes that you lost.** Given the halves that they ask for, `rebuild`, `rebuild_into` and `repair` return exactly the lost shards, whichever halves `fetch` refuses. `decode` and `decode_halves` return the bytes that were encoded. This covers the field's tables, the elimination and the vector loop.
 - **Any `k` shards are enough.** With that many left, `plan`, `rebuild` and `decode` finish and succeed, with no panic. So does `repair`, if `k` helpers refuse nothing.
 - **A bad half costs only itself.** `repair` succeeds if the helpers' halves that `fetch` doesn't refuse determine the lost shards, and `decode_halves` does if those that it's given determine the data. Any `k` first halves with any `k` second halves do both.
+- **If you give the true shard size, a wrong size costs only that shard or half.** Whatever bytes of another size take its place, `repair`, `decode` and `decode_halves` return exactly your bytes or fail, and they succeed if the rest are enough. The rest have to be as you stored them. A repair never returns a shard of any size but the one that it was given.
+- **No shard size can cause a panic,** in a repair, a decode, a read or a report. A report succeeds for just the even sizes from 0 to 128 TiB, and a repair with any other fails before any request.
 - **Damaged shards can't cause a panic.** Whatever bytes they're given, of whatever size, `within`, `rebuild`, `repair`, `decode` and `decode_halves` don't panic. They may fail, or return wrong bytes.
 - **The parities are those of the definition above,** for the groups that the code chose.
 - **They take no more storage.** `encode` makes `k + r` shards of one size, which is the least that holds the data, rounded up to an even number. `encode_into` makes `r` parities of the data shards' size.
@@ -143,9 +149,9 @@ These hold for every shape of code and all data. proved.stet states the main one
 - **No number makes `read` panic or hang.** A bad shard size, shard or range fails before any request.
 
 Where the proofs stop:
-- You have to hand over the bytes that were stored, in the order asked for, from one stripe of a code with the same shape. `read` also needs the true shard size. Otherwise a call may return wrong bytes with no warning.
-- The limits and reports leave out whatever is refused, even if your `fetch` downloaded it before finding a bad checksum.
-- Your own `fetch` may panic or hang. `repair` and `read` are proved to finish without a panic if it serves shards from memory, whichever halves it refuses. That `repair` finishes is only proved for undamaged shards.
+- You have to hand over the bytes that were stored, in the order asked for, from one stripe of a code with the same shape. A shard size that you give has to be the true one. Otherwise a call may return wrong bytes with no warning.
+- The limits and reports leave out whatever is refused, even if your `fetch` downloaded it before finding a bad checksum. That includes a half of the wrong size, if you gave the shard size.
+- Your own `fetch` may panic or hang. `repair` and `read` are proved to finish without a panic if it serves shards from memory, whichever halves it refuses. That `repair` finishes is only proved for undamaged shards, with no shard size given.
 - The rules on what `repair` and `read` fetch are proved of their requests. That each request is one call of your `fetch`, and that there are no other calls, is only tested. So is a `fetch` that fails with an error of your own.
 - They don't cover running out of memory, or say anything about speed.
 
@@ -158,5 +164,6 @@ The longer arguments are in core/cauchy.stet and core/proofs/. To read a file wi
 - Which `k` shards a plan reads when piggybacks save nothing, and that repeating or reordering the shards in `whole_only` changes nothing.
 - That a repair or a `decode_halves` whose halves aren't enough fails with `too_few_shards`, and that a repair which goes back to several helpers needs each of them. The tests hold both to a slow model, for every set of bad halves in four small codes, and in samples up to 14 + 6.
 - The other rules on a read's requests: the costs in the table above, that pieces which touch are joined, that no byte is spare or asked for twice, and what's asked for after a refusal. So are its list of refused halves, and that a hopeless read stops with `too_few_shards`. The tests hold these to the slow model, for every range of small stripes and in samples up to 14 + 6, and check the costs with one shard unavailable for every shape up to 17 + 6.
-- That a repair fails, and names the shards, if its halves differ in size. If they're all cut short alike, it doesn't notice.
+- That decoding with the shard size gives just what it would with the wrong-sized entries left empty, even if it fails or the others are damaged, and that a bad size is the first thing that a call checks.
+- That a repair with no shard size fails, and names the shards, if its halves differ in size.
 - Rebuilding a window of each half, the list that `code.groups()` returns, a report's percentage and wording, and which `Problem` a bad call gets.

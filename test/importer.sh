@@ -24,5 +24,6 @@ true
 true
 32,000 of 40,000 bytes fetched, 20.0% saved
 true
+true
 Drive replacements: 180
 END

@@ -41,6 +41,27 @@ fn main() {
 
   if repair.shards != [shards[0]] { fail WrongBytes { step: "repairing around bad halves" } }
 
+  // Given the shard size, a padded shard and a half that was cut short count as missing.
+  var padded = copy survivors
+  padded[0] = shards[0] + [0, 0]
+  if code.decode(padded, bytes.size, shard_size) != bytes {
+    fail WrongBytes { step: "decoding around a padded shard" }
+  }
+
+  var cut = copy halves
+  cut[3] = copy shards[1][shard_size / 2 + 1..]
+  if code.decode_halves(cut, bytes.size, shard_size) != bytes {
+    fail WrongBytes { step: "decoding around a short half" }
+  }
+
+  sized = code.repair(
+    [0],
+    [],
+    wanted => wanted.map(half => copy cut[2 * half.shard + Int(half.side)]),
+    shard_size,
+  )
+  if sized.shards != [shards[0]] { fail WrongBytes { step: "repairing around a short half" } }
+
   // Shard 4 is down and shard 7 refuses. The ranges start and end at different positions.
   for (offset, length) in [(5, bytes.size - 5), (4 * shard_size + 1001, shard_size - 3_000_000)] {
     reading = code.read(shard_size, offset, length, [4], pieces => serve(shards, 7, pieces))

@@ -1,4 +1,4 @@
-// Repairs that meet a helper whose shard is the wrong size.
+// Repairs that meet a helper whose shard is the wrong size, and aren't told the right one.
 
 import piggyback { Code, Half, Measured, Problem, Side }
 import random
@@ -32,7 +32,6 @@ test message_when_cut {
   3 => "shard 2 has 3 bytes, and can't be cut into equal halves"
 }
 
-// As in README.md.
 fn fetch(shards: [List<u8>], shard_size: Int, wanted: [Half]) -> List<List<u8>?> {
   wanted.map(half => {
     shard = shards[half.shard]
