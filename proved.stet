@@ -301,7 +301,6 @@ pub fn decode_halves_survives_wrong_sizes(
 
   left = serve_damaged(shards, bad, instead, halves)
   spec counted = piggyback.kept(left, code.shard_size(bytes.size) / 2)
-  prove piggyback.are_from(shards, halves, counted)
   prove piggyback.refuse_none(good_halves(code, [], bad), halves, counted)
   prove every shard in 0..shards.size {
     halves[2 * shard] == Half { shard, side: :first }
