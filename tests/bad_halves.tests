@@ -2,6 +2,7 @@
 
 import piggyback { Code, Half, Repair, Savings }
 import random
+import ./ranges { ModelDataCount, ModelParityCount, WrongSize }
 import ./stripes {
   Oracle, all_halves, counting_stripe, halves_named, random_stripe, read_half, resize, subsets,
 }
@@ -124,13 +125,9 @@ test "whichever halves of a small code are bad, a repair keeps the rules" {
   }
 }
 
-type DataCount = Int where 1 <= it <= 14
-type ParityCount = Int where 1 <= it <= 6
-type WrongSize = Int where 0 <= it <= 6 and it != 3
-
 test "bad halves can be mixed with lost and unavailable shards" (
-  k: DataCount,
-  r: ParityCount,
+  k: ModelDataCount,
+  r: ModelParityCount,
   wrong_size: WrongSize,
   seed: Int,
 ) {

@@ -1,5 +1,6 @@
 import piggyback { Code, Mismatch }
 import random
+import ./ranges { UpTo20 }
 import ./stripes { subsets }
 
 fn without(shards: [List<u8>], missing: [Int]) -> List<List<u8>?> {
@@ -19,9 +20,7 @@ test "the data survives every loss that Reed-Solomon survives, and no more" {
   }
 }
 
-type Few = Int where 1 <= it <= 20
-
-test "any bytes come back from any k shards" (k: Few, r: Few, bytes: List<u8>, seed: Int) {
+test "any bytes come back from any k shards" (k: UpTo20, r: UpTo20, bytes: List<u8>, seed: Int) {
   var rng = random.new(seed)
   code = Code(k, r)
   missing = rng.sample(List.filled_by(k + r, shard => shard), r)

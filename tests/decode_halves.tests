@@ -1,5 +1,6 @@
 import piggyback { Code, Half, Mismatch }
 import random
+import ./ranges { ModelDataCount, ModelParityCount }
 import ./stripes { Oracle, all_halves, counting_stripe, halves_named, read_half, subsets }
 
 fn without(code: Code, shards: [List<u8>], missing: [Half]) -> List<List<u8>?> {
@@ -47,10 +48,12 @@ test "a small code is read from just those halves that determine its data" {
   }
 }
 
-type DataCount = Int where 1 <= it <= 14
-type ParityCount = Int where 1 <= it <= 6
-
-test "so are any bytes in a larger one" (k: DataCount, r: ParityCount, bytes: List<u8>, seed: Int) {
+test "so are any bytes in a larger one" (
+  k: ModelDataCount,
+  r: ModelParityCount,
+  bytes: List<u8>,
+  seed: Int,
+) {
   set_time_limit(120s)
   var rng = random.new(seed)
   code = Code(k, r)

@@ -3,11 +3,16 @@ import piggyback { Code, Mismatch }
 import random
 import sha256
 import ./model
+import ./ranges { UpTo12 }
 
-type Few = Int where 1 <= it <= 12
 type DataSize = Int where 0 <= it <= 2000
 
-test "a parity is Reed-Solomon's plus a piggyback" (k: Few, r: Few, size: DataSize, seed: Int) {
+test "a parity is Reed-Solomon's plus a piggyback" (
+  k: UpTo12,
+  r: UpTo12,
+  size: DataSize,
+  seed: Int,
+) {
   var rng = random.new(seed)
   bytes = rng.bytes(size)
   code = Code(k, r)
@@ -47,7 +52,7 @@ test parities_digest {
   255, 1   => "ad6e3966213384b2"
 }
 
-test "shards are as small as equal halves allow" (k: Few, r: Few, size: DataSize) {
+test "shards are as small as equal halves allow" (k: UpTo12, r: UpTo12, size: DataSize) {
   least = size.ceil_div(k)
   code = Code(k, r)
   expect code.shard_size(size) == least + least % 2

@@ -1,5 +1,6 @@
 import piggyback { Code, Half, Measured, Mismatch, Savings, Side }
 import random
+import ./ranges { DataCount, ParityCount, SeveralData }
 import ./stripes { random_stripe, read_half, subsets }
 
 // Servers that each answer a number of requests and then go down. A half that's unreadable is
@@ -108,9 +109,6 @@ test "helpers that refuse either half never push the total past ordinary" {
   }
 }
 
-type DataCount = Int where 1 <= it <= 30
-type ParityCount = Int where 1 <= it <= 9
-
 test "lost, unavailable and dying shards can be mixed" (k: DataCount, r: ParityCount, seed: Int) {
   var rng = random.new(seed)
   code = Code(k, r)
@@ -168,8 +166,6 @@ test "a helper's shard that was cut short at an odd size is refused" {
   })
 }
 
-// With one data shard, a repair reads just one helper, and has no other size to compare.
-type SeveralData = Int where 2 <= it <= 30
 type StoredSize = Int where 0 <= it <= 13
 
 test "a helper's shard of the wrong size is refused if it's read" (

@@ -2,6 +2,7 @@
 
 import piggyback { Code, Half, Piece, Side }
 import random
+import ./ranges { ModelDataCount, ModelParityCount }
 import ./stripes { Oracle, all_halves, random_stripe, subsets }
 
 type Stripe { code: Code, oracle: Oracle, half_size: Size, shards: List<List<u8>> }
@@ -207,12 +208,9 @@ test "one unavailable shard costs no more than its limit, whatever the groups ar
   }
 }
 
-type DataCount = Int where 1 <= it <= 14
-type ParityCount = Int where 1 <= it <= 6
-
 test "unavailable shards can be mixed with bad halves and flaky servers" (
-  k: DataCount,
-  r: ParityCount,
+  k: ModelDataCount,
+  r: ModelParityCount,
   seed: Int,
 ) {
   set_time_limit(120s)

@@ -1,5 +1,6 @@
 import piggyback { Code, Mismatch }
 import random
+import ./ranges { DataCount, ParityCount, UpTo255 }
 import ./stripes { expect_repair, random_stripe, read_half, subsets }
 
 test "a small code repairs any of its missing shards, or all of them" {
@@ -19,9 +20,6 @@ test "a 10 + 4 code survives every loss of four shards or fewer" {
   for lost in subsets(14, 4) { _ = expect_repair(code, shards, lost, []) }
 }
 
-type DataCount = Int where 1 <= it <= 30
-type ParityCount = Int where 1 <= it <= 9
-
 test "random losses are repaired" (k: DataCount, r: ParityCount, half_size: u8, seed: Int) {
   var rng = random.new(seed)
   code = Code(k, r)
@@ -38,9 +36,7 @@ test "the widest codes survive the loss of all that they can spare" {
   _ = expect_repair(code, random_stripe(code, 2), List.filled_by(r, shard => shard), [])
 }
 
-type AnyCount = Int where 1 <= it <= 255
-
-test "a code of any shape survives any r losses" (k: AnyCount, most: AnyCount, seed: Int) {
+test "a code of any shape survives any r losses" (k: UpTo255, most: UpTo255, seed: Int) {
   set_time_limit(120s)
   var rng = random.new(seed)
   r = min(most, 256 - k)

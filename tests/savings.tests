@@ -1,9 +1,8 @@
 import piggyback { Code, Savings }
+import ./ranges { UpTo12 }
 import ./stripes { random_stripe, read_half }
 
-type Few = Int where 1 <= it <= 12
-
-test "the reports count the bytes that repairs really read" (k: Few, r: Few, half_size: u8) {
+test "the reports count the bytes that repairs really read" (k: UpTo12, r: UpTo12, half_size: u8) {
   code = Code(k, r)
   shard_size = 2 * Int(half_size)
   shards = random_stripe(code, shard_size)

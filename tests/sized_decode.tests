@@ -2,6 +2,7 @@
 
 import piggyback { Code, Mismatch, Problem }
 import random
+import ./ranges { UpTo6 }
 import ./stripes { all_halves, halves_named, numbers, read_half, resize }
 
 // The 4 + 2 stripe of the bytes 1 to 80, with its shards of 20 bytes cut or padded to these sizes.
@@ -105,13 +106,12 @@ fn emptied_unless(entries: [List<u8>?], size: Size) -> List<List<u8>?> {
   entries.map(entry => if entry?.size == size { copy entry } else { none })
 }
 
-type Few = Int where 1 <= it <= 6
 type HalfSize = Int where 0 <= it <= 4
 
 // The entries are no stripe, so the bytes show just which of them were used.
 test "an entry of the wrong size is as good as empty, whatever the others hold" (
-  k: Few,
-  r: Few,
+  k: UpTo6,
+  r: UpTo6,
   half_size: HalfSize,
   seed: Int,
 ) {

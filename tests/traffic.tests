@@ -1,4 +1,5 @@
 import piggyback { Code, Half, Side }
+import ./ranges { SavingDataCount, SavingParityCount }
 import ./stripes { expect_repair, random_stripe }
 
 fn shards_of(halves: [Half], side: Side) -> List<Int> {
@@ -41,10 +42,10 @@ test halves_in_10_4 {
   [0], [3, 6, 10] => 20
 }
 
-type DataCount = Int where 3 <= it <= 40
-type ParityCount = Int where 2 <= it <= 12
-
-test "every data shard is cheaper than by ordinary repair" (k: DataCount, r: ParityCount) {
+test "every data shard is cheaper than by ordinary repair" (
+  k: SavingDataCount,
+  r: SavingParityCount,
+) {
   code = Code(k, r)
   for shard in 0..k { expect code.plan([shard]).halves.size < 2 * k }
 }

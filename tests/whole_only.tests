@@ -1,5 +1,6 @@
 import piggyback { Code, Half, Mismatch, Plan }
 import random
+import ./ranges { DataCount, ParityCount }
 import ./stripes { expect_repair, halves_named, halves_of, random_stripe, read_half, subsets }
 
 // The plan for shard 4 of a 10 + 4 code, if every server can send a half.
@@ -115,9 +116,6 @@ test "small codes keep the rules, whichever shards are down and whichever are na
     }
   }
 }
-
-type DataCount = Int where 1 <= it <= 30
-type ParityCount = Int where 1 <= it <= 9
 
 test "random plans keep the rules" (k: DataCount, r: ParityCount, half_size: u8, seed: Int) {
   var rng = random.new(seed)

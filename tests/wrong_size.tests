@@ -2,6 +2,7 @@
 
 import piggyback { Code, Half, Measured, Problem, Side }
 import random
+import ./ranges { SeveralData, SeveralParities, WrongSize }
 import ./stripes { counting_stripe, random_stripe, read_half }
 
 fn stripe_with_shard_2_cut(size: Size) -> List<List<u8>> {
@@ -44,14 +45,10 @@ test "a fetch that knows the shard size gets around a helper that was cut short"
   expect Code(4, 2).repair([0], [], wanted => fetch(shards, 4, wanted)).shards == [[1, 2, 3, 4]]
 }
 
-type SeveralData = Int where 2 <= it <= 30
-type ParityCount = Int where 2 <= it <= 9
-type WrongSize = Int where 0 <= it <= 6 and it != 3
-
 // One half may be wrong by itself, as when a file that was cut short is read by ranges.
 test "whichever half is the wrong size, the failure names its shard and another" (
   k: SeveralData,
-  r: ParityCount,
+  r: SeveralParities,
   size: WrongSize,
   seed: Int,
 ) {
