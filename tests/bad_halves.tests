@@ -31,7 +31,7 @@ fn Servers.repair(edit self, code: Code, lost: [Int], unavailable: [Int] = []) -
 
 test "two helpers with one bad half each don't stop a 4 + 2 repair" {
   code = Code(4, 2)
-  var servers = Servers { shards: counting_stripe(code), bad: halves_named("1a 2b") }
+  var servers = Servers { shards: counting_stripe(code, 4), bad: halves_named("1a 2b") }
   repair = servers.repair(code, [0])
   expect repair.shards == [[1, 2, 3, 4]]
   expect repair.savings == Savings { fetched_bytes: 16, ordinary_bytes: 16 }
@@ -43,14 +43,14 @@ test "two helpers with one bad half each don't stop a 4 + 2 repair" {
 
 test "six helpers with one bad half each don't stop a 10 + 4 repair" {
   code = Code(10, 4)
-  var servers = Servers { shards: counting_stripe(code), bad: halves_named("0b 1b 2b 3a 5a 6a") }
+  var servers = Servers { shards: counting_stripe(code, 4), bad: halves_named("0b 1b 2b 3a 5a 6a") }
   repair = servers.repair(code, [4])
   expect repair.shards == [[17, 18, 19, 20]] and repair.savings.fetched_bytes <= 40
 }
 
 test "a helper that has refused is left alone while the others are enough" {
   code = Code(10, 4)
-  var servers = Servers { shards: counting_stripe(code), bad: halves_named("12b") }
+  var servers = Servers { shards: counting_stripe(code, 4), bad: halves_named("12b") }
   repair = servers.repair(code, [4])
   expect repair.shards == [[17, 18, 19, 20]]
   expect repair.savings == Savings { fetched_bytes: 32, ordinary_bytes: 40 }
@@ -60,14 +60,14 @@ test "a helper that has refused is left alone while the others are enough" {
 
 test "a repair that can't succeed makes no further request" {
   code = Code(4, 2)
-  var servers = Servers { shards: counting_stripe(code), bad: halves_named("1b 2b") }
+  var servers = Servers { shards: counting_stripe(code, 4), bad: halves_named("1b 2b") }
   expect servers.repair(code, [0]) fails :too_few_shards(_)
   expect servers.requests.size == 1
 }
 
 test "an unavailable shard isn't asked, even as a last resort" {
   code = Code(4, 2)
-  var servers = Servers { shards: counting_stripe(code), bad: halves_named("2b") }
+  var servers = Servers { shards: counting_stripe(code, 4), bad: halves_named("2b") }
   expect servers.repair(code, [0], [1]) fails :too_few_shards(_)
   expect servers.requests.all(request => request.all(half => half.shard != 1))
 }

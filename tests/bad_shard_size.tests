@@ -1,18 +1,17 @@
 // Shard sizes that no stripe can have, which every call refuses as a read does.
 
 import piggyback { Code, Half }
-
-fn out_of_range() -> List<Int> { [-2, -1, (1 << 47) + 2, Int.min_value(), Int.max_value()] }
+import ./stripes { sizes_out_of_range }
 
 test "a plan's report fails on a bad shard size" {
   plan = Code(4, 2).plan([0])
-  size = each(out_of_range())
+  size = each(sizes_out_of_range())
   expect plan.savings(size) fails :bad_shard_size(size)
   expect plan.savings(21) fails :odd_shard_size(21)
 }
 
 test "a code's total fails on a bad shard size" {
-  size = each(out_of_range())
+  size = each(sizes_out_of_range())
   expect Code(4, 2).savings(size) fails :bad_shard_size(size)
   expect Code(4, 2).savings(21) fails :odd_shard_size(21)
 }
@@ -26,20 +25,9 @@ fn no_request(_halves: [Half]) -> List<List<u8>?> { panic("nothing should be ask
 
 test "a repair fails on a bad shard size, before any other check or any request" {
   code = Code(4, 2)
-  size = each(out_of_range())
+  size = each(sizes_out_of_range())
   losses: List<List<Int>> = [[0], [], [6], [0, 1, 2]]
   lost = each(losses)
   expect code.repair(lost, [], no_request, size) fails :bad_shard_size(size)
   expect code.repair(lost, [], no_request, 21) fails :odd_shard_size(21)
-}
-
-test "decoding fails on a bad shard size, before any other check" {
-  code = Code(4, 2)
-  size = each(out_of_range())
-  entries = List.filled(each(0, 6, 12), some(List.filled(20, u8(0))))
-  data_size = each(80, -1)
-  expect code.decode(entries, data_size, size) fails :bad_shard_size(size)
-  expect code.decode(entries, data_size, 21) fails :odd_shard_size(21)
-  expect code.decode_halves(entries, data_size, size) fails :bad_shard_size(size)
-  expect code.decode_halves(entries, data_size, 21) fails :odd_shard_size(21)
 }

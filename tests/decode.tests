@@ -1,10 +1,10 @@
-import piggyback { Code, Mismatch }
-import random
-import ./ranges { UpTo20 }
-import ./stripes { subsets }
+// Decoding from shards, and from halves. decode_sizes.tests has entries of the wrong size.
 
-fn without(shards: [List<u8>], missing: [Int]) -> List<List<u8>?> {
-  List.filled_by(shards.size, shard => if missing.has(shard) { none } else { some(shards[shard]) })
+import piggyback { Code, Half, Mismatch }
+import random
+import ./ranges { ModelDataCount, ModelParityCount, UpTo20 }
+import ./stripes {
+  Oracle, all_halves, counting_stripe, half_entries, halves_named, numbers, shard_entries, subsets,
 }
 
 test "the data survives every loss that Reed-Solomon survives, and no more" {
@@ -13,9 +13,9 @@ test "the data survives every loss that Reed-Solomon survives, and no more" {
   shards = code.encode(bytes)
   for missing in subsets(code.shard_count(), code.parity_count() + 1) {
     if missing.size <= code.parity_count() {
-      expect code.decode(without(shards, missing), bytes.size) == bytes
+      expect code.decode(shard_entries(shards, missing), bytes.size) == bytes
     } else {
-      expect code.decode(without(shards, missing), bytes.size) fails :too_few_shards(_)
+      expect code.decode(shard_entries(shards, missing), bytes.size) fails :too_few_shards(_)
     }
   }
 }
@@ -24,28 +24,76 @@ test "any bytes come back from any k shards" (k: UpTo20, r: UpTo20, bytes: List<
   var rng = random.new(seed)
   code = Code(k, r)
   missing = rng.sample(List.filled_by(k + r, shard => shard), r)
-  expect code.decode(without(code.encode(bytes), missing), bytes.size) == bytes
-}
-
-test "shards that can't be one stripe are refused" {
-  code = Code(2, 1)
-  expect code.decode([some([1, 2]), some([3, 4])], 4) fails :wrong_count(Mismatch {
-    expected: 3,
-    actual: 2,
-  })
-
-  expect code.decode([some([1, 2]), none, some([3, 4, 5, 6])], 4) fails :wrong_size(Mismatch {
-    expected: 2,
-    actual: 4,
-  })
-
-  expect code.decode([some([1]), some([2]), none], 2) fails :odd_shard_size(1)
+  expect code.decode(shard_entries(code.encode(bytes), missing), bytes.size) == bytes
 }
 
 test "a size that the shards can't hold is refused" {
   code = Code(2, 1)
   expect code.decode(
-    without(code.encode("abcd"), [0]),
+    shard_entries(code.encode("abcd"), [0]),
     each(-1, 5, Int.max_value()),
   ) fails :bad_data_size(_)
+}
+
+fn decode_4_2(missing: Str, size: Int = 16) -> List<u8> {
+  code = Code(4, 2)
+  code.decode_halves(half_entries(counting_stripe(code, 4), halves_named(missing)), size)
+}
+
+test "four bad halves on four servers leave a 4 + 2 stripe readable" {
+  expect decode_4_2("0a 1b 2a 3b") == numbers(1, 16)
+}
+
+test "a piggyback can stand in for a first half" { expect decode_4_2("0a 2a 3a") == numbers(1, 16) }
+
+test "halves that don't determine the data are refused" {
+  expect decode_4_2(each("0b 1b 2b", "2a 3a 4a")) fails :too_few_shards(Mismatch {
+    expected: 4,
+    actual: 3,
+  })
+}
+
+fn expect_as_modeled(code: Code, oracle: Oracle, bytes: [u8], missing: [Half]) {
+  halves = half_entries(code.encode(bytes), missing)
+  given = all_halves(code).filter(half => not missing.has(half))
+  if oracle.determine(given, List.filled_by(code.data_count(), shard => shard)) {
+    expect code.decode_halves(halves, bytes.size) == bytes
+  } else {
+    expect code.decode_halves(halves, bytes.size) fails :too_few_shards(_)
+  }
+}
+
+test "a small code is read from just those halves that determine its data" {
+  set_time_limit(120s)
+  (k, r) = each((1, 3), (2, 3), (3, 2), (4, 2))
+  code = Code(k, r)
+  oracle = Oracle(code)
+  all = all_halves(code)
+  for picks in subsets(all.size, all.size) {
+    expect_as_modeled(
+      code,
+      oracle,
+      "Drive replacements slow every customer.",
+      picks.map(at => all[at]),
+    )
+  }
+}
+
+test "so are any bytes in a larger one" (
+  k: ModelDataCount,
+  r: ModelParityCount,
+  bytes: List<u8>,
+  seed: Int,
+) {
+  set_time_limit(120s)
+  var rng = random.new(seed)
+  code = Code(k, r)
+  oracle = Oracle(code)
+  for count in 0..=2 * r + 1 {
+    expect_as_modeled(code, oracle, bytes, rng.sample(all_halves(code), count))
+  }
+}
+
+test "a size that the halves can't hold is refused" {
+  expect decode_4_2("0a", each(-1, 17, Int.max_value())) fails :bad_data_size(_)
 }

@@ -9,9 +9,9 @@ pub fn random_stripe(code: Code, shard_size: Size, seed: Int = 1) -> List<List<u
   code.encode(rng.bytes(code.data_count() * shard_size))
 }
 
-// The stripe of the bytes 1, 2, 3 and so on, with four in each shard.
-pub fn counting_stripe(code: Code) -> List<List<u8>> {
-  code.encode(List.filled_by(4 * code.data_count(), at => u8(at + 1)))
+// The stripe of the bytes 1, 2, 3 and so on.
+pub fn counting_stripe(code: Code, shard_size: Size) -> List<List<u8>> {
+  code.encode(numbers(1, code.data_count() * shard_size))
 }
 
 pub fn numbers(first: Int, last: Int) -> List<u8> {
@@ -41,8 +41,24 @@ pub fn halves_of(shards: [Int]) -> List<Half> {
   shards.flat_map(shard => Side.all.map(side => Half { shard, side }))
 }
 
-pub fn all_halves(code: Code) -> List<Half> {
-  halves_of(List.filled_by(code.shard_count(), shard => shard))
+pub fn all_shards(code: Code) -> List<Int> { List.filled_by(code.shard_count(), shard => shard) }
+
+pub fn all_halves(code: Code) -> List<Half> { halves_of(all_shards(code)) }
+
+// What `decode` takes.
+pub fn shard_entries(shards: [List<u8>], missing: [Int] = []) -> List<List<u8>?> {
+  List.filled_by(shards.size, shard => if missing.has(shard) { none } else { some(shards[shard]) })
+}
+
+// What `decode_halves` takes.
+pub fn half_entries(shards: [List<u8>], missing: [Half] = []) -> List<List<u8>?> {
+  halves_of(List.filled_by(shards.size, shard => shard))
+    .map(half => if missing.has(half) { none } else { some(read_half(shards, half)) })
+}
+
+// Shard sizes that are negative, or over 128 TiB.
+pub fn sizes_out_of_range() -> List<Int> {
+  [-2, -1, (1 << 47) + 2, Int.min_value(), Int.max_value()]
 }
 
 // Says which halves determine which shards, by the README's definition of the code.

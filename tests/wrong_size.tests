@@ -6,7 +6,7 @@ import ./ranges { SeveralData, SeveralParities, WrongSize }
 import ./stripes { counting_stripe, random_stripe, read_half }
 
 fn stripe_with_shard_2_cut(size: Size) -> List<List<u8>> {
-  var shards = counting_stripe(Code(4, 2))
+  var shards = counting_stripe(Code(4, 2), 4)
   shards[2].truncate(size)
   shards
 }

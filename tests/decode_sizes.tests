@@ -1,40 +1,38 @@
-// Decoding that's told the shard size. 1a is the first half of shard 1, and 2b the second of 2.
+// Decoding entries of the wrong size, with the shard size and without it.
 
 import piggyback { Code, Mismatch, Problem }
 import random
 import ./ranges { UpTo6 }
-import ./stripes { all_halves, halves_named, numbers, read_half, resize }
+import ./stripes {
+  all_halves, counting_stripe, half_entries, halves_named, numbers, resize, shard_entries,
+  sizes_out_of_range,
+}
 
 // The 4 + 2 stripe of the bytes 1 to 80, with its shards of 20 bytes cut or padded to these sizes.
 fn shards_with(sizes: [Size]) -> List<List<u8>> {
-  shards = Code(4, 2).encode(numbers(1, 80))
+  shards = counting_stripe(Code(4, 2), 20)
   List.filled_by(6, shard => resize(shards[shard], sizes[shard]))
-}
-
-fn as_shards(shards: [List<u8>]) -> List<List<u8>?> { shards.map(shard => some(copy shard)) }
-
-fn as_halves(shards: [List<u8>]) -> List<List<u8>?> {
-  all_halves(Code(4, 2)).map(half => some(read_half(shards, half)))
 }
 
 // That stripe's halves, with the named ones cut or padded to this size.
 fn halves_with(names: Str, size: Size) -> List<List<u8>?> {
-  shards = shards_with([20; 6])
-  resized = halves_named(names)
-  all_halves(Code(4, 2)).map(half => {
-    some(resize(read_half(shards, half), if resized.has(half) { size } else { 10 }))
-  })
+  var entries = half_entries(shards_with([20; 6]))
+  for at, half in all_halves(Code(4, 2)) {
+    if halves_named(names).has(half) { entries[at] = entries[at].map(bytes => resize(bytes, size)) }
+  }
+
+  entries
 }
 
 test "shards that were all padded alike are too few" {
   code = Code(4, 2)
   padded = shards_with([32; 6])
-  expect code.decode(as_shards(padded), 80, 20) fails :too_few_shards(Mismatch {
+  expect code.decode(shard_entries(padded), 80, 20) fails :too_few_shards(Mismatch {
     expected: 4,
     actual: 0,
   })
 
-  expect code.decode_halves(as_halves(padded), 80, 20) fails :too_few_shards(Mismatch {
+  expect code.decode_halves(half_entries(padded), 80, 20) fails :too_few_shards(Mismatch {
     expected: 4,
     actual: 0,
   })
@@ -44,40 +42,40 @@ test "with no size, that isn't noticed" {
   code = Code(4, 2)
   padded = shards_with([32; 6])
   wrong = resize(numbers(1, 20), 32) + numbers(21, 28)
-  expect code.decode(as_shards(padded), 40) == wrong
-  expect code.decode_halves(as_halves(padded), 40) == wrong
+  expect code.decode(shard_entries(padded), 40) == wrong
+  expect code.decode_halves(half_entries(padded), 40) == wrong
 }
 
 test "intact shards give as many bytes as they hold, and no more" {
   code = Code(4, 2)
   intact = shards_with([20; 6])
-  expect code.decode(as_shards(intact), 30, 20) == numbers(1, 30)
-  expect code.decode_halves(as_halves(intact), 30, 20) == numbers(1, 30)
-  expect code.decode(as_shards(intact), 81, 20) fails :bad_data_size(81)
-  expect code.decode_halves(as_halves(intact), 81, 20) fails :bad_data_size(81)
+  expect code.decode(shard_entries(intact), 30, 20) == numbers(1, 30)
+  expect code.decode_halves(half_entries(intact), 30, 20) == numbers(1, 30)
+  expect code.decode(shard_entries(intact), 81, 20) fails :bad_data_size(81)
+  expect code.decode_halves(half_entries(intact), 81, 20) fails :bad_data_size(81)
 }
 
 test "zero is a size like any other" {
   code = Code(4, 2)
   intact = shards_with([20; 6])
-  expect code.decode(as_shards(intact), 0, 0) fails :too_few_shards(_)
-  expect code.decode_halves(as_halves(intact), 0, 0) fails :too_few_shards(_)
-  expect code.decode(as_shards(code.encode([])), 0, 0) == []
-  expect code.decode_halves(as_halves(code.encode([])), 0, 0) == []
+  expect code.decode(shard_entries(intact), 0, 0) fails :too_few_shards(_)
+  expect code.decode_halves(half_entries(intact), 0, 0) fails :too_few_shards(_)
+  expect code.decode(shard_entries(code.encode([])), 0, 0) == []
+  expect code.decode_halves(half_entries(code.encode([])), 0, 0) == []
 }
 
 test "a shard that was cut short costs only itself" {
   code = Code(4, 2)
-  expect code.decode(as_shards(shards_with([20, 20, 20, 20, 20, 18])), 80, 20) == numbers(1, 80)
+  expect code.decode(shard_entries(shards_with([20, 20, 20, 20, 20, 18])), 80, 20) == numbers(1, 80)
 
-  var shards = as_shards(shards_with([17, 20, 20, 20, 20, 18]))
+  var shards = shard_entries(shards_with([17, 20, 20, 20, 20, 18]))
   expect code.decode(shards, 80, 20) == numbers(1, 80)
   shards[1] = none
   expect code.decode(shards, 80, 20) fails :too_few_shards(Mismatch { expected: 4, actual: 3 })
 }
 
 test "with no size, it fails the call, even if it isn't needed" {
-  shards = as_shards(shards_with([20, 20, 20, 20, 20, 18]))
+  shards = shard_entries(shards_with([20, 20, 20, 20, 20, 18]))
   expect Code(4, 2).decode(shards, 80) fails :wrong_size(Mismatch { expected: 20, actual: 18 })
 }
 
@@ -127,4 +125,43 @@ test "an entry of the wrong size is as good as empty, whatever the others hold" 
   halves = List.filled_by(2 * (k + r), _ => random_entry(edit rng, half_size))
   expect outcome(() => code.decode_halves(halves, size, shard_size))
     == outcome(() => code.decode_halves(emptied_unless(halves, half_size), size))
+}
+
+test "shards that can't be one stripe are refused" {
+  code = Code(2, 1)
+  expect code.decode([some([1, 2]), some([3, 4])], 4) fails :wrong_count(Mismatch {
+    expected: 3,
+    actual: 2,
+  })
+
+  expect code.decode([some([1, 2]), none, some([3, 4, 5, 6])], 4) fails :wrong_size(Mismatch {
+    expected: 2,
+    actual: 4,
+  })
+
+  expect code.decode([some([1]), some([2]), none], 2) fails :odd_shard_size(1)
+}
+
+test "halves that can't be one stripe are refused" {
+  code = Code(1, 1)
+  expect code.decode_halves([some([1]), some([2])], 2) fails :wrong_count(Mismatch {
+    expected: 4,
+    actual: 2,
+  })
+
+  // The last half isn't needed, but nothing says that the others are the right size.
+  expect code.decode_halves([some([1]), some([2]), none, some([2, 0])], 2) fails :wrong_size(
+    Mismatch { expected: 1, actual: 2 }
+  )
+}
+
+test "decoding fails on a bad shard size, before any other check" {
+  code = Code(4, 2)
+  size = each(sizes_out_of_range())
+  entries = List.filled(each(0, 6, 12), some(List.filled(20, u8(0))))
+  data_size = each(80, -1)
+  expect code.decode(entries, data_size, size) fails :bad_shard_size(size)
+  expect code.decode(entries, data_size, 21) fails :odd_shard_size(21)
+  expect code.decode_halves(entries, data_size, size) fails :bad_shard_size(size)
+  expect code.decode_halves(entries, data_size, 21) fails :odd_shard_size(21)
 }
