@@ -1,6 +1,6 @@
 import piggyback { Code, Savings }
 import ./ranges { UpTo12 }
-import ./stripes { random_stripe, read_half }
+import ./stripes { random_stripe, read_half, sizes_out_of_range }
 
 test "the reports count the bytes that repairs really read" (k: UpTo12, r: UpTo12, half_size: u8) {
   code = Code(k, r)
@@ -45,4 +45,22 @@ test "an odd size is refused" {
 test "the largest total fits" {
   set_time_limit(120s)
   expect Code(255, 1).savings(1 << 47).ordinary_bytes == (255 * 256) << 47
+}
+
+test "a plan's report fails on a bad shard size" {
+  plan = Code(4, 2).plan([0])
+  size = each(sizes_out_of_range())
+  expect plan.savings(size) fails :bad_shard_size(size)
+  expect plan.savings(21) fails :odd_shard_size(21)
+}
+
+test "a code's total fails on a bad shard size" {
+  size = each(sizes_out_of_range())
+  expect Code(4, 2).savings(size) fails :bad_shard_size(size)
+  expect Code(4, 2).savings(21) fails :odd_shard_size(21)
+}
+
+test "shards of exactly 128 TiB have a total" {
+  expect "{Code(4, 2).savings(1 << 47)}"
+    == "2,885,118,511,284,224 of 3,377,699,720,527,872 bytes fetched, 14.6% saved"
 }

@@ -91,8 +91,8 @@ pub fn subsets(count: Int, limit: Int) -> List<List<Int>> {
   sets
 }
 
-// Plans and runs a repair, and checks the rules that hold for all of them.
-pub fn expect_repair(
+// Makes a plan and rebuilds by it, and checks the rules that hold for every plan.
+pub fn expect_rebuild(
   code: Code,
   shards: [List<u8>],
   lost: [Int],

@@ -1,6 +1,6 @@
 import piggyback { Code, Half, Side }
 import ./ranges { SavingDataCount, SavingParityCount }
-import ./stripes { expect_repair, random_stripe }
+import ./stripes { expect_rebuild, random_stripe }
 
 fn shards_of(halves: [Half], side: Side) -> List<Int> {
   halves.filter(half => half.side == side).map(half => half.shard)
@@ -27,7 +27,7 @@ test "with nothing to gain, whole shards are read" {
 // The groups are 0 to 2 on shard 11, 3 to 5 on shard 12, and 6 to 8 on shard 13.
 fn halves_in_10_4(lost: [Int], unavailable: [Int]) -> Int {
   code = Code(10, 4)
-  expect_repair(code, random_stripe(code, 4), lost, unavailable).halves.size
+  expect_rebuild(code, random_stripe(code, 4), lost, unavailable).halves.size
 }
 
 test halves_in_10_4 {

@@ -1,20 +1,17 @@
 import piggyback { Code, Half, Mismatch, Plan }
 import random
 import ./ranges { DataCount, ParityCount }
-import ./stripes { expect_repair, halves_named, halves_of, random_stripe, read_half, subsets }
+import ./stripes {
+  all_shards, counting_stripe, expect_rebuild, halves_named, halves_of, numbers, random_stripe,
+  read_half, subsets,
+}
 
 // The plan for shard 4 of a 10 + 4 code, if every server can send a half.
 const usual_13 = "0b 1b 2b 3b 5b 6b 7b 8b 9b 10b 12b 3a 5a"
 
-fn bytes_from(first: Int, last: Int) -> List<u8> {
-  List.filled_by(last - first + 1, at => u8(first + at))
-}
-
-fn all_shards(code: Code) -> List<Int> { List.filled_by(code.shard_count(), shard => shard) }
-
 // The plan's halves of the stripe of the bytes 1, 2, 3 and so on, with 20 in each shard.
 fn fetch(code: Code, plan: Plan) -> List<List<u8>> {
-  shards = code.encode(bytes_from(1, 20 * code.data_count()))
+  shards = counting_stripe(code, 20)
   plan.halves.map(half => read_half(shards, half))
 }
 
@@ -27,7 +24,7 @@ test "a named shard's other half is listed, counted and expected" {
   expect "{plan.savings(20)}" == "140 of 200 bytes fetched, 30.0% saved"
 
   halves = fetch(code, plan)
-  expect plan.rebuild(halves) == [bytes_from(81, 100)]
+  expect plan.rebuild(halves) == [numbers(81, 100)]
   expect plan.rebuild(halves[..13]) fails :wrong_count(Mismatch { expected: 14, actual: 13 })
 }
 
@@ -35,7 +32,7 @@ test "data and parities can be named, and more than once" {
   code = Code(10, 4)
   plan = code.plan([4], whole_only: [12, 0, 10, 12])
   expect in_order(plan.halves) == in_order(halves_named("{usual_13} 0a 10a 12a"))
-  expect plan.rebuild(fetch(code, plan)) == [bytes_from(81, 100)]
+  expect plan.rebuild(fetch(code, plan)) == [numbers(81, 100)]
   expect "{plan.savings(20)}" == "160 of 200 bytes fetched, 20.0% saved"
 }
 
@@ -47,7 +44,7 @@ test "the parity that carries the piggyback can be named" {
   code = Code(4, 2)
   plan = code.plan([0], whole_only: [5])
   expect in_order(plan.halves) == halves_named("1a 1b 2b 3b 4b 5a 5b")
-  expect plan.rebuild(fetch(code, plan)) == [bytes_from(1, 20)]
+  expect plan.rebuild(fetch(code, plan)) == [numbers(1, 20)]
   expect "{plan.savings(20)}" == "70 of 80 bytes fetched, 12.5% saved"
 }
 
@@ -55,7 +52,7 @@ test "a plan that goes around a helper keeps its saving" {
   code = Code(10, 4)
   plan = code.plan([4], [12], [0])
   expect code.plan([4], [12]).halves.size == 16 and plan.halves.size <= 17
-  expect plan.rebuild(fetch(code, plan)) == [bytes_from(81, 100)]
+  expect plan.rebuild(fetch(code, plan)) == [numbers(81, 100)]
 }
 
 fn outcome(lost: [Int], unavailable: [Int], whole_only: [Int]) -> Text {
@@ -83,14 +80,14 @@ test "once the piggybacks save nothing, the lowest shards are read whole" {
   // With the usual 13, these would come to 20, 21 and 22 halves.
   plan = code.plan([4], whole_only: split[..each(7, 8, 9)])
   expect in_order(plan.halves) == halves_of([0, 1, 2, 3, 5, 6, 7, 8, 9, 10])
-  expect plan.rebuild(fetch(code, plan)) == [bytes_from(81, 100)]
+  expect plan.rebuild(fetch(code, plan)) == [numbers(81, 100)]
   expect "{plan.savings(20)}" == "200 of 200 bytes fetched, 0.0% saved"
 }
 
-// Checks the rules for named shards, on top of those for every repair.
+// Checks the rules for named shards, on top of those for every plan.
 fn expect_rules(code: Code, shards: [List<u8>], lost: [Int], unavailable: [Int], named: [Int]) {
   usual = code.plan(lost, unavailable).halves
-  halves = expect_repair(code, shards, lost, unavailable, named).halves
+  halves = expect_rebuild(code, shards, lost, unavailable, named).halves
   expect named.all(shard => halves.count(half => half.shard == shard) is 0 | 2)
   expect Set.of(halves).size == halves.size
 

@@ -1,15 +1,17 @@
+// Plans, and rebuilding by them. traffic.tests has what they cost.
+
 import piggyback { Code, Mismatch }
 import random
 import ./ranges { DataCount, ParityCount, UpTo255 }
-import ./stripes { expect_repair, random_stripe, read_half, subsets }
+import ./stripes { all_shards, expect_rebuild, random_stripe, read_half, subsets }
 
 test "a small code repairs any of its missing shards, or all of them" {
   set_time_limit(120s)
   code = Code(each(1..=6), each(1..=4))
   shards = random_stripe(code, 4)
   for missing in subsets(code.shard_count(), code.parity_count()) {
-    _ = expect_repair(code, shards, missing, [])
-    for shard in missing { _ = expect_repair(code, shards, [shard], missing) }
+    _ = expect_rebuild(code, shards, missing, [])
+    for shard in missing { _ = expect_rebuild(code, shards, [shard], missing) }
   }
 }
 
@@ -17,23 +19,23 @@ test "a 10 + 4 code survives every loss of four shards or fewer" {
   set_time_limit(120s)
   code = Code(10, 4)
   shards = random_stripe(code, 4)
-  for lost in subsets(14, 4) { _ = expect_repair(code, shards, lost, []) }
+  for lost in subsets(14, 4) { _ = expect_rebuild(code, shards, lost, []) }
 }
 
 test "random losses are repaired" (k: DataCount, r: ParityCount, half_size: u8, seed: Int) {
   var rng = random.new(seed)
   code = Code(k, r)
-  missing = rng.sample(List.filled_by(k + r, shard => shard), 1 + rng.below(r))
+  missing = rng.sample(all_shards(code), 1 + rng.below(r))
   lost_count = 1 + rng.below(missing.size)
   shards = random_stripe(code, 2 * Int(half_size), seed)
-  _ = expect_repair(code, shards, missing[..lost_count], missing[lost_count..])
+  _ = expect_rebuild(code, shards, missing[..lost_count], missing[lost_count..])
 }
 
 test "the widest codes survive the loss of all that they can spare" {
   set_time_limit(120s)
   (k, r) = each((255, 1), (250, 6), (128, 128), (1, 255))
   code = Code(k, r)
-  _ = expect_repair(code, random_stripe(code, 2), List.filled_by(r, shard => shard), [])
+  _ = expect_rebuild(code, random_stripe(code, 2), List.filled_by(r, shard => shard), [])
 }
 
 test "a code of any shape survives any r losses" (k: UpTo255, most: UpTo255, seed: Int) {
@@ -41,8 +43,8 @@ test "a code of any shape survives any r losses" (k: UpTo255, most: UpTo255, see
   var rng = random.new(seed)
   r = min(most, 256 - k)
   code = Code(k, r)
-  missing = rng.sample(List.filled_by(k + r, shard => shard), r)
-  _ = expect_repair(code, random_stripe(code, 4, seed), missing[..1 + rng.below(r)], missing)
+  missing = rng.sample(all_shards(code), r)
+  _ = expect_rebuild(code, random_stripe(code, 4, seed), missing[..1 + rng.below(r)], missing)
 }
 
 test "one loss too many is refused" {
@@ -57,7 +59,7 @@ test "one loss too many is refused" {
 
 test "shards come back in the order that they were named, repeats included" {
   code = Code(4, 3)
-  _ = expect_repair(code, random_stripe(code, 6), [5, 0, 5], [0, 2, 2])
+  _ = expect_rebuild(code, random_stripe(code, 6), [5, 0, 5], [0, 2, 2])
 }
 
 test "a shard that doesn't exist is refused" {
