@@ -1,78 +1,56 @@
 // Repairs in which single halves fail their checksums, or are the wrong size.
 
-import piggyback { Code, Half, Repair, Savings }
+import piggyback { Code, Half, Savings }
 import random
 import ./ranges { ModelDataCount, ModelParityCount, WrongSize }
-import ./stripes {
-  Oracle, all_halves, counting_stripe, halves_named, random_stripe, read_half, resize, subsets,
-}
-
-// Servers that refuse some halves, and keep a record of the requests. If there's a `wrong_size`,
-// they send those halves at that size instead, and the repair is told the shard size.
-type Servers {
-  shards: List<List<u8>>,
-  bad: List<Half>,
-  wrong_size: Size? = none,
-  requests: List<List<Half>> = [],
-}
-
-fn Servers.fetch(edit self, halves: [Half]) -> List<List<u8>?> {
-  @requests.push(copy halves)
-  halves.map(half => {
-    bytes = read_half(@shards, half)
-    if @bad.has(half) { some(resize(bytes, try @wrong_size)) } else { some(bytes) }
-  })
-}
-
-fn Servers.repair(edit self, code: Code, lost: [Int], unavailable: [Int] = []) -> Repair {
-  shard_size: Int? = if @wrong_size is none { none } else { @shards[0].size }
-  code.repair(lost, unavailable, halves => @fetch(halves), shard_size)
-}
+import ./servers { Servers }
+import ./stripes { Oracle, all_halves, all_shards, halves_named, subsets }
 
 test "two helpers with one bad half each don't stop a 4 + 2 repair" {
-  code = Code(4, 2)
-  var servers = Servers { shards: counting_stripe(code, 4), bad: halves_named("1a 2b") }
-  repair = servers.repair(code, [0])
+  var servers = Servers.counting(4, 2, 4)
+  servers.bad = halves_named("1a 2b")
+  repair = servers.repair([0])
   expect repair.shards == [[1, 2, 3, 4]]
   expect repair.savings == Savings { fetched_bytes: 16, ordinary_bytes: 16 }
-  expect servers.requests[0] == halves_named("1b 2b 3b 4b 5b 1a")
+  expect servers.log.requests[0] == halves_named("1b 2b 3b 4b 5b 1a")
 
-  later = servers.requests[1..].flat_map(request => copy request)
+  later = servers.log.requests[1..].flat_map(request => copy request)
   expect later.sorted_by(half => half.shard) == halves_named("2a 3a 4a 5a")
 }
 
 test "six helpers with one bad half each don't stop a 10 + 4 repair" {
-  code = Code(10, 4)
-  var servers = Servers { shards: counting_stripe(code, 4), bad: halves_named("0b 1b 2b 3a 5a 6a") }
-  repair = servers.repair(code, [4])
+  var servers = Servers.counting(10, 4, 4)
+  servers.bad = halves_named("0b 1b 2b 3a 5a 6a")
+  repair = servers.repair([4])
   expect repair.shards == [[17, 18, 19, 20]] and repair.savings.fetched_bytes <= 40
 }
 
 test "a helper that has refused is left alone while the others are enough" {
-  code = Code(10, 4)
-  var servers = Servers { shards: counting_stripe(code, 4), bad: halves_named("12b") }
-  repair = servers.repair(code, [4])
+  var servers = Servers.counting(10, 4, 4)
+  servers.bad = halves_named("12b")
+  repair = servers.repair([4])
   expect repair.shards == [[17, 18, 19, 20]]
   expect repair.savings == Savings { fetched_bytes: 32, ordinary_bytes: 40 }
-  expect servers.requests == [code.plan([4]).halves, halves_named("11b 13b 9a 10a")]
-  expect not servers.requests[0].has(Half { shard: 12, side: :first })
+  expect servers.log.requests == [servers.code.plan([4]).halves, halves_named("11b 13b 9a 10a")]
+  expect not servers.log.requests[0].has(Half { shard: 12, side: :first })
 }
 
 test "a repair that can't succeed makes no further request" {
-  code = Code(4, 2)
-  var servers = Servers { shards: counting_stripe(code, 4), bad: halves_named("1b 2b") }
-  expect servers.repair(code, [0]) fails :too_few_shards(_)
-  expect servers.requests.size == 1
+  var servers = Servers.counting(4, 2, 4)
+  servers.bad = halves_named("1b 2b")
+  expect servers.repair([0]) fails :too_few_shards(_)
+  expect servers.log.requests.size == 1
 }
 
 test "an unavailable shard isn't asked, even as a last resort" {
-  code = Code(4, 2)
-  var servers = Servers { shards: counting_stripe(code, 4), bad: halves_named("2b") }
-  expect servers.repair(code, [0], [1]) fails :too_few_shards(_)
-  expect servers.requests.all(request => request.all(half => half.shard != 1))
+  var servers = Servers.counting(4, 2, 4)
+  servers.bad = halves_named("2b")
+  expect servers.repair([0], [1]) fails :too_few_shards(_)
+  expect servers.log.requests.all(request => request.all(half => half.shard != 1))
 }
 
-// Runs a repair, and holds its outcome and each of its requests to the rules.
+// Runs a repair, and holds its outcome and each of its requests to the slow model. The bad halves
+// are refused. If there's a `wrong_size`, they're sent at that, and the repair has the shard size.
 fn expect_rules(
   code: Code,
   oracle: Oracle,
@@ -81,19 +59,26 @@ fn expect_rules(
   bad: [Half],
   wrong_size: Size? = none,
 ) {
-  var servers = Servers { shards: random_stripe(code, 6), bad, wrong_size }
+  var servers = Servers.random(code), shard_size: Int? = none
+  if wrong_size is some(size) {
+    servers.resized = Map.of(bad, half => (half, size))
+    shard_size = 6
+  } else {
+    servers.bad = copy bad
+  }
+
   allowed = all_halves(code).filter(half => not (lost + unavailable).has(half.shard))
   if oracle.determine(allowed.filter(half => not bad.has(half)), lost) {
-    repair = servers.repair(code, lost, unavailable)
+    repair = servers.repair(lost, unavailable, shard_size)
     expect repair.shards == lost.map(shard => servers.shards[shard])
     expect repair.savings.fetched_bytes
-      == 3 * servers.requests.sum(request => request.count(half => not bad.has(half)))
+      == 3 * servers.log.requests.sum(request => request.count(half => not bad.has(half)))
   } else {
-    expect servers.repair(code, lost, unavailable) fails :too_few_shards(_)
+    expect servers.repair(lost, unavailable, shard_size) fails :too_few_shards(_)
   }
 
   var arrived = List<Half>(), refused = List<Half>()
-  for request in servers.requests {
+  for request in servers.log.requests {
     unasked = allowed.filter(half => not arrived.has(half) and not refused.has(half))
     expect request.all(half => unasked.has(half)) and Set.of(request).size == request.size
     expect arrived.size + request.size <= 2 * code.data_count()
@@ -134,7 +119,7 @@ test "bad halves can be mixed with lost and unavailable shards" (
   set_time_limit(120s)
   var rng = random.new(seed)
   code = Code(k, r)
-  missing = rng.sample(List.filled_by(k + r, shard => shard), 1 + rng.below(r))
+  missing = rng.sample(all_shards(code), 1 + rng.below(r))
   lost_count = 1 + rng.below(missing.size)
   others = all_halves(code).filter(half => not missing.has(half.shard))
 

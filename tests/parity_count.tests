@@ -1,10 +1,12 @@
 // Retiring a parity server. A stripe only works with the number of parities that encoded it.
 
 import piggyback { Code, Repair }
-import ./stripes { numbers, read_half }
+import ./servers { Servers }
+import ./stripes { numbers }
 
 fn repair_shard_4(code: Code, shards: [List<u8>], unavailable: [Int]) -> Repair {
-  code.repair([4], unavailable, halves => halves.map(half => some(read_half(shards, half))), 20)
+  var servers = Servers { code, shards }
+  servers.repair([4], unavailable, 20)
 }
 
 test "a code with one parity fewer gives wrong bytes, as README.md warns" {

@@ -1,36 +1,8 @@
 // Reading a range. 1a is the first half of shard 1, and 2b is the second half of shard 2.
 
-import piggyback { BadRange, Code, Half, Mismatch, Piece, Reading }
+import piggyback { BadRange, Code, Mismatch, Piece, Reading }
+import ./servers { Servers }
 import ./stripes { halves_named, numbers }
-
-// Servers that refuse some halves, give what they have of any other piece, and record the requests.
-type Servers {
-  code: Code,
-  shards: List<List<u8>>,
-  bad: List<Half>,
-  requests: List<List<Piece>> = [],
-}
-
-// They hold the bytes 1, 2, 3 and so on, in shards of 20.
-fn Servers.new(k: Int, r: Int, bad: Str = "") -> Servers {
-  code = Code(k, r)
-  Servers { shards: code.encode(numbers(1, 20 * k)), code, bad: halves_named(bad) }
-}
-
-fn Servers.fetch(edit self, pieces: [Piece]) -> List<List<u8>?> {
-  @requests.push(copy pieces)
-  pieces.map(piece => {
-    half = Half { shard: piece.shard, side: if piece.offset < 10 { :first } else { :second } }
-    bytes = @shards[piece.shard][piece.offset..].first_items(piece.length)
-    if @bad.has(half) { none } else { some(copy bytes) }
-  })
-}
-
-fn Servers.read(edit self, offset: Int, length: Int, unavailable: [Int] = []) -> Reading {
-  @requests.clear()
-  code = copy @code
-  code.read(20, offset, length, unavailable, pieces => @fetch(pieces))
-}
 
 fn reading(first: Int, last: Int, fetched: Int, refused: Str = "") -> Reading {
   Reading { bytes: numbers(first, last), fetched_bytes: fetched, refused: halves_named(refused) }
@@ -43,25 +15,25 @@ fn zeros(pieces: [Piece]) -> List<List<u8>?> {
 fn no_request(_pieces: [Piece]) -> List<List<u8>?> { panic("nothing should be asked for") }
 
 test "a range on servers that are up costs just its own bytes" {
-  var servers = Servers(4, 2)
+  var servers = Servers.counting(4, 2, 20)
   outages: List<List<Int>> = [[], [2, 3, 4]]
   expect servers.read(15, 10, each(outages)) == reading(16, 25, fetched: 10)
-  expect servers.requests
+  expect servers.log.piece_requests
     == [[Piece { shard: 0, offset: 15, length: 5 }, Piece { shard: 1, offset: 0, length: 5 }]]
 }
 
 test "a byte of a server that's down costs k, on either side" {
-  var servers = Servers(4, 2)
+  var servers = Servers.counting(4, 2, 20)
   expect servers.read(2, 3, [0]) == reading(3, 5, fetched: 12)
   expect servers.read(12, 3, [0]) == reading(13, 15, fetched: 12)
 }
 
 test "piggybacks are used at just the positions that lack both bytes" {
-  var servers = Servers(4, 2)
+  var servers = Servers.counting(4, 2, 20)
   expect servers.read(4, 13, [0]) == reading(5, 17, fetched: 46)
-  expect servers.requests.size == 1
+  expect servers.log.piece_requests.size == 1
 
-  request = servers.requests[0]
+  request = servers.log.piece_requests[0]
   costs =
     List.filled_by(10, at => request.count(piece => 0 <= at - piece.offset % 10 < piece.length))
   expect costs == [4, 4, 4, 4, 6, 6, 6, 4, 4, 4]
@@ -70,46 +42,49 @@ test "piggybacks are used at just the positions that lack both bytes" {
 }
 
 test "the wanted bytes of other shards also serve to rebuild" {
-  var servers = Servers(10, 4)
+  var servers = Servers.counting(10, 4, 20)
   expect servers.read(80, 20, [4]) == reading(81, 100, fetched: 130)
   expect servers.read(60, 60, [4]) == reading(61, 120, fetched: 130)
   expect servers.read(0, 200, [9]) == reading(1, 200, fetched: 200)
 }
 
 test "without the plain parity, a second half also costs its piggyback" {
-  var servers = Servers(4, 2)
+  var servers = Servers.counting(4, 2, 20)
   expect servers.read(50, 2, [2, 4]) == reading(51, 52, fetched: 12)
   pieces = halves_named("0a 0b 1a 1b 3b 5b")
     .map(half => Piece { shard: half.shard, offset: half.side.offset(10), length: 2 })
-  expect servers.requests == [pieces]
+  expect servers.log.piece_requests == [pieces]
 }
 
 test "a read goes back to helpers that have refused, when it can't do without" {
-  var servers = Servers(4, 2, bad: "1a 2b")
+  var servers = Servers.counting(4, 2, 20)
+  servers.bad = halves_named("1a 2b")
   expect servers.read(0, 20, [0]) == reading(1, 20, fetched: 80, refused: "1a 2b")
-  expect servers.requests.size == 2
+  expect servers.log.piece_requests.size == 2
 }
 
 test "first halves can be read when the second ones are beyond saving" {
-  var servers = Servers(4, 2, bad: "1b 2b")
+  var servers = Servers.counting(4, 2, 20)
+  servers.bad = halves_named("1b 2b")
   expect servers.read(2, 3, [0]) == reading(3, 5, fetched: 12)
   expect servers.read(12, 3, [0]) fails :too_few_shards(Mismatch { expected: 4, actual: 3 })
-  expect servers.requests.size == 1
+  expect servers.log.piece_requests.size == 1
 }
 
 test "a short answer is a refusal" {
-  var servers = Servers(4, 2)
+  var servers = Servers.counting(4, 2, 20)
   servers.shards[1].truncate(13)
   expect servers.read(30, 5) == reading(31, 35, fetched: 20, refused: "1b")
-  expect servers.requests.size == 2
-  expect servers.requests[0] == [Piece { shard: 1, offset: 10, length: 5 }]
-  expect servers.requests[1].all(piece => piece.shard != 1)
+  expect servers.log.piece_requests.size == 2
+  expect servers.log.piece_requests[0] == [Piece { shard: 1, offset: 10, length: 5 }]
+  expect servers.log.piece_requests[1].all(piece => piece.shard != 1)
 }
 
 test "a half is listed once, though two pieces of it are refused" {
-  var servers = Servers(10, 4, bad: "10b")
+  var servers = Servers.counting(10, 4, 20)
+  servers.bad = halves_named("10b")
   expect servers.read(17, 16, [0, 1]).refused == halves_named("10b")
-  expect servers.requests[0].count(piece => piece.shard == 10 and piece.offset >= 10) == 2
+  expect servers.log.piece_requests[0].count(piece => piece.shard == 10 and piece.offset >= 10) == 2
 }
 
 test "an empty range makes no request, whatever is down" {

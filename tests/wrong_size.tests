@@ -3,21 +3,18 @@
 import piggyback { Code, Half, Measured, Problem, Side }
 import random
 import ./ranges { SeveralData, SeveralParities, WrongSize }
-import ./stripes { counting_stripe, random_stripe, read_half }
+import ./servers { Servers }
+import ./stripes { read_half }
 
-fn stripe_with_shard_2_cut(size: Size) -> List<List<u8>> {
-  var shards = counting_stripe(Code(4, 2), 4)
-  shards[2].truncate(size)
-  shards
+fn with_shard_2_cut(size: Size) -> Servers {
+  var servers = Servers.counting(4, 2, 4)
+  servers.shards[2].truncate(size)
+  servers
 }
 
 fn problem_when_cut(size: Size) -> Problem {
-  shards = stripe_with_shard_2_cut(size)
-  _ = Code(4, 2)
-      .repair([0], [], halves => halves.map(half => some(read_half(shards, half)))) catch problem {
-    return problem
-  }
-
+  var servers = with_shard_2_cut(size)
+  _ = servers.repair([0]) catch problem { return problem }
   panic("the repair didn't notice")
 }
 
@@ -33,16 +30,13 @@ test message_when_cut {
   3 => "shard 2 has 3 bytes, and can't be cut into equal halves"
 }
 
-fn fetch(shards: [List<u8>], shard_size: Int, wanted: [Half]) -> List<List<u8>?> {
-  wanted.map(half => {
-    shard = shards[half.shard]
-    if shard.size == shard_size { some(copy half.within(shard)) } else { none }
-  })
-}
-
 test "a fetch that knows the shard size gets around a helper that was cut short" {
-  shards = stripe_with_shard_2_cut(each(2, 3))
-  expect Code(4, 2).repair([0], [], wanted => fetch(shards, 4, wanted)).shards == [[1, 2, 3, 4]]
+  shards = with_shard_2_cut(each(2, 3)).shards
+  repair = Code(4, 2).repair([0], [], wanted => wanted.map(half => {
+    if shards[half.shard].size == 4 { some(read_half(shards, half)) } else { none }
+  }))
+
+  expect repair.shards == [[1, 2, 3, 4]]
 }
 
 // One half may be wrong by itself, as when a file that was cut short is read by ranges.
@@ -54,22 +48,17 @@ test "whichever half is the wrong size, the failure names its shard and another"
 ) {
   var rng = random.new(seed)
   code = Code(k, r)
-  shards = random_stripe(code, 6)
+  var servers = Servers.random(code)
   lost = rng.below(k + r)
 
   // A refusal makes the order of the halves that arrive differ from any plan's.
-  bad = rng.sample(code.plan([lost]).halves, rng.below(2))
-  var arrived = List<Half>()
-  _ = code.repair([lost], [], halves => {
-    arrived.append(halves.filter(half => not bad.has(half)))
-    halves.map(half => if bad.has(half) { none } else { some(read_half(shards, half)) })
-  })
+  servers.bad = rng.sample(code.plan([lost]).halves, rng.below(2))
+  _ = servers.repair([lost])
+  arrived = copy servers.log.sent
 
   for wrong in arrived {
-    _ = code.repair([lost], [], halves => halves.map(half => {
-      if bad.has(half) { return none }
-      some(List.filled(if half == wrong { size } else { 3 }, u8(0)))
-    })) catch problem {
+    servers.resized = Map.of([wrong], half => (half, Size(size)))
+    _ = servers.repair([lost]) catch problem {
       text = "{problem}"
       expect text.contains("shard {wrong.shard} has {size}")
       expect arrived.any(
