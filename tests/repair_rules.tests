@@ -1,53 +1,11 @@
-// Repairs in which single halves fail their checksums, or are the wrong size.
+// Holds repairs to the rules, for every set of faults in small codes and for samples in larger
+// ones.
 
-import piggyback { Code, Half, Savings }
+import piggyback { Code, Half, Side }
 import random
-import ./ranges { ModelDataCount, ModelParityCount, WrongSize }
+import ./ranges { DataCount, ModelDataCount, ModelParityCount, ParityCount }
 import ./servers { Servers }
-import ./stripes { Oracle, all_halves, all_shards, halves_named, subsets }
-
-test "two helpers with one bad half each don't stop a 4 + 2 repair" {
-  var servers = Servers.counting(4, 2, 4)
-  servers.bad = halves_named("1a 2b")
-  repair = servers.repair([0])
-  expect repair.shards == [[1, 2, 3, 4]]
-  expect repair.savings == Savings { fetched_bytes: 16, ordinary_bytes: 16 }
-  expect servers.log.requests[0] == halves_named("1b 2b 3b 4b 5b 1a")
-
-  later = servers.log.requests[1..].flat_map(request => copy request)
-  expect later.sorted_by(half => half.shard) == halves_named("2a 3a 4a 5a")
-}
-
-test "six helpers with one bad half each don't stop a 10 + 4 repair" {
-  var servers = Servers.counting(10, 4, 4)
-  servers.bad = halves_named("0b 1b 2b 3a 5a 6a")
-  repair = servers.repair([4])
-  expect repair.shards == [[17, 18, 19, 20]] and repair.savings.fetched_bytes <= 40
-}
-
-test "a helper that has refused is left alone while the others are enough" {
-  var servers = Servers.counting(10, 4, 4)
-  servers.bad = halves_named("12b")
-  repair = servers.repair([4])
-  expect repair.shards == [[17, 18, 19, 20]]
-  expect repair.savings == Savings { fetched_bytes: 32, ordinary_bytes: 40 }
-  expect servers.log.requests == [servers.code.plan([4]).halves, halves_named("11b 13b 9a 10a")]
-  expect not servers.log.requests[0].has(Half { shard: 12, side: :first })
-}
-
-test "a repair that can't succeed makes no further request" {
-  var servers = Servers.counting(4, 2, 4)
-  servers.bad = halves_named("1b 2b")
-  expect servers.repair([0]) fails :too_few_shards(_)
-  expect servers.log.requests.size == 1
-}
-
-test "an unavailable shard isn't asked, even as a last resort" {
-  var servers = Servers.counting(4, 2, 4)
-  servers.bad = halves_named("2b")
-  expect servers.repair([0], [1]) fails :too_few_shards(_)
-  expect servers.log.requests.all(request => request.all(half => half.shard != 1))
-}
+import ./stripes { Oracle, all_halves, all_shards, subsets }
 
 // Runs a repair, and holds its outcome and each of its requests to the slow model. The bad halves
 // are refused. If there's a `wrong_size`, they're sent at that, and the repair has the shard size.
@@ -110,15 +68,10 @@ test "whichever halves of a small code are bad, a repair keeps the rules" {
   }
 }
 
-test "bad halves can be mixed with lost and unavailable shards" (
-  k: ModelDataCount,
-  r: ModelParityCount,
-  wrong_size: WrongSize,
-  seed: Int,
-) {
-  set_time_limit(120s)
+// Takes some shards down at random, and then tries more and more bad halves among the others.
+pub fn expect_rules_in_a_sample(code: Code, seed: Int, wrong_size: Size? = none) {
   var rng = random.new(seed)
-  code = Code(k, r)
+  r = code.parity_count()
   missing = rng.sample(all_shards(code), 1 + rng.below(r))
   lost_count = 1 + rng.below(missing.size)
   others = all_halves(code).filter(half => not missing.has(half.shard))
@@ -127,7 +80,69 @@ test "bad halves can be mixed with lost and unavailable shards" (
   oracle = Oracle(code)
   for count in 0..=2 * (r - missing.size) + 1 {
     bad = rng.sample(others, count)
-    expect_rules(code, oracle, missing[..lost_count], missing[lost_count..], bad)
     expect_rules(code, oracle, missing[..lost_count], missing[lost_count..], bad, wrong_size)
+  }
+}
+
+test "bad halves can be mixed with lost and unavailable shards" (
+  k: ModelDataCount,
+  r: ModelParityCount,
+  seed: Int,
+) {
+  set_time_limit(120s)
+  expect_rules_in_a_sample(Code(k, r), seed)
+}
+
+test "helpers that die before or between their halves never push the total past ordinary" {
+  set_time_limit(120s)
+  (k, r) = each((2, 3), (4, 2), (6, 3), (10, 4))
+  code = Code(k, r)
+  lost = each(0..k + r)
+  for dying in subsets(k + r, r - 1).filter(set => not set.has(lost)) {
+    for pattern in 0..(1 << dying.size) {
+      var servers = Servers.random(code)
+      for index, shard in dying { servers.answers_left[shard] = (pattern >> index) & 1 }
+      servers.expect_repair([lost])
+    }
+  }
+}
+
+test "helpers that refuse either half never push the total past ordinary" {
+  set_time_limit(120s)
+  (k, r) = each((2, 3), (4, 2), (6, 3), (10, 4))
+  code = Code(k, r)
+  lost = each(0..k + r)
+  for faulty in subsets(k + r, r - 1).filter(set => not set.has(lost)) {
+    for pattern in 0..(1 << faulty.size) {
+      var servers = Servers.random(code)
+      for index, shard in faulty {
+        servers.bad.push(Half { shard, side: Side.all[(pattern >> index) & 1] })
+      }
+
+      servers.expect_repair([lost])
+    }
+  }
+}
+
+test "lost, unavailable and dying shards can be mixed" (k: DataCount, r: ParityCount, seed: Int) {
+  var rng = random.new(seed)
+  code = Code(k, r)
+  var servers = Servers.random(code)
+  missing = rng.sample(all_shards(code), r)
+  lost_end = 1 + rng.below(r)
+  known_end = lost_end + rng.below(r - lost_end + 1)
+  for shard in missing[known_end..] { servers.answers_left[shard] = rng.below(2) }
+  servers.expect_repair(missing[..lost_end], missing[lost_end..known_end])
+}
+
+test "past the losses that it can spare, a repair is still right or refused" {
+  code = Code(3, 2)
+  lost = each(0..5)
+  for unreadable in subsets(10, 10) {
+    var servers = Servers.random(code)
+    servers.bad = unreadable.map(half => Half { shard: half / 2, side: Side.all[half % 2] })
+    servers.expect_repair([lost]) catch :too_few_shards(_) {
+      expect Set.of(servers.log.refusing_shards).size >= 2
+    }
   }
 }
