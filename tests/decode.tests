@@ -53,6 +53,15 @@ test "halves that don't determine the data are refused" {
   })
 }
 
+test "that's so however few bytes are wanted" {
+  code = Code(4, 2)
+  halves = half_entries(counting_stripe(code, 20), halves_named("1b 2b 3b"))
+  expect code.decode_halves(halves, each(80, 5, 0)) fails :too_few_shards(Mismatch {
+    expected: 4,
+    actual: 3,
+  })
+}
+
 fn expect_as_modeled(code: Code, oracle: Oracle, bytes: [u8], missing: [Half]) {
   halves = half_entries(code.encode(bytes), missing)
   given = all_halves(code).filter(half => not missing.has(half))

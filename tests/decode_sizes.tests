@@ -79,6 +79,29 @@ test "with no size, it fails the call, even if it isn't needed" {
   expect Code(4, 2).decode(shards, 80) fails :wrong_size(Mismatch { expected: 20, actual: 18 })
 }
 
+fn failure_of(decode: fn() -> List<u8> fails Problem) -> Text {
+  _ = decode() catch problem { return "{problem}" }
+  panic("it didn't fail")
+}
+
+// The shards hold 80 bytes, so each of these calls also asks for one too many.
+test "with no size, too few shards are reported first, and then sizes that differ or are odd" {
+  code = Code(4, 2)
+  cut = shards_with([20, 20, 20, 20, 20, 18])
+  expect failure_of(() => code.decode(shard_entries(cut, [0, 1, 2]), 81))
+    == "needs 4 shards, but has only 3"
+  expect failure_of(() => code.decode(shard_entries(cut), 81))
+    == "one buffer has 20 bytes, but another has 18"
+  expect failure_of(() => code.decode(shard_entries(shards_with([17; 6])), 81))
+    == "a shard of 17 bytes can't be cut into equal halves"
+
+  var halves = halves_with("5b", 9)
+  expect failure_of(() => code.decode_halves(halves, 81))
+    == "one buffer has 10 bytes, but another has 9"
+  for at in 0..6 { halves[at] = none }
+  expect failure_of(() => code.decode_halves(halves, 81)) == "needs 4 shards, but has only 3"
+}
+
 test "a half of the wrong size costs only itself" {
   code = Code(4, 2)
   expect code.decode_halves(halves_with("0a 1b 2a 3b", 9), 80, 20) == numbers(1, 80)

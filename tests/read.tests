@@ -2,7 +2,7 @@
 
 import piggyback { BadRange, Code, Mismatch, Piece, Reading }
 import ./servers { Servers }
-import ./stripes { halves_named, numbers }
+import ./stripes { counting_stripe, halves_named, numbers }
 
 fn reading(first: Int, last: Int, fetched: Int, refused: Str = "") -> Reading {
   Reading { bytes: numbers(first, last), fetched_bytes: fetched, refused: halves_named(refused) }
@@ -71,6 +71,39 @@ test "first halves can be read when the second ones are beyond saving" {
   expect servers.log.piece_requests.size == 1
 }
 
+test "bad halves that a read doesn't need aren't noticed, though they'd fail a decode" {
+  var servers = Servers.counting(4, 2, 20)
+  servers.bad = halves_named("1b 2b 3b")
+  expect servers.read(0, 5) == reading(1, 5, fetched: 5)
+}
+
+// Refuses any piece that covers offset 11 of shard 0, offset 14 of shard 1 or offset 17 of shard 2.
+fn around_bad_sectors(shards: [List<u8>], pieces: [Piece]) -> List<List<u8>?> {
+  pieces.map(piece => {
+    if [11, 14, 17].get(piece.shard) is some(bad) and 0 <= bad - piece.offset < piece.length {
+      return none
+    }
+
+    some(copy shards[piece.shard][piece.offset..][..piece.length])
+  })
+}
+
+test "a refused piece costs its whole half, so smaller ranges can succeed where one read fails" {
+  code = Code(4, 2)
+  shards = counting_stripe(code, 20)
+  var requests = 0
+  expect code.read(20, 10, 10, [], pieces => {
+    requests += 1
+    around_bad_sectors(shards, pieces)
+  }) fails :too_few_shards(Mismatch { expected: 4, actual: 3 })
+
+  expect requests == 2
+  for offset in 0..80 {
+    expect code.read(20, offset, 1, [], pieces => around_bad_sectors(shards, pieces)).bytes
+      == [u8(offset + 1)]
+  }
+}
+
 test "a short answer is a refusal" {
   var servers = Servers.counting(4, 2, 20)
   servers.shards[1].truncate(13)
@@ -114,6 +147,21 @@ test "so does a bad shard size, an unknown shard or a hopeless read" {
   expect code.read(20, 0, 0, [6], no_request) fails :no_such_shard(6)
   expect code.read(20, 0, 1, [-1], no_request) fails :no_such_shard(-1)
   expect code.read(20, 55, 10, [0, 1, 2], no_request) fails :too_few_shards(_)
+}
+
+fn failure_from_before_the_start(shard_size: Int, unavailable: [Int]) -> Text {
+  _ = Code(4, 2).read(shard_size, -1, 5, unavailable, no_request) catch problem {
+    return "{problem}"
+  }
+
+  panic("it didn't fail")
+}
+
+// The shard size is checked first, then the unavailable shards, and then the range.
+test failure_from_before_the_start {
+  21, [6] => "a shard of 21 bytes can't be cut into equal halves"
+  20, [6] => "there's no shard 6"
+  20, []  => "can't read 5 bytes from offset -1: the data has 80"
 }
 
 test "a small read of huge shards is small" {

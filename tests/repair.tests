@@ -3,7 +3,7 @@
 
 import piggyback { Code, Half, Mismatch, Savings }
 import ./servers { Servers }
-import ./stripes { halves_named }
+import ./stripes { halves_named, numbers }
 
 test "with every helper up, a repair fetches its plan in one round" {
   code = Code(10, 4)
@@ -81,6 +81,45 @@ test "a repair gives up once too many helpers are down" {
   servers.answers_left[1] = 0
   servers.answers_left[2] = 0
   expect servers.repair([0]) fails :too_few_shards(Mismatch { expected: 4, actual: 3 })
+}
+
+test "a repair of no shards makes one request, for nothing" {
+  var servers = Servers.counting(4, 2, 20)
+  outages: List<List<Int>> = [[], [0, 1, 2, 3, 4, 5]]
+  shard_sizes: List<Int?> = [20, none]
+  repair = servers.repair([], each(outages), each(shard_sizes))
+  expect servers.log.requests == [[]] and repair.shards == []
+  expect "{repair.savings}" == "0 of 0 bytes fetched, 0.0% saved"
+}
+
+test "a shard that's named twice is fetched for once, and returned twice" {
+  var servers = Servers.counting(4, 2, 20)
+  shard_sizes: List<Int?> = [20, none]
+  repair = servers.repair([5, 0, 5], [0], each(shard_sizes))
+  expect servers.log.requests == [halves_named("1a 1b 2a 2b 3a 3b 4a 4b")]
+  expect repair.shards == [servers.shards[5], numbers(1, 20), servers.shards[5]]
+  expect "{repair.savings}" == "80 of 80 bytes fetched, 0.0% saved"
+}
+
+test "a refusal is final, so an outage during the first request ends the repair" {
+  var servers = Servers.counting(10, 4, 20)
+  servers.bad = copy servers.code.plan([4]).halves
+  expect servers.repair([4]) fails :too_few_shards(Mismatch { expected: 10, actual: 2 })
+  expect servers.log.requests == [servers.bad]
+}
+
+test "a stripe that's rewritten between two requests gives a shard of neither version" {
+  code = Code(10, 4)
+  var servers = Servers.counting(10, 4, 20)
+  servers.bad = halves_named("12a 12b")
+  repair = code.repair([4], [], halves => {
+    answers = servers.fetch(halves)
+    servers.shards = code.encode(numbers(7, 206))
+    answers
+  }, 20)
+
+  expect servers.log.requests.size == 2
+  expect repair.shards[0][..3] == [185, 247, 246] and repair.shards[0][10..] == numbers(91, 100)
 }
 
 data Canceled {}

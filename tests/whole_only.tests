@@ -48,6 +48,11 @@ test "the parity that carries the piggyback can be named" {
   expect "{plan.savings(20)}" == "70 of 80 bytes fetched, 12.5% saved"
 }
 
+test "the halves that are added come last, in the order of the usual plan" {
+  expect Code(4, 2).plan([0], whole_only: [5]).halves == halves_named("1b 2b 3b 4b 5b 1a 5a")
+  expect Code(10, 4).plan([4], whole_only: [12, 7]).halves == halves_named("{usual_13} 7a 12a")
+}
+
 test "a plan that goes around a helper keeps its saving" {
   code = Code(10, 4)
   plan = code.plan([4], [12], [0])
