@@ -25,7 +25,7 @@ pub fn Code.decode_halves(
       if @is_stripe(stored)
           and are_halves_left_of(left, stored)
           and 0 <= data_size <= @data_in(stored).size
-          and are_given(left, good)
+          and has_entries(left, good)
           and @determines_data(good)
           and is_absent_or_valid(shard_size) {
         succeeds
@@ -42,14 +42,14 @@ pub fn Code.decode_halves(
   given = given_halves(usable)
   broken = broken_shards(usable)
   lost = broken.filter(shard => shard < @data_count())
-  prove every shard in 0..@data_count() { lost.has(shard) or is_whole(usable, shard) }
+  prove every shard in 0..@data_count() { lost.has(shard) or has_both_halves(usable, shard) }
   plan = @plan_from(given, lost) else fail :too_few_shards(Mismatch {
     expected: @data_count(),
     actual: @shard_count() - broken.size,
   })
 
-  prove if lost.is_empty() { is_whole(usable, 0) and given.has(first_half(0)) }
-  present = bytes_of(usable, given)
+  prove if lost.is_empty() { has_both_halves(usable, 0) and given.has(first_half(0)) }
+  present = entries_for(usable, given)
   prove every stored: List<List<u8>> {
     if @is_stripe(stored) and are_halves_left_of(usable, stored) {
       present[0].size == stripe.half_size(stored)
@@ -69,7 +69,7 @@ pub fn Code.decode_halves(
   if data_size < 0 or data_size > 2 * half_size * @data_count() { fail :bad_data_size(data_size) }
 
   var rebuilt = List<List<u8>>()
-  inputs = bytes_of(usable, plan.halves)
+  inputs = entries_for(usable, plan.halves)
   prove every stored: List<List<u8>> {
     if @is_stripe(stored) and are_halves_left_of(usable, stored) { plan.is_given(inputs, stored) }
   }
@@ -86,9 +86,9 @@ pub fn Code.decode_halves(
     if lost.find(shard) is some(index) {
       pieces.push(rebuilt[index])
     } else {
-      prove is_whole(usable, shard)
-      pieces.push(bytes_at(usable, Half { shard, side: :first }))
-      pieces.push(bytes_at(usable, Half { shard, side: :second }))
+      prove has_both_halves(usable, shard)
+      pieces.push(entry_for(usable, Half { shard, side: :first }))
+      pieces.push(entry_for(usable, Half { shard, side: :second }))
     }
   }
 
@@ -113,12 +113,12 @@ fn Code.plan_from(self, given: [Half], lost: [Int]) -> Plan? {
   prove planner.are_new(@layout, [])
   prove every good: List<Half> {
     if @determines_data(good) and every half in good { given.has(half) } {
-      @determines([] + given, lost)
+      @determines_shards([] + given, lost)
     }
   } by {
     prove every shard in lost { range_list(0, @data_count())[shard] == shard }
     planner.fewer_lost_need_no_more(@layout, good, range_list(0, @data_count()), lost)
-    planner.more_are_enough(@layout, good, [] + given, lost)
+    planner.more_determine_shards(@layout, good, [] + given, lost)
   }
 
   solution = try planner.solve(@layout, lost, [], given)
@@ -139,21 +139,21 @@ pub spec fn are_halves_left_of(halves: [[u8]?], stored: [[u8]]) -> Bool {
   }
 }
 
-pub spec fn are_given(halves: [[u8]?], good: [Half]) -> Bool {
-  every half in good { is_given(halves, half) }
+pub spec fn has_entries(halves: [[u8]?], good: [Half]) -> Bool {
+  every half in good { has_entry(halves, half) }
 }
 
-pub spec fn is_given(halves: [[u8]?], half: Half) -> Bool {
+pub spec fn has_entry(halves: [[u8]?], half: Half) -> Bool {
   at = 2 * half.shard + if half.side is :first { 0 } else { 1 }
   0 <= at < halves.size and halves[at] is not none
 }
 
 pub spec fn Code.determines_data(self, halves: [Half]) -> Bool {
-  @determines(halves, range_list(0, @data_count()))
+  @determines_shards(halves, range_list(0, @data_count()))
 }
 
 fn given_halves(halves: [[u8]?]) -> List<Half> {
-  claim every half: Half { result.has(half) == is_given(halves, half) }
+  claim every half: Half { result.has(half) == has_entry(halves, half) }
 
   var given = List<Half>()
   for at, entry in halves {
@@ -167,7 +167,9 @@ fn given_halves(halves: [[u8]?]) -> List<Half> {
 // The shards that lack one half, or both.
 fn broken_shards(halves: [[u8]?]) -> List<Int> {
   claim every shard in result { 0 <= shard < halves.size / 2 }
-  claim every shard in 0..halves.size / 2 { result.has(shard) == not is_whole(halves, shard) }
+  claim every shard in 0..halves.size / 2 {
+    result.has(shard) == not has_both_halves(halves, shard)
+  }
 
   var broken = List<Int>()
   for shard in 0..halves.size / 2 {
@@ -177,13 +179,13 @@ fn broken_shards(halves: [[u8]?]) -> List<Int> {
   broken
 }
 
-spec fn is_whole(halves: [[u8]?], shard: Int) -> Bool {
-  is_given(halves, first_half(shard)) and is_given(halves, second_half(shard))
+spec fn has_both_halves(halves: [[u8]?], shard: Int) -> Bool {
+  has_entry(halves, first_half(shard)) and has_entry(halves, second_half(shard))
 }
 
-fn bytes_of(halves: [[u8]?], wanted: [Half]) -> List<[u8]> {
+fn entries_for(halves: [[u8]?], wanted: [Half]) -> List<[u8]> {
   from halves
-  proved require are_given(halves, wanted)
+  proved require has_entries(halves, wanted)
   claim result.size == wanted.size
   claim every stored: List<List<u8>> {
     if are_halves_left_of(halves, stored) {
@@ -193,12 +195,12 @@ fn bytes_of(halves: [[u8]?], wanted: [Half]) -> List<[u8]> {
 
   claim never panics
 
-  wanted.map(half => bytes_at(halves, half))
+  wanted.map(half => entry_for(halves, half))
 }
 
-fn bytes_at(halves: [[u8]?], half: Half) -> [u8] {
+fn entry_for(halves: [[u8]?], half: Half) -> [u8] {
   from halves
-  proved require is_given(halves, half)
+  proved require has_entry(halves, half)
   claim never panics
 
   halves[2 * half.shard + half.side.offset(1)] else panic("the half was given")

@@ -39,8 +39,8 @@ pub spec fn Code.data_in(self, shards: [[u8]]) -> [u8] {
 }
 
 // Whether the bytes of these halves settle those of the shards, whatever the data is.
-pub spec fn Code.determines(self, halves: [Half], shards: [Int]) -> Bool {
-  planner.are_enough(@layout, halves, shards)
+pub spec fn Code.determines_shards(self, halves: [Half], shards: [Int]) -> Bool {
+  planner.determines_shards(@layout, halves, shards)
 }
 
 // How many shards have their half on this side among these.
@@ -52,7 +52,7 @@ pub spec fn Code.side_count(self, halves: [Half], side: Side) -> Int {
 pub proof fn k_of_each_side_determine(code: Code, halves: [Half], shards: [Int]) {
   claim if code.side_count(halves, :first) >= code.data_count()
       and code.side_count(halves, :second) >= code.data_count() {
-    code.determines(halves, shards)
+    code.determines_shards(halves, shards)
   }
 
   firsts =
@@ -60,7 +60,7 @@ pub proof fn k_of_each_side_determine(code: Code, halves: [Half], shards: [Int])
   seconds =
     range_list(0, code.shard_count()).filter(shard => halves.has(Half { shard, side: :second }))
   if firsts.size >= code.data_count() and seconds.size >= code.data_count() {
-    planner.k_of_each_side_are_enough(code.layout, firsts, seconds, halves, shards)
+    planner.k_of_each_side_determine_shards(code.layout, firsts, seconds, halves, shards)
   }
 }
 

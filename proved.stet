@@ -76,7 +76,7 @@ pub fn repair_survives_bad_halves(
 
   claim if succeeds { result }
   claim if code.has_shards(down)
-      and (code.determines(good, lost) or has_k_of_each_side(code, down, refused)) {
+      and (code.determines_shards(good, lost) or has_k_of_each_side(code, down, refused)) {
     succeeds
   }
 
@@ -109,7 +109,7 @@ pub fn repair_survives_wrong_sizes(
   require instead.size == bad.size, none_has_size(instead, code.shard_size(bytes.size) / 2)
   claim if succeeds { result }
   claim if code.has_shards(down)
-      and (code.determines(good, lost) or has_k_of_each_side(code, down, bad)) {
+      and (code.determines_shards(good, lost) or has_k_of_each_side(code, down, bad)) {
     succeeds
   }
 
@@ -199,7 +199,7 @@ spec fn good_halves(code: Code, down: [Int], bad: [Half]) -> [Half] {
 
 proof fn enough_are_good(code: Code, down: [Int], bad: [Half], shards: [Int]) {
   claim if has_k_of_each_side(code, down, bad) {
-    code.determines(good_halves(code, down, bad), shards)
+    code.determines_shards(good_halves(code, down, bad), shards)
   }
 
   good = good_halves(code, down, bad)
@@ -276,7 +276,7 @@ pub fn decode_halves_gives_back(code: Code, bytes: [u8], missing: [Half]) -> Boo
   })
 
   prove piggyback.are_halves_left_of(left, shards)
-  prove piggyback.are_given(left, good_halves(code, [], missing))
+  prove piggyback.has_entries(left, good_halves(code, [], missing))
   proof enough_are_good(code, [], missing, range_list(0, code.data_count()))
   code.decode_halves(left, bytes.size) == bytes
 }
@@ -308,7 +308,7 @@ pub fn decode_halves_survives_wrong_sizes(
   }
 
   prove piggyback.are_halves_left_of(counted, shards)
-  prove piggyback.are_given(counted, good_halves(code, [], bad))
+  prove piggyback.has_entries(counted, good_halves(code, [], bad))
   proof enough_are_good(code, [], bad, range_list(0, code.data_count()))
   code.decode_halves(left, bytes.size, code.shard_size(bytes.size)) == bytes
 }

@@ -5,7 +5,7 @@
 
 part of piggyback
 
-import ./core/coverage { are_lean, finish, fit }
+import ./core/coverage { are_lean, are_complete_before, fit }
 import ./core/extent as extents { Extent }
 import ./core/gathered { Gathered, is_stored }
 import ./core/stretch as stretches { Stretch, found_at, halves_at, total_size }
@@ -223,7 +223,9 @@ fn Code.next_request(
     fit(@layout, extent, result) and are_lean(@layout, extent, arrived + result)
   }
 
-  claim if succeeds { finish(@layout, extent, arrived + result, extent.half_size) }
+  claim if succeeds {
+    are_complete_before(@layout, extent, arrived + result, extent.half_size)
+  }
 
   claim every good: List<Half> {
     if @determines_extent(good, extent) and every half in good {
@@ -242,7 +244,7 @@ fn Code.next_request(
   bands = extent.bands()
   for index, band in bands {
     invariant fit(@layout, extent, needed) and are_lean(@layout, extent, arrived + needed)
-    invariant finish(@layout, extent, arrived + needed, extents.end_of(bands[..index]))
+    invariant are_complete_before(@layout, extent, arrived + needed, extents.end_of(bands[..index]))
     invariant every stretch in needed {
       @is_helper(stretch.half.shard, [], unavailable)
         and not refused.has(stretch.half)
@@ -259,9 +261,9 @@ fn Code.next_request(
     needed.append(added)
   }
 
-  request = stretches.joined(needed)
+  request = stretches.merged(needed)
   proof coverage.fewer_are_lean(@layout, extent, arrived, request, needed)
-  proof coverage.more_finish(@layout, extent, arrived, needed, request)
+  proof coverage.more_are_complete(@layout, extent, arrived, needed, request)
   request
 }
 
@@ -276,7 +278,8 @@ fn Code.halves_to_fetch(
   proved require are_new(@layout, in_hand), in_hand.size <= 2 * @data_count(), @has_shards(helpers)
   proved require every half in wanted + in_hand + last_resort { 0 <= half.shard < @shard_count() }
   claim if result is some(halves) {
-    are_new(@layout, in_hand + halves) and planner.determine_all(@layout, in_hand + halves, wanted)
+    are_new(@layout, in_hand + halves)
+      and planner.determines_halves(@layout, in_hand + halves, wanted)
   }
 
   claim if result is some(halves) {
@@ -288,7 +291,7 @@ fn Code.halves_to_fetch(
   }
 
   claim every good: List<Half> {
-    if planner.determine_all(@layout, good, wanted)
+    if planner.determines_halves(@layout, good, wanted)
         and every half in good { helpers.has(half.shard) or last_resort.has(half) } {
       result is not none
     }
@@ -304,13 +307,13 @@ fn Code.halves_to_fetch(
   if not lacking.is_empty() { candidates += order_for(lacking, helpers) + last_resort }
 
   prove every good: List<Half> {
-    if planner.determine_all(@layout, good, wanted)
+    if planner.determines_halves(@layout, good, wanted)
         and every half in good { helpers.has(half.shard) or last_resort.has(half) } {
-      planner.determine_all(@layout, in_hand + candidates, wanted)
+      planner.determines_halves(@layout, in_hand + candidates, wanted)
     }
   } by {
     planner.halves_determine_themselves(@layout, wanted)
-    planner.more_determine_all(
+    planner.more_determine_halves(
       @layout,
       if lacking.is_empty() { wanted } else { good },
       in_hand + candidates,

@@ -51,7 +51,7 @@ pub spec fn Code.determines_range(
 
   every half: Half {
     if 0 <= half.shard < @data_count() and is_in_range(half, shard_size / 2, offset, length) {
-      planner.determine(@layout, halves, half)
+      planner.determines_half(@layout, halves, half)
     }
   }
 }
@@ -75,7 +75,7 @@ pub proof fn data_determines_any_range(
 
   prove every half: Half {
     if code.determines_data(halves) and 0 <= half.shard < code.data_count() {
-      planner.determine(code.layout, halves, half)
+      planner.determines_half(code.layout, halves, half)
     }
   } by {
     prove range_list(0, code.data_count())[half.shard] == half.shard
@@ -181,7 +181,7 @@ spec fn Code.determines_extent(self, halves: [Half], extent: Extent) -> Bool {
   opaque
 
   every position in 0..extent.half_size {
-    planner.determine_all(@layout, halves, extent.wanted(position))
+    planner.determines_halves(@layout, halves, extent.wanted(position))
   }
 }
 

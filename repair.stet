@@ -123,7 +123,7 @@ pub fn Code.repair<E>(
   // It doesn't go back to a helper that has refused, while there's a way to finish without.
   claim before ask(halves, _) {
     every way: List<Half> {
-      if @determines(way, lost) and every half in way {
+      if @determines_shards(way, lost) and every half in way {
         has_arrived(half)
           or (@is_helper(half.shard, lost, unavailable) and not has_refused(half.shard))
       } {
@@ -134,7 +134,7 @@ pub fn Code.repair<E>(
 
   // No request is in vain: each would finish the repair, if all of it arrived.
   claim before Progress.request(progress, halves, _) {
-    @determines(progress.in_hand + halves, lost)
+    @determines_shards(progress.in_hand + halves, lost)
       and every half in progress.in_hand { has_arrived(half) }
   }
 
@@ -276,7 +276,7 @@ fn Code.solve(self, lost: [Int], unavailable: [Int], in_hand: [Half], refused: [
     is_solved(@layout, result.recipes, in_hand + result.halves, lost)
   }
 
-  claim if succeeds { @determines(in_hand + result.halves, lost) }
+  claim if succeeds { @determines_shards(in_hand + result.halves, lost) }
   claim if succeeds {
     every index, half in result.halves {
       not in_hand.has(half) and not result.halves[..index].has(half)
@@ -304,7 +304,7 @@ fn Code.solve(self, lost: [Int], unavailable: [Int], in_hand: [Half], refused: [
   }
 
   claim every way: List<Half> {
-    if succeeds and @determines(way, lost) and every half in way {
+    if succeeds and @determines_shards(way, lost) and every half in way {
       in_hand.has(half) or @is_helper(half.shard, lost, unavailable + shards_of(refused))
     } {
       every half in result.halves { not shards_of(refused).has(half.shard) }
@@ -334,10 +334,10 @@ fn Code.solve(self, lost: [Int], unavailable: [Int], in_hand: [Half], refused: [
 
   prove every good: List<Half> {
     if @can_repair_from(good, lost, unavailable) and every half in good { not refused.has(half) } {
-      @determines(in_hand + candidates, lost)
+      @determines_shards(in_hand + candidates, lost)
     }
   } by {
-    planner.more_are_enough(@layout, good, in_hand + candidates, lost)
+    planner.more_determine_shards(@layout, good, in_hand + candidates, lost)
   }
 
   solution = planner.cheapest(@layout, lost, helpers, in_hand)
@@ -346,7 +346,7 @@ fn Code.solve(self, lost: [Int], unavailable: [Int], in_hand: [Half], refused: [
 
   prove every half in solution.halves { 0 <= half.shard < @shard_count() }
   proof planner.new_halves_differ(@layout, in_hand, solution.halves)
-  proof planner.what_rebuilds_is_enough(@layout, solution.recipes, in_hand + solution.halves, lost)
+  proof planner.recipes_determine_shards(@layout, solution.recipes, in_hand + solution.halves, lost)
   solution
 }
 
@@ -383,7 +383,7 @@ pub spec fn Code.can_spare(self, lost: [Int], unavailable: [Int]) -> Bool {
 pub spec fn Code.can_repair_from(self, halves: [Half], lost: [Int], unavailable: [Int]) -> Bool {
   @has_shards(lost)
     and @has_shards(unavailable)
-    and @determines(halves, lost)
+    and @determines_shards(halves, lost)
     and every half in halves { @is_helper(half.shard, lost, unavailable) }
 }
 

@@ -219,7 +219,7 @@ pub spec fn are_zero(rows: [[u8]], values: [u8]) -> Bool {
 }
 
 // The target's value follows from the rows': wherever theirs are all 0, so is its own.
-pub spec fn determine(rows: [[u8]], target: [u8]) -> Bool {
+pub spec fn determines_row(rows: [[u8]], target: [u8]) -> Bool {
   opaque
 
   every values: List<u8> {
@@ -229,7 +229,7 @@ pub spec fn determine(rows: [[u8]], target: [u8]) -> Bool {
 
 pub proof fn what_is_made_is_determined(weights: [u8], rows: [[u8]], target: [u8]) {
   require makes(weights, rows, target)
-  claim determine(rows, target)
+  claim determines_row(rows, target)
 
   prove every values: List<u8> {
     if values.size == target.size and are_zero(rows, values) { dot(target, values) == 0 }
@@ -241,8 +241,8 @@ pub proof fn what_is_made_is_determined(weights: [u8], rows: [[u8]], target: [u8
 // If a row is needed to determine a target, the target can stand in for it, and determine that row.
 pub proof fn exchange(rows: [[u8]], row: [u8], target: [u8]) {
   require row.size == target.size <= 1 << 47, every other in rows { other.size == row.size }
-  require determine(rows + [row], target), not determine(rows, target)
-  claim determine(rows + [target], row)
+  require determines_row(rows + [row], target), not determines_row(rows, target)
+  claim determines_row(rows + [target], row)
 
   prove every base: List<u8> {
     every added: List<u8> {
@@ -261,7 +261,7 @@ pub proof fn exchange(rows: [[u8]], row: [u8], target: [u8]) {
 proof fn cancel_a_row(rows: [[u8]], row: [u8], target: [u8], base: [u8], added: [u8]) {
   require base.size == added.size == target.size,
     target.size <= 1 << 47,
-    determine(rows + [row], target)
+    determines_row(rows + [row], target)
   require row.size == target.size, every other in rows { other.size == row.size }
   require are_zero(rows, base), are_zero(rows + [target], added), dot(row, added) != 0
   claim dot(target, base) == 0
@@ -301,6 +301,6 @@ pub spec fn are_needed(weights: [u8], rows: [[u8]], target: [u8]) -> Bool {
   opaque
 
   every index in 0..rows.size {
-    item(weights, index) == 0 or not determine(rows.without(index), target)
+    item(weights, index) == 0 or not determines_row(rows.without(index), target)
   }
 }

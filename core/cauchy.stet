@@ -8,7 +8,12 @@ import ./field { one_over, times }
 import ./generator { is_zero, row_of }
 import ./layout { Half, Layout, Side }
 
-pub proof fn k_of_each_side_are_enough(layout: Layout, firsts: [Int], seconds: [Int], data: [u8]) {
+pub proof fn k_of_each_side_determine_data(
+  layout: Layout,
+  firsts: [Int],
+  seconds: [Int],
+  data: [u8],
+) {
   require are_picks(firsts, layout.shard_count()), firsts.size >= layout.data_count
   require are_picks(seconds, layout.shard_count()), seconds.size >= layout.data_count
   require data.size == 2 * layout.data_count

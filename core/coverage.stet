@@ -2,7 +2,7 @@
 
 import ./extent as extents { Extent }
 import ./layout { Half, Layout }
-import ./planner { are_new, determine_all }
+import ./planner { are_new, determines_halves }
 import ./stretch as stretches { Band, Stretch, found_at, total_size }
 
 // Each stretch is of a half that exists, and is made of whole bands.
@@ -27,11 +27,11 @@ pub spec fn is_lean_at(layout: Layout, extent: Extent, halves: [Half], position:
 }
 
 // They determine the wanted bytes at each position before `end`.
-pub spec fn finish(layout: Layout, extent: Extent, all: [Stretch], end: Int) -> Bool {
+pub spec fn are_complete_before(layout: Layout, extent: Extent, all: [Stretch], end: Int) -> Bool {
   opaque
 
   every position in 0..end {
-    determine_all(layout, found_at(all, position), extent.wanted(position))
+    determines_halves(layout, found_at(all, position), extent.wanted(position))
   }
 }
 
@@ -49,12 +49,12 @@ pub proof fn one_more_band(
   require extent.is_band(band), added == halves.map(half => Stretch { half, band })
   require fit(layout, extent, before),
     are_lean(layout, extent, before),
-    finish(layout, extent, before, band.start)
+    are_complete_before(layout, extent, before, band.start)
   require is_lean_at(layout, extent, planned, band.start),
-    determine_all(layout, planned, extent.wanted(band.start))
+    determines_halves(layout, planned, extent.wanted(band.start))
 
   claim are_lean(layout, extent, before + added)
-  claim finish(layout, extent, before + added, band.end)
+  claim are_complete_before(layout, extent, before + added, band.end)
 
   prove every position in 0..extent.half_size {
     found_at(before + added, position)
@@ -105,23 +105,24 @@ pub proof fn fewer_are_lean(
   }
 }
 
-pub proof fn more_finish(
+pub proof fn more_are_complete(
   layout: Layout,
   extent: Extent,
   base: [Stretch],
   fewer: [Stretch],
   more: [Stretch],
 ) {
-  require finish(layout, extent, base + fewer, extent.half_size), stretches.are_within(fewer, more)
-  claim finish(layout, extent, base + more, extent.half_size)
+  require are_complete_before(layout, extent, base + fewer, extent.half_size),
+    stretches.are_within(fewer, more)
+  claim are_complete_before(layout, extent, base + more, extent.half_size)
 
   prove every position in 0..extent.half_size {
-    determine_all(layout, found_at(base + more, position), extent.wanted(position))
+    determines_halves(layout, found_at(base + more, position), extent.wanted(position))
   } by {
     // The same goes for each list.
     stretches.found_in_both(base, fewer, position)
     stretches.found_in_both(base, more, position)
-    planner.more_determine_all(
+    planner.more_determine_halves(
       layout,
       found_at(base + fewer, position),
       found_at(base + more, position),

@@ -2,7 +2,7 @@
 
 part proofs/gathered
 
-import ./coverage { finish, fit }
+import ./coverage { are_complete_before, fit }
 import ./extent as extents { Extent }
 import ./layout { Half, Layout }
 import ./mixer
@@ -69,7 +69,10 @@ pub fn Gathered.into_data(take self, layout: Layout, extent: Extent) -> List<u8>
     }
   }
 
-  claim if finish(layout, extent, old @stretches, extent.half_size) { result is not none }
+  claim if are_complete_before(layout, extent, old @stretches, extent.half_size) {
+    result is not none
+  }
+
   claim never panics
   claim terminates
 
@@ -138,7 +141,10 @@ fn Gathered.rebuild(edit self, layout: Layout, extent: Extent, band: Band) -> Bo
   proved require extent.data_count == layout.data_count, extent.is_band(band)
   proved require fit(layout, extent, @stretches)
   claim fit(layout, extent, @stretches) and (old @stretches).is_prefix_of(@stretches)
-  claim if planner.determine_all(layout, found_at(old @stretches, band.start), wanted) { result }
+  claim if planner.determines_halves(layout, found_at(old @stretches, band.start), wanted) {
+    result
+  }
+
   claim if result {
     every half in wanted { is_here(@stretches, half, band.start) }
   }
@@ -158,8 +164,8 @@ fn Gathered.rebuild(edit self, layout: Layout, extent: Extent, band: Band) -> Bo
   if lacking.is_empty() { return true }
 
   prove planner.are_new(layout, []) and [] + in_hand == in_hand
-  prove if planner.determine_all(layout, in_hand, wanted) {
-    planner.determine_all(layout, in_hand, lacking)
+  prove if planner.determines_halves(layout, in_hand, wanted) {
+    planner.determines_halves(layout, in_hand, lacking)
   }
 
   sums = planner.solve_halves(layout, lacking, [], in_hand) else return false

@@ -40,12 +40,17 @@ pub spec fn make_all(layout: Layout, weights: [[u8]], halves: [Half], wanted: [H
 }
 
 // Each recipe makes its lost shard from these halves, whatever the data is.
-pub spec fn rebuild(layout: Layout, recipes: [Recipe], halves: [Half], lost: [Int]) -> Bool {
+pub spec fn are_recipes_for(
+  layout: Layout,
+  recipes: [Recipe],
+  halves: [Half],
+  lost: [Int],
+) -> Bool {
   recipes.size == lost.size
-    and every index, recipe in recipes { rebuilds(layout, recipe, halves, lost[index]) }
+    and every index, recipe in recipes { is_recipe_for(layout, recipe, halves, lost[index]) }
 }
 
-pub spec fn rebuilds(layout: Layout, recipe: Recipe, halves: [Half], shard: Int) -> Bool {
+pub spec fn is_recipe_for(layout: Layout, recipe: Recipe, halves: [Half], shard: Int) -> Bool {
   opaque
 
   claim if result { recipe.fits(halves.size) }
@@ -56,21 +61,24 @@ pub spec fn rebuilds(layout: Layout, recipe: Recipe, halves: [Half], shard: Int)
 }
 
 // Whether the bytes of these halves settle those of another.
-pub spec fn determine(layout: Layout, halves: [Half], half: Half) -> Bool {
-  algebra.determine(rows_of(layout, halves), row_of(layout, half))
+pub spec fn determines_half(layout: Layout, halves: [Half], half: Half) -> Bool {
+  algebra.determines_row(rows_of(layout, halves), row_of(layout, half))
 }
 
-pub spec fn determine_all(layout: Layout, halves: [Half], wanted: [Half]) -> Bool {
+// The same for each of several halves.
+pub spec fn determines_halves(layout: Layout, halves: [Half], wanted: [Half]) -> Bool {
   opaque
 
-  every half in wanted { determine(layout, halves, half) }
+  every half in wanted { determines_half(layout, halves, half) }
 }
 
-pub spec fn are_enough(layout: Layout, halves: [Half], lost: [Int]) -> Bool {
+// The same for both halves of each of several shards.
+pub spec fn determines_shards(layout: Layout, halves: [Half], lost: [Int]) -> Bool {
   opaque
 
   every shard in lost {
-    determine(layout, halves, first_half(shard)) and determine(layout, halves, second_half(shard))
+    determines_half(layout, halves, first_half(shard))
+      and determines_half(layout, halves, second_half(shard))
   }
 }
 
@@ -78,7 +86,7 @@ pub spec fn are_enough(layout: Layout, halves: [Half], lost: [Int]) -> Bool {
 pub spec fn are_new(layout: Layout, halves: [Half]) -> Bool {
   opaque
 
-  every index, half in halves { not determine(layout, halves[..index], half) }
+  every index, half in halves { not determines_half(layout, halves[..index], half) }
 }
 
 // What piggybacks promise, in halves, when one shard is lost and all the others can help.
@@ -113,7 +121,7 @@ pub fn cheapest(layout: Layout, lost: [Int], helpers: [Int], in_hand: [Half]) ->
   }
 
   claim if result is some(solution) {
-    rebuild(layout, solution.recipes, in_hand + solution.halves, lost)
+    are_recipes_for(layout, solution.recipes, in_hand + solution.halves, lost)
   }
 
   claim if result is some(solution) { are_new(layout, in_hand + solution.halves) }
@@ -129,7 +137,7 @@ pub fn cheapest(layout: Layout, lost: [Int], helpers: [Int], in_hand: [Half]) ->
 
   // It finds a solution if there's any way to finish with these helpers.
   claim every way: List<Half> {
-    if are_enough(layout, way, lost)
+    if determines_shards(layout, way, lost)
         and every half in way { in_hand.has(half) or helpers.has(half.shard) } {
       result is not none
     }
@@ -137,11 +145,11 @@ pub fn cheapest(layout: Layout, lost: [Int], helpers: [Int], in_hand: [Half]) ->
 
   prove are_picks(helpers, layout.shard_count())
   proof if helpers.size >= layout.data_count {
-    k_of_each_side_are_enough(layout, helpers, helpers, in_hand + whole_shards(helpers), lost)
+    k_of_each_side_determine_shards(layout, helpers, helpers, in_hand + whole_shards(helpers), lost)
   }
 
   ordinary = try solve(layout, lost, in_hand, whole_shards(helpers))
-  proof more_are_enough(
+  proof more_determine_shards(
     layout,
     in_hand + whole_shards(helpers),
     in_hand + second_halves_first(helpers),
@@ -200,12 +208,12 @@ pub fn from_whole_shards(layout: Layout, lost: [Int], helpers: [Int]) -> Solutio
   require every shard in lost { 0 <= shard < layout.shard_count() }
   claim never panics
   claim terminates
-  claim rebuild(layout, result.recipes, result.halves, lost)
+  claim are_recipes_for(layout, result.recipes, result.halves, lost)
   claim every half: Half { result.halves.has(half) == helpers.has(half.shard) }
   claim result.halves.all_distinct(half => half) and result.halves.size <= 2 * helpers.size
 
   halves = second_halves_first(helpers)
-  proof k_of_each_side_are_enough(layout, helpers, helpers, [] + halves, lost)
+  proof k_of_each_side_determine_shards(layout, helpers, helpers, [] + halves, lost)
   solution = solve(layout, lost, [], halves) else panic("any `data_count` shards are enough")
 
   // `solve` leaves out any half that it has no use for.
@@ -220,8 +228,8 @@ pub fn Solution.with_spare(self, spare: [Half]) -> Solution {
   claim result.halves == @halves + spare
   claim every layout: Layout {
     every lost: List<Int> {
-      if rebuild(layout, @recipes, @halves, lost) {
-        rebuild(layout, result.recipes, result.halves, lost)
+      if are_recipes_for(layout, @recipes, @halves, lost) {
+        are_recipes_for(layout, result.recipes, result.halves, lost)
       }
     }
   } by {
@@ -248,7 +256,7 @@ pub fn solve(layout: Layout, lost: [Int], in_hand: [Half], candidates: [Half]) -
   }
 
   claim if result is some(solution) {
-    rebuild(layout, solution.recipes, in_hand + solution.halves, lost)
+    are_recipes_for(layout, solution.recipes, in_hand + solution.halves, lost)
   }
 
   claim if result is some(solution) { are_new(layout, in_hand + solution.halves) }
@@ -257,11 +265,11 @@ pub fn solve(layout: Layout, lost: [Int], in_hand: [Half], candidates: [Half]) -
     is_least(layout, solution.halves, candidates, lost)
   }
 
-  claim (result is not none) == are_enough(layout, in_hand + candidates, lost)
+  claim (result is not none) == determines_shards(layout, in_hand + candidates, lost)
 
   wanted = second_halves_first(lost)
   prove every halves: List<Half> {
-    are_enough(layout, halves, lost) == determine_all(layout, halves, wanted)
+    determines_shards(layout, halves, lost) == determines_halves(layout, halves, wanted)
   } by {
     shards_are_their_halves(layout, halves, lost, wanted)
   }
@@ -287,13 +295,13 @@ pub fn solve_halves(layout: Layout, wanted: [Half], in_hand: [Half], candidates:
   require every half in candidates { 0 <= half.shard < layout.shard_count() }
   require every half in wanted { 0 <= half.shard < layout.shard_count() }
   claim if result is some(sums) { sums.are_for(layout, wanted, in_hand, candidates) }
-  claim (result is not none) == determine_all(layout, in_hand + candidates, wanted)
+  claim (result is not none) == determines_halves(layout, in_hand + candidates, wanted)
 
   var span = Span(2 * layout.data_count)
   for index, half in in_hand {
     invariant span.width == 2 * layout.data_count
       and span.members == rows_of(layout, in_hand[..index])
-    invariant every done in 0..index { not determine(layout, in_hand[..done], in_hand[done]) }
+    invariant every done in 0..index { not determines_half(layout, in_hand[..done], in_hand[done]) }
 
     if not span.add(generator.row(layout, half)) { panic("each half that was fetched was new") }
   }
@@ -315,7 +323,7 @@ fn solve_from(
   claim never panics
   claim terminates
   claim if result is some(sums) { sums.are_for(layout, wanted, in_hand, candidates) }
-  claim (result is not none) == determine_all(layout, in_hand + candidates, wanted)
+  claim (result is not none) == determines_halves(layout, in_hand + candidates, wanted)
 
   taken = take_new(edit span, layout, proof_only(in_hand), candidates)
   proof taken_are_as_good(layout, in_hand, candidates, taken, wanted)
@@ -323,7 +331,7 @@ fn solve_from(
   var weights = List<List<u8>>()
   for index, half in wanted {
     invariant make_all(layout, weights, in_hand + taken, wanted[..index])
-    invariant determine_all(layout, in_hand + taken, wanted[..index])
+    invariant determines_halves(layout, in_hand + taken, wanted[..index])
     invariant every done, row in weights {
       needs_its_inputs(layout, row, in_hand + taken, wanted[done])
     }
@@ -386,10 +394,15 @@ fn take_new(
 
     if span.is_full() {
       prove every later in index..candidates.size {
-        determine(layout, in_hand + candidates[..later], candidates[later])
+        determines_half(layout, in_hand + candidates[..later], candidates[later])
       } by {
         elimination.full_span_determines_all(span, row_of(layout, candidates[later]))
-        more_determine(layout, in_hand + taken, in_hand + candidates[..later], candidates[later])
+        more_determine_half(
+          layout,
+          in_hand + taken,
+          in_hand + candidates[..later],
+          candidates[later],
+        )
       }
 
       break
@@ -399,7 +412,7 @@ fn take_new(
       proof one_more_is_new(layout, in_hand + taken, half)
       taken.push(half)
     } else {
-      proof more_determine(layout, in_hand + taken, in_hand + candidates[..index], half)
+      proof more_determine_half(layout, in_hand + taken, in_hand + candidates[..index], half)
     }
   }
 

@@ -3,7 +3,7 @@
 
 part proofs/weights, proofs/probes
 
-import ./algebra { are_needed, determine, dot, dots, is_plus_multiple, makes }
+import ./algebra { are_needed, determines_row, dot, dots, is_plus_multiple, makes }
 import ./field { Multiplier, times }
 
 // The rows that were accepted are its members, numbered in the order that they came.
@@ -36,7 +36,7 @@ pub fn Span.add(edit self, row: [u8]) -> Bool {
   require row.size == @width
   claim @width == old @width
   claim @members == if result { old @members + [row] } else { old @members }
-  claim result == not determine(old @members, row)
+  claim result == not determines_row(old @members, row)
 
   var cells = @reduce(row)
   spec reduced = cells
@@ -73,7 +73,7 @@ pub fn Span.solve(self, row: [u8]) -> List<u8>? {
     weights.size == @members.size and makes(weights, @members, row)
   }
 
-  claim (result is not none) == determine(@members, row)
+  claim (result is not none) == determines_row(@members, row)
 
   // A member only has a weight if the others aren't enough.
   claim if result is some(weights) { are_needed(weights, @members, row) }

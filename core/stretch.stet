@@ -34,8 +34,8 @@ pub fn halves_at(stretches: [Stretch], position: Int) -> List<Half> {
   stretches.filter(stretch => stretch.band.has(position)).map(stretch => stretch.half)
 }
 
-// Puts the stretches in the order that they're stored, and joins those of a half that touch.
-pub fn joined(stretches: [Stretch]) -> List<Stretch> {
+// Puts the stretches in the order that they're stored, and merges those of a half that touch.
+pub fn merged(stretches: [Stretch]) -> List<Stretch> {
   claim every run in result { is_made_of(run, stretches) }
   claim are_within(result, stretches) and are_within(stretches, result)
   claim never panics

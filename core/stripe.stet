@@ -121,7 +121,7 @@ proof fn recipe_gives_the_shard(
 
   require is_stripe(layout, shards), 0 <= shard < shards.size
   require every half in halves { 0 <= half.shard < shards.size }
-  require planner.rebuilds(layout, recipe, halves, shard)
+  require planner.is_recipe_for(layout, recipe, halves, shard)
 
   claim halves.size > 0
   claim recipe.shard(inputs, half_size(shards)) == shards[shard]
@@ -147,7 +147,7 @@ pub spec fn pick(shards: [[u8]], numbers: [Int]) -> [[u8]] {
 pub spec fn is_solved(layout: Layout, recipes: [Recipe], halves: [Half], lost: [Int]) -> Bool {
   (every half in halves { 0 <= half.shard < layout.shard_count() })
     and (every shard in lost { 0 <= shard < layout.shard_count() })
-    and planner.rebuild(layout, recipes, halves, lost)
+    and planner.are_recipes_for(layout, recipes, halves, lost)
 }
 
 // Given those halves of any stripe, such recipes give that stripe's bytes.

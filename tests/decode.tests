@@ -65,7 +65,7 @@ test "that's so however few bytes are wanted" {
 fn expect_as_modeled(code: Code, oracle: Oracle, bytes: [u8], missing: [Half]) {
   halves = half_entries(code.encode(bytes), missing)
   given = all_halves(code).filter(half => not missing.has(half))
-  if oracle.determine(given, List.filled_by(code.data_count(), shard => shard)) {
+  if oracle.determines_shards(given, List.filled_by(code.data_count(), shard => shard)) {
     expect code.decode_halves(halves, bytes.size) == bytes
   } else {
     expect code.decode_halves(halves, bytes.size) fails :too_few_shards(_)

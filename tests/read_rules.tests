@@ -89,7 +89,7 @@ fn Stripe.expect_rules(self, offset: Int, length: Int, faults: Faults) {
   left = available.filter(half => not refused.has(half))
   var is_possible = true
   for position in 0..@half_size {
-    if not @oracle.determine_halves(arrived_at(past, position) + left, wanted[position]) {
+    if not @oracle.determines_halves(arrived_at(past, position) + left, wanted[position]) {
       is_possible = false
     }
   }
@@ -127,16 +127,16 @@ fn Stripe.expect_request(
   }
 
   // It would finish the read, and wouldn't with any byte left out.
-  expect @oracle.determine_halves(arrived + asked, wanted)
+  expect @oracle.determines_halves(arrived + asked, wanted)
   for spared in asked {
-    expect not @oracle.determine_halves(arrived + asked.filter(half => half != spared), wanted)
+    expect not @oracle.determines_halves(arrived + asked.filter(half => half != spared), wanted)
   }
 
   // It only goes back to a helper for what all the others lack.
   doubtful = unasked.filter(half => refused.any(other => other.shard == half.shard))
   for needed in asked.filter(half => doubtful.has(half)) {
     others = unasked.filter(half => half != needed and (asked.has(half) or not doubtful.has(half)))
-    expect not @oracle.determine_halves(arrived + others, wanted)
+    expect not @oracle.determines_halves(arrived + others, wanted)
   }
 }
 

@@ -26,7 +26,7 @@ fn expect_rules(
   }
 
   allowed = all_halves(code).filter(half => not (lost + unavailable).has(half.shard))
-  if oracle.determine(allowed.filter(half => not bad.has(half)), lost) {
+  if oracle.determines_shards(allowed.filter(half => not bad.has(half)), lost) {
     repair = servers.repair(lost, unavailable, shard_size)
     expect repair.shards == lost.map(shard => servers.shards[shard])
     expect repair.savings.fetched_bytes
@@ -40,14 +40,14 @@ fn expect_rules(
     unasked = allowed.filter(half => not arrived.has(half) and not refused.has(half))
     expect request.all(half => unasked.has(half)) and Set.of(request).size == request.size
     expect arrived.size + request.size <= 2 * code.data_count()
-    expect oracle.determine(arrived + request, lost)
+    expect oracle.determines_shards(arrived + request, lost)
 
     // It only goes back to a helper if it can't do without that one.
     doubtful = unasked.filter(half => refused.any(other => other.shard == half.shard))
     for needed in request.filter(half => doubtful.has(half)) {
       others =
         unasked.filter(half => half != needed and (request.has(half) or not doubtful.has(half)))
-      expect not oracle.determine(arrived + others, lost)
+      expect not oracle.determines_shards(arrived + others, lost)
     }
 
     for half in request {

@@ -73,11 +73,11 @@ pub fn Oracle.new(code: Code) -> Oracle {
   Oracle { rows }
 }
 
-pub fn Oracle.determine(self, halves: [Half], shards: [Int]) -> Bool {
-  @determine_halves(halves, halves_of(shards))
+pub fn Oracle.determines_shards(self, halves: [Half], shards: [Int]) -> Bool {
+  @determines_halves(halves, halves_of(shards))
 }
 
-pub fn Oracle.determine_halves(self, halves: [Half], wanted: [Half]) -> Bool {
+pub fn Oracle.determines_halves(self, halves: [Half], wanted: [Half]) -> Bool {
   model.are_sums_of(wanted.map(half => @rows[half]), halves.map(half => @rows[half]))
 }
 

@@ -71,11 +71,11 @@ proof fn enough_stays_enough(
   position: Int,
 ) {
   require fewer.is_prefix_of(more), 0 <= position < extent.half_size
-  claim if finish(layout, extent, fewer, extent.half_size) {
-    planner.determine_all(layout, found_at(more, position), extent.wanted(position))
+  claim if are_complete_before(layout, extent, fewer, extent.half_size) {
+    planner.determines_halves(layout, found_at(more, position), extent.wanted(position))
   }
 
-  planner.more_determine_all(
+  planner.more_determine_halves(
     layout,
     found_at(fewer, position),
     found_at(more, position),

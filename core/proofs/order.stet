@@ -11,7 +11,7 @@ pub proof fn any_of_them_are_new(layout: Layout, all: [Half], picks: [Half]) {
     each_comes_once(layout, all, half)
   }
 
-  prove every index, half in picks { not determine(layout, picks[..index], half) } by {
+  prove every index, half in picks { not determines_half(layout, picks[..index], half) } by {
     none_follows_from_the_others(layout, all, picks[..index], half)
   }
 
@@ -32,28 +32,29 @@ pub proof fn each_comes_once(layout: Layout, all: [Half], half: Half) {
 proof fn none_follows_from_the_others(layout: Layout, all: [Half], others: [Half], half: Half) {
   require are_new(layout, all), all.has(half), not others.has(half)
   require every other in others { all.has(other) }
-  claim not determine(layout, others, half)
+  claim not determines_half(layout, others, half)
   decreases all.size
 
   last = all[all.size - 1]
   earlier = all[..all.size - 1]
-  if not determine(layout, others, half) { return }
+  if not determines_half(layout, others, half) { return }
   if half == last {
-    more_determine(layout, others, earlier, last)
+    more_determine_half(layout, others, earlier, last)
     return
   }
 
   // If it took the last one to determine this half, then earlier ones would determine the last.
   rest = others.filter(other => other != last)
   none_follows_from_the_others(layout, earlier, rest, half)
-  more_determine(layout, others, rest + [last], half)
+  more_determine_half(layout, others, rest + [last], half)
   halves_exchange(layout, rest, last, half)
-  more_determine(layout, rest + [half], earlier, last)
+  more_determine_half(layout, rest + [half], earlier, last)
 }
 
 proof fn halves_exchange(layout: Layout, halves: [Half], needed: Half, target: Half) {
-  require determine(layout, halves + [needed], target), not determine(layout, halves, target)
-  claim determine(layout, halves + [target], needed)
+  require determines_half(layout, halves + [needed], target),
+    not determines_half(layout, halves, target)
+  claim determines_half(layout, halves + [target], needed)
 
   rows = rows_of(layout, halves)
   prove rows_of(layout, halves + [needed]) == rows + [row_of(layout, needed)]

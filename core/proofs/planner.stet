@@ -22,7 +22,7 @@ proof fn narrowing_makes_the_same(
 
 proof fn shards_are_their_halves(layout: Layout, halves: [Half], lost: [Int], wanted: [Half]) {
   require are_halves_of(wanted, lost)
-  claim are_enough(layout, halves, lost) == determine_all(layout, halves, wanted)
+  claim determines_shards(layout, halves, lost) == determines_halves(layout, halves, wanted)
 }
 
 spec fn are_halves_of(halves: [Half], shards: [Int]) -> Bool {
@@ -41,7 +41,7 @@ spec fn is_greedy(
 ) -> Bool {
   end <= candidates.size and every index in 0..end {
     taken.has(candidates[index])
-      or determine(layout, in_hand + candidates[..index], candidates[index])
+      or determines_half(layout, in_hand + candidates[..index], candidates[index])
   }
 }
 
@@ -50,7 +50,7 @@ spec fn are_zero(layout: Layout, halves: [Half], data: [u8]) -> Bool {
 }
 
 proof fn zeros_carry_over(layout: Layout, halves: [Half], half: Half, data: [u8]) {
-  require determine(layout, halves, half),
+  require determines_half(layout, halves, half),
     are_zero(layout, halves, data),
     data.size == 2 * layout.data_count
   claim generator.is_zero(layout, half, data)
@@ -63,7 +63,7 @@ proof fn zeros_show_it(layout: Layout, halves: [Half], half: Half) {
     }
   }
 
-  claim determine(layout, halves, half)
+  claim determines_half(layout, halves, half)
 }
 
 // Wherever these halves are all 0, so are the others.
@@ -77,63 +77,66 @@ spec fn cover(layout: Layout, halves: [Half], others: [Half]) -> Bool {
   }
 }
 
-proof fn cover_determines(layout: Layout, halves: [Half], others: [Half], half: Half) {
-  require cover(layout, halves, others), determine(layout, others, half)
-  claim determine(layout, halves, half)
+proof fn cover_determines_half(layout: Layout, halves: [Half], others: [Half], half: Half) {
+  require cover(layout, halves, others), determines_half(layout, others, half)
+  claim determines_half(layout, halves, half)
 
   zeros_show_it(layout, halves, half)
 }
 
-proof fn cover_determines_all(layout: Layout, halves: [Half], others: [Half], wanted: [Half]) {
+proof fn cover_determines_halves(layout: Layout, halves: [Half], others: [Half], wanted: [Half]) {
   require cover(layout, halves, others)
-  claim if determine_all(layout, others, wanted) { determine_all(layout, halves, wanted) } by {
-    prove every half in wanted { determine(layout, halves, half) } by {
-      cover_determines(layout, halves, others, half)
+  claim if determines_halves(layout, others, wanted) {
+    determines_halves(layout, halves, wanted)
+  } by {
+    prove every half in wanted { determines_half(layout, halves, half) } by {
+      cover_determines_half(layout, halves, others, half)
     }
   }
 }
 
 pub proof fn halves_determine_themselves(layout: Layout, halves: [Half]) {
-  claim determine_all(layout, halves, halves)
+  claim determines_halves(layout, halves, halves)
 }
 
-pub proof fn more_determine_all(layout: Layout, fewer: [Half], more: [Half], wanted: [Half]) {
+pub proof fn more_determine_halves(layout: Layout, fewer: [Half], more: [Half], wanted: [Half]) {
   require every half in fewer { more.has(half) }
-  claim if determine_all(layout, fewer, wanted) { determine_all(layout, more, wanted) }
+  claim if determines_halves(layout, fewer, wanted) { determines_halves(layout, more, wanted) }
 
-  cover_determines_all(layout, more, fewer, wanted)
+  cover_determines_halves(layout, more, fewer, wanted)
 }
 
-proof fn cover_is_enough(layout: Layout, halves: [Half], others: [Half], lost: [Int]) {
+proof fn cover_determines_shards(layout: Layout, halves: [Half], others: [Half], lost: [Int]) {
   require cover(layout, halves, others)
-  claim if are_enough(layout, others, lost) { are_enough(layout, halves, lost) } by {
+  claim if determines_shards(layout, others, lost) { determines_shards(layout, halves, lost) } by {
     prove every shard in lost {
-      determine(layout, halves, first_half(shard)) and determine(layout, halves, second_half(shard))
+      determines_half(layout, halves, first_half(shard))
+        and determines_half(layout, halves, second_half(shard))
     } by {
       // The same goes for each half.
-      cover_determines(layout, halves, others, first_half(shard))
-      cover_determines(layout, halves, others, second_half(shard))
+      cover_determines_half(layout, halves, others, first_half(shard))
+      cover_determines_half(layout, halves, others, second_half(shard))
     }
   }
 }
 
-proof fn more_determine(layout: Layout, fewer: [Half], more: [Half], half: Half) {
-  require determine(layout, fewer, half), every other in fewer { more.has(other) }
-  claim determine(layout, more, half)
+proof fn more_determine_half(layout: Layout, fewer: [Half], more: [Half], half: Half) {
+  require determines_half(layout, fewer, half), every other in fewer { more.has(other) }
+  claim determines_half(layout, more, half)
 
-  cover_determines(layout, more, fewer, half)
+  cover_determines_half(layout, more, fewer, half)
 }
 
-pub proof fn more_are_enough(layout: Layout, fewer: [Half], more: [Half], lost: [Int]) {
+pub proof fn more_determine_shards(layout: Layout, fewer: [Half], more: [Half], lost: [Int]) {
   require every half in fewer { more.has(half) }
-  claim if are_enough(layout, fewer, lost) { are_enough(layout, more, lost) }
+  claim if determines_shards(layout, fewer, lost) { determines_shards(layout, more, lost) }
 
-  cover_is_enough(layout, more, fewer, lost)
+  cover_determines_shards(layout, more, fewer, lost)
 }
 
 pub proof fn fewer_lost_need_no_more(layout: Layout, halves: [Half], more: [Int], fewer: [Int]) {
-  require are_enough(layout, halves, more), every shard in fewer { more.has(shard) }
-  claim are_enough(layout, halves, fewer)
+  require determines_shards(layout, halves, more), every shard in fewer { more.has(shard) }
+  claim determines_shards(layout, halves, fewer)
 }
 
 proof fn taken_are_as_good(
@@ -145,8 +148,8 @@ proof fn taken_are_as_good(
 ) {
   require is_greedy(layout, in_hand, candidates, taken, candidates.size),
     every half in taken { candidates.has(half) }
-  claim determine_all(layout, in_hand + taken, wanted)
-    == determine_all(layout, in_hand + candidates, wanted)
+  claim determines_halves(layout, in_hand + taken, wanted)
+    == determines_halves(layout, in_hand + candidates, wanted)
 
   prove every data: List<u8> {
     if data.size == 2 * layout.data_count and are_zero(layout, in_hand + taken, data) {
@@ -156,8 +159,8 @@ proof fn taken_are_as_good(
     skipped_are_zero(layout, in_hand, candidates, taken, candidates.size, data)
   }
 
-  cover_determines_all(layout, in_hand + taken, in_hand + candidates, wanted)
-  more_determine_all(layout, in_hand + taken, in_hand + candidates, wanted)
+  cover_determines_halves(layout, in_hand + taken, in_hand + candidates, wanted)
+  more_determine_halves(layout, in_hand + taken, in_hand + candidates, wanted)
 }
 
 proof fn skipped_are_zero(
@@ -181,7 +184,7 @@ proof fn skipped_are_zero(
   }
 }
 
-pub proof fn k_of_each_side_are_enough(
+pub proof fn k_of_each_side_determine_shards(
   layout: Layout,
   firsts: [Int],
   seconds: [Int],
@@ -192,22 +195,22 @@ pub proof fn k_of_each_side_are_enough(
   require are_picks(seconds, layout.shard_count()), seconds.size >= layout.data_count
   require every shard in firsts { halves.has(first_half(shard)) }
   require every shard in seconds { halves.has(second_half(shard)) }
-  claim are_enough(layout, halves, lost)
+  claim determines_shards(layout, halves, lost)
 
-  prove every half: Half { determine(layout, halves, half) } by {
+  prove every half: Half { determines_half(layout, halves, half) } by {
     prove every data: List<u8> {
       if data.size == 2 * layout.data_count and are_zero(layout, halves, data) {
         generator.is_zero(layout, half, data)
       }
     } by {
-      cauchy.k_of_each_side_are_enough(layout, firsts, seconds, data)
+      cauchy.k_of_each_side_determine_data(layout, firsts, seconds, data)
       algebra.dot_of_zeros(row_of(layout, half), data)
     }
   }
 }
 
 proof fn one_more_is_new(layout: Layout, halves: [Half], half: Half) {
-  require are_new(layout, halves), not determine(layout, halves, half)
+  require are_new(layout, halves), not determines_half(layout, halves, half)
   claim are_new(layout, halves + [half])
 }
 
@@ -216,8 +219,8 @@ proof fn picks_are_new(layout: Layout, halves: [Half], picks: [Int], kept: [Half
   require kept.size == picks.size, every index, pick in picks { kept[index] == halves[pick] }
   claim are_new(layout, kept)
 
-  prove every index, half in kept { not determine(layout, kept[..index], half) } by {
-    more_determine(layout, kept[..index], halves[..picks[index]], half)
+  prove every index, half in kept { not determines_half(layout, kept[..index], half) } by {
+    more_determine_half(layout, kept[..index], halves[..picks[index]], half)
   }
 }
 
@@ -226,17 +229,18 @@ pub proof fn new_halves_differ(layout: Layout, in_hand: [Half], more: [Half]) {
   claim every index, half in more { not in_hand.has(half) and not more[..index].has(half) }
 }
 
-pub proof fn what_rebuilds_is_enough(
+pub proof fn recipes_determine_shards(
   layout: Layout,
   recipes: [Recipe],
   halves: [Half],
   lost: [Int],
 ) {
-  require rebuild(layout, recipes, halves, lost)
-  claim are_enough(layout, halves, lost)
+  require are_recipes_for(layout, recipes, halves, lost)
+  claim determines_shards(layout, halves, lost)
 
   prove every index, shard in lost {
-    determine(layout, halves, first_half(shard)) and determine(layout, halves, second_half(shard))
+    determines_half(layout, halves, first_half(shard))
+      and determines_half(layout, halves, second_half(shard))
   } by {
     recipe = recipes[index]
     rows = rows_of(layout, halves)
@@ -254,9 +258,9 @@ pub proof fn what_is_made_is_determined(
   wanted: [Half],
 ) {
   require make_all(layout, weights, halves, wanted)
-  claim determine_all(layout, halves, wanted)
+  claim determines_halves(layout, halves, wanted)
 
-  prove every index, half in wanted { determine(layout, halves, half) } by {
+  prove every index, half in wanted { determines_half(layout, halves, half) } by {
     algebra.what_is_made_is_determined(
       weights[index],
       rows_of(layout, halves),
@@ -289,19 +293,19 @@ proof fn spare_halves_do_no_harm(
   spare: [Half],
   lost: [Int],
 ) {
-  require rebuild(layout, before.recipes, before.halves, lost)
+  require are_recipes_for(layout, before.recipes, before.halves, lost)
   require after.halves == before.halves + spare, after.recipes.size == before.recipes.size
   require every index, recipe in after.recipes {
     algebra.is_padded(recipe.first, before.recipes[index].first, spare.size)
       and algebra.is_padded(recipe.second, before.recipes[index].second, spare.size)
   }
 
-  claim rebuild(layout, after.recipes, after.halves, lost)
+  claim are_recipes_for(layout, after.recipes, after.halves, lost)
 
   rows = rows_of(layout, before.halves)
   more = rows_of(layout, after.halves)
   prove every index, recipe in after.recipes {
-    rebuilds(layout, recipe, after.halves, lost[index])
+    is_recipe_for(layout, recipe, after.halves, lost[index])
   } by {
     plain = before.recipes[index]
 

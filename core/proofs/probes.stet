@@ -93,7 +93,7 @@ proof fn what_is_left_is_new(span: Span, row: [u8], column: Int) {
   require row.size == span.width <= 1 << 47,
     0 <= column < span.width,
     left(row, span.pivots, column) != 0
-  claim not determine(span.members, row)
+  claim not determines_row(span.members, row)
 
   values = probe(span.pivots, span.width, column)
   prove every member in span.members { dot(member, values) == 0 }
@@ -180,7 +180,7 @@ proof fn every_column_has_a_pivot(span: Span) {
 
 pub proof fn full_span_determines_all(span: Span, row: [u8]) {
   require span.members.size == span.width, row.size == span.width, span.width <= 1 << 47
-  claim determine(span.members, row)
+  claim determines_row(span.members, row)
 
   every_column_has_a_pivot(span)
   prove every values: List<u8> {
@@ -198,7 +198,7 @@ proof fn weighted_members_are_needed(span: Span, row: [u8], weights: [u8]) {
   claim are_needed(weights, span.members, row)
 
   prove every index, weight in weights {
-    weight == 0 or not determine(span.members.without(index), row)
+    weight == 0 or not determines_row(span.members.without(index), row)
   } by {
     values = probe(span.pivots, span.width, span.width + index)
     prove every other, member in span.members { other == index or dot(member, values) == 0 }

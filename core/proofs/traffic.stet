@@ -12,12 +12,13 @@ spec fn is_new_in_turn(layout: Layout, candidates: [Half], half: Half) -> Bool {
   opaque
 
   any index in 0..candidates.size {
-    candidates[index] == half and not determine(layout, candidates[..index], half)
+    candidates[index] == half and not determines_half(layout, candidates[..index], half)
   }
 }
 
 spec fn is_a_way(layout: Layout, way: [Half], candidates: [Half], lost: [Int]) -> Bool {
-  are_enough(layout, way, lost) and every half in way { is_new_in_turn(layout, candidates, half) }
+  determines_shards(layout, way, lost)
+    and every half in way { is_new_in_turn(layout, candidates, half) }
 }
 
 spec fn is_least(layout: Layout, halves: [Half], candidates: [Half], lost: [Int]) -> Bool {
@@ -42,7 +43,7 @@ spec fn is_least_for(layout: Layout, halves: [Half], candidates: [Half], wanted:
 }
 
 spec fn is_a_way_to(layout: Layout, way: [Half], candidates: [Half], wanted: [Half]) -> Bool {
-  determine_all(layout, way, wanted)
+  determines_halves(layout, way, wanted)
     and every half in way { is_new_in_turn(layout, candidates, half) }
 }
 
@@ -91,10 +92,12 @@ proof fn a_needed_half_is_in_the_way(
 ) {
   require algebra.are_needed(weights, rows_of(layout, taken), row_of(layout, target)),
     0 <= input < taken.size
-  require determine(layout, way, target), every half in way { taken.has(half) }
+  require determines_half(layout, way, target), every half in way { taken.has(half) }
   claim algebra.item(weights, input) == 0 or way.has(taken[input])
 
-  if not way.has(taken[input]) { more_determine(layout, way, taken.without(input), target) }
+  if not way.has(taken[input]) {
+    more_determine_half(layout, way, taken.without(input), target)
+  }
 }
 
 // The order of `second_halves_first`.
@@ -229,7 +232,7 @@ proof fn first_to_show(layout: Layout, candidates: [Half], lost: Int, half: Half
     }
 
     change_shows(layout, half, a, b)
-    if determine(layout, candidates[..index], half) {
+    if determines_half(layout, candidates[..index], half) {
       zeros_carry_over(layout, candidates[..index], half, data)
     }
   }
@@ -389,7 +392,7 @@ proof fn zeros_show_enough(layout: Layout, way: [Half], lost: Int) {
     }
   }
 
-  claim are_enough(layout, way, [lost])
+  claim determines_shards(layout, way, [lost])
 }
 
 // The way for a member of a group: the second stripe, the piggyback, and the rest of the group.
