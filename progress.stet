@@ -150,11 +150,6 @@ pub spec fn is_served_from(stored: [[u8]]) -> Bool {
   every ask(halves, _) returned answers { are_from(stored, halves, answers) }
 }
 
-// Every call of `fetch` so far has answered for each half, and has refused only these shards.
-pub spec fn only_refuses(dead: [Int]) -> Bool {
-  ask never failed and every ask(halves, _) returned answers { refuse_only(dead, halves, answers) }
-}
-
 // Every call of `fetch` so far has answered for each half, and has refused none of these.
 pub spec fn never_refuses(good: [Half]) -> Bool {
   ask never failed and every ask(halves, _) returned answers { refuse_none(good, halves, answers) }
@@ -181,11 +176,6 @@ pub spec fn delivered_bytes() -> Int { ask.calls.sum(call => size_of(call.result
 
 spec fn size_of(answers: [List<u8>?]) -> Int { answers.sum(answer => (answer else []).size) }
 
-pub spec fn refuse_only(dead: [Int], halves: [Half], answers: [List<u8>?]) -> Bool {
-  answers.size == halves.size
-    and every index, answer in answers { answer is not none or dead.has(halves[index].shard) }
-}
-
 pub spec fn refuse_none(good: [Half], halves: [Half], answers: [[u8]?]) -> Bool {
   answers.size == halves.size
     and every index, answer in answers { answer is not none or not good.has(halves[index]) }
@@ -207,11 +197,6 @@ spec fn is_refused(half: Half, halves: [Half], answers: [List<u8>?]) -> Bool {
   any index in 0..min(halves.size, answers.size) {
     answers[index] is none and halves[index] == half
   }
-}
-
-proof fn fewer_down_leave_more(code: Code, lost: [Int], fewer: [Int], more: [Int]) {
-  require every shard in fewer { more.has(shard) }
-  claim code.helper_count(lost, fewer) >= code.helper_count(lost, more)
 }
 
 spec fn Code.unrefused_count(self, refused: [Half]) -> Int {

@@ -38,33 +38,9 @@ pub proof fn whole_shards_cost_little(
   }
 }
 
-// `repair` gives back the lost shards, whichever halves are refused, if `data_count` servers refuse
-// none.
+// `repair` gives back the lost shards, whichever halves are refused. Any good halves that determine
+// them will do, such as `data_count` on each side, or those of `data_count` whole shards.
 pub fn repair_gives_back(
-  code: Code,
-  bytes: [u8],
-  lost: [Int],
-  unavailable: [Int],
-  refused: [Half],
-) -> Bool fails Problem {
-  claim if succeeds { result }
-  claim if code.can_spare(lost, unavailable + shards_of(refused)) { succeeds }
-  claim never panics
-  claim terminates
-
-  shards = code.encode(bytes)
-  repair = code.repair(lost, unavailable, halves => serve(shards, refused, halves)) catch problem {
-    prove piggyback.is_served_from(shards) and piggyback.only_refuses(shards_of(refused))
-    fail problem
-  }
-
-  prove piggyback.is_served_from(shards)
-  repair.shards == lost.map(shard => shards[shard])
-}
-
-// It doesn't need whole shards. Any good halves that determine the lost ones will do, such as
-// `data_count` on each side.
-pub fn repair_survives_bad_halves(
   code: Code,
   bytes: [u8],
   lost: [Int],
@@ -80,8 +56,15 @@ pub fn repair_survives_bad_halves(
     succeeds
   }
 
+  claim never panics
+  claim terminates
+
   shards = code.encode(bytes)
-  repair = code.repair(lost, unavailable, halves => serve(shards, refused, halves)) catch problem {
+  repair = code.repair(
+    lost,
+    unavailable,
+    halves => serve(shards, refused, [], halves),
+  ) catch problem {
     prove piggyback.is_served_from(shards) and piggyback.never_refuses(good)
     prove not code.can_repair_from(good, lost, unavailable)
     prove every half in good { code.is_helper(half.shard, lost, unavailable) }
@@ -118,7 +101,7 @@ pub fn repair_survives_wrong_sizes(
   repair = code.repair(
     lost,
     unavailable,
-    halves => serve_damaged(shards, bad, instead, halves),
+    halves => serve(shards, bad, instead, halves),
     shard_size,
   ) catch problem {
     prove piggyback.is_served_from(shards) and piggyback.never_refuses(good)
@@ -136,35 +119,33 @@ fn none_has_size(entries: [List<u8>?], size: Int) -> Bool {
   entries.all(entry => not (entry is some(bytes) and bytes.size == size))
 }
 
-// Answers for each bad half with its entry in `instead`.
-fn serve_damaged(
-  shards: [List<u8>],
-  bad: [Half],
-  instead: [List<u8>?],
-  halves: [Half],
-) -> List<List<u8>?> fails Problem {
+// Answers for each bad half with its entry in `instead`, or refuses it if it has none.
+fn serve(shards: [List<u8>], bad: [Half], instead: [List<u8>?], halves: [Half]) -> List<List<u8>?>
+    fails Problem {
   spec half_size = (shards.first() else []).size / 2
 
   claim if shards.all(shard => shard.size % 2 == 0) { succeeds }
-  claim if succeeds and none_has_size(instead, half_size) {
-    piggyback.are_from(shards, halves, piggyback.kept(result, half_size))
-  }
 
-  claim every good: List<Half> {
-    if succeeds
-        and shards.all(shard => shard.size == 2 * half_size)
-        and every half in good { not bad.has(half) } {
-      piggyback.refuse_none(good, halves, piggyback.kept(result, half_size))
-    }
+  // These describe the answers that count, with no shard size and with the true one.
+  claim if succeeds and instead.is_empty() { serves(shards, bad, halves, result) }
+  claim if succeeds
+      and none_has_size(instead, half_size)
+      and shards.all(shard => shard.size == 2 * half_size) {
+    serves(shards, bad, halves, piggyback.kept(result, half_size))
   }
 
   halves.map(half => {
-    if bad.find(half) is some(index) { return copy instead[index] }
+    if bad.find(half) is some(index) { return copy try instead.get(index) }
     some(copy half.within(shards[half.shard]))
   })
 }
 
-spec fn shards_of(halves: [Half]) -> [Int] { halves.map(half => half.shard) }
+// The answers are as they were stored, and only bad halves are refused.
+spec fn serves(shards: [[u8]], bad: [Half], halves: [Half], answers: [[u8]?]) -> Bool {
+  piggyback.are_from(shards, halves, answers) and every good: List<Half> {
+    if every half in good { not bad.has(half) } { piggyback.refuse_none(good, halves, answers) }
+  }
+}
 
 spec fn has_k_of_each_side(code: Code, down: [Int], bad: [Half]) -> Bool {
   good_count(code, down, bad, :first) >= code.data_count()
@@ -204,21 +185,6 @@ proof fn enough_are_good(code: Code, down: [Int], bad: [Half], shards: [Int]) {
 
   good = good_halves(code, down, bad)
   piggyback.k_of_each_side_determine(code, good, shards)
-}
-
-fn serve(shards: [List<u8>], refused: [Half], halves: [Half]) -> List<List<u8>?> fails Problem {
-  claim if shards.all(shard => shard.size % 2 == 0) { succeeds }
-  claim if succeeds { piggyback.are_from(shards, halves, result) }
-  claim if succeeds { piggyback.refuse_only(shards_of(refused), halves, result) }
-  claim every good: List<Half> {
-    if succeeds and every half in good { not refused.has(half) } {
-      piggyback.refuse_none(good, halves, result)
-    }
-  }
-
-  halves.map(half => {
-    if refused.has(half) { none } else { some(copy half.within(shards[half.shard])) }
-  })
 }
 
 // `decode` returns what was encoded, from any `data_count` shards.
@@ -299,7 +265,7 @@ pub fn decode_halves_survives_wrong_sizes(
     Half { shard: at / 2, side: if at % 2 == 0 { :first } else { :second } }
   })
 
-  left = serve_damaged(shards, bad, instead, halves)
+  left = serve(shards, bad, instead, halves)
   spec counted = piggyback.kept(left, code.shard_size(bytes.size) / 2)
   prove piggyback.refuse_none(good_halves(code, [], bad), halves, counted)
   prove every shard in 0..shards.size {
@@ -424,7 +390,7 @@ pub fn damage_never_panics(
   _ = code.repair(
     lost,
     unavailable,
-    halves => serve(shards, refused, halves),
+    halves => serve(shards, refused, [], halves),
     shard_size,
   ) catch _ {}
   _ = code.decode(left, data_size, shard_size) catch _ {}

@@ -163,19 +163,6 @@ pub fn Code.repair<E>(
     }
   }
 
-  // Any `data_count` helpers that never refuse are enough.
-  claim every stored: List<List<u8>> {
-    every dead: List<Int> {
-      if @is_stripe(stored)
-          and is_served_from(stored)
-          and only_refuses(dead)
-          and @can_spare(lost, unavailable + dead)
-          and is_absent_or_valid(shard_size) {
-        succeeds
-      }
-    }
-  }
-
   expect_shard_size(shard_size)
   var progress = Progress {}
   loop {
@@ -197,11 +184,6 @@ pub fn Code.repair<E>(
     invariant delivered_bytes() == progress.buffers.sum(bytes => bytes.size)
     invariant every bytes in progress.buffers { is_usable(bytes, halved(shard_size)) }
     invariant if lost.is_empty() { progress.in_hand.is_empty() }
-    invariant every dead: List<Int> {
-      if only_refuses(dead) {
-        every half in progress.refused { dead.has(half.shard) }
-      }
-    }
 
     invariant progress.buffers.size == progress.in_hand.size <= 2 * @data_count()
     invariant every half in progress.in_hand { 0 <= half.shard < @shard_count() }
@@ -291,12 +273,6 @@ fn Code.solve(self, lost: [Int], unavailable: [Int], in_hand: [Half], refused: [
   }
 
   claim if refused.is_empty() and @can_spare(lost, unavailable) { succeeds }
-  claim every dead: List<Int> {
-    if @can_spare(lost, unavailable + dead) and every half in refused { dead.has(half.shard) } {
-      succeeds
-    }
-  }
-
   claim every good: List<Half> {
     if @can_repair_from(good, lost, unavailable) and every half in good { not refused.has(half) } {
       succeeds
@@ -316,14 +292,6 @@ fn Code.solve(self, lost: [Int], unavailable: [Int], in_hand: [Half], refused: [
   helpers = @helpers(lost, unavailable + shards_of(refused))
   prove if lost.size == 1 and unavailable.is_empty() and refused.is_empty() {
     planner.are_all_but(@layout, helpers, lost[0])
-  }
-
-  prove every dead: List<Int> {
-    if @can_spare(lost, unavailable + dead) and every half in refused { dead.has(half.shard) } {
-      helpers.size >= @data_count()
-    }
-  } by {
-    fewer_down_leave_more(self, lost, unavailable + shards_of(refused), unavailable + dead)
   }
 
   // The helpers that have refused come last, so they're only asked for what all the others lack.
