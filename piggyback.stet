@@ -6,7 +6,17 @@
 
 pub module
 
-part decode_halves, read, read_terms, repair, progress, savings, shard_size, whole_only
+part decode_halves
+part helpers
+part plan
+part progress
+part read
+part read_terms
+part repair
+part repair_terms
+part savings
+part shard_size
+part whole_only
 
 import ./core/generator
 import ./core/layout { Layout, first_half, half_of, max_shards, second_half }

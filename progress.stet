@@ -1,4 +1,4 @@
-// What a repair has fetched so far, and the words that its claims use for what `fetch` has done.
+// What a repair has fetched so far.
 
 part of piggyback
 
@@ -123,112 +123,4 @@ fn Progress.half_size(self) -> Size fails Problem {
 
 fn Progress.measure(self, index: Size) -> Measured {
   Measured { shard: @in_hand[index].shard, size: @buffers[index].size }
-}
-
-fn shards_of(halves: [Half]) -> List<Int> { halves.map(half => half.shard) }
-
-// The rest of the shards that these halves belong to.
-fn other_halves(halves: [Half]) -> List<Half> {
-  claim every half: Half {
-    result.has(half) == (shards_of(halves).has(half.shard) and not halves.has(half))
-  }
-
-  claim if halves.all_distinct(half => half) { result.all_distinct(half => half) }
-
-  halves
-    .map(half => Half { ..half, side: if half.side is :first { :second } else { :first } })
-    .filter(half => not halves.has(half))
-}
-
-spec fn Progress.is_from(self, stored: [[u8]]) -> Bool {
-  @buffers.size == @in_hand.size
-    and every index, half in @in_hand { @buffers[index] == stripe.bytes_of(stored, half) }
-}
-
-// Every half that `fetch` has delivered so far is that half of these shards.
-pub spec fn is_served_from(stored: [[u8]]) -> Bool {
-  every ask(halves, _) returned answers { are_from(stored, halves, answers) }
-}
-
-// Every call of `fetch` so far has answered for each half, and has refused none of these.
-pub spec fn never_refuses(good: [Half]) -> Bool {
-  ask never failed and every ask(halves, _) returned answers { refuse_none(good, halves, answers) }
-}
-
-spec fn was_asked_for(half: Half) -> Bool {
-  any ask(halves, _) returned _ { halves.has(half) }
-}
-
-spec fn has_arrived(half: Half) -> Bool {
-  any ask(halves, _) returned answers { is_delivered(half, halves, answers) }
-}
-
-spec fn was_refused(half: Half) -> Bool {
-  any ask(halves, _) returned answers { is_refused(half, halves, answers) }
-}
-
-spec fn has_refused(shard: Int) -> Bool {
-  was_refused(first_half(shard)) or was_refused(second_half(shard))
-}
-
-// The size of all that `fetch` has delivered so far.
-pub spec fn delivered_bytes() -> Int { ask.calls.sum(call => size_of(call.result else [])) }
-
-spec fn size_of(answers: [List<u8>?]) -> Int { answers.sum(answer => (answer else []).size) }
-
-pub spec fn refuse_none(good: [Half], halves: [Half], answers: [[u8]?]) -> Bool {
-  answers.size == halves.size
-    and every index, answer in answers { answer is not none or not good.has(halves[index]) }
-}
-
-pub spec fn are_from(stored: [[u8]], halves: [Half], answers: [[u8]?]) -> Bool {
-  every index in 0..min(halves.size, answers.size) {
-    if answers[index] is some(bytes) { bytes == stripe.bytes_of(stored, halves[index]) }
-  }
-}
-
-spec fn is_delivered(half: Half, halves: [Half], answers: [List<u8>?]) -> Bool {
-  any index in 0..min(halves.size, answers.size) {
-    answers[index] is not none and halves[index] == half
-  }
-}
-
-spec fn is_refused(half: Half, halves: [Half], answers: [List<u8>?]) -> Bool {
-  any index in 0..min(halves.size, answers.size) {
-    answers[index] is none and halves[index] == half
-  }
-}
-
-spec fn Code.unrefused_count(self, refused: [Half]) -> Int {
-  range_list(0, @shard_count()).count(shard => not refused.has(first_half(shard)))
-    + range_list(0, @shard_count()).count(shard => not refused.has(second_half(shard)))
-}
-
-proof fn a_refusal_leaves_fewer(code: Code, before: [Half], asked: [Half], after: [Half]) {
-  require every half in before { after.has(half) }
-  require every half in asked {
-    0 <= half.shard < code.shard_count() and not before.has(half)
-  }
-
-  require any half in asked { after.has(half) }
-  claim code.unrefused_count(after) < code.unrefused_count(before)
-
-  if asked.first_where(half => after.has(half)) is some(gone) {
-    prove every end in 0..code.shard_count() + 1 {
-      range_list(0, end).count(shard => not before.has(first_half(shard)))
-        >= range_list(0, end).count(shard => not after.has(first_half(shard)))
-          + if gone.side is :first and gone.shard < end { 1 } else { 0 }
-    }
-
-    prove every end in 0..code.shard_count() + 1 {
-      range_list(0, end).count(shard => not before.has(second_half(shard)))
-        >= range_list(0, end).count(shard => not after.has(second_half(shard)))
-          + if gone.side is :second and gone.shard < end { 1 } else { 0 }
-    }
-  }
-}
-
-proof fn equal_sizes_add_up(buffers: [List<u8>], views: [[u8]], size: Int) {
-  require views == buffers, every view in views { view.size == size }
-  claim buffers.sum(bytes => bytes.size) == buffers.size * size
 }

@@ -1,0 +1,76 @@
+// The words that the claims about a repair use, and the lemmas that its proofs do. None of this
+// runs.
+
+part of piggyback
+
+// The shards exist, and these halves of the others determine the lost ones.
+pub spec fn Code.can_repair_from(self, halves: [Half], lost: [Int], unavailable: [Int]) -> Bool {
+  @has_shards(lost)
+    and @has_shards(unavailable)
+    and @determines_shards(halves, lost)
+    and every half in halves { @is_helper(half.shard, lost, unavailable) }
+}
+
+spec fn Progress.is_from(self, stored: [[u8]]) -> Bool {
+  @buffers.size == @in_hand.size
+    and every index, half in @in_hand { @buffers[index] == stripe.bytes_of(stored, half) }
+}
+
+// Every half that `fetch` has delivered so far is that half of these shards.
+pub spec fn is_served_from(stored: [[u8]]) -> Bool {
+  every ask(halves, _) returned answers { are_from(stored, halves, answers) }
+}
+
+// Every call of `fetch` so far has answered for each half, and has refused none of these.
+pub spec fn never_refuses(good: [Half]) -> Bool {
+  ask never failed and every ask(halves, _) returned answers { refuse_none(good, halves, answers) }
+}
+
+spec fn was_asked_for(half: Half) -> Bool {
+  any ask(halves, _) returned _ { halves.has(half) }
+}
+
+spec fn has_arrived(half: Half) -> Bool {
+  any ask(halves, _) returned answers { is_delivered(half, halves, answers) }
+}
+
+spec fn was_refused(half: Half) -> Bool {
+  any ask(halves, _) returned answers { is_refused(half, halves, answers) }
+}
+
+spec fn has_refused(shard: Int) -> Bool {
+  was_refused(first_half(shard)) or was_refused(second_half(shard))
+}
+
+// The size of all that `fetch` has delivered so far.
+pub spec fn delivered_bytes() -> Int { ask.calls.sum(call => size_of(call.result else [])) }
+
+spec fn size_of(answers: [List<u8>?]) -> Int { answers.sum(answer => (answer else []).size) }
+
+pub spec fn refuse_none(good: [Half], halves: [Half], answers: [[u8]?]) -> Bool {
+  answers.size == halves.size
+    and every index, answer in answers { answer is not none or not good.has(halves[index]) }
+}
+
+pub spec fn are_from(stored: [[u8]], halves: [Half], answers: [[u8]?]) -> Bool {
+  every index in 0..min(halves.size, answers.size) {
+    if answers[index] is some(bytes) { bytes == stripe.bytes_of(stored, halves[index]) }
+  }
+}
+
+spec fn is_delivered(half: Half, halves: [Half], answers: [List<u8>?]) -> Bool {
+  any index in 0..min(halves.size, answers.size) {
+    answers[index] is not none and halves[index] == half
+  }
+}
+
+spec fn is_refused(half: Half, halves: [Half], answers: [List<u8>?]) -> Bool {
+  any index in 0..min(halves.size, answers.size) {
+    answers[index] is none and halves[index] == half
+  }
+}
+
+proof fn equal_sizes_add_up(buffers: [List<u8>], views: [[u8]], size: Int) {
+  require views == buffers, every view in views { view.size == size }
+  claim buffers.sum(bytes => bytes.size) == buffers.size * size
+}
