@@ -19,7 +19,9 @@ part shard_size
 part whole_only
 
 import ./core/generator
-import ./core/layout { Layout, first_half, half_of, max_shards, second_half }
+import ./core/layout {
+  Layout, first_half, half_of, max_list_size, max_shard_size, max_shards, second_half,
+}
 import ./core/mixer { Mixer, Recipe }
 import ./core/problem
 import ./core/stripe
@@ -298,7 +300,7 @@ fn expect_count(expected: Int, actual: Int) fails Problem {
 fn common_size(buffers: [[u8]]) -> Size fails Problem {
   claim succeeds == every buffer in buffers { buffer.size == buffers[0].size }
   claim if succeeds {
-    result <= 1 << 48 and every buffer in buffers { buffer.size == result }
+    result <= max_list_size and every buffer in buffers { buffer.size == result }
   }
 
   expected = (buffers.first() else return 0).size

@@ -1,5 +1,6 @@
 // Rules that span several calls, proved of the calls as a user makes them.
 
+import ./core/layout { max_shard_size }
 import ./piggyback { Code, Half, Piece, Plan, Problem, Side }
 
 // Whatever was encoded, a plan gives back exactly the lost shards, if `data_count` others are left.
@@ -88,7 +89,7 @@ pub fn repair_survives_wrong_sizes(
   spec down = lost + unavailable
   spec good = good_halves(code, down, bad)
 
-  require code.shard_size(bytes.size) <= 1 << 47
+  require code.shard_size(bytes.size) <= max_shard_size
   require instead.size == bad.size, none_has_size(instead, code.shard_size(bytes.size) / 2)
   claim if succeeds { result }
   claim if code.has_shards(down)
@@ -210,7 +211,7 @@ pub fn decode_survives_wrong_sizes(
   bad: [Int],
   instead: [List<u8>?],
 ) -> Bool fails Problem {
-  require code.shard_size(bytes.size) <= 1 << 47
+  require code.shard_size(bytes.size) <= max_shard_size
   require instead.size == bad.size, none_has_size(instead, code.shard_size(bytes.size))
   claim if succeeds { result }
   claim if left_count(code, bad) >= code.data_count() { succeeds }
@@ -254,7 +255,7 @@ pub fn decode_halves_survives_wrong_sizes(
   bad: [Half],
   instead: [List<u8>?],
 ) -> Bool fails Problem {
-  require code.shard_size(bytes.size) <= 1 << 47
+  require code.shard_size(bytes.size) <= max_shard_size
   require instead.size == bad.size, none_has_size(instead, code.shard_size(bytes.size) / 2)
   claim if succeeds { result }
   claim if code.determines_data(good_halves(code, [], bad)) { succeeds }
@@ -314,7 +315,7 @@ pub fn read_survives_bad_halves(
 ) fails Problem {
   spec good = good_halves(code, unavailable, refused)
 
-  require code.shard_size(bytes.size) <= 1 << 47
+  require code.shard_size(bytes.size) <= max_shard_size
   require offset + length <= code.data_count() * code.shard_size(bytes.size)
   claim if code.has_shards(unavailable) and has_k_of_each_side(code, unavailable, refused) {
     succeeds

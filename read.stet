@@ -110,7 +110,11 @@ pub fn Code.read<E>(
     pieces = request.map(stretch => stretch.piece(extent.half_size))
     proof coverage.lean_is_cheap(@layout, extent, reader.arrived.stretches + request)
     prove pieces.sum(piece => piece.length) == total_size(request)
-    prove bytes_read() + total_size(request) <= @ordinary_read(shard_size, length) <= 1 << 55
+
+    // A read fetches at most `data_count` whole shards, so its count of bytes can't overflow.
+    prove bytes_read() + total_size(request)
+      <= @ordinary_read(shard_size, length)
+      <= max_shards * max_shard_size
     answers = ask_for_pieces(pieces, fetch)
     expect_count(request.size, answers.size)
     prove every stored: List<List<u8>> {

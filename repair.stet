@@ -156,7 +156,9 @@ pub fn Code.repair<E>(
     }
 
     proof equal_sizes_add_up(progress.buffers, halves, half_size)
-    prove needed <= @ordinary_halves(lost) <= 512 and half_size <= 1 << 48
+
+    // So the report's products can't overflow.
+    prove needed <= @ordinary_halves(lost) <= 2 * max_shards and half_size <= max_list_size
     return Repair { shards, savings: Savings.of(needed, @ordinary_halves(lost), half_size) }
   }
 }

@@ -2,10 +2,10 @@
 
 part of piggyback
 
-// Up to 128 TiB, so that the total for repairing every shard of the widest code fits in an Int.
-pub type ShardSize = Int where 0 <= it <= 1 << 47
+// Up to 128 TiB.
+pub type ShardSize = Int where 0 <= it <= max_shard_size
 
-pub spec fn is_shard_size(size: Int) -> Bool { 0 <= size <= 1 << 47 and size % 2 == 0 }
+pub spec fn is_shard_size(size: Int) -> Bool { 0 <= size <= max_shard_size and size % 2 == 0 }
 
 pub spec fn is_absent_or_valid(shard_size: Int?) -> Bool {
   if shard_size is some(size) { is_shard_size(size) } else { true }

@@ -1,6 +1,10 @@
 // Weighted sums of bytes, which the claims of the other modules are stated in. None of this runs.
 
 import ./field { times }
+import ./layout { max_list_size }
+
+// A proof may put two rows end to end, and that has to fit in a list.
+pub const max_width = max_list_size / 2
 
 // The sum of each weight times the value at its position. A value that's missing counts as 0.
 pub spec fn dot(weights: [u8], values: [u8]) -> u8 {
@@ -240,7 +244,7 @@ pub proof fn what_is_made_is_determined(weights: [u8], rows: [[u8]], target: [u8
 
 // If a row is needed to determine a target, the target can stand in for it, and determine that row.
 pub proof fn exchange(rows: [[u8]], row: [u8], target: [u8]) {
-  require row.size == target.size <= 1 << 47, every other in rows { other.size == row.size }
+  require row.size == target.size <= max_width, every other in rows { other.size == row.size }
   require determines_row(rows + [row], target), not determines_row(rows, target)
   claim determines_row(rows + [target], row)
 
@@ -260,7 +264,7 @@ pub proof fn exchange(rows: [[u8]], row: [u8], target: [u8]) {
 // Some multiple of `added` makes the row's value 0 as well, and leaves the target's as it was.
 proof fn cancel_a_row(rows: [[u8]], row: [u8], target: [u8], base: [u8], added: [u8]) {
   require base.size == added.size == target.size,
-    target.size <= 1 << 47,
+    target.size <= max_width,
     determines_row(rows + [row], target)
   require row.size == target.size, every other in rows { other.size == row.size }
   require are_zero(rows, base), are_zero(rows + [target], added), dot(row, added) != 0

@@ -9,6 +9,13 @@ import ./problem { Measured, Problem }
 // Each shard needs an element of GF(2^8) for itself.
 pub const max_shards = 256
 
+// The largest shard size that a call takes. It's 128 TiB, so that the total for repairing every
+// shard of the widest code fits in an Int.
+pub const max_shard_size = 1 << 47
+
+// No list in Stet has room for more items, so this bounds a buffer even if no shard size is given.
+pub const max_list_size = 1 << 48
+
 pub type Count = Int where 1 <= it < max_shards
 
 pub type Side = first | second

@@ -5,7 +5,7 @@ part proofs/mixer
 
 import ./algebra { are_picks, column, dot, dot_over }
 import ./field { Multiplier }
-import ./layout { Side }
+import ./layout { Side, max_list_size }
 
 // The bytes in one step of the vector loop.
 const lanes = 64
@@ -129,7 +129,7 @@ fn Pass.new(side: Side, first_output: Size, input_count: Size, rows: [[u8]]) -> 
 // `half_size` bytes.
 pub fn Mixer.run(self, inputs: [[u8]], half_size: Size, edit shards: List<List<u8>>) {
   require inputs.size == @input_count
-  require inputs.size <= cache_size, half_size <= 1 << 48
+  require inputs.size <= cache_size, half_size <= max_list_size
   require every input in inputs { input.size == half_size }
   claim never panics
   claim shards == @recipes.map(recipe => recipe.shard(inputs, half_size))
@@ -181,7 +181,7 @@ pub fn Mixer.run(self, inputs: [[u8]], half_size: Size, edit shards: List<List<u
 
 // Returns a sum of the inputs for each row of weights. Every input must have `size` bytes.
 pub fn weighted_sums(weights: [List<u8>], inputs: [[u8]], size: Size) -> List<List<u8>> {
-  require inputs.size <= cache_size, size <= 1 << 48
+  require inputs.size <= cache_size, size <= max_list_size
   require every row in weights { row.size == inputs.size }
   require every input in inputs { input.size == size }
   claim never panics

@@ -1,9 +1,8 @@
 // Runs of bytes within a half. A position is a distance from the start of a half.
 
-import ./layout { Half }
+import ./layout { Half, max_shard_size }
 
-// A half of the largest shard has 64 TiB.
-pub type Position = Int where 0 <= it <= 1 << 46
+pub type Position = Int where 0 <= it <= max_shard_size / 2
 
 // Some consecutive positions.
 pub data Band { start: Position, end: Position } where start < end

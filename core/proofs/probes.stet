@@ -90,7 +90,7 @@ proof fn one_more_pivot(cells: [u8], before: [u8], row: [u8], pivots: [Pivot], i
 
 // That cell's probe gives 0 for every member, and not for the row.
 proof fn what_is_left_is_new(span: Span, row: [u8], column: Int) {
-  require row.size == span.width <= 1 << 47,
+  require row.size == span.width <= algebra.max_width,
     0 <= column < span.width,
     left(row, span.pivots, column) != 0
   claim not determines_row(span.members, row)
@@ -149,7 +149,7 @@ proof fn new_pivot_fits_in(span: Span, row: [u8], reduced: [u8], pivot: Pivot) {
 
 // With a pivot in every column, only zeros give 0 for all the members.
 proof fn full_span_pins_the_values(span: Span, values: [u8], from: Int) {
-  require span.pivots.size == span.width, values.size == span.width, span.width <= 1 << 47
+  require span.pivots.size == span.width, values.size == span.width, span.width <= algebra.max_width
   require algebra.are_zero(span.members, values), 0 <= from <= span.width
   claim every index in from..span.width { values[span.pivots[index].column] == 0 }
   decreases span.width - from
@@ -179,7 +179,7 @@ proof fn every_column_has_a_pivot(span: Span) {
 }
 
 pub proof fn full_span_determines_all(span: Span, row: [u8]) {
-  require span.members.size == span.width, row.size == span.width, span.width <= 1 << 47
+  require span.members.size == span.width, row.size == span.width, span.width <= algebra.max_width
   claim determines_row(span.members, row)
 
   every_column_has_a_pivot(span)
@@ -193,7 +193,7 @@ pub proof fn full_span_determines_all(span: Span, row: [u8]) {
 
 // The probe of a member's weight gives 0 for all the other members.
 proof fn weighted_members_are_needed(span: Span, row: [u8], weights: [u8]) {
-  require row.size == span.width <= 1 << 47, weights.size == span.members.size
+  require row.size == span.width <= algebra.max_width, weights.size == span.members.size
   require every index, weight in weights { weight == left(row, span.pivots, span.width + index) }
   claim are_needed(weights, span.members, row)
 

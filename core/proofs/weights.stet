@@ -97,7 +97,8 @@ proof fn weights_make_the_row(cells: [u8], members: [[u8]], row: [u8]) {
   spec width = row.size
 
   require has_weights(cells, width, members, row), is_padded(cells, width, members.size)
-  require members.size <= width <= 1 << 47, every member in members { member.size == width }
+  require members.size <= width <= algebra.max_width,
+    every member in members { member.size == width }
   require every at in 0..width { cells[at] == 0 }
 
   claim makes(cells[width..width + members.size], members, row)
