@@ -36,9 +36,9 @@ pub fn Code.decode_halves(
   claim never panics
   claim terminates
 
-  expect_shard_size(shard_size)
+  right_size = shard_size.map(checked_half_size)
   expect_count(2 * @shard_count(), halves.size)
-  usable = usable_of(halves, halved(shard_size))
+  usable = usable_of(halves, right_size)
   given = given_halves(usable)
   broken = broken_shards(usable)
   lost = broken.filter(shard => shard < @data_count())

@@ -200,7 +200,7 @@ pub fn Code.decode(self, shards: [List<u8>?], data_size: Int, shard_size: Int? =
     }
   }
 
-  expect_shard_size(shard_size)
+  _ = shard_size.map(checked_half_size)
   expect_count(@shard_count(), shards.size)
   usable = usable_of(shards, shard_size)
   var views = List<[u8]>(), present = List<[u8]>(), missing = List<Int>()

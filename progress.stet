@@ -8,17 +8,23 @@ type Progress { refused: List<Half> = [], in_hand: List<Half> = [], buffers: Lis
 fn Progress.request<E>(
   edit self,
   halves: [Half],
+  half_size: Int?,
   fetch: fn([Half]) -> List<List<u8>?> fails Problem | E,
 ) fails Problem | E {
-  answers = ask(halves, fetch)
+  answers = ask(halves, half_size, fetch)
   expect_count(halves.size, answers.size)
   @record(halves, answers)
 }
 
-// A claim can't name the calls of a closure, so they all go through here.
-fn ask<E>(halves: [Half], fetch: fn([Half]) -> List<List<u8>?> fails Problem | E) -> List<List<u8>?>
-    fails Problem | E {
-  fetch(halves)
+// Calls `fetch`, and takes an answer of the wrong size as a refusal. A claim can't name the calls
+// of a closure, so they all go through here, and the claims are about the answers that this
+// returns.
+fn ask<E>(
+  halves: [Half],
+  half_size: Int?,
+  fetch: fn([Half]) -> List<List<u8>?> fails Problem | E,
+) -> List<List<u8>?> fails Problem | E {
+  refuse_wrong_sizes(fetch(halves), half_size)
 }
 
 fn refuse_wrong_sizes(take answers: List<List<u8>?>, half_size: Int?) -> List<List<u8>?> {

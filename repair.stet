@@ -11,8 +11,8 @@ pub data Repair { shards: List<List<u8>>, savings: Savings }
 // beyond the halves that did arrive. A helper that has refused may be down, and slow to say so, so
 // it's only asked for its other half if the repair can't do without.
 //
-// Give `shard_size` if you know it. An answer that isn't half that size then counts as none, here
-// and in the claims. Without it, halves that are all wrong by the same amount give a wrong shard.
+// Give `shard_size` if you know it. An answer that isn't half that size then counts as none.
+// Without it, halves that are all wrong by the same amount give a wrong shard.
 pub fn Code.repair<E>(
   self,
   lost: [Int],
@@ -20,7 +20,7 @@ pub fn Code.repair<E>(
   fetch: fn([Half]) -> List<List<u8>?> fails Problem | E,
   shard_size: Int? = none,
 ) -> Repair fails Problem | E {
-  // If all that `fetch` delivered came from one stripe, the result is that stripe's lost shards.
+  // If all that arrived came from one stripe, the result is that stripe's lost shards.
   claim if succeeds {
     every stored: List<List<u8>> {
       if @is_stripe(stored) and is_served_from(stored) {
@@ -30,21 +30,21 @@ pub fn Code.repair<E>(
   }
 
   // Even if all of a request arrives, the total is no more than ordinary decoding's.
-  claim before Progress.request(progress, halves, _) {
+  claim before Progress.request(progress, halves, _, _) {
     progress.buffers.size + halves.size <= 2 * @data_count()
   }
 
-  claim before ask(halves, _) {
+  claim before ask(halves, _, _) {
     every half in halves { @is_helper(half.shard, lost, unavailable) }
   }
 
   // No half is asked for twice.
-  claim before ask(halves, _) {
+  claim before ask(halves, _, _) {
     every index, half in halves { not was_asked_for(half) and not halves[..index].has(half) }
   }
 
   // It doesn't go back to a helper that has refused, while there's a way to finish without.
-  claim before ask(halves, _) {
+  claim before ask(halves, _, _) {
     every way: List<Half> {
       if @determines_shards(way, lost) and every half in way {
         has_arrived(half)
@@ -56,7 +56,7 @@ pub fn Code.repair<E>(
   }
 
   // No request is in vain: each would finish the repair, if all of it arrived.
-  claim before Progress.request(progress, halves, _) {
+  claim before Progress.request(progress, halves, _, _) {
     @determines_shards(progress.in_hand + halves, lost)
       and every half in progress.in_hand { has_arrived(half) }
   }
@@ -67,8 +67,8 @@ pub fn Code.repair<E>(
     every shard in result.shards { shard.size == size }
   }
 
-  // The report has the bytes that `fetch` delivered, beside those of `data_count` whole shards.
-  claim if succeeds { result.savings.fetched_bytes == delivered_bytes() }
+  // The report has the bytes that arrived, beside those of `data_count` whole shards.
+  claim if succeeds { result.savings.fetched_bytes == arrived_bytes() }
   claim if succeeds {
     result.savings.ordinary_bytes == @data_count() * (result.shards.first() else []).size
   }
@@ -86,7 +86,7 @@ pub fn Code.repair<E>(
     }
   }
 
-  expect_shard_size(shard_size)
+  right_size = shard_size.map(checked_half_size)
   var progress = Progress {}
   loop {
     decreases @unrefused_count(progress.refused)
@@ -104,8 +104,8 @@ pub fn Code.repair<E>(
       }
     }
 
-    invariant delivered_bytes() == progress.buffers.sum(bytes => bytes.size)
-    invariant every bytes in progress.buffers { is_usable(bytes, halved(shard_size)) }
+    invariant arrived_bytes() == progress.buffers.sum(bytes => bytes.size)
+    invariant every bytes in progress.buffers { is_usable(bytes, right_size) }
     invariant if lost.is_empty() { progress.in_hand.is_empty() }
 
     invariant progress.buffers.size == progress.in_hand.size <= 2 * @data_count()
@@ -122,10 +122,7 @@ pub fn Code.repair<E>(
     solution = @choose_halves(lost, unavailable, progress.in_hand, progress.refused)
     needed = progress.in_hand.size + solution.halves.size
     spec planned = progress.in_hand + solution.halves
-    progress.request(
-      solution.halves,
-      halves => refuse_wrong_sizes(fetch(halves), halved(shard_size)),
-    )
+    progress.request(solution.halves, right_size, fetch)
     if progress.in_hand.size < needed {
       prove any half in solution.halves { progress.refused.has(half) }
       proof a_refusal_leaves_fewer(self, refused, solution.halves, progress.refused)

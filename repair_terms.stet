@@ -1,5 +1,7 @@
-// The words that the claims about a repair use, and the lemmas that its proofs do. None of this
-// runs.
+// The words that the claims about a repair use, and its proofs' lemmas. None of this runs.
+//
+// A half has arrived if `fetch` gave bytes for it, of the right size if the repair was told one.
+// Any other answer is a refusal.
 
 part of piggyback
 
@@ -16,34 +18,35 @@ spec fn Progress.is_from(self, stored: [[u8]]) -> Bool {
     and every index, half in @in_hand { @buffers[index] == stripe.bytes_of(stored, half) }
 }
 
-// Every half that `fetch` has delivered so far is that half of these shards.
+// Every half that has arrived so far is that half of these shards.
 pub spec fn is_served_from(stored: [[u8]]) -> Bool {
-  every ask(halves, _) returned answers { are_from(stored, halves, answers) }
+  every ask(halves, _, _) returned answers { are_from(stored, halves, answers) }
 }
 
-// Every call of `fetch` so far has answered for each half, and has refused none of these.
+// Every request so far has had an answer for each half, and none of these has been refused.
 pub spec fn never_refuses(good: [Half]) -> Bool {
-  ask never failed and every ask(halves, _) returned answers { refuse_none(good, halves, answers) }
+  ask never failed
+    and every ask(halves, _, _) returned answers { refuse_none(good, halves, answers) }
 }
 
 spec fn was_asked_for(half: Half) -> Bool {
-  any ask(halves, _) returned _ { halves.has(half) }
+  any ask(halves, _, _) returned _ { halves.has(half) }
 }
 
 spec fn has_arrived(half: Half) -> Bool {
-  any ask(halves, _) returned answers { is_delivered(half, halves, answers) }
+  any ask(halves, _, _) returned answers { is_delivered(half, halves, answers) }
 }
 
 spec fn was_refused(half: Half) -> Bool {
-  any ask(halves, _) returned answers { is_refused(half, halves, answers) }
+  any ask(halves, _, _) returned answers { is_refused(half, halves, answers) }
 }
 
 spec fn has_refused(shard: Int) -> Bool {
   was_refused(first_half(shard)) or was_refused(second_half(shard))
 }
 
-// The size of all that `fetch` has delivered so far.
-pub spec fn delivered_bytes() -> Int { ask.calls.sum(call => size_of(call.result else [])) }
+// The size of all that has arrived so far.
+pub spec fn arrived_bytes() -> Int { ask.calls.sum(call => size_of(call.result else [])) }
 
 spec fn size_of(answers: [List<u8>?]) -> Int { answers.sum(answer => (answer else []).size) }
 

@@ -19,13 +19,8 @@ fn checked_half_size(shard_size: Int) -> Size fails Problem {
   half_of(ShardSize.of(shard_size) else fail :bad_shard_size(shard_size))
 }
 
-fn expect_shard_size(shard_size: Int?) fails Problem {
-  claim succeeds == is_absent_or_valid(shard_size)
-
-  if shard_size is some(size) { _ = checked_half_size(size) }
-}
-
-fn halved(shard_size: Int?) -> Int? { (try shard_size) / 2 }
+// The size that each half should have, if the caller gave one for the shards.
+pub spec fn halved(shard_size: Int?) -> Int? { (try shard_size) / 2 }
 
 // The entries that count. If a size is given, one of any other size is as good as missing.
 pub spec fn kept(entries: [[u8]?], size: Int?) -> [[u8]?] {
