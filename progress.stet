@@ -5,15 +5,18 @@ part of piggyback
 // What a repair has learned so far. `buffers` has the bytes of each half that's in hand.
 type Progress { refused: List<Half> = [], in_hand: List<Half> = [], buffers: List<List<u8>> = [] }
 
+// Asks for the halves, records the answers, and returns whether all of them arrived.
 fn Progress.request<E>(
   edit self,
   halves: [Half],
   half_size: Int?,
   fetch: fn([Half]) -> List<List<u8>?> fails Problem | E,
-) fails Problem | E {
+) -> Bool fails Problem | E {
+  needed = @in_hand.size + halves.size
   answers = ask(halves, half_size, fetch)
   expect_count(halves.size, answers.size)
   @record(halves, answers)
+  @in_hand.size == needed
 }
 
 // Calls `fetch`, and takes an answer of the wrong size as a refusal. A claim can't name the calls

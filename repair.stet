@@ -39,21 +39,10 @@ pub fn Code.repair<E>(
   }
 
   // No half is asked for twice.
-  claim before ask(halves, _, _) {
-    every index, half in halves { not was_asked_for(half) and not halves[..index].has(half) }
-  }
+  claim before ask(halves, _, _) { are_unasked(halves) }
 
   // It doesn't go back to a helper that has refused, while there's a way to finish without.
-  claim before ask(halves, _, _) {
-    every way: List<Half> {
-      if @determines_shards(way, lost) and every half in way {
-        has_arrived(half)
-          or (@is_helper(half.shard, lost, unavailable) and not has_refused(half.shard))
-      } {
-        every half in halves { not has_refused(half.shard) }
-      }
-    }
-  }
+  claim before ask(halves, _, _) { @avoids_refusers(halves, lost, unavailable) }
 
   // No request is in vain: each would finish the repair, if all of it arrived.
   claim before Progress.request(progress, halves, _, _) {
@@ -86,33 +75,11 @@ pub fn Code.repair<E>(
     }
   }
 
-  right_size = shard_size.map(checked_half_size)
+  half_size = shard_size.map(checked_half_size)
   var progress = Progress {}
   loop {
     decreases @unrefused_count(progress.refused)
-    invariant are_new(@layout, progress.in_hand)
-    invariant every half: Half { progress.in_hand.has(half) == has_arrived(half) }
-    invariant every half: Half { progress.refused.has(half) == was_refused(half) }
-    invariant every half: Half {
-      if was_asked_for(half) { progress.in_hand.has(half) or progress.refused.has(half) }
-    }
-
-    invariant every half in progress.refused { @is_helper(half.shard, lost, unavailable) }
-    invariant every good: List<Half> {
-      if never_refuses(good) {
-        every half in good { not progress.refused.has(half) }
-      }
-    }
-
-    invariant arrived_bytes() == progress.buffers.sum(bytes => bytes.size)
-    invariant every bytes in progress.buffers { is_usable(bytes, right_size) }
-    invariant if lost.is_empty() { progress.in_hand.is_empty() }
-
-    invariant progress.buffers.size == progress.in_hand.size <= 2 * @data_count()
-    invariant every half in progress.in_hand { 0 <= half.shard < @shard_count() }
-    invariant every stored: List<List<u8>> {
-      if is_served_from(stored) { progress.is_from(stored) }
-    }
+    invariant progress.fits(self, lost, unavailable, half_size) and progress.has_every_answer()
 
     spec refused = progress.refused
     prove every half: Half {
@@ -120,42 +87,60 @@ pub fn Code.repair<E>(
     }
 
     solution = @choose_halves(lost, unavailable, progress.in_hand, progress.refused)
-    needed = progress.in_hand.size + solution.halves.size
-    spec planned = progress.in_hand + solution.halves
-    progress.request(solution.halves, right_size, fetch)
-    if progress.in_hand.size < needed {
-      prove any half in solution.halves { progress.refused.has(half) }
-      proof a_refusal_leaves_fewer(self, refused, solution.halves, progress.refused)
-      continue
-    }
-
-    halves = progress.buffers.map(bytes => bytes[..])
-    prove every stored: List<List<u8>> {
-      if @is_stripe(stored) and progress.is_from(stored) {
-        every half in halves { half.size == stripe.half_size(stored) }
-      }
-    }
-
-    half_size = progress.half_size()
-    prove if shard_size is some(size) and needed > 0 { 2 * half_size == size }
-    proof if lost.size > 0 {
-      generator.no_half_comes_from_nothing(@layout, first_half(lost[0]))
-    }
-
-    var shards = List<List<u8>>()
-    Mixer(needed, solution.recipes).run(halves, half_size, edit shards)
-    prove progress.in_hand == planned
-    prove every stored: List<List<u8>> {
-      if @is_stripe(stored) and progress.is_from(stored) { shards == stripe.pick(stored, lost) }
-    } by {
-      stripe.recipes_give_the_shards(@layout, stored, solution.recipes, planned, lost)
-      prove halves == planned.map(half => stripe.bytes_of(stored, half))
-    }
-
-    proof equal_sizes_add_up(progress.buffers, halves, half_size)
-
-    // So the report's products can't overflow.
-    prove needed <= @ordinary_halves(lost) <= 2 * max_shards and half_size <= max_list_size
-    return Repair { shards, savings: Savings.of(needed, @ordinary_halves(lost), half_size) }
+    is_complete = progress.request(solution.halves, half_size, fetch)
+    if is_complete { return @rebuild_from(progress, solution.recipes, lost) }
+    proof a_refusal_leaves_fewer(self, refused, solution.halves, progress.refused)
   }
+}
+
+// Makes the lost shards from the halves in hand, and reports what those cost.
+fn Code.rebuild_from(self, progress: Progress, recipes: [Recipe], lost: [Int]) -> Repair
+    fails Problem {
+  proved require progress.buffers.size == progress.in_hand.size <= @ordinary_halves(lost)
+  proved require is_solved(@layout, recipes, progress.in_hand, lost)
+  claim every stored: List<List<u8>> {
+    if @is_stripe(stored) and progress.is_from(stored) {
+      succeeds and result.shards == stripe.pick(stored, lost)
+    }
+  }
+
+  claim if succeeds {
+    every shard in result.shards {
+      progress.buffers.size > 0 and shard.size == 2 * progress.buffers[0].size
+    }
+  }
+
+  claim if succeeds {
+    result.savings.fetched_bytes == progress.buffers.sum(bytes => bytes.size)
+      and result.savings.ordinary_bytes == @data_count() * (result.shards.first() else []).size
+  }
+
+  claim never panics
+
+  halves = progress.buffers.map(bytes => bytes[..])
+  prove every stored: List<List<u8>> {
+    if @is_stripe(stored) and progress.is_from(stored) {
+      every half in halves { half.size == stripe.half_size(stored) }
+    }
+  }
+
+  half_size = progress.half_size()
+  proof if lost.size > 0 {
+    generator.no_half_comes_from_nothing(@layout, first_half(lost[0]))
+  }
+
+  var shards = List<List<u8>>()
+  Mixer(halves.size, recipes).run(halves, half_size, edit shards)
+  prove every stored: List<List<u8>> {
+    if @is_stripe(stored) and progress.is_from(stored) { shards == stripe.pick(stored, lost) }
+  } by {
+    stripe.recipes_give_the_shards(@layout, stored, recipes, progress.in_hand, lost)
+    prove halves == progress.in_hand.map(half => stripe.bytes_of(stored, half))
+  }
+
+  proof equal_sizes_add_up(progress.buffers, halves, half_size)
+
+  // So the report's products can't overflow.
+  prove halves.size <= @ordinary_halves(lost) <= 2 * max_shards and half_size <= max_list_size
+  Repair { shards, savings: Savings.of(halves.size, @ordinary_halves(lost), half_size) }
 }

@@ -13,6 +13,33 @@ pub spec fn Code.can_repair_from(self, halves: [Half], lost: [Int], unavailable:
     and every half in halves { @is_helper(half.shard, lost, unavailable) }
 }
 
+// The halves exist, none follows from the others, and each has bytes of a size that can be used.
+spec fn Progress.fits(self, code: Code, lost: [Int], unavailable: [Int], half_size: Int?) -> Bool {
+  @buffers.size == @in_hand.size <= code.ordinary_halves(lost)
+    and are_new(code.layout, @in_hand)
+    and (every half in @in_hand { 0 <= half.shard < code.shard_count() })
+    and (every half in @refused { code.is_helper(half.shard, lost, unavailable) })
+    and every bytes in @buffers { is_usable(bytes, half_size) }
+}
+
+// It has each answer that the repair has had so far, and nothing else.
+spec fn Progress.has_every_answer(self) -> Bool {
+  (every half: Half { @in_hand.has(half) == has_arrived(half) })
+    and (every half: Half { @refused.has(half) == was_refused(half) })
+    and (every half: Half {
+      if was_asked_for(half) { @in_hand.has(half) or @refused.has(half) }
+    })
+    and (every good: List<Half> {
+      if never_refuses(good) {
+        every half in good { not @refused.has(half) }
+      }
+    })
+    and (every stored: List<List<u8>> {
+      if is_served_from(stored) { @is_from(stored) }
+    })
+    and @buffers.sum(bytes => bytes.size) == arrived_bytes()
+}
+
 spec fn Progress.is_from(self, stored: [[u8]]) -> Bool {
   @buffers.size == @in_hand.size
     and every index, half in @in_hand { @buffers[index] == stripe.bytes_of(stored, half) }
@@ -27,6 +54,23 @@ pub spec fn is_served_from(stored: [[u8]]) -> Bool {
 pub spec fn never_refuses(good: [Half]) -> Bool {
   ask never failed
     and every ask(halves, _, _) returned answers { refuse_none(good, halves, answers) }
+}
+
+// None of these was in an earlier request, and none is listed twice.
+pub spec fn are_unasked(halves: [Half]) -> Bool {
+  every index, half in halves { not was_asked_for(half) and not halves[..index].has(half) }
+}
+
+// None of these is from a helper that has refused, if there's a way to finish without those.
+pub spec fn Code.avoids_refusers(self, halves: [Half], lost: [Int], unavailable: [Int]) -> Bool {
+  every way: List<Half> {
+    if @determines_shards(way, lost) and every half in way {
+      has_arrived(half)
+        or (@is_helper(half.shard, lost, unavailable) and not has_refused(half.shard))
+    } {
+      every half in halves { not has_refused(half.shard) }
+    }
+  }
 }
 
 spec fn was_asked_for(half: Half) -> Bool {
