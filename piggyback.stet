@@ -6,7 +6,8 @@
 
 pub module
 
-part decode_halves
+part decode
+part decode_terms
 part helpers
 part plan
 part progress
@@ -173,124 +174,6 @@ fn Code.write_parities(self, data_shards: [[u8]], half_size: Size, edit parities
   prove halves == stripe.data_halves(data_shards)
   @encoder.run(halves, half_size, edit parities)
   proof stripe.parities_complete_a_stripe(@layout, @encoder.recipes, data_shards, parities)
-}
-
-// Returns the `data_size` bytes that were encoded. It takes an entry for every shard, with none for
-// those that are missing, and any `data_count` of them are enough.
-//
-// Give `shard_size` if you know it. A shard of any other size then counts as missing. Without it,
-// shards that were all cut or padded alike give wrong bytes.
-pub fn Code.decode(self, shards: [List<u8>?], data_size: Int, shard_size: Int? = none) -> List<u8>
-    fails Problem {
-  spec left = kept(shards, shard_size)
-
-  claim every stored: List<List<u8>> {
-    if succeeds and @is_stripe(stored) and are_left_of(left, stored) {
-      result.size == data_size and result.is_prefix_of(@data_in(stored))
-    }
-  }
-
-  claim every stored: List<List<u8>> {
-    if @is_stripe(stored)
-        and are_left_of(left, stored)
-        and 0 <= data_size <= @data_in(stored).size
-        and left.count(shard => shard is not none) >= @data_count()
-        and is_absent_or_valid(shard_size) {
-      succeeds
-    }
-  }
-
-  _ = shard_size.map(checked_half_size)
-  expect_count(@shard_count(), shards.size)
-  usable = usable_of(shards, shard_size)
-  var views = List<[u8]>(), present = List<[u8]>(), missing = List<Int>()
-  for index, shard in usable {
-    invariant views.size == index
-      and every done in 0..index { views[done] == (usable[done] else []) }
-    invariant every done in 0..index { missing.has(done) == (usable[done] is none) }
-    invariant present.size == usable[..index].count(other => other is not none)
-    invariant every done in missing { 0 <= done < index }
-    invariant every bytes in present {
-      any done in 0..index { usable[done] == bytes }
-    }
-
-    if shard is some(bytes) {
-      views.push(bytes)
-      present.push(bytes)
-    } else {
-      views.push([])
-      missing.push(index)
-    }
-  }
-
-  lost = missing.filter(shard => shard < @data_count())
-  prove @helper_count(lost, missing) == usable.count(shard => shard is not none)
-  prove every stored: List<List<u8>> {
-    if @is_stripe(stored) {
-      @data_in(stored).size == 2 * stripe.half_size(stored) * @data_count()
-    }
-  } by {
-    stripe.size_when_joined(stored.first_items(@data_count()), 2 * stripe.half_size(stored))
-  }
-
-  plan = @plan(lost, missing)
-  capacity = 2 * half_of(common_size(present)) * @data_count()
-  if data_size < 0 or data_size > capacity { fail :bad_data_size(data_size) }
-  prove every stored: List<List<u8>> {
-    if @is_stripe(stored) and are_left_of(usable, stored) { capacity <= @data_in(stored).size }
-  } by {
-    prove if present.size > 0 { present[0].size == 2 * stripe.half_size(stored) }
-    prove capacity == 0 or capacity == 2 * stripe.half_size(stored) * @data_count()
-  }
-
-  var rebuilt = List<List<u8>>()
-  halves = plan.halves.map(half => half.within(views[half.shard]))
-  prove every stored: List<List<u8>> {
-    if @is_stripe(stored) and are_left_of(usable, stored) { plan.is_given(halves, stored) }
-  } by {
-    prove every half in plan.halves { views[half.shard] == stored[half.shard] }
-  }
-
-  plan.rebuild_into(halves, edit rebuilt)
-  for index, shard in lost {
-    invariant views.size == usable.size
-    invariant every stored: List<List<u8>> {
-      if @is_stripe(stored) and are_left_of(usable, stored) {
-        every other in 0..@data_count() {
-          views[other] == stored[other] or lost[index..].has(other)
-        }
-      }
-    }
-
-    views[shard] = rebuilt[index]
-  }
-
-  prove every stored: List<List<u8>> {
-    if @is_stripe(stored) and are_left_of(usable, stored) {
-      @data_in(stored) == stripe.joined(views[..@data_count()])
-    }
-  } by {
-    prove views[..@data_count()] == stored.first_items(@data_count())
-  }
-
-  first_bytes(views[..@data_count()], data_size)
-}
-
-// Each shard that isn't missing is as it was stored.
-pub spec fn are_left_of(shards: [[u8]?], stored: [[u8]]) -> Bool {
-  shards.size == stored.size
-    and every index, shard in shards { shard is none or shard == stored[index] }
-}
-
-fn first_bytes(shards: [[u8]], count: Int) -> List<u8> {
-  require count >= 0
-  claim result == stripe.joined(shards).first_items(count)
-
-  var bytes = List<u8>()
-  bytes.reserve(count)
-  for shard in shards { bytes.extend(shard.first_items(count - bytes.size)) }
-
-  bytes
 }
 
 fn expect_count(expected: Int, actual: Int) fails Problem {

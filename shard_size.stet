@@ -32,13 +32,3 @@ pub spec fn kept(entries: [[u8]?], size: Int?) -> [[u8]?] {
 }
 
 fn is_usable(bytes: [u8], size: Int?) -> Bool { size is none or size == bytes.size }
-
-// Borrows the usable entries, and leaves the others empty.
-fn usable_of(entries: [List<u8>?], size: Int?) -> List<[u8]?> {
-  from entries
-  claim result == kept(entries, size)
-
-  entries.map(entry => {
-    if entry is some(bytes) and is_usable(bytes, size) { some(bytes[..]) } else { none }
-  })
-}

@@ -1,6 +1,107 @@
-// Reading the data from a stripe in which single halves are missing.
+// Getting all the data back, from what is left of the shards or of their halves.
 
 part of piggyback
+
+// Returns the `data_size` bytes that were encoded. It takes an entry for every shard, with none for
+// those that are missing, and any `data_count` of them are enough.
+//
+// Give `shard_size` if you know it. A shard of any other size then counts as missing. Without it,
+// shards that were all cut or padded alike give wrong bytes.
+pub fn Code.decode(self, shards: [List<u8>?], data_size: Int, shard_size: Int? = none) -> List<u8>
+    fails Problem {
+  spec left = kept(shards, shard_size)
+
+  claim every stored: List<List<u8>> {
+    if succeeds and @is_stripe(stored) and are_left_of(left, stored) {
+      result.size == data_size and result.is_prefix_of(@data_in(stored))
+    }
+  }
+
+  claim every stored: List<List<u8>> {
+    if @is_stripe(stored)
+        and are_left_of(left, stored)
+        and 0 <= data_size <= @data_in(stored).size
+        and left.count(shard => shard is not none) >= @data_count()
+        and is_absent_or_valid(shard_size) {
+      succeeds
+    }
+  }
+
+  _ = shard_size.map(checked_half_size)
+  expect_count(@shard_count(), shards.size)
+  usable = usable_of(shards, shard_size)
+  var views = List<[u8]>(), present = List<[u8]>(), missing = List<Int>()
+  for index, shard in usable {
+    invariant views.size == index
+      and every done in 0..index { views[done] == (usable[done] else []) }
+    invariant every done in 0..index { missing.has(done) == (usable[done] is none) }
+    invariant present.size == usable[..index].count(other => other is not none)
+    invariant every done in missing { 0 <= done < index }
+    invariant every bytes in present {
+      any done in 0..index { usable[done] == bytes }
+    }
+
+    if shard is some(bytes) {
+      views.push(bytes)
+      present.push(bytes)
+    } else {
+      views.push([])
+      missing.push(index)
+    }
+  }
+
+  lost = missing.filter(shard => shard < @data_count())
+  prove @helper_count(lost, missing) == usable.count(shard => shard is not none)
+  prove every stored: List<List<u8>> {
+    if @is_stripe(stored) {
+      @data_in(stored).size == 2 * stripe.half_size(stored) * @data_count()
+    }
+  } by {
+    stripe.size_when_joined(stored.first_items(@data_count()), 2 * stripe.half_size(stored))
+  }
+
+  plan = @plan(lost, missing)
+  capacity = 2 * half_of(common_size(present)) * @data_count()
+  if data_size < 0 or data_size > capacity { fail :bad_data_size(data_size) }
+  prove every stored: List<List<u8>> {
+    if @is_stripe(stored) and are_left_of(usable, stored) { capacity <= @data_in(stored).size }
+  } by {
+    prove if present.size > 0 { present[0].size == 2 * stripe.half_size(stored) }
+    prove capacity == 0 or capacity == 2 * stripe.half_size(stored) * @data_count()
+  }
+
+  var rebuilt = List<List<u8>>()
+  halves = plan.halves.map(half => half.within(views[half.shard]))
+  prove every stored: List<List<u8>> {
+    if @is_stripe(stored) and are_left_of(usable, stored) { plan.is_given(halves, stored) }
+  } by {
+    prove every half in plan.halves { views[half.shard] == stored[half.shard] }
+  }
+
+  plan.rebuild_into(halves, edit rebuilt)
+  for index, shard in lost {
+    invariant views.size == usable.size
+    invariant every stored: List<List<u8>> {
+      if @is_stripe(stored) and are_left_of(usable, stored) {
+        every other in 0..@data_count() {
+          views[other] == stored[other] or lost[index..].has(other)
+        }
+      }
+    }
+
+    views[shard] = rebuilt[index]
+  }
+
+  prove every stored: List<List<u8>> {
+    if @is_stripe(stored) and are_left_of(usable, stored) {
+      @data_in(stored) == stripe.joined(views[..@data_count()])
+    }
+  } by {
+    prove views[..@data_count()] == stored.first_items(@data_count())
+  }
+
+  first_bytes(views[..@data_count()], data_size)
+}
 
 // Like `decode`, but takes an entry for every half: shard 0's first and second, then shard 1's, and
 // so on. Any `data_count` first halves with as many second ones are enough, and sometimes fewer.
@@ -130,28 +231,6 @@ fn Code.plan_from(self, given: [Half], lost: [Int]) -> Plan? {
   @plan_of(solution, lost)
 }
 
-// Each half that isn't missing is as it was stored.
-pub spec fn are_halves_left_of(halves: [[u8]?], stored: [[u8]]) -> Bool {
-  halves.size == 2 * stored.size and every shard in 0..stored.size {
-    (halves[2 * shard] is none or halves[2 * shard] == stripe.bytes_of(stored, first_half(shard)))
-      and (halves[2 * shard + 1] is none
-        or halves[2 * shard + 1] == stripe.bytes_of(stored, second_half(shard)))
-  }
-}
-
-pub spec fn has_entries(halves: [[u8]?], good: [Half]) -> Bool {
-  every half in good { has_entry(halves, half) }
-}
-
-pub spec fn has_entry(halves: [[u8]?], half: Half) -> Bool {
-  at = 2 * half.shard + if half.side is :first { 0 } else { 1 }
-  0 <= at < halves.size and halves[at] is not none
-}
-
-pub spec fn Code.determines_data(self, halves: [Half]) -> Bool {
-  @determines_shards(halves, range_list(0, @data_count()))
-}
-
 fn given_halves(halves: [[u8]?]) -> List<Half> {
   claim every half: Half { result.has(half) == has_entry(halves, half) }
 
@@ -179,10 +258,6 @@ fn broken_shards(halves: [[u8]?]) -> List<Int> {
   broken
 }
 
-spec fn has_both_halves(halves: [[u8]?], shard: Int) -> Bool {
-  has_entry(halves, first_half(shard)) and has_entry(halves, second_half(shard))
-}
-
 fn entries_for(halves: [[u8]?], wanted: [Half]) -> List<[u8]> {
   from halves
   proved require has_entries(halves, wanted)
@@ -204,4 +279,25 @@ fn entry_for(halves: [[u8]?], half: Half) -> [u8] {
   claim never panics
 
   halves[2 * half.shard + half.side.offset(1)] else panic("the half was given")
+}
+
+// Borrows the usable entries, and leaves the others empty.
+fn usable_of(entries: [List<u8>?], size: Int?) -> List<[u8]?> {
+  from entries
+  claim result == kept(entries, size)
+
+  entries.map(entry => {
+    if entry is some(bytes) and is_usable(bytes, size) { some(bytes[..]) } else { none }
+  })
+}
+
+fn first_bytes(shards: [[u8]], count: Int) -> List<u8> {
+  require count >= 0
+  claim result == stripe.joined(shards).first_items(count)
+
+  var bytes = List<u8>()
+  bytes.reserve(count)
+  for shard in shards { bytes.extend(shard.first_items(count - bytes.size)) }
+
+  bytes
 }
