@@ -30,77 +30,15 @@ pub fn Code.decode(self, shards: [List<u8>?], data_size: Int, shard_size: Int? =
   _ = shard_size.map(checked_half_size)
   expect_count(@shard_count(), shards.size)
   usable = usable_of(shards, shard_size)
-  var views = List<[u8]>(), present = List<[u8]>(), missing = List<Int>()
-  for index, shard in usable {
-    invariant views.size == index
-      and every done in 0..index { views[done] == (usable[done] else []) }
-    invariant every done in 0..index { missing.has(done) == (usable[done] is none) }
-    invariant present.size == usable[..index].count(other => other is not none)
-    invariant every done in missing { 0 <= done < index }
-    invariant every bytes in present {
-      any done in 0..index { usable[done] == bytes }
-    }
-
-    if shard is some(bytes) {
-      views.push(bytes)
-      present.push(bytes)
-    } else {
-      views.push([])
-      missing.push(index)
-    }
-  }
-
+  halves = cut_in_halves(usable)
+  missing = broken_shards(halves)
   lost = missing.filter(shard => shard < @data_count())
-  prove @helper_count(lost, missing) == usable.count(shard => shard is not none)
-  prove every stored: List<List<u8>> {
-    if @is_stripe(stored) {
-      @data_in(stored).size == 2 * stripe.half_size(stored) * @data_count()
-    }
-  } by {
-    stripe.size_when_joined(stored.first_items(@data_count()), 2 * stripe.half_size(stored))
-  }
-
+  proof helpers_are_the_shards_left(self, usable, lost, missing)
   plan = @plan(lost, missing)
-  capacity = 2 * half_of(common_size(present)) * @data_count()
-  if data_size < 0 or data_size > capacity { fail :bad_data_size(data_size) }
-  prove every stored: List<List<u8>> {
-    if @is_stripe(stored) and are_left_of(usable, stored) { capacity <= @data_in(stored).size }
-  } by {
-    prove if present.size > 0 { present[0].size == 2 * stripe.half_size(stored) }
-    prove capacity == 0 or capacity == 2 * stripe.half_size(stored) * @data_count()
-  }
 
-  var rebuilt = List<List<u8>>()
-  halves = plan.halves.map(half => half.within(views[half.shard]))
-  prove every stored: List<List<u8>> {
-    if @is_stripe(stored) and are_left_of(usable, stored) { plan.is_given(halves, stored) }
-  } by {
-    prove every half in plan.halves { views[half.shard] == stored[half.shard] }
-  }
-
-  plan.rebuild_into(halves, edit rebuilt)
-  for index, shard in lost {
-    invariant views.size == usable.size
-    invariant every stored: List<List<u8>> {
-      if @is_stripe(stored) and are_left_of(usable, stored) {
-        every other in 0..@data_count() {
-          views[other] == stored[other] or lost[index..].has(other)
-        }
-      }
-    }
-
-    views[shard] = rebuilt[index]
-  }
-
-  prove every stored: List<List<u8>> {
-    if @is_stripe(stored) and are_left_of(usable, stored) {
-      @data_in(stored) == stripe.joined(views[..@data_count()])
-    }
-  } by {
-    prove views[..@data_count()] == stored.first_items(@data_count())
-  }
-
-  first_bytes(views[..@data_count()], data_size)
+  // The shards are compared whole, so that a failure gives the sizes that the caller has.
+  half_size = half_of(common_entry_size(usable))
+  @data_from(halves, half_size, lost, plan, data_size)
 }
 
 // Like `decode`, but takes an entry for every half: shard 0's first and second, then shard 1's, and
@@ -140,60 +78,89 @@ pub fn Code.decode_halves(
   right_size = shard_size.map(checked_half_size)
   expect_count(2 * @shard_count(), halves.size)
   usable = usable_of(halves, right_size)
-  given = given_halves(usable)
   broken = broken_shards(usable)
   lost = broken.filter(shard => shard < @data_count())
-  prove every shard in 0..@data_count() { lost.has(shard) or has_both_halves(usable, shard) }
-  plan = @plan_from(given, lost) else fail :too_few_shards(Mismatch {
+  plan = @plan_from(given_halves(usable), lost) else fail :too_few_shards(Mismatch {
     expected: @data_count(),
     actual: @shard_count() - broken.size,
   })
 
-  prove if lost.is_empty() { has_both_halves(usable, 0) and given.has(first_half(0)) }
-  present = entries_for(usable, given)
-  prove every stored: List<List<u8>> {
-    if @is_stripe(stored) and are_halves_left_of(usable, stored) {
-      present[0].size == stripe.half_size(stored)
-        and every bytes in present { bytes.size == present[0].size }
+  @data_from(usable, common_entry_size(usable), lost, plan, data_size)
+}
+
+// Rebuilds the lost data shards by the plan, and returns the first `data_size` bytes of the data.
+// `halves` has an entry for every half, as `decode_halves` takes them.
+fn Code.data_from(
+  self,
+  halves: [[u8]?],
+  half_size: Size,
+  lost: [Int],
+  plan: Plan,
+  data_size: Int,
+) -> List<u8> fails Problem {
+  proved require half_size <= max_list_size, all_have_size(halves, half_size)
+  proved require plan.is_for(self, lost), has_entries(halves, plan.halves)
+  proved require every shard in 0..@data_count() {
+    lost.has(shard) or has_both_halves(halves, shard)
+  }
+
+  claim every stored: List<List<u8>> {
+    if @is_stripe(stored) and are_halves_left_of(halves, stored) {
+      succeeds == (0 <= data_size <= @data_in(stored).size)
+        and if succeeds {
+          result.size == data_size and result.is_prefix_of(@data_in(stored))
+        }
     }
   }
 
-  half_size = common_size(present)
+  claim never panics
+  claim terminates
+
+  // Some half has an entry, so `half_size` is that of the stripe.
+  spec sample = plan.halves.first() else first_half(0)
+  proof if lost.size > 0 {
+    generator.no_half_comes_from_nothing(@layout, first_half(lost[0]))
+  }
+
+  prove has_entry(halves, sample)
   prove every stored: List<List<u8>> {
-    if @is_stripe(stored) and are_halves_left_of(usable, stored) {
+    if @is_stripe(stored) and are_halves_left_of(halves, stored) {
       @data_in(stored).size == 2 * half_size * @data_count()
     }
   } by {
+    prove half_size == stripe.bytes_of(stored, sample).size == stripe.half_size(stored)
     stripe.size_when_joined(stored.first_items(@data_count()), 2 * stripe.half_size(stored))
   }
 
   if data_size < 0 or data_size > 2 * half_size * @data_count() { fail :bad_data_size(data_size) }
 
   var rebuilt = List<List<u8>>()
-  inputs = entries_for(usable, plan.halves)
+  inputs = entries_for(halves, plan.halves)
   prove every stored: List<List<u8>> {
-    if @is_stripe(stored) and are_halves_left_of(usable, stored) { plan.is_given(inputs, stored) }
+    if @is_stripe(stored) and are_halves_left_of(halves, stored) { plan.is_given(inputs, stored) }
   }
 
   plan.rebuild_into(inputs, edit rebuilt)
-  var pieces = List<[u8]>()
+  var bytes = List<u8>()
+  bytes.reserve(data_size)
   for shard in 0..@data_count() {
+    invariant bytes.size <= data_size
     invariant every stored: List<List<u8>> {
-      if @is_stripe(stored) and are_halves_left_of(usable, stored) {
-        stripe.joined(pieces) == stripe.joined(stored[..shard])
+      if @is_stripe(stored) and are_halves_left_of(halves, stored) {
+        bytes == stripe.joined(stored[..shard]).first_items(data_size)
       }
     }
 
     if lost.find(shard) is some(index) {
-      pieces.push(rebuilt[index])
+      extend_up_to(edit bytes, rebuilt[index], data_size)
     } else {
-      prove has_both_halves(usable, shard)
-      pieces.push(entry_for(usable, Half { shard, side: :first }))
-      pieces.push(entry_for(usable, Half { shard, side: :second }))
+      prove has_both_halves(halves, shard)
+      extend_up_to(edit bytes, entry_for(halves, Half { shard, side: :first }), data_size)
+      extend_up_to(edit bytes, entry_for(halves, Half { shard, side: :second }), data_size)
     }
   }
 
-  first_bytes(pieces, data_size)
+  bytes
 }
 
 // Plans to rebuild some data shards from these halves, which may include one of their own.
@@ -206,7 +173,6 @@ fn Code.plan_from(self, given: [Half], lost: [Int]) -> Plan? {
     plan.is_for(self, lost) and every half in plan.halves { given.has(half) }
   }
 
-  claim if result is not none { lost.is_empty() or not given.is_empty() }
   claim every good: List<Half> {
     if @determines_data(good) and every half in good { given.has(half) } { result is not none }
   }
@@ -223,21 +189,69 @@ fn Code.plan_from(self, given: [Half], lost: [Int]) -> Plan? {
   }
 
   solution = try planner.solve(@layout, lost, [], given)
-  proof if lost.size > 0 {
-    generator.no_half_comes_from_nothing(@layout, first_half(lost[0]))
-  }
-
   prove [] + solution.halves == solution.halves
   @plan_of(solution, lost)
+}
+
+// Borrows the usable entries, and leaves the others empty.
+fn usable_of(entries: [List<u8>?], size: Int?) -> List<[u8]?> {
+  from entries
+  claim result == kept(entries, size)
+
+  entries.map(entry => {
+    if entry is some(bytes) and is_usable(bytes, size) { some(bytes[..]) } else { none }
+  })
+}
+
+// Turns an entry for each shard into one for each half.
+fn cut_in_halves(shards: [[u8]?]) -> List<[u8]?> {
+  from shards
+  proved require shards.size <= max_shards
+  claim result.size == 2 * shards.size
+  claim every index, shard in shards {
+    is_cut_into(shard, result[2 * index], result[2 * index + 1])
+  }
+
+  claim never panics
+
+  var halves = List<[u8]?>()
+  halves.reserve(2 * shards.size)
+  for shard in shards {
+    halves.push(shard.map(bytes => bytes[..bytes.size / 2]))
+    halves.push(shard.map(bytes => bytes[bytes.size / 2..]))
+  }
+
+  halves
+}
+
+// Like `common_size`, for the entries that aren't missing.
+fn common_entry_size(entries: [[u8]?]) -> Size fails Problem {
+  claim every size: Int {
+    if all_have_size(entries, size) { succeeds }
+  }
+
+  claim if succeeds { result <= max_list_size and all_have_size(entries, result) }
+  claim if succeeds {
+    result == 0 or any entry in entries { entry?.size == result }
+  }
+
+  some(some(first)) = entries.first_where(entry => entry is not none) else return 0
+  for entry in entries {
+    if entry is some(bytes) and bytes.size != first.size {
+      fail :wrong_size(Mismatch { expected: first.size, actual: bytes.size })
+    }
+  }
+
+  first.size
 }
 
 fn given_halves(halves: [[u8]?]) -> List<Half> {
   claim every half: Half { result.has(half) == has_entry(halves, half) }
 
   var given = List<Half>()
+  given.reserve(halves.size)
   for at, entry in halves {
-    if entry is none { continue }
-    given.push(Half { shard: at / 2, side: if at % 2 == 0 { :first } else { :second } })
+    if entry is not none { given.push(nth_half(at)) }
   }
 
   given
@@ -252,7 +266,9 @@ fn broken_shards(halves: [[u8]?]) -> List<Int> {
 
   var broken = List<Int>()
   for shard in 0..halves.size / 2 {
-    if halves[2 * shard] is none or halves[2 * shard + 1] is none { broken.push(shard) }
+    first = halves[half_index(Half { shard, side: :first })]
+    second = halves[half_index(Half { shard, side: :second })]
+    if first is none or second is none { broken.push(shard) }
   }
 
   broken
@@ -278,26 +294,12 @@ fn entry_for(halves: [[u8]?], half: Half) -> [u8] {
   proved require has_entry(halves, half)
   claim never panics
 
-  halves[2 * half.shard + half.side.offset(1)] else panic("the half was given")
+  halves[half_index(half)] else panic("the half was given")
 }
 
-// Borrows the usable entries, and leaves the others empty.
-fn usable_of(entries: [List<u8>?], size: Int?) -> List<[u8]?> {
-  from entries
-  claim result == kept(entries, size)
+fn extend_up_to(edit bytes: List<u8>, more: [u8], limit: Int) {
+  proved require bytes.size <= limit
+  claim bytes == (old bytes + more).first_items(limit)
 
-  entries.map(entry => {
-    if entry is some(bytes) and is_usable(bytes, size) { some(bytes[..]) } else { none }
-  })
-}
-
-fn first_bytes(shards: [[u8]], count: Int) -> List<u8> {
-  require count >= 0
-  claim result == stripe.joined(shards).first_items(count)
-
-  var bytes = List<u8>()
-  bytes.reserve(count)
-  for shard in shards { bytes.extend(shard.first_items(count - bytes.size)) }
-
-  bytes
+  bytes.extend(more.first_items(limit - bytes.size))
 }

@@ -1,4 +1,4 @@
-// The words that the claims about decoding use. None of this runs.
+// The words that the claims about decoding use, and its proofs' lemmas. None of this runs.
 
 part of piggyback
 
@@ -32,4 +32,21 @@ spec fn has_both_halves(halves: [[u8]?], shard: Int) -> Bool {
 
 pub spec fn Code.determines_data(self, halves: [Half]) -> Bool {
   @determines_shards(halves, range_list(0, @data_count()))
+}
+
+spec fn all_have_size(entries: [[u8]?], size: Int) -> Bool {
+  every entry in entries {
+    if entry is some(bytes) { bytes.size == size }
+  }
+}
+
+spec fn is_cut_into(shard: [u8]?, first: [u8]?, second: [u8]?) -> Bool {
+  bytes = shard else return first is none and second is none
+  first == bytes[..bytes.size / 2] and second == bytes[bytes.size / 2..]
+}
+
+proof fn helpers_are_the_shards_left(code: Code, shards: [[u8]?], lost: [Int], missing: [Int]) {
+  require shards.size == code.shard_count(), every shard in lost { missing.has(shard) }
+  require every index, shard in shards { missing.has(index) == (shard is none) }
+  claim code.helper_count(lost, missing) == shards.count(shard => shard is not none)
 }

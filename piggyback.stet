@@ -21,7 +21,8 @@ part whole_only
 
 import ./core/generator
 import ./core/layout {
-  Layout, first_half, half_of, max_list_size, max_shard_size, max_shards, second_half,
+  Layout, first_half, half_index, half_of, max_list_size, max_shard_size, max_shards, nth_half,
+  second_half,
 }
 import ./core/mixer { Mixer, Recipe }
 import ./core/problem

@@ -1,16 +1,11 @@
 // Where a range of the data lies in a stripe's halves.
 
-import ./layout { Count, Half }
+import ./layout { Count, Half, nth_half }
 import ./stretch { Band, Position }
 
 // The data's bytes from `start` up to `end`. The data is the halves 0a, 0b, 1a, 1b and so on.
 pub data Extent { data_count: Count, half_size: Position, start: Size, end: Size }
   where start < end <= 2 * data_count * half_size
-
-// The data's half with this number, counting from 0.
-pub fn nth_half(index: Size) -> Half {
-  Half { shard: index / 2, side: if index % 2 == 0 { :first } else { :second } }
-}
 
 // Whether this half's byte at this position is in the range.
 pub spec fn Extent.wants(self, half: Half, position: Int) -> Bool {

@@ -4,7 +4,7 @@ part proofs/gathered
 
 import ./coverage { are_complete_before, fit }
 import ./extent as extents { Extent }
-import ./layout { Half, Layout }
+import ./layout { Half, Layout, nth_half }
 import ./mixer
 import ./planner
 import ./stretch as stretches { Band, Position, Stretch, found_at, halves_at }
@@ -119,7 +119,7 @@ fn Gathered.put_together(self, layout: ProofOnly<Layout>, extent: Extent) -> Lis
     }
 
     at = extent.start + bytes.size
-    run = @bytes_from(extents.nth_half(at / extent.half_size), at % extent.half_size)
+    run = @bytes_from(nth_half(at / extent.half_size), at % extent.half_size)
     prove every stored: List<List<u8>> {
       if is_stripe_for(layout, extent, stored) and @is_from(stored) {
         appears_at(data_in(layout, stored), run, at)

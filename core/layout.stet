@@ -31,6 +31,16 @@ pub fn Side.offset(self, half_size: Size) -> Size {
 // Names one half of one shard.
 pub data Half { shard: Int, side: Side }
 
+// Halves are numbered from 0, in the order that they're stored: 0a, 0b, 1a, 1b and so on.
+pub fn nth_half(index: Size) -> Half {
+  Half { shard: index / 2, side: if index % 2 == 0 { :first } else { :second } }
+}
+
+// The number that `nth_half` takes for this half.
+pub fn half_index(half: Half) -> Int {
+  2 * half.shard + if half.side is :first { 0 } else { 1 }
+}
+
 pub spec fn first_half(shard: Int) -> Half { Half { shard: storable(shard), side: :first } }
 
 pub spec fn second_half(shard: Int) -> Half { Half { shard: storable(shard), side: :second } }

@@ -38,11 +38,11 @@ proof fn sum_is_stored(
 proof fn run_is_in_the_data(layout: Layout, stored: [[u8]], half_size: Size, at: Size, run: [u8]) {
   require stripe.is_stripe(layout, stored), stripe.half_size(stored) == half_size
   require half_size > 0, at < 2 * layout.data_count * half_size
-  require appears_at(stripe.bytes_of(stored, extents.nth_half(at / half_size)), run, at % half_size)
+  require appears_at(stripe.bytes_of(stored, nth_half(at / half_size)), run, at % half_size)
   claim appears_at(data_in(layout, stored), run, at)
 
   data = stored.first_items(layout.data_count)
-  half = extents.nth_half(at / half_size)
+  half = nth_half(at / half_size)
   start = half.side.offset(half_size) + at % half_size
   stripe.size_when_joined(data, 2 * half_size)
   prove every done in 0..run.size { stripe.joined(data).get(at + done) == run[done] } by {
