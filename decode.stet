@@ -85,6 +85,14 @@ pub fn Code.decode_halves(
     actual: @shard_count() - broken.size,
   })
 
+  prove every stored: List<List<u8>> {
+    if @is_stripe(stored) and are_halves_left_of(usable, stored) {
+      all_have_size(usable, stripe.half_size(stored))
+    }
+  } by {
+    halves_left_have_one_size(self, usable, stored)
+  }
+
   @data_from(usable, common_entry_size(usable), lost, plan, data_size)
 }
 

@@ -131,6 +131,7 @@ fn Code.choose_halves(
   proved require every half in in_hand { 0 <= half.shard < @shard_count() }
   proved require every half in refused { @is_helper(half.shard, lost, unavailable) }
   proved require are_new(@layout, in_hand)
+  claim never panics
   claim if succeeds and lost.is_empty() { result.halves.is_empty() }
   claim if succeeds
       and lost.size == 1

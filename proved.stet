@@ -48,15 +48,10 @@ pub fn repair_gives_back(
   unavailable: [Int],
   refused: [Half],
 ) -> Bool fails Problem {
-  spec down = lost + unavailable
-  spec good = good_halves(code, down, refused)
+  spec good = good_halves(code, lost + unavailable, refused)
 
   claim if succeeds { result }
-  claim if code.has_shards(down)
-      and (code.determines_shards(good, lost) or has_k_of_each_side(code, down, refused)) {
-    succeeds
-  }
-
+  claim if can_do_without(code, lost, unavailable, refused) { succeeds }
   claim never panics
   claim terminates
 
@@ -67,9 +62,6 @@ pub fn repair_gives_back(
     halves => serve(shards, refused, [], halves),
   ) catch problem {
     prove piggyback.is_served_from(shards) and piggyback.never_refuses(good)
-    prove not code.can_repair_from(good, lost, unavailable)
-    prove every half in good { code.is_helper(half.shard, lost, unavailable) }
-    proof enough_are_good(code, down, refused, lost)
     fail problem
   }
 
@@ -86,16 +78,12 @@ pub fn repair_survives_wrong_sizes(
   bad: [Half],
   instead: [List<u8>?],
 ) -> Bool fails Problem {
-  spec down = lost + unavailable
-  spec good = good_halves(code, down, bad)
+  spec good = good_halves(code, lost + unavailable, bad)
 
   require code.shard_size(bytes.size) <= max_shard_size
   require instead.size == bad.size, none_has_size(instead, code.shard_size(bytes.size) / 2)
   claim if succeeds { result }
-  claim if code.has_shards(down)
-      and (code.determines_shards(good, lost) or has_k_of_each_side(code, down, bad)) {
-    succeeds
-  }
+  claim if can_do_without(code, lost, unavailable, bad) { succeeds }
 
   shards = code.encode(bytes)
   shard_size = code.shard_size(bytes.size)
@@ -106,9 +94,6 @@ pub fn repair_survives_wrong_sizes(
     shard_size,
   ) catch problem {
     prove piggyback.is_served_from(shards) and piggyback.never_refuses(good)
-    prove not code.can_repair_from(good, lost, unavailable)
-    prove every half in good { code.is_helper(half.shard, lost, unavailable) }
-    proof enough_are_good(code, down, bad, lost)
     fail problem
   }
 
@@ -146,6 +131,23 @@ spec fn serves(shards: [[u8]], bad: [Half], halves: [Half], answers: [[u8]?]) ->
   piggyback.are_from(shards, halves, answers) and every good: List<Half> {
     if every half in good { not bad.has(half) } { piggyback.refuse_none(good, halves, answers) }
   }
+}
+
+// The shards exist, and the halves that are neither down nor bad determine the lost ones, or
+// include `data_count` on each side.
+spec fn can_do_without(code: Code, lost: [Int], unavailable: [Int], bad: [Half]) -> Bool {
+  opaque
+
+  claim if result {
+    code.can_repair_from(good_halves(code, lost + unavailable, bad), lost, unavailable)
+  } by {
+    enough_are_good(code, lost + unavailable, bad, lost)
+  }
+
+  down = lost + unavailable
+  code.has_shards(down)
+    and (code.determines_shards(good_halves(code, down, bad), lost)
+      or has_k_of_each_side(code, down, bad))
 }
 
 spec fn has_k_of_each_side(code: Code, down: [Int], bad: [Half]) -> Bool {

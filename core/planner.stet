@@ -276,13 +276,21 @@ pub fn solve(layout: Layout, lost: [Int], in_hand: [Half], candidates: [Half]) -
 
   proof shards_are_their_halves(layout, in_hand + candidates, lost, wanted)
   sums = try solve_halves(layout, wanted, in_hand, candidates)
-  prove sums.weights.size == 2 * lost.size
-  recipes = List.filled_by(lost.size, index => Recipe {
-    first: sums.weights[lost.size + index],
-    second: sums.weights[index],
-  })
-
+  recipes = paired(sums.weights, lost.size)
   Solution { halves: sums.halves, recipes }
+}
+
+// Makes a recipe for each of `count` shards, from rows for their second halves and then their
+// first.
+fn paired(rows: [List<u8>], count: Size) -> List<Recipe> {
+  proved require rows.size == 2 * count
+  claim result.size == count and every index, recipe in result {
+    recipe.first == rows[count + index] and recipe.second == rows[index]
+  }
+
+  claim never panics
+
+  List.filled_by(count, index => Recipe { first: rows[count + index], second: rows[index] })
 }
 
 // Goes through the candidates in order, and takes each one that says something new about the data.
