@@ -89,8 +89,6 @@ pub fn Code.decode_halves(
     if @is_stripe(stored) and are_halves_left_of(usable, stored) {
       all_have_size(usable, stripe.half_size(stored))
     }
-  } by {
-    halves_left_have_one_size(self, usable, stored)
   }
 
   @data_from(usable, common_entry_size(usable), lost, plan, data_size)
@@ -136,7 +134,6 @@ fn Code.data_from(
       @data_in(stored).size == 2 * half_size * @data_count()
     }
   } by {
-    prove half_size == stripe.bytes_of(stored, sample).size == stripe.half_size(stored)
     stripe.size_when_joined(stored.first_items(@data_count()), 2 * stripe.half_size(stored))
   }
 
@@ -152,7 +149,6 @@ fn Code.data_from(
   var bytes = List<u8>()
   bytes.reserve(data_size)
   for shard in 0..@data_count() {
-    invariant bytes.size <= data_size
     invariant every stored: List<List<u8>> {
       if @is_stripe(stored) and are_halves_left_of(halves, stored) {
         bytes == stripe.joined(stored[..shard]).first_items(data_size)
@@ -162,7 +158,6 @@ fn Code.data_from(
     if lost.find(shard) is some(index) {
       extend_up_to(edit bytes, rebuilt[index], data_size)
     } else {
-      prove has_both_halves(halves, shard)
       extend_up_to(edit bytes, entry_for(halves, Half { shard, side: :first }), data_size)
       extend_up_to(edit bytes, entry_for(halves, Half { shard, side: :second }), data_size)
     }

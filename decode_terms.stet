@@ -50,14 +50,3 @@ proof fn helpers_are_the_shards_left(code: Code, shards: [[u8]?], lost: [Int], m
   require every index, shard in shards { missing.has(index) == (shard is none) }
   claim code.helper_count(lost, missing) == shards.count(shard => shard is not none)
 }
-
-proof fn halves_left_have_one_size(code: Code, halves: [[u8]?], stored: [[u8]]) {
-  require code.is_stripe(stored), are_halves_left_of(halves, stored)
-  claim all_have_size(halves, stripe.half_size(stored))
-
-  prove every at, entry in halves { entry is none or entry?.size == stripe.half_size(stored) } by {
-    shard = at / 2
-    prove stored[shard].size == 2 * stripe.half_size(stored)
-    prove entry == halves[2 * shard] or entry == halves[2 * shard + 1]
-  }
-}

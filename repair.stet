@@ -118,12 +118,6 @@ fn Code.rebuild_from(self, progress: Progress, recipes: [Recipe], lost: [Int]) -
   claim never panics
 
   halves = progress.buffers.map(bytes => bytes[..])
-  prove every stored: List<List<u8>> {
-    if @is_stripe(stored) and progress.is_from(stored) {
-      every half in halves { half.size == stripe.half_size(stored) }
-    }
-  }
-
   half_size = progress.half_size()
   proof if lost.size > 0 {
     generator.no_half_comes_from_nothing(@layout, first_half(lost[0]))
@@ -135,10 +129,7 @@ fn Code.rebuild_from(self, progress: Progress, recipes: [Recipe], lost: [Int]) -
     if @is_stripe(stored) and progress.is_from(stored) { shards == stripe.pick(stored, lost) }
   } by {
     stripe.recipes_give_the_shards(@layout, stored, recipes, progress.in_hand, lost)
-    prove halves == progress.in_hand.map(half => stripe.bytes_of(stored, half))
   }
-
-  proof equal_sizes_add_up(progress.buffers, halves, half_size)
 
   // So the report's products can't overflow.
   prove halves.size <= @ordinary_halves(lost) <= 2 * max_shards and half_size <= max_list_size

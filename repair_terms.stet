@@ -116,8 +116,3 @@ spec fn is_refused(half: Half, halves: [Half], answers: [List<u8>?]) -> Bool {
     answers[index] is none and halves[index] == half
   }
 }
-
-proof fn equal_sizes_add_up(buffers: [List<u8>], views: [[u8]], size: Int) {
-  require views == buffers, every view in views { view.size == size }
-  claim buffers.sum(bytes => bytes.size) == buffers.size * size
-}
