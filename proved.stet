@@ -66,6 +66,9 @@ pub fn repair_gives_back(
   }
 
   prove piggyback.is_served_from(shards)
+
+  // A repair only succeeds if the lost shards exist.
+  prove every shard in lost { 0 <= shard < shards.size }
   repair.shards == lost.map(shard => shards[shard])
 }
 

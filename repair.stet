@@ -87,7 +87,17 @@ pub fn Code.repair<E>(
     }
 
     solution = @choose_halves(lost, unavailable, progress.in_hand, progress.refused)
+    spec planned = progress.in_hand + solution.halves
     is_complete = progress.request(solution.halves, half_size, fetch)
+
+    // Either all that was planned is in hand, or there's one more refusal.
+    prove progress.buffers.size == progress.in_hand.size <= planned.size <= @ordinary_halves(lost)
+    prove if is_complete {
+      progress.in_hand == planned
+    } else {
+      any half in solution.halves { progress.refused.has(half) }
+    }
+
     if is_complete { return @rebuild_from(progress, solution.recipes, lost) }
     proof a_refusal_leaves_fewer(self, refused, solution.halves, progress.refused)
   }
