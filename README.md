@@ -84,7 +84,7 @@ A refusal costs just that half:
 Your `fetch` has three more jobs:
 - **Check each half.** The code repairs shards that are missing, and doesn't detect damage that leaves their size alone. Keep a checksum for each half, and refuse a bad one.
 - **Check the stripe's version.** If a stripe is rewritten between a repair's requests, the result can be a shard of neither version. Checksums of halves don't catch that, since each half passes its own.
-- **Retry before you refuse.** A refusal is final. Otherwise a brief outage can fail a repair with `too_few_shards`, though nothing more is lost.
+- **Retry before you refuse.** A refusal is final, so without retries a brief outage can fail a repair with `too_few_shards`, though nothing more is lost.
 
 demo/main.stet shows what's fetched as more servers go down. Build it with `stet build demo/main.stet -o tmp/demo`, and run `tmp/demo`.
 

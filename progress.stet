@@ -20,8 +20,7 @@ fn Progress.request<E>(
 }
 
 // Calls `fetch`, and takes an answer of the wrong size as a refusal. A claim can't name the calls
-// of a closure, so they all go through here, and the claims are about the answers that this
-// returns.
+// of a closure, so they all go through here, and the claims are about what this returns.
 fn ask<E>(
   halves: [Half],
   half_size: Int?,

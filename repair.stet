@@ -141,7 +141,7 @@ fn Code.rebuild_from(self, progress: Progress, recipes: [Recipe], lost: [Int]) -
     stripe.recipes_give_the_shards(@layout, stored, recipes, progress.in_hand, lost)
   }
 
-  // So the report's products can't overflow.
+  // These bounds keep the report's byte counts from overflowing.
   prove halves.size <= @ordinary_halves(lost) <= 2 * max_shards and half_size <= max_list_size
   Repair { shards, savings: Savings.of(halves.size, @ordinary_halves(lost), half_size) }
 }

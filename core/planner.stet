@@ -280,8 +280,7 @@ pub fn solve(layout: Layout, lost: [Int], in_hand: [Half], candidates: [Half]) -
   Solution { halves: sums.halves, recipes }
 }
 
-// Makes a recipe for each of `count` shards, from rows for their second halves and then their
-// first.
+// Makes each shard's recipe, from the rows for all the second halves and then for all the first.
 fn paired(rows: [List<u8>], count: Size) -> List<Recipe> {
   proved require rows.size == 2 * count
   claim result.size == count and every index, recipe in result {

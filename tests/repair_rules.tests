@@ -1,5 +1,4 @@
-// Holds repairs to the rules, for every set of faults in small codes and for samples in larger
-// ones.
+// Holds repairs to the rules, for all the faults of small codes and for samples of larger ones.
 
 import piggyback { Code, Half, Side }
 import random
